@@ -1,0 +1,22 @@
+# Notes
+
+## Open questions
+- **May two single circuits be combined into a tandem to make room?** We say no. The user supplies
+  breakers, so a tandem is given with its two circuits, and a single always takes a slot of its own.
+- **May a multipole breaker's poles be reordered for a better balance?** We say no. Each pole has its
+  own load, and they run down the column in the order given, since that order can set which way a
+  motor turns.
+- **What if an installed breaker already breaks a rule,** such as a tandem in a slot that doesn't
+  accept one? We refuse the job and name the breaker, since a typing mistake is the likeliest cause.
+
+## Rules that must always hold
+1. My installed breakers stay exactly where they are, and each new breaker is placed once.
+2. No slot holds two breakers, and a tandem only goes in a slot that accepts one.
+3. Linked poles sit in adjacent slots of one column, each on a different phase.
+4. I'm never told that my breakers won't fit when some arrangement holds them.
+5. No valid layout has a smaller gap between its heaviest and lightest phases than the one I get.
+6. Each phase's total is the sum of the loads that are on it.
+
+## Other rules
+- A phase with no load, or with no slots, counts as the lightest, at 0.
+- Names are only labels. They may repeat, and they never affect where a breaker goes.

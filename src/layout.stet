@@ -1,0 +1,49 @@
+// A panel with breakers in it. Its claims make it impossible to build one that breaks a rule.
+import ./panel { Misfit, Panel, Placement }
+
+pub type Layout { pub readonly panel: Panel, pub readonly placements: List<Placement> }
+  claim every placed in @placements {
+    @panel.can_hold(placed.breaker.loads, placed.column, placed.row)
+  }
+
+  // No slot holds two breakers.
+  claim every i in 0..@placements.size {
+    every j in 0..i { not share_a_slot(@placements[i], @placements[j]) }
+  }
+
+pub fn Layout.new(take panel: Panel) -> Layout {
+  claim result.panel == old panel and result.placements.is_empty()
+
+  Layout { panel, placements: [] }
+}
+
+// Adds a breaker, or fails and changes nothing.
+pub fn Layout.place(edit self, take placement: Placement) fails Misfit {
+  spec wanted = old placement
+  claim @panel == old @panel
+  claim @placements == if succeeds { old @placements + [wanted] } else { old @placements }
+  claim succeeds
+    == (@panel.can_hold(wanted.breaker.loads, wanted.column, wanted.row)
+      and every other in old @placements { not share_a_slot(wanted, other) })
+
+  misfit = @panel.misfit(placement.breaker.loads, placement.column, placement.row)
+  if misfit is some(reason) { fail reason }
+  if @placements.any(other => overlap(placement, other)) { fail Misfit.slot_taken }
+  @placements.push(placement)
+}
+
+fn overlap(one: Placement, other: Placement) -> Bool {
+  one.column == other.column
+    and one.row < other.row + other.breaker.loads.span()
+    and other.row < one.row + one.breaker.loads.span()
+}
+
+// Two runs of slots meet just when one of them covers the other's top slot.
+pub spec fn share_a_slot(one: Placement, other: Placement) -> Bool {
+  covers(one, other.column, other.row) or covers(other, one.column, one.row)
+}
+
+spec fn covers(placed: Placement, column: Int, row: Int) -> Bool {
+  poles = if placed.breaker.loads is :multipole(loads) { loads.size } else { 1 }
+  column == placed.column and placed.row <= row < placed.row + poles
+}

@@ -1,0 +1,86 @@
+// Describes a panel and its breakers, and says where a breaker may sit.
+import json { Json }
+
+// A load is a whole number in any one unit, such as volt-amperes.
+pub type Load = Int where 0 <= it, "a load can't be negative"
+
+pub type PhaseCount = Int where 2 <= it <= 3
+pub type Phase = a | b | c
+
+pub data Slot { phase: Phase, accepts_tandem: Bool = false }
+
+// Each column lists its slots from the top. Columns may differ in length.
+pub data Panel { phase_count: PhaseCount, columns: List<List<Slot>> }
+  where phase_count == 3 or columns.all(column => column.all(slot => slot.phase != :c)),
+    "a panel with two phases has only A and B"
+
+// The load on each pole, from the top.
+pub type PoleLoads = List<Load> where it.size >= 2, "a multipole breaker has at least two poles"
+
+// A breaker's kind, with the loads that it carries.
+pub type Loads = single(Load) | tandem(Load, Load) | multipole(PoleLoads)
+
+pub data Breaker { name: Text, loads: Loads }
+
+// Columns and rows count from 1. The row is that of the breaker's top slot.
+pub data Placement { breaker: Breaker, column: Int, row: Int }
+
+pub Phase is Json {
+  a as "A"
+  b as "B"
+  c as "C"
+}
+
+pub Panel is Json
+pub Placement is Json
+pub Breaker is Json
+
+// Why a breaker can't sit somewhere.
+pub table Misfit | message: Str {
+  outside_panel  | "it runs outside the panel"
+  no_tandem      | "that slot doesn't accept a tandem"
+  repeated_phase | "two of its poles are on the same phase"
+  slot_taken     | "it shares a slot with another breaker"
+}
+
+// Returns how many slots the breaker takes.
+pub fn Loads.span(self) -> Int {
+  match self {
+    :single(_) | :tandem(_, _) => 1
+    :multipole(poles) => poles.size
+  }
+}
+
+// Says why a breaker can't sit there even in an empty panel, or returns none if it can.
+pub fn Panel.misfit(self, loads: Loads, column: Int, row: Int) -> Misfit? {
+  claim (result is none) == @can_hold(loads, column, row)
+
+  if not (1 <= column <= @columns.size) { return :outside_panel }
+  slots = @columns[column - 1]
+  if not (1 <= row <= slots.size - loads.span() + 1) { return :outside_panel }
+  if loads is :tandem(_, _) and not slots[row - 1].accepts_tandem { return :no_tandem }
+
+  covered = slots[row - 1..row - 1 + loads.span()]
+  for i in 0..covered.size {
+    invariant every j in 0..i {
+      every k in 0..j { covered[j].phase != covered[k].phase }
+    }
+
+    if covered[..i].any(above => above.phase == covered[i].phase) { return :repeated_phase }
+  }
+
+  none
+}
+
+// The spec's rules for one breaker, kind by kind.
+pub spec fn Panel.can_hold(self, loads: Loads, column: Int, row: Int) -> Bool {
+  if not (1 <= column <= @columns.size and 1 <= row <= @columns[column - 1].size) { return false }
+  from_top = @columns[column - 1][row - 1..]
+  match loads {
+    :single(_) => true
+    :tandem(_, _) => from_top[0].accepts_tandem
+    :multipole(poles) => poles.size <= from_top.size and every j in 0..poles.size {
+      every k in 0..j { from_top[j].phase != from_top[k].phase }
+    }
+  }
+}

@@ -1,0 +1,33 @@
+// Short ways to write panels and breakers in tests.
+import ./panel { Breaker, Load, Panel, PhaseCount, Placement, Slot }
+
+// Builds a panel from a word for each column, such as "ABc ABc". Each letter is a slot's phase,
+// and it's in lower case if the slot accepts a tandem.
+pub fn panel_of(phase_count: PhaseCount, columns: Str) -> Panel {
+  Panel { phase_count, columns: columns.words().map(word => word.bytes.map(slot_of)) }
+}
+
+fn slot_of(letter: u8) -> Slot {
+  Slot {
+    phase: match letter.lower_ascii() {
+      'a' => :a
+      'b' => :b
+      else => :c
+    },
+    accepts_tandem: letter == letter.lower_ascii(),
+  }
+}
+
+pub fn single(load: Load) -> Breaker { Breaker { name: "single", loads: :single(load) } }
+
+pub fn tandem(first: Load, second: Load) -> Breaker {
+  Breaker { name: "tandem", loads: :tandem(first, second) }
+}
+
+pub fn multipole(loads: [Load]) -> Breaker {
+  Breaker { name: "multipole", loads: :multipole(copy loads) }
+}
+
+pub fn at(column: Int, row: Int, take breaker: Breaker) -> Placement {
+  Placement { breaker, column, row }
+}

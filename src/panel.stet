@@ -51,6 +51,19 @@ pub fn Loads.span(self) -> Int {
   }
 }
 
+// Returns the load that the breaker puts on each of its slots, from the top.
+pub fn Loads.by_slot(self) -> List<Int> {
+  match self {
+    :single(load) => [load]
+    :tandem(first, second) => [first + second]
+    :multipole(poles) => poles.map(load => Int(load))
+  }
+}
+
+pub fn Panel.phases(self) -> List<Phase> {
+  if @phase_count == 2 { [:a, :b] } else { [:a, :b, :c] }
+}
+
 // Says why a breaker can't sit there even in an empty panel, or returns none if it can.
 pub fn Panel.misfit(self, loads: Loads, column: Int, row: Int) -> Misfit? {
   claim (result is none) == @can_hold(loads, column, row)

@@ -1,0 +1,53 @@
+import random
+
+fn shape_of(span: Int, starts: Str) -> Shape {
+  Shape { span, starts: starts.bytes.map(c => c == 'x') }
+}
+
+test "a piece gives way to one that has nowhere else to go" {
+  var packer = Packer.new(4, [shape_of(2, "xxx."), shape_of(1, ".x..")])
+  expect packer.pack([1, 1]) == [Piece { shape: 1, start: 1 }, Piece { shape: 0, start: 2 }]
+  expect packer.pack([2, 0]) == [Piece { shape: 0, start: 0 }, Piece { shape: 0, start: 2 }]
+  expect packer.pack([2, 1]) is none
+}
+
+// Tries every piece, and no piece, at every slot.
+fn fits_somehow(shapes: [Shape], from: Int, counts: [Int]) -> Bool {
+  if counts.all(count => count == 0) { return true }
+  if from >= shapes[0].starts.size { return false }
+  for index, shape in shapes {
+    if counts[index] == 0 or not shape.starts[from] { continue }
+    var left = copy counts
+    left[index] -= 1
+    if fits_somehow(shapes, from + shape.span, left) { return true }
+  }
+
+  fits_somehow(shapes, from + 1, counts)
+}
+
+test "packs whatever can be packed, whatever it was asked before" (seed: u64) {
+  var rng = random.new(seed)
+  slot_count = rng.between(0, 12)
+  shapes = List.filled_by(3, _ => {
+    span = rng.between(1, 3)
+    Shape {
+      span,
+      starts: List.filled_by(slot_count, at => at + span <= slot_count and rng.chance(0.6)),
+    }
+  })
+
+  var packer = Packer.new(slot_count, shapes)
+  for _ in 0..20 {
+    counts = shapes.map(_ => rng.below(4))
+    packed = packer.pack(counts)
+    expect (packed is not none) == fits_somehow(shapes, 0, counts)
+
+    pieces = packed else continue
+    expect List.filled_by(3, shape => pieces.count(piece => piece.shape == shape)) == counts
+    var first_free = 0
+    for piece in pieces {
+      expect piece.start >= first_free and shapes[piece.shape].starts[piece.start]
+      first_free = piece.start + shapes[piece.shape].span
+    }
+  }
+}

@@ -67,6 +67,7 @@ pub fn Packer.pack(edit self, counts: [Int]) -> List<Piece>? {
 
 // Adds the pieces that are `left`, at or after the slot `from`. If they don't fit, it returns false
 // and leaves both lists as they were.
+// allow(may-not-terminate): each call places one of the pieces that are left.
 fn Packer.pack_from(edit self, from: Int, edit left: List<Int>, edit pieces: List<Piece>) -> Bool {
   if left.all(count => count == 0) { return true }
   if not @may_fit(from, left) { return false }

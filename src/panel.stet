@@ -51,6 +51,14 @@ pub fn Loads.span(self) -> Int {
   }
 }
 
+pub fn Loads.total(self) -> i128 {
+  match self {
+    :single(load) => load
+    :tandem(first, second) => i128(first) + second
+    :multipole(poles) => poles.sum(load => i128(load))
+  }
+}
+
 // Returns the load that the breaker puts on each of its slots, from the top.
 pub fn Loads.by_slot(self) -> List<Int> {
   match self {

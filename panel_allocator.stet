@@ -1,0 +1,127 @@
+// Places new circuit breakers in a panel to balance its phases, leaving installed ones alone.
+
+pub module
+
+import json { Json }
+import ./src/layout { Layout, share_a_slot }
+import ./src/packing { Packer, Shape }
+import ./src/panel
+import ./src/space { FreeSlot, Space, intern }
+import ./src/totals
+
+pub type PoleLoads = panel.PoleLoads
+
+pub type Load = panel.Load
+
+pub type PhaseCount = panel.PhaseCount
+
+pub type Panel = panel.Panel
+pub type Slot = panel.Slot
+pub type Phase = panel.Phase
+pub type Breaker = panel.Breaker
+pub type Loads = panel.Loads
+pub type Placement = panel.Placement
+pub type Misfit = panel.Misfit
+pub type PhaseTotal = totals.PhaseTotal
+
+// The most that a job's loads may add up to. It leaves room to add several totals in an Int.
+pub const max_total_load = 1_000_000_000_000_000_000
+
+pub data Job { panel: Panel, installed: List<Placement> = [], new: List<Breaker> }
+
+pub data Allocation {
+  placements: List<Placement>,  // The installed breakers and then the new ones, in the job's order.
+  totals: List<PhaseTotal>,
+  gap: Int,  // The heaviest phase's total less the lightest's.
+}
+
+pub Job is Json
+pub Allocation is Json
+
+// An index is a position in the job's `installed` or `new` list, counting from 0.
+pub type Problem =
+  | bad_installed(index: Int, name: Text, reason: Misfit)
+  | too_much_load
+  | no_place_for(index: Int, name: Text)  // This one wouldn't fit even by itself.
+  | no_room  // Each new breaker would fit by itself, but no arrangement holds them all.
+
+pub Problem is Shown {
+  fn text(self) -> Text {
+    match self {
+      :bad_installed(index, name, reason) =>
+        "installed[{index}] ({json.quote(name)}) can't be there: {reason.message}"
+      :too_much_load => "the loads add up to more than {max_total_load.with_commas()}"
+      :no_place_for(index, name) => "new[{index}] ({json.quote(name)}) fits in no free slot"
+      :no_room => "no arrangement holds all the new breakers"
+    }
+  }
+}
+
+// Places all of the job's new breakers.
+pub fn allocate(job: Job) -> Allocation fails Problem {
+  claim if succeeds { is_valid(result, job) }
+
+  if total_load(job) > max_total_load { fail :too_much_load }
+  installed = install(job)
+  space = Space.new(installed)
+
+  var shapes = List<Shape>(), wanted = List<Int>()
+  for index, breaker in job.new {
+    shape = space.shape_for(breaker.loads)
+    if not shape.starts.has(true) { fail :no_place_for(index, breaker.name) }
+    wanted.push(intern(edit shapes, shape))
+  }
+
+  var packer = Packer.new(space.slots.size, shapes)
+  tops = space.arrange(edit packer, job.new, wanted) else fail :no_room
+  finish(job, installed, tops)
+}
+
+fn total_load(job: Job) -> i128 {
+  job.installed.sum(placed => placed.breaker.loads.total())
+    + job.new.sum(breaker => breaker.loads.total())
+}
+
+fn install(job: Job) -> Layout fails Problem {
+  claim if succeeds {
+    result.panel == job.panel and result.placements == job.installed
+  }
+
+  var layout = Layout.new(job.panel)
+  for index, placed in job.installed {
+    layout.place(placed) catch reason { fail :bad_installed(index, placed.breaker.name, reason) }
+  }
+
+  layout
+}
+
+// The search only proposes slots. They go through `place`, so a bug there can't break a rule.
+fn finish(job: Job, take layout: Layout, tops: [FreeSlot]) -> Allocation {
+  proved require layout.panel == job.panel and layout.placements == job.installed
+  claim is_valid(result, job)
+
+  for index, breaker in job.new {
+    layout.place(Placement { breaker, column: tops[index].column, row: tops[index].row }) catch _ {
+      panic("the search only proposes places that are valid and free")
+    }
+  }
+
+  by_phase = totals.of(layout)
+  Allocation { placements: layout.placements, totals: by_phase, gap: totals.gap(by_phase) }
+}
+
+// What's promised of every allocation, apart from how well it's balanced.
+pub spec fn is_valid(allocation: Allocation, job: Job) -> Bool {
+  all = allocation.placements
+  all.size == job.installed.size + job.new.size
+    and all[..job.installed.size] == job.installed
+    and (every i, breaker in job.new { all[job.installed.size + i].breaker == breaker })
+    and (every placed in all {
+      job.panel.can_hold(placed.breaker.loads, placed.column, placed.row)
+    })
+    and (every i in 0..all.size {
+      every j in 0..i { not share_a_slot(all[i], all[j]) }
+    })
+    and totals.are_totals(allocation.totals, job.panel, all)
+    and totals.is_gap(allocation.gap, allocation.totals)
+}

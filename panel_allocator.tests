@@ -1,0 +1,64 @@
+import ./src/model
+import ./src/samples { at, multipole, panel_of, single, tandem }
+
+fn rows(allocation: Allocation) -> List<Int> { allocation.placements.map(placed => placed.row) }
+
+test "earlier breakers leave room for later ones that have one place to go" {
+  new: List<Breaker> = [single(1), tandem(1, 1), multipole([1, 1]), multipole([1, 1, 1])]
+  expect rows(allocate(Job { panel: panel_of(3, "abCCABB"), new })) == [7, 1, 2, 4]
+}
+
+test "poles don't reach across an installed breaker or into another column" {
+  job = Job {
+    panel: panel_of(2, "ABB A"),
+    installed: [at(1, 2, single(1))],
+    new: [single(1), multipole([1, 1])],
+  }
+
+  expect allocate(job) fails :no_place_for(1, "multipole")
+}
+
+test "a breaker with more poles than the panel has phases has no place" {
+  (phase_count, slots) = each((2, "ABAB"), (3, "ABCABC"))
+  new: List<Breaker> = [multipole(List<Load>.filled(phase_count + 1, 1))]
+  expect allocate(Job { panel: panel_of(phase_count, slots), new }) fails :no_place_for(0, _)
+}
+
+test "breakers that fit one at a time may not fit together" {
+  new: List<Breaker> = [tandem(1, 1), multipole([1, 1])]
+  expect allocate(Job { panel: panel_of(2, "AbA"), new }) fails :no_room
+}
+
+test "an installed breaker that breaks a rule is named" {
+  installed: List<Placement> = [at(1, 1, multipole([1, 1])), at(1, 2, single(1))]
+  expect allocate(Job { panel: panel_of(2, "ABA"), installed, new: [] }) fails :bad_installed(
+    1,
+    "single",
+    :slot_taken,
+  )
+}
+
+test "an empty job has empty totals" {
+  allocation = allocate(Job { panel: panel_of(2, ""), new: [] })
+  expect allocation.totals.map(total => total.load) == [0, 0] and allocation.gap == 0
+}
+
+test "loads work up to the limit, and are refused past it" {
+  var job = Job { panel: panel_of(3, "aBC"), new: [single(max_total_load - 3), multipole([1, 2])] }
+  expect allocate(job).gap == max_total_load - 4
+
+  job.new[0] = each(single(max_total_load - 2), tandem(Int.max_value(), Int.max_value()))
+  expect allocate(job) fails :too_much_load
+}
+
+test "agrees with trying every breaker in every slot" (seed: u64) {
+  job = model.small_job(seed)
+  smallest_gap = model.smallest_gap(job)
+  allocation = allocate(job) catch problem {
+    expect smallest_gap is none and problem is :no_room | :no_place_for(_, _)
+    return
+  }
+
+  expect model.totals_if_valid(job.panel, allocation.placements)
+    == allocation.totals.map(total => total.load)
+}

@@ -3,10 +3,12 @@
 pub module
 
 import json { Json }
+import ./src/balance { Tally }
+import ./src/choices
 import ./src/layout { Layout, share_a_slot }
 import ./src/packing { Packer, Shape }
 import ./src/panel
-import ./src/space { FreeSlot, Space, intern }
+import ./src/space { FreeSlot, Space }
 import ./src/totals
 
 pub type PoleLoads = panel.PoleLoads
@@ -57,7 +59,7 @@ pub Problem is Shown {
   }
 }
 
-// Places all of the job's new breakers.
+// Places all of the job's new breakers, with the smallest gap that any valid layout has.
 pub fn allocate(job: Job) -> Allocation fails Problem {
   claim if succeeds { is_valid(result, job) }
 
@@ -65,16 +67,27 @@ pub fn allocate(job: Job) -> Allocation fails Problem {
   installed = install(job)
   space = Space.new(installed)
 
-  var shapes = List<Shape>(), wanted = List<Int>()
-  for index, breaker in job.new {
-    shape = space.shape_for(breaker.loads)
-    if not shape.starts.has(true) { fail :no_place_for(index, breaker.name) }
-    wanted.push(intern(edit shapes, shape))
+  var shapes = List<Shape>()
+  items = choices.items_for(job.new, space, edit shapes)
+  if items.find_where(item => item.choices.is_empty()) is some(index) {
+    fail :no_place_for(index, job.new[index].name)
   }
 
+  // Whether the breakers fit is settled first, and without regard to loads.
   var packer = Packer.new(space.slots.size, shapes)
-  tops = space.arrange(edit packer, job.new, wanted) else fail :no_room
+  _ = space.arrange(edit packer, job.new, items.map(item => item.shape)) else fail :no_room
+
+  plan = balance.best_plan(starting_tally(installed, space), items, edit packer)
+    else panic("breakers that fit have a plan")
+  tops = space.arrange(edit packer, job.new, plan.shapes) else panic("a plan fits")
   finish(job, installed, tops)
+}
+
+fn starting_tally(installed: Layout, space: Space) -> Tally {
+  var tally = Tally { phase_count: installed.panel.phase_count, loads: [0; 3], room: [0; 3] }
+  for total in totals.of(installed) { tally.loads[Int(total.phase)] = total.load }
+  for slot in space.slots { tally.room[Int(slot.phase)] += 1 }
+  tally
 }
 
 fn total_load(job: Job) -> i128 {

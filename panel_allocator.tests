@@ -51,6 +51,33 @@ test "loads work up to the limit, and are refused past it" {
   expect allocate(job) fails :too_much_load
 }
 
+fn loads(allocation: Allocation) -> List<Int> { allocation.totals.map(total => total.load) }
+
+test "finds the balance that putting each breaker on the lightest phase would miss" {
+  new = [300, 300, 200, 200, 200].map(load => single(Load(load)))
+  expect loads(allocate(Job { panel: panel_of(2, "ABAB ABAB"), new })) == [600, 600]
+}
+
+test "new breakers make up for the installed ones" {
+  job = Job {
+    panel: panel_of(3, "ABC BCA"),
+    installed: [at(1, 2, single(900))],
+    new: [single(100), multipole([800, 900])],
+  }
+
+  expect loads(allocate(job)) == [900, 900, 900]
+}
+
+test "a multipole breaker's loads stay in their order" {
+  job = Job {
+    panel: panel_of(2, "ABAB"),
+    installed: [at(1, 1, single(500))],
+    new: [multipole([700, 200])],
+  }
+
+  expect rows(allocate(job)) == [1, 2] and loads(allocate(job)) == [700, 700]
+}
+
 test "agrees with trying every breaker in every slot" (seed: u64) {
   job = model.small_job(seed)
   smallest_gap = model.smallest_gap(job)
@@ -59,6 +86,7 @@ test "agrees with trying every breaker in every slot" (seed: u64) {
     return
   }
 
+  expect allocation.gap == smallest_gap
   expect model.totals_if_valid(job.panel, allocation.placements)
     == allocation.totals.map(total => total.load)
 }

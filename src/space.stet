@@ -41,13 +41,6 @@ fn Space.can_start(self, loads: Loads, start: Int) -> Bool {
   all_are_free and @panel.misfit(loads, top.column, top.row) is none
 }
 
-// Returns the index of `shape` in `shapes`, after adding it if it's new.
-pub fn intern(edit shapes: List<Shape>, take shape: Shape) -> Int {
-  if shapes.find(shape) is some(index) { return index }
-  shapes.push(shape)
-  shapes.size - 1
-}
-
 // Finds a top slot for each breaker, within the packer's shape that `shapes` gives it. Returns none
 // if they don't all fit.
 //

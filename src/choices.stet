@@ -1,0 +1,71 @@
+// Turns each new breaker into the few choices that matter for balance. Slots on the same phases
+// are interchangeable, so a choice names phases, and the packer picks the slots.
+import ./packing { Shape }
+import ./panel { Breaker }
+import ./space { Space }
+
+// A number for each phase, from A to C.
+pub type ByPhase = [Int; 3]
+
+// What a breaker adds to each phase when it's put somewhere.
+pub data Effect { loads: ByPhase, slots: ByPhase }
+
+// An effect, and the index of the shape that lists every place where the breaker has it.
+pub data Choice { effect: Effect, shape: Int }
+
+pub data Item {
+  index: Int,  // Its position among the new breakers.
+  is_single: Bool,
+  shape: Int,  // Every place that any of its choices allows.
+  choices: List<Choice>,
+}
+
+// Returns an item for each breaker, and adds the shapes that they name to `shapes`.
+pub fn items_for(breakers: [Breaker], space: Space, edit shapes: List<Shape>) -> List<Item> {
+  var items = List<Item>()
+  for index, breaker in breakers {
+    anywhere = space.shape_for(breaker.loads)
+    loads = breaker.loads.by_slot()
+
+    var starts_by_effect = Map<Effect, List<Bool>>()
+    for start, can_start in anywhere.starts {
+      if not can_start { continue }
+      edit starts = starts_by_effect.get_or_insert_by(
+        effect_at(start, loads, space),
+        () => List.filled(space.slots.size, false),
+      )
+      starts[start] = true
+    }
+
+    var choices = List<Choice>()
+    for effect, starts in starts_by_effect {
+      choices.push(Choice {
+        effect,
+        shape: intern(edit shapes, Shape { span: anywhere.span, starts }),
+      })
+    }
+
+    is_single = breaker.loads is :single(_)
+    items.push(Item { index, is_single, shape: intern(edit shapes, anywhere), choices })
+  }
+
+  items
+}
+
+fn effect_at(start: Int, loads: [Int], space: Space) -> Effect {
+  var effect = Effect { loads: [0; 3], slots: [0; 3] }
+  for pole, load in loads {
+    phase = Int(space.slots[start + pole].phase)
+    effect.loads[phase] = load
+    effect.slots[phase] = 1
+  }
+
+  effect
+}
+
+// Returns the index of `shape` in `shapes`, after adding it if it's new.
+fn intern(edit shapes: List<Shape>, take shape: Shape) -> Int {
+  if shapes.find(shape) is some(index) { return index }
+  shapes.push(shape)
+  shapes.size - 1
+}

@@ -3,12 +3,13 @@
 pub module
 
 import json { Json }
-import ./src/balance { Tally }
+import ./src/balance
 import ./src/choices
 import ./src/layout { Layout, share_a_slot }
 import ./src/packing { Packer, Shape }
 import ./src/panel
 import ./src/space { FreeSlot, Space }
+import ./src/tally { Tally }
 import ./src/totals
 
 pub type PoleLoads = panel.PoleLoads

@@ -1,3 +1,4 @@
+import ./src/jobs
 import ./src/model
 import ./src/samples { at, multipole, panel_of, single, tandem }
 
@@ -78,15 +79,31 @@ test "a multipole breaker's loads stay in their order" {
   expect rows(allocate(job)) == [1, 2] and loads(allocate(job)) == [700, 700]
 }
 
-test "agrees with trying every breaker in every slot" (seed: u64) {
-  job = model.small_job(seed)
-  smallest_gap = model.smallest_gap(job)
+fn expect_answer(job: Job, smallest_gap: Int?) {
   allocation = allocate(job) catch problem {
     expect smallest_gap is none and problem is :no_room | :no_place_for(_, _)
     return
   }
 
   expect allocation.gap == smallest_gap
-  expect model.totals_if_valid(job.panel, allocation.placements)
-    == allocation.totals.map(total => total.load)
+  expect model.totals_if_valid(job.panel, allocation.placements) == loads(allocation)
+}
+
+test "agrees with trying every breaker in every slot" (seed: u64) {
+  job = jobs.any_job(seed, 10, 4)
+  expect_answer(job, model.smallest_gap(job))
+  expect model.smallest_gap_by_slots(job) == model.smallest_gap(job)
+}
+
+test "agrees with the slot-by-slot model on larger jobs" (seed: u64) {
+  job = jobs.any_job(seed, 20, 7)
+  expect_answer(job, model.smallest_gap_by_slots(job))
+}
+
+test "refills a panel to its last slot, at least as evenly as it was" (seed: u64) {
+  (job, full) = jobs.job_that_fits(seed, 24)
+  known_totals = model.totals_if_valid(job.panel, full) else panic("the full layout is valid")
+  allocation = allocate(job)
+  expect model.totals_if_valid(job.panel, allocation.placements) == loads(allocation)
+  expect model.spread(known_totals) is some(known_gap) and allocation.gap <= known_gap
 }

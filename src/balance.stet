@@ -1,38 +1,16 @@
-// Finds the choices with the smallest gap, by a depth-first search.
-import ./choices { ByPhase, Effect, Item }
+// Finds the choices with the smallest gap, by a depth-first search that skips only what can't beat
+// the best answer so far.
+import ./bound { Bound }
+import ./choices { Item }
 import ./packing { Packer }
-
-// The load and the free slots that each phase has.
-pub data Tally { phase_count: Int, loads: ByPhase, room: ByPhase }
-
-fn Tally.with_effect(self, effect: Effect) -> Tally {
-  var next = self
-  for phase in 0..3 {
-    next.loads[phase] += effect.loads[phase]
-    next.room[phase] -= effect.slots[phase]
-  }
-
-  next
-}
-
-fn Tally.gap(self) -> Int {
-  var lightest = @loads[0], heaviest = @loads[0]
-  for load in @loads[..@phase_count] {
-    lightest = min(lightest, load)
-    heaviest = max(heaviest, load)
-  }
-
-  heaviest - lightest
-}
-
-// Larger totals have larger squares, so this is smallest for the most even loads.
-fn Tally.unevenness(self) -> i128 { @loads.sum(load => i128(load) * load) }
+import ./tally { Tally }
 
 // A shape for each new breaker, in the job's order, and the gap that they leave.
 pub data Plan { shapes: List<Int>, gap: Int }
 
 type Search {
   items: List<Item>,  // In the order that they're decided.
+  bound: Bound,
   shapes: List<Int>,  // For each breaker, its chosen shape, or its item's if it's undecided.
   demand: List<Int>,  // How many tandems and multipoles have each shape.
   best: Plan?,
@@ -45,8 +23,10 @@ pub fn best_plan(start: Tally, items: [Item], edit packer: Packer) -> Plan? {
     if not item.is_single { demand[item.shape] += 1 }
   }
 
+  ordered = items.sorted_by(item => (item.is_single, -item.load()))
   var search = Search {
-    items: items.sorted_by(item => (item.is_single, -item.choices[0].effect.loads.sum())),
+    items: ordered,
+    bound: Bound.new(start, ordered),
     shapes: items.map(item => item.shape),
     demand,
     best: none,
@@ -69,6 +49,7 @@ fn Search.decide(edit self, depth: Int, tally: Tally, edit packer: Packer) {
   for choice in item.choices.sorted_by(choice => tally.with_effect(choice.effect).unevenness()) {
     next = tally.with_effect(choice.effect)
     if next.room.any(room => room < 0) { continue }
+    if @best is some(best) and not @bound.allows(depth + 1, next, best.gap - 1) { continue }
 
     @set_shape(item, choice.shape)
     if item.is_single or packer.pack(@demand) is not none { @decide(depth + 1, next, edit packer) }

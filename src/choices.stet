@@ -20,6 +20,10 @@ pub data Item {
   choices: List<Choice>,
 }
 
+// These are the same for all of an item's choices. It has to have one.
+pub fn Item.load(self) -> Int { @choices[0].effect.loads.sum() }
+pub fn Item.span(self) -> Int { @choices[0].effect.slots.sum() }
+
 // Returns an item for each breaker, and adds the shapes that they name to `shapes`.
 pub fn items_for(breakers: [Breaker], space: Space, edit shapes: List<Shape>) -> List<Item> {
   var items = List<Item>()

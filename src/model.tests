@@ -1,16 +1,15 @@
 // The spec, worked out the slow way: try every new breaker in every slot. It shares only the data
 // types with the library.
-import random
 import /panel_allocator { Job }
-import ./panel { Breaker, Load, Panel, Phase, Placement, Slot }
-import ./samples { at, multipole, single, tandem }
+import ./panel { Breaker, Panel, Placement }
+import ./samples { at }
 
 // Returns the smallest gap of any valid layout, or none if there's no valid layout.
 pub fn smallest_gap(job: Job) -> Int? { smallest_gap_from(job.panel, job.installed, job.new) }
 
 fn smallest_gap_from(panel: Panel, placed: [Placement], rest: [Breaker]) -> Int? {
   totals = try totals_if_valid(panel, placed)
-  breaker = rest.first() else return (try totals.max()) - (try totals.min())
+  breaker = rest.first() else return spread(totals)
 
   var gaps = List<Int>()
   for i, column in panel.columns {
@@ -23,6 +22,39 @@ fn smallest_gap_from(panel: Panel, placed: [Placement], rest: [Breaker]) -> Int?
 
   gaps.min()
 }
+
+// Gives the same answer as `smallest_gap` for up to about eight new breakers. It goes down each
+// column, and keeps every way to fill the slots so far: the breakers that it used, and the totals.
+pub fn smallest_gap_by_slots(job: Job) -> Int? {
+  installed = try totals_if_valid(job.panel, job.installed)
+  var ways = Set.of([(0, installed)])
+  for i, column in job.panel.columns {
+    var above_row = List.filled(column.size + 1, Set<(Int, List<Int>)>())
+    above_row[0] = ways
+    for j in 0..column.size {
+      here = above_row[j].keys()
+      above_row[j + 1].extend(here)
+      for index, breaker in job.new {
+        var alone = copy job.installed
+        alone.push(at(i + 1, j + 1, breaker))
+        with_it = totals_if_valid(job.panel, alone) else continue
+        poles = if breaker.loads is :multipole(loads) { loads.size } else { 1 }
+        for (used, totals) in here {
+          if (used & (1 << index)) != 0 { continue }
+          sums = List.filled_by(totals.size, p => totals[p] + with_it[p] - installed[p])
+          above_row[j + poles].add((used | (1 << index), sums))
+        }
+      }
+    }
+
+    ways = above_row[column.size]
+  }
+
+  complete = ways.keys().filter(((used, _)) => used == (1 << job.new.size) - 1)
+  complete.filter_map(((_, totals)) => spread(totals)).min()
+}
+
+pub fn spread(totals: [Int]) -> Int? { (try totals.max()) - (try totals.min()) }
 
 // Returns the total of each phase, or none if the layout breaks a rule.
 pub fn totals_if_valid(panel: Panel, placements: [Placement]) -> List<Int>? {
@@ -46,41 +78,4 @@ pub fn totals_if_valid(panel: Panel, placements: [Placement]) -> List<Int>? {
   }
 
   totals
-}
-
-// Returns a job that's small enough for `smallest_gap`. Its panel is often irregular, its loads
-// often tie, and its new breakers often don't fit.
-pub fn small_job(seed: u64) -> Job {
-  var rng = random.new(seed)
-  phase_count = if rng.chance(0.3) { 2 } else { 3 }
-  is_regular = rng.chance(0.5)
-  column_count = rng.between(1, 3)
-  columns = List.filled_by(
-    column_count,
-    _ => List.filled_by(rng.between(4, 10) / column_count, row => {
-      phase = if is_regular { row % phase_count } else { rng.below(phase_count) }
-      Slot { phase: Phase.all[phase], accepts_tandem: rng.chance(0.5) }
-    }),
-  )
-
-  var job = Job { panel: Panel { phase_count, columns }, new: [] }
-  max_load = [2, 20, 5000][rng.below(3)]
-  for _ in 0..rng.below(4) {
-    job.installed.push(at(rng.between(1, 3), rng.between(1, 4), any_breaker(edit rng, max_load)))
-    if totals_if_valid(job.panel, job.installed) is none { _ = job.installed.pop() }
-  }
-
-  job.new = List.filled_by(rng.between(1, 4), _ => any_breaker(edit rng, max_load))
-  job
-}
-
-fn any_breaker(edit rng: random.Rng, max_load: Int) -> Breaker {
-  loads = List.filled_by(3, _ => Load(rng.between(0, max_load)))
-  match rng.below(10) {
-    0..=3 => single(loads[0])
-    4..=5 => tandem(loads[0], loads[1])
-    6 => multipole([loads[0], loads[0]])
-    7..=8 => multipole(loads[..2])
-    else => multipole(loads)
-  }
 }

@@ -5,6 +5,13 @@ import ./choices { Item }
 // The loads from `low` to `high`, including both. A list of them is sorted, with no overlaps.
 pub data Range { low: Int, high: Int }
 
+pub fn Range.shifted(self, shift: Int) -> Range { Range { low: @low + shift, high: @high + shift } }
+
+// The result has `low` above `high` if they don't meet.
+pub fn Range.within(self, other: Range) -> Range {
+  Range { low: max(@low, other.low), high: min(@high, other.high) }
+}
+
 pub type Reach { tails: List<Tail> }  // One for each number of items that have been decided.
 
 type Tail {
@@ -53,7 +60,7 @@ fn union(first: [Range], second: [Range], shift: Int) -> List<Range> {
       next += 1
     }
 
-    append(edit merged, Range { low: range.low + shift, high: range.high + shift }, 1)
+    append(edit merged, range.shifted(shift), 1)
   }
 
   for range in first[next..] { append(edit merged, range, 1) }

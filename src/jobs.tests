@@ -1,0 +1,80 @@
+// Makes up jobs for tests.
+import random
+import /panel_allocator { Job }
+import ./model
+import ./panel { Breaker, Load, Panel, Phase, Placement, Slot }
+import ./samples { at, multipole, single, tandem }
+
+// The loads in one job: a multiple of `unit` from `low` to `high` units.
+data LoadStyle { unit: Int, low: Int, high: Int }
+
+const load_styles: List<LoadStyle> = [
+  LoadStyle { unit: 1, low: 0, high: 2 },
+  LoadStyle { unit: 1, low: 1, high: 20 },
+  LoadStyle { unit: 1, low: 100, high: 5000 },
+  LoadStyle { unit: 100, low: 1, high: 30 },
+]
+
+fn LoadStyle.draw(self, edit rng: random.Rng) -> Load { @unit * rng.between(@low, @high) }
+
+// The panel is often irregular, and the new breakers often don't fit.
+pub fn any_job(seed: u64, max_slots: Int, max_new: Int) -> Job {
+  var rng = random.new(seed)
+  slot_count = rng.between(max_slots / 2, max_slots)
+  var job = Job { panel: any_panel(edit rng, slot_count), new: [] }
+  style = load_styles[rng.below(load_styles.size)]
+  for _ in 0..rng.below(4) {
+    job.installed.push(at(rng.between(1, 3), rng.between(1, 4), any_breaker(edit rng, style)))
+    if model.totals_if_valid(job.panel, job.installed) is none { _ = job.installed.pop() }
+  }
+
+  job.new = List.filled_by(rng.between(max_new / 2, max_new), _ => any_breaker(edit rng, style))
+  job
+}
+
+// Fills a panel to its last slot, and then takes out many of the breakers to be the new ones.
+// Returns that job, and the full layout, which shows that they fit.
+pub fn job_that_fits(seed: u64, slot_count: Int) -> (Job, List<Placement>) {
+  var rng = random.new(seed)
+  var job = Job { panel: any_panel(edit rng, slot_count), new: [] }, full = List<Placement>()
+  style = load_styles[rng.below(load_styles.size)]
+  for i, column in job.panel.columns {
+    for j in 0..column.size {
+      for breaker in [any_breaker(edit rng, style), single(style.draw(edit rng))] {
+        full.push(at(i + 1, j + 1, breaker))
+        if model.totals_if_valid(job.panel, full) is none { _ = full.pop() }
+      }
+    }
+  }
+
+  stay_chance = rng.float() / 2.0
+  for placed in full {
+    if rng.chance(stay_chance) { job.installed.push(placed) } else { job.new.push(placed.breaker) }
+  }
+
+  rng.shuffle(edit job.new)
+  (job, full)
+}
+
+fn any_panel(edit rng: random.Rng, slot_count: Int) -> Panel {
+  phase_count = if rng.chance(0.3) { 2 } else { 3 }
+  is_regular = rng.chance(0.5)
+  column_count = rng.between(1, 3)
+  columns = List.filled_by(column_count, _ => List.filled_by(slot_count / column_count, row => {
+    phase = if is_regular { row % phase_count } else { rng.below(phase_count) }
+    Slot { phase: Phase.all[phase], accepts_tandem: rng.chance(0.5) }
+  }))
+
+  Panel { phase_count, columns }
+}
+
+fn any_breaker(edit rng: random.Rng, style: LoadStyle) -> Breaker {
+  loads = List.filled_by(3, _ => style.draw(edit rng))
+  match rng.below(10) {
+    0..=3 => single(loads[0])
+    4..=5 => tandem(loads[0], loads[1])
+    6 => multipole([loads[0], loads[0]])
+    7..=8 => multipole(loads[..2])
+    else => multipole(loads)
+  }
+}

@@ -78,17 +78,10 @@ pub fn allocate(job: Job) -> Allocation fails Problem {
   var packer = Packer.new(space.slots.size, shapes)
   _ = space.arrange(edit packer, job.new, items.map(item => item.shape)) else fail :no_room
 
-  plan = balance.best_plan(starting_tally(installed, space), items, edit packer)
+  plan = balance.best_plan(Tally.new(installed, space), items, packer)
     else panic("breakers that fit have a plan")
   tops = space.arrange(edit packer, job.new, plan.shapes) else panic("a plan fits")
   finish(job, installed, tops)
-}
-
-fn starting_tally(installed: Layout, space: Space) -> Tally {
-  var tally = Tally { phase_count: installed.panel.phase_count, loads: [0; 3], room: [0; 3] }
-  for total in totals.of(installed) { tally.loads[Int(total.phase)] = total.load }
-  for slot in space.slots { tally.room[Int(slot.phase)] += 1 }
-  tally
 }
 
 fn total_load(job: Job) -> i128 {

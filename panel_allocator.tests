@@ -79,6 +79,14 @@ test "a multipole breaker's loads stay in their order" {
   expect rows(allocate(job)) == [1, 2] and loads(allocate(job)) == [700, 700]
 }
 
+test "one odd load among round ones doesn't make a full-size panel slow" {
+  var new = List.filled_by(39, i => single(180 * (1 + i % 10)))
+  new.push(single(7))
+
+  // The round loads are 210 times 180, which three phases can share equally.
+  expect allocate(Job { panel: panel_of(3, "{"ABC".repeat(7)} ".repeat(2)), new }).gap == 7
+}
+
 fn expect_answer(job: Job, smallest_gap: Int?) {
   allocation = allocate(job) catch problem {
     expect smallest_gap is none and problem is :no_room | :no_place_for(_, _)

@@ -1,59 +1,106 @@
-// Finds the choices with the smallest gap, by a depth-first search that skips only what can't beat
-// the best answer so far.
+// Finds the choices with the smallest gap, by depth-first searches that skip only what can't beat
+// the best answer so far. There's a search for each Order. They take turns and share that answer,
+// and the first to finish has shown that nothing beats it.
+import arrays
 import ./bound { Bound }
-import ./choices { Item }
+import ./choices { ByPhase, Item }
+import ./orders { Order }
 import ./packing { Packer }
 import ./tally { Tally }
+
+// These only affect speed and memory.
+const first_turn_steps = 2000
+const max_remembered = 1_000_000
 
 // A shape for each new breaker, in the job's order, and the gap that they leave.
 pub data Plan { shapes: List<Int>, gap: Int }
 
+// What the searches share.
+type Progress { packer: Packer, best: Plan? = none, steps_left: Int = 0 }
+
 type Search {
   items: List<Item>,  // In the order that they're decided.
   bound: Bound,
-  shapes: List<Int>,  // For each breaker, its chosen shape, or its item's if it's undecided.
-  demand: List<Int>,  // How many tandems and multipoles have each shape.
-  best: Plan?,
+  shapes: List<Int>,     // For each breaker, its chosen shape, or its item's if it's undecided.
+  demand: List<Int>,     // How many tandems and multipoles have each shape.
+  finished: Set<State>,  // Nothing that follows from these can beat the best plan.
+  singles_from: Int,     // The depth from which only singles are left.
 }
 
+// All that the rest of a search depends on.
+data State { depth: Int, loads: ByPhase, room: ByPhase, demand: List<Int> }
+
 // Returns the best plan, or none if the items don't fit.
-pub fn best_plan(start: Tally, items: [Item], edit packer: Packer) -> Plan? {
-  var demand = packer.shapes.map(_ => 0)
+pub fn best_plan(start: Tally, items: [Item], packer: Packer) -> Plan? {
+  var searches = Order.all.map(order => Search.new(start, items, order, packer.shapes.size))
+  var progress = Progress { packer }, turn_steps = first_turn_steps
+  loop {
+    for edit search in searches {
+      progress.steps_left = turn_steps
+      if search.decide(0, start, edit progress) { return progress.best }
+    }
+
+    turn_steps *= 2
+  }
+}
+
+fn Search.new(start: Tally, items: [Item], order: Order, shape_count: Int) -> Search {
+  var demand = List.filled(shape_count, 0)
   for item in items {
     if not item.is_single { demand[item.shape] += 1 }
   }
 
-  ordered = items.sorted_by(item => (item.is_single, -item.load()))
-  var search = Search {
+  ordered = order.sort(items)
+  Search {
     items: ordered,
     bound: Bound.new(start, ordered),
     shapes: items.map(item => item.shape),
     demand,
-    best: none,
+    finished: Set(),
+    singles_from: (ordered.find_last_where(item => not item.is_single) else -1) + 1,
   }
-
-  search.decide(0, start, edit packer)
-  search.best
 }
 
-// Tries each choice for the item at `depth`, and for all that follow it.
+// Tries each choice for the item at `depth`, and for all that follow it. Returns false if the
+// turn's steps ran out first.
 // allow(may-not-terminate): each call decides one more item.
-fn Search.decide(edit self, depth: Int, tally: Tally, edit packer: Packer) {
+fn Search.decide(edit self, depth: Int, tally: Tally, edit progress: Progress) -> Bool {
   if depth == @items.size {
-    if @best is some(best) and best.gap <= tally.gap() { return }
-    @best = Plan { shapes: @shapes, gap: tally.gap() }
-    return
+    if progress.best is some(best) and best.gap <= tally.gap() { return true }
+    progress.best = Plan { shapes: @shapes, gap: tally.gap() }
+    return true
   }
+
+  state = @state(depth, tally)
+  if @finished.has(state) { return true }
+  if progress.steps_left == 0 { return false }
+  progress.steps_left -= 1
 
   item = copy @items[depth]
   for choice in item.choices.sorted_by(choice => tally.with_effect(choice.effect).unevenness()) {
     next = tally.with_effect(choice.effect)
     if next.room.any(room => room < 0) { continue }
-    if @best is some(best) and not @bound.allows(depth + 1, next, best.gap - 1) { continue }
+    if progress.best is some(best) and not @bound.allows(depth + 1, next, best.gap - 1) { continue }
 
     @set_shape(item, choice.shape)
-    if item.is_single or packer.pack(@demand) is not none { @decide(depth + 1, next, edit packer) }
+    fits = item.is_single or progress.packer.pack(@demand) is not none
+    is_finished = not fits or @decide(depth + 1, next, edit progress)
     @set_shape(item, item.shape)
+    if not is_finished { return false }
+  }
+
+  if @finished.size == max_remembered { @finished.clear() }
+  @finished.add(state)
+  true
+}
+
+// Leaves out what no longer matters, so that more paths lead to the same state.
+fn Search.state(self, depth: Int, tally: Tally) -> State {
+  State {
+    depth,
+    loads: tally.loads,
+    room: arrays.map(tally.room, room => min(room, @items.size - depth)),
+    demand: if depth < @singles_from { @demand } else { [] },
   }
 }
 

@@ -24,6 +24,12 @@ pub data Item {
 pub fn Item.load(self) -> Int { @choices[0].effect.loads.sum() }
 pub fn Item.span(self) -> Int { @choices[0].effect.slots.sum() }
 
+// Returns the largest number that divides each of its loads, or 0 if they're all 0.
+pub fn Item.unit(self) -> Int {
+  [a, b, c] = @choices[0].effect.loads
+  a.gcd(b).gcd(c)
+}
+
 // Returns an item for each breaker, and adds the shapes that they name to `shapes`.
 pub fn items_for(breakers: [Breaker], space: Space, edit shapes: List<Shape>) -> List<Item> {
   var items = List<Item>()

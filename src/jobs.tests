@@ -5,17 +5,22 @@ import ./model
 import ./panel { Breaker, Load, Panel, Phase, Placement, Slot }
 import ./samples { at, multipole, single, tandem }
 
-// The loads in one job: a multiple of `unit` from `low` to `high` units.
-data LoadStyle { unit: Int, low: Int, high: Int }
+// The loads in one job: a multiple of `unit` from `low` to `high` units, or now and then
+// any load at all.
+data LoadStyle { unit: Int, low: Int, high: Int, odd_chance: F64 = 0.0 }
 
 const load_styles: List<LoadStyle> = [
   LoadStyle { unit: 1, low: 0, high: 2 },
   LoadStyle { unit: 1, low: 1, high: 20 },
   LoadStyle { unit: 1, low: 100, high: 5000 },
   LoadStyle { unit: 100, low: 1, high: 30 },
+  LoadStyle { unit: 180, low: 1, high: 10, odd_chance: 0.1 },
 ]
 
-fn LoadStyle.draw(self, edit rng: random.Rng) -> Load { @unit * rng.between(@low, @high) }
+fn LoadStyle.draw(self, edit rng: random.Rng) -> Load {
+  if rng.chance(@odd_chance) { return rng.between(0, @unit * @high) }
+  @unit * rng.between(@low, @high)
+}
 
 // The panel is often irregular, and the new breakers often don't fit.
 pub fn any_job(seed: u64, max_slots: Int, max_new: Int) -> Job {

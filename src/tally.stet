@@ -1,8 +1,18 @@
 // The state of each phase while breakers are being chosen.
 import ./choices { ByPhase, Effect }
+import ./layout { Layout }
+import ./space { Space }
+import ./totals
 
 // The load and the free slots that each phase has.
 pub data Tally { phase_count: Int, loads: ByPhase, room: ByPhase }
+
+pub fn Tally.new(installed: Layout, space: Space) -> Tally {
+  var tally = Tally { phase_count: installed.panel.phase_count, loads: [0; 3], room: [0; 3] }
+  for total in totals.of(installed) { tally.loads[Int(total.phase)] = total.load }
+  for slot in space.slots { tally.room[Int(slot.phase)] += 1 }
+  tally
+}
 
 pub fn Tally.with_effect(self, effect: Effect) -> Tally {
   var next = self

@@ -87,6 +87,16 @@ test "one odd load among round ones doesn't make a full-size panel slow" {
   expect allocate(Job { panel: panel_of(3, "{"ABC".repeat(7)} ".repeat(2)), new }).gap == 7
 }
 
+test "round loads that can't be shared equally don't make a full-size panel slow" {
+  var new = List.filled_by(34, i => single(100 * (1 + i * i % 61)))
+  new.push(single(440))
+  total = new.sum(breaker => breaker.loads.total())
+
+  // Two phases are left with whole hundreds, and can't be equal to each other and near the third.
+  expect total % 300 == 140
+  expect allocate(Job { panel: panel_of(3, "{"ABC".repeat(7)} ".repeat(2)), new }).gap == 100
+}
+
 fn expect_answer(job: Job, smallest_gap: Int?) {
   allocation = allocate(job) catch problem {
     expect smallest_gap is none and problem is :no_room | :no_place_for(_, _)

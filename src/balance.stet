@@ -83,7 +83,7 @@ fn Search.decide(edit self, depth: Int, tally: Tally, edit progress: Progress) -
     if progress.best is some(best) and not @bound.allows(depth + 1, next, best.gap - 1) { continue }
 
     @set_shape(item, choice.shape)
-    fits = item.is_single or progress.packer.pack(@demand) is not none
+    fits = item.is_single or progress.packer.fits(@demand)
     is_finished = not fits or @decide(depth + 1, next, edit progress)
     @set_shape(item, item.shape)
     if not is_finished { return false }

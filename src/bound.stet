@@ -12,8 +12,9 @@ const ranges_per_list = 512
 const max_rounds = 4
 
 pub type Bound {
-  final_load: Int,       // The sum of all the phases' loads, once every item is placed.
-  spare_slots: Int,      // How many slots will be left then.
+  final_load: Int,  // The sum of all the phases' loads, once every item is placed.
+  spare_slots: Int,  // How many slots will be left then.
+  units: List<Int>,  // For each depth, what divides all the undecided loads, or 0 if they're all 0.
   reaches: List<Reach>,  // One for each phase.
 }
 
@@ -21,9 +22,14 @@ pub type Bound {
 pub fn Bound.new(start: Tally, items: [Item]) -> Bound {
   list_count = (items.size + 1) * (min(items.size, start.room.sum()) / start.phase_count + 1)
   max_ranges = (ranges_per_phase / list_count).clamp(1, ranges_per_list)
+
+  var units = List.filled(items.size + 1, 0)
+  for depth in reverse 0..items.size { units[depth] = units[depth + 1].gcd(items[depth].unit()) }
+
   Bound {
     final_load: start.loads.sum() + items.sum(item => item.load()),
     spare_slots: start.room.sum() - items.sum(item => item.span()),
+    units,
     reaches: List.filled_by(
       start.phase_count,
       phase => Reach.new(items, phase, start.room[phase], max_ranges),
@@ -38,13 +44,9 @@ pub fn Bound.new(start: Tally, items: [Item]) -> Bound {
 pub fn Bound.allows(self, depth: Int, tally: Tally, gap: Int) -> Bool {
   if gap < 0 { return false }
 
-  // A phase is furthest from the mean when all the others are a whole gap away from it.
   phase_count = tally.phase_count
-  spread = (phase_count - 1) * gap
-  var finals = [Range {
-    low: (@final_load - spread).ceil_div(phase_count),
-    high: (@final_load + spread).floor_div(phase_count),
-  }; 3]
+  var finals = [Range { low: 0, high: 0 }; 3]
+  for phase in 0..phase_count { finals[phase] = @near_mean(depth, tally, phase, gap) }
 
   for round in 0..max_rounds {
     var has_changed = false
@@ -63,6 +65,24 @@ pub fn Bound.allows(self, depth: Int, tally: Tally, gap: Int) -> Bool {
   }
 
   true
+}
+
+// Returns a phase's range, given how far it can end above or below each other phase. That's `gap`
+// at most, and may be less, since their difference can only change by whole units.
+fn Bound.near_mean(self, depth: Int, tally: Tally, phase: Int, gap: Int) -> Range {
+  unit = max(@units[depth], 1)
+  var most_above = 0, most_below = 0
+  for other in 0..tally.phase_count {
+    if other == phase { continue }
+    lead = tally.loads[phase] - tally.loads[other]
+    most_above += gap - (gap - lead).floor_mod(unit)
+    most_below += gap - (gap + lead).floor_mod(unit)
+  }
+
+  Range {
+    low: (@final_load - most_below).ceil_div(tally.phase_count),
+    high: (@final_load + most_above).floor_div(tally.phase_count),
+  }
 }
 
 // Narrows one phase's range: it's within `gap` of each other phase, and takes what they don't.

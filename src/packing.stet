@@ -16,6 +16,7 @@ pub type Packer {
   // For some counts of each shape, the first slot from which they're known not to fit. It makes the
   // time polynomial for a given set of shapes, and stays true from one call to the next.
   dead_ends: Map<List<Int>, Int>,
+  known_to_fit: Set<List<Int>>,
 }
 
 // What the rest of the row offers one shape. The first two lists are indexed by slot, and have an
@@ -29,7 +30,7 @@ data Outlook {
 
 pub fn Packer.new(slot_count: Int, take shapes: List<Shape>) -> Packer {
   outlooks = shapes.map(shape => outlook_for(shape, shapes))
-  Packer { shapes, slot_count, outlooks, dead_ends: Map() }
+  Packer { shapes, slot_count, outlooks, dead_ends: Map(), known_to_fit: Set() }
 }
 
 fn outlook_for(shape: Shape, shapes: [Shape]) -> Outlook {
@@ -63,6 +64,14 @@ fn always_covers(shape: Shape, span: Int, next_start: [Int?]) -> Bool {
 pub fn Packer.pack(edit self, counts: [Int]) -> List<Piece>? {
   var left = copy counts, pieces = List<Piece>()
   if @pack_from(0, edit left, edit pieces) { pieces } else { none }
+}
+
+// Says whether `pack` would succeed, and is quicker for counts that it has seen.
+pub fn Packer.fits(edit self, counts: [Int]) -> Bool {
+  if @known_to_fit.has(counts) { return true }
+  if @pack(counts) is none { return false }
+  @known_to_fit.add(counts)
+  true
 }
 
 // Adds the pieces that are `left`, at or after the slot `from`. If they don't fit, it returns false

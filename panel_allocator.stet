@@ -30,12 +30,15 @@ pub type PhaseTotal = totals.PhaseTotal
 // The most that a job's loads may add up to. It leaves room to add several totals in an Int.
 pub const max_total_load = 1_000_000_000_000_000_000
 
+pub type StepCount = Int where 0 <= it
+
 pub data Job { panel: Panel, installed: List<Placement> = [], new: List<Breaker> }
 
 pub data Allocation {
   placements: List<Placement>,  // The installed breakers and then the new ones, in the job's order.
   totals: List<PhaseTotal>,
-  gap: Int,  // The heaviest phase's total less the lightest's.
+  gap: Int,          // The heaviest phase's total less the lightest's.
+  is_optimal: Bool,  // This is false only if `max_steps` ran out, so a smaller gap may exist.
 }
 
 pub Job is Json
@@ -61,8 +64,13 @@ pub Problem is Shown {
 }
 
 // Places all of the job's new breakers, with the smallest gap that any valid layout has.
-pub fn allocate(job: Job) -> Allocation fails Problem {
+//
+// That usually takes milliseconds, but the problem is NP-hard, and a rare job takes far longer.
+// With `max_steps`, the search for a smaller gap stops there. It never affects whether the breakers
+// fit.
+pub fn allocate(job: Job, max_steps: StepCount? = none) -> Allocation fails Problem {
   claim if succeeds { is_valid(result, job) }
+  claim if succeeds and max_steps is none { result.is_optimal }
 
   if total_load(job) > max_total_load { fail :too_much_load }
   installed = install(job)
@@ -78,10 +86,9 @@ pub fn allocate(job: Job) -> Allocation fails Problem {
   var packer = Packer.new(space.slots.size, shapes)
   _ = space.arrange(edit packer, job.new, items.map(item => item.shape)) else fail :no_room
 
-  plan = balance.best_plan(Tally.new(installed, space), items, packer)
-    else panic("breakers that fit have a plan")
+  (plan, is_optimal) = balance.best_plan(Tally.new(installed, space), items, packer, max_steps)
   tops = space.arrange(edit packer, job.new, plan.shapes) else panic("a plan fits")
-  finish(job, installed, tops)
+  finish(job, installed, tops, is_optimal)
 }
 
 fn total_load(job: Job) -> i128 {
@@ -103,9 +110,9 @@ fn install(job: Job) -> Layout fails Problem {
 }
 
 // The search only proposes slots. They go through `place`, so a bug there can't break a rule.
-fn finish(job: Job, take layout: Layout, tops: [FreeSlot]) -> Allocation {
+fn finish(job: Job, take layout: Layout, tops: [FreeSlot], is_optimal: Bool) -> Allocation {
   proved require layout.panel == job.panel and layout.placements == job.installed
-  claim is_valid(result, job)
+  claim is_valid(result, job) and result.is_optimal == is_optimal
 
   for index, breaker in job.new {
     layout.place(Placement { breaker, column: tops[index].column, row: tops[index].row }) catch _ {
@@ -114,7 +121,12 @@ fn finish(job: Job, take layout: Layout, tops: [FreeSlot]) -> Allocation {
   }
 
   by_phase = totals.of(layout)
-  Allocation { placements: layout.placements, totals: by_phase, gap: totals.gap(by_phase) }
+  Allocation {
+    placements: layout.placements,
+    totals: by_phase,
+    gap: totals.gap(by_phase),
+    is_optimal,
+  }
 }
 
 // What's promised of every allocation, apart from how well it's balanced.

@@ -125,3 +125,25 @@ test "refills a panel to its last slot, at least as evenly as it was" (seed: u64
   expect model.totals_if_valid(job.panel, allocation.placements) == loads(allocation)
   expect model.spread(known_totals) is some(known_gap) and allocation.gap <= known_gap
 }
+
+test "a limit on steps never costs a fit, and is admitted if it costs balance" (seed: u64) {
+  (job, _) = jobs.job_that_fits(seed, 24)
+  smallest_gap = allocate(job).gap
+  for max_steps in [0, 5, 50, 2001] {
+    allocation = allocate(job, max_steps)
+    expect model.totals_if_valid(job.panel, allocation.placements) == loads(allocation)
+    expect if allocation.is_optimal {
+      allocation.gap == smallest_gap
+    } else {
+      allocation.gap >= smallest_gap
+    }
+  }
+}
+
+test "a limit on steps ends a search that would take minutes" {
+  // These loads are all nearly equal, but the phases can't have equally many of them.
+  var new = List.filled_by(73, i => single(1400 + i * 37 % 101))
+  new.append(List.filled_by(11, i => tandem(1400 + i * 17 % 101, 1400 + i * 53 % 101)))
+  allocation = allocate(Job { panel: panel_of(3, "{"abc".repeat(14)} ".repeat(2)), new }, 10_000)
+  expect not allocation.is_optimal and allocation.placements.size == 84
+}

@@ -30,14 +30,27 @@ type Search {
 // All that the rest of a search depends on.
 data State { depth: Int, loads: ByPhase, room: ByPhase, demand: List<Int> }
 
-// Returns the best plan, or none if the items don't fit.
-pub fn best_plan(start: Tally, items: [Item], packer: Packer) -> Plan? {
+// Returns the best plan that it finds within `max_steps`, and whether it has shown that none is
+// better. The items have to fit.
+pub fn best_plan(start: Tally, items: [Item], packer: Packer, max_steps: Int?) -> (Plan, Bool) {
+  claim if max_steps is none { result.1 }
+
   var searches = Order.all.map(order => Search.new(start, items, order, packer.shapes.size))
-  var progress = Progress { packer }, turn_steps = first_turn_steps
+  var progress = Progress { packer }, turn_steps = first_turn_steps, steps_used = 0
   loop {
     for edit search in searches {
-      progress.steps_left = turn_steps
-      if search.decide(0, start, edit progress) { return progress.best }
+      steps = if max_steps is some(limit) {
+        min(turn_steps, limit - steps_used)
+      } else {
+        turn_steps
+      }
+
+      progress.steps_left = steps
+      is_finished = search.decide(0, start, edit progress)
+      steps_used += steps
+      if is_finished or steps_used == max_steps {
+        return (progress.best else panic("items that fit have a plan"), is_finished)
+      }
     }
 
     turn_steps *= 2
@@ -73,8 +86,12 @@ fn Search.decide(edit self, depth: Int, tally: Tally, edit progress: Progress) -
 
   state = @state(depth, tally)
   if @finished.has(state) { return true }
-  if progress.steps_left == 0 { return false }
-  progress.steps_left -= 1
+
+  // The first plan is free, so that running out of steps never looks like running out of room.
+  if progress.best is not none {
+    if progress.steps_left == 0 { return false }
+    progress.steps_left -= 1
+  }
 
   item = copy @items[depth]
   for choice in item.choices.sorted_by(choice => tally.with_effect(choice.effect).unevenness()) {

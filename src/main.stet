@@ -3,14 +3,15 @@ import cli
 import io
 import json
 import system
-import /panel_allocator { Job, Problem }
+import /panel_allocator { Job, Problem, StepCount }
 
 // Places new breakers in a panel so that its phases are balanced.
 data Options {
-  file: cli.FileOrDash,  // the job, as JSON, or - for standard input
+  file: cli.FileOrDash,   // the job, as JSON, or - for standard input
+  max_steps: StepCount?,  // stop looking for a smaller gap after N steps
 }
 
-Options is cli.Cli { file as "FILE" }
+Options is cli.Cli { file as "FILE", max_steps as "--max-steps N" }
 
 const wont_fit: u8 = 1
 const bad_input: u8 = 2
@@ -35,7 +36,9 @@ fn report(code: u8, message: Str) -> u8 {
 fn main() -> u8 {
   options = cli.read<Options>("panel-allocator") catch e { return cli.report(e) }
   job = read_job(options.file) catch e { return report(bad_input, "{e}") }
-  allocation = panel_allocator.allocate(job) catch e { return report(exit_code(e), e.text()) }
+  allocation = panel_allocator.allocate(job, options.max_steps) catch e {
+    return report(exit_code(e), e.text())
+  }
 
   output = json.pretty(json.encode(allocation)) + "\n"
   io.with_stdout(add => add(output)) catch e { return report(output_lost, "output was lost: {e}") }

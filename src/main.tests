@@ -34,11 +34,28 @@ test "prints placements and totals, for a file or for standard input" with scena
     + `{"breaker":{"name":"Hall","loads":{"single":500}},"column":2,"row":1},`
     + `{"breaker":{"name":"Dryer","loads":{"multipole":[2600,2400]}},"column":1,"row":1},`
     + `{"breaker":{"name":"Bedrooms","loads":{"tandem":[300,200]}},"column":2,"row":2}],`
-    + `"totals":[{"phase":"A","load":3100},{"phase":"B","load":2900}],"gap":200}`
+    + `"totals":[{"phase":"A","load":3100},{"phase":"B","load":2900}],"gap":200,"is_optimal":true}`
   with_tool(() => {
     write_file("job.json", job)
     expect run_command("job.json") == CommandResult { stdout: json.pretty(expected) + "\n" }
     expect run_command("-", input: job) == run_command("job.json")
+  })
+}
+
+test "says when --max-steps cut the search short" with scenarios {
+  loads = [300, 300, 200, 200, 200].map(load => `{"name": "", "loads": {"single": ` + "{load}}}")
+  column = `[{"phase": "A"}, {"phase": "B"}]`
+  input = `{"panel": {"phase_count": 2, "columns": [`
+    + [column; 4].join(",")
+    + `]}, "new": [`
+    + loads.join(",")
+    + "]}"
+  with_tool(() => {
+    expect run_command("- --max-steps 0", input: input).stdout
+      .ends_with("200,\n  \"is_optimal\": false\n}\n")
+    expect run_command("- --max-steps 99", input: input).stdout
+      .ends_with(" 0,\n  \"is_optimal\": true\n}\n")
+    expect run_command("- --max-steps -1", input: input).exit_code == 2
   })
 }
 

@@ -84,11 +84,14 @@ pub fn allocate(job: Job, max_steps: StepCount? = none) -> Allocation fails Prob
 
   // Whether the breakers fit is settled first, and without regard to loads.
   var packer = Packer.new(space.slots.size, shapes)
-  _ = space.arrange(edit packer, job.new, items.map(item => item.shape)) else fail :no_room
+  any_fit = space.arrange(edit packer, job.new, items.map(item => item.shape)) else fail :no_room
+  first = build(job, installed, any_fit)
 
-  (plan, is_optimal) = balance.best_plan(Tally.new(installed, space), items, packer, max_steps)
-  tops = space.arrange(edit packer, job.new, plan.shapes) else panic("a plan fits")
-  finish(job, installed, tops, is_optimal)
+  start = Tally.new(installed, space)
+  (best, is_optimal) = balance.improve(first.gap, start, items, edit packer, max_steps)
+  best_shapes = best.shapes else return Allocation { ..first, is_optimal }
+  tops = space.arrange(edit packer, job.new, best_shapes) else panic("the best shapes fit")
+  Allocation { ..build(job, installed, tops), is_optimal }
 }
 
 fn total_load(job: Job) -> i128 {
@@ -110,9 +113,9 @@ fn install(job: Job) -> Layout fails Problem {
 }
 
 // The search only proposes slots. They go through `place`, so a bug there can't break a rule.
-fn finish(job: Job, take layout: Layout, tops: [FreeSlot], is_optimal: Bool) -> Allocation {
+fn build(job: Job, take layout: Layout, tops: [FreeSlot]) -> Allocation {
   proved require layout.panel == job.panel and layout.placements == job.installed
-  claim is_valid(result, job) and result.is_optimal == is_optimal
+  claim is_valid(result, job)
 
   for index, breaker in job.new {
     layout.place(Placement { breaker, column: tops[index].column, row: tops[index].row }) catch _ {
@@ -125,7 +128,7 @@ fn finish(job: Job, take layout: Layout, tops: [FreeSlot], is_optimal: Bool) -> 
     placements: layout.placements,
     totals: by_phase,
     gap: totals.gap(by_phase),
-    is_optimal,
+    is_optimal: false,
   }
 }
 

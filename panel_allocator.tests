@@ -140,7 +140,7 @@ test "a limit on steps never costs a fit, and is admitted if it costs balance" (
   }
 }
 
-test "a limit on steps ends a search that would take minutes" {
+test "a limit on steps ends a long search" {
   // These loads are all nearly equal, but the phases can't have equally many of them.
   var new = List.filled_by(73, i => single(1400 + i * 37 % 101))
   new.append(List.filled_by(11, i => tandem(1400 + i * 17 % 101, 1400 + i * 53 % 101)))

@@ -12,116 +12,137 @@ import ./tally { Tally }
 const first_turn_steps = 2000
 const max_remembered = 1_000_000
 
-// A shape for each new breaker, in the job's order, and the gap that they leave.
-pub data Plan { shapes: List<Int>, gap: Int }
+pub data Best {
+  gap: Int,
+  shapes: List<Int>? = none,  // One for each new breaker, once the starting gap has been beaten.
+}
 
-// What the searches share.
-type Progress { packer: Packer, best: Plan? = none, steps_left: Int = 0 }
+type Budget { steps_left: Int }
+data OutOfSteps {}
+
+fn Budget.spend(edit self) {
+  if @steps_left == 0 { fail OutOfSteps {} }
+  @steps_left -= 1
+}
 
 type Search {
+  start: Tally,
   items: List<Item>,  // In the order that they're decided.
+  singles_from: Int,  // The depth from which only singles are left.
   bound: Bound,
-  shapes: List<Int>,     // For each breaker, its chosen shape, or its item's if it's undecided.
-  demand: List<Int>,     // How many tandems and multipoles have each shape.
-  finished: Set<State>,  // Nothing that follows from these can beat the best plan.
-  singles_from: Int,     // The depth from which only singles are left.
+  finished: Set<State>,  // Nothing that follows from these can beat the best answer.
+}
+
+// The choices on the way to where a search is, and how much further it may go.
+type Turn {
+  shapes: List<Int>,  // For each breaker, its chosen shape, or its item's if it's undecided.
+  demand: List<Int>,  // How many tandems and multipoles have each shape.
+  budget: Budget,
 }
 
 // All that the rest of a search depends on.
 data State { depth: Int, loads: ByPhase, room: ByPhase, demand: List<Int> }
 
-// Returns the best plan that it finds within `max_steps`, and whether it has shown that none is
-// better. The items have to fit.
-pub fn best_plan(start: Tally, items: [Item], packer: Packer, max_steps: Int?) -> (Plan, Bool) {
+// Looks for the smallest gap below `gap`. Returns the best answer that it finds within `max_steps`,
+// and whether it has shown that none is better.
+pub fn improve(
+  gap: Int,
+  start: Tally,
+  items: [Item],
+  edit packer: Packer,
+  max_steps: Int?,
+) -> (Best, Bool) {
   claim if max_steps is none { result.1 }
 
-  var searches = Order.all.map(order => Search.new(start, items, order, packer.shapes.size))
-  var progress = Progress { packer }, turn_steps = first_turn_steps, steps_used = 0
+  var searches = Order.all.map(order => Search.new(start, order.sort(items)))
+  var best = Best { gap }, turn_steps = first_turn_steps, steps_used = 0
   loop {
     for edit search in searches {
-      steps = if max_steps is some(limit) {
-        min(turn_steps, limit - steps_used)
-      } else {
-        turn_steps
-      }
-
-      progress.steps_left = steps
-      is_finished = search.decide(0, start, edit progress)
+      steps = min(turn_steps, max_steps.map(limit => limit - steps_used) else turn_steps)
+      if search.take_turn(steps, edit packer, edit best) { return (best, true) }
       steps_used += steps
-      if is_finished or steps_used == max_steps {
-        return (progress.best else panic("items that fit have a plan"), is_finished)
-      }
+      if steps_used == max_steps { return (best, false) }
     }
 
     turn_steps *= 2
   }
 }
 
-fn Search.new(start: Tally, items: [Item], order: Order, shape_count: Int) -> Search {
-  var demand = List.filled(shape_count, 0)
-  for item in items {
-    if not item.is_single { demand[item.shape] += 1 }
-  }
-
-  ordered = order.sort(items)
+fn Search.new(start: Tally, items: [Item]) -> Search {
   Search {
-    items: ordered,
-    bound: Bound.new(start, ordered),
-    shapes: items.map(item => item.shape),
-    demand,
+    start,
+    items: copy items,
+    singles_from: (items.find_last_where(item => not item.is_single) else -1) + 1,
+    bound: Bound.new(start, items),
     finished: Set(),
-    singles_from: (ordered.find_last_where(item => not item.is_single) else -1) + 1,
   }
 }
 
-// Tries each choice for the item at `depth`, and for all that follow it. Returns false if the
-// turn's steps ran out first.
+// Returns true if the search finished. Each turn starts from the top, and skips what's finished.
+fn Search.take_turn(edit self, steps: Int, edit packer: Packer, edit best: Best) -> Bool {
+  var turn = Turn.new(@items, packer.shapes.size, steps)
+  @decide(0, @start, edit turn, edit packer, edit best) catch OutOfSteps {} { return false }
+  true
+}
+
+// Tries each choice for the item at `depth`, and for all that follow it.
 // allow(may-not-terminate): each call decides one more item.
-fn Search.decide(edit self, depth: Int, tally: Tally, edit progress: Progress) -> Bool {
+fn Search.decide(
+  edit self,
+  depth: Int,
+  tally: Tally,
+  edit turn: Turn,
+  edit packer: Packer,
+  edit best: Best,
+) fails OutOfSteps {
   if depth == @items.size {
-    if progress.best is some(best) and best.gap <= tally.gap() { return true }
-    progress.best = Plan { shapes: @shapes, gap: tally.gap() }
-    return true
+    if tally.gap() < best.gap { best = Best { gap: tally.gap(), shapes: turn.shapes } }
+    return
   }
 
-  state = @state(depth, tally)
-  if @finished.has(state) { return true }
-
-  // The first plan is free, so that running out of steps never looks like running out of room.
-  if progress.best is not none {
-    if progress.steps_left == 0 { return false }
-    progress.steps_left -= 1
-  }
+  state = @state(depth, tally, turn.demand)
+  if @finished.has(state) { return }
+  turn.budget.spend()
 
   item = copy @items[depth]
   for choice in item.choices.sorted_by(choice => tally.with_effect(choice.effect).unevenness()) {
     next = tally.with_effect(choice.effect)
     if next.room.any(room => room < 0) { continue }
-    if progress.best is some(best) and not @bound.allows(depth + 1, next, best.gap - 1) { continue }
+    if not @bound.allows(depth + 1, next, best.gap - 1) { continue }
 
-    @set_shape(item, choice.shape)
-    fits = item.is_single or progress.packer.fits(@demand)
-    is_finished = not fits or @decide(depth + 1, next, edit progress)
-    @set_shape(item, item.shape)
-    if not is_finished { return false }
+    turn.set_shape(item, choice.shape)
+    if item.is_single or packer.fits(turn.demand, () => turn.budget.spend()) {
+      @decide(depth + 1, next, edit turn, edit packer, edit best)
+    }
+
+    turn.set_shape(item, item.shape)
   }
 
   if @finished.size == max_remembered { @finished.clear() }
   @finished.add(state)
-  true
 }
 
 // Leaves out what no longer matters, so that more paths lead to the same state.
-fn Search.state(self, depth: Int, tally: Tally) -> State {
+fn Search.state(self, depth: Int, tally: Tally, demand: [Int]) -> State {
   State {
     depth,
     loads: tally.loads,
     room: arrays.map(tally.room, room => min(room, @items.size - depth)),
-    demand: if depth < @singles_from { @demand } else { [] },
+    demand: if depth < @singles_from { copy demand } else { [] },
   }
 }
 
-fn Search.set_shape(edit self, item: Item, shape: Int) {
+fn Turn.new(items: [Item], shape_count: Int, steps: Int) -> Turn {
+  var shapes = List.filled(items.size, 0), demand = List.filled(shape_count, 0)
+  for item in items {
+    shapes[item.index] = item.shape
+    if not item.is_single { demand[item.shape] += 1 }
+  }
+
+  Turn { shapes, demand, budget: Budget { steps_left: steps } }
+}
+
+fn Turn.set_shape(edit self, item: Item, shape: Int) {
   if not item.is_single {
     @demand[@shapes[item.index]] -= 1
     @demand[shape] += 1

@@ -15,13 +15,9 @@ test "each order finds the smallest gap, however often it's interrupted" (seed: 
   smallest_gap = model.smallest_gap_by_slots(job) else return
 
   for order in Order.all {
-    var search = Search.new(start, items, order, shapes.size), turn_steps = 0
-    var progress = Progress { packer: Packer.new(space.slots.size, shapes) }
-    while not search.decide(0, start, edit progress) {
-      turn_steps += 1
-      progress.steps_left = turn_steps
-    }
-
-    expect progress.best?.gap == smallest_gap
+    var search = Search.new(start, order.sort(items)), packer = Packer.new(space.slots.size, shapes)
+    var best = Best { gap: 1_000_000 }, steps = 0
+    while not search.take_turn(steps, edit packer, edit best) { steps += 1 }
+    expect best.shapes.map(_ => best.gap) == smallest_gap
   }
 }

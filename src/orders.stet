@@ -7,8 +7,7 @@ pub type Order = hardest_first | least_round_first
 pub fn Order.sort(self, items: [Item]) -> List<Item> {
   hardest_first = items.sorted_by(item => (item.is_single, -item.load()))
   match self {
-    // Small singles come last, where they can even out whatever the others left. Singles never
-    // block anything from there, so this order reaches its first plan without backtracking.
+    // Small singles come last, where they can even out whatever the others left.
     :hardest_first => hardest_first
     :least_round_first => by_roundness(hardest_first)
   }

@@ -63,13 +63,15 @@ fn always_covers(shape: Shape, span: Int, next_start: [Int?]) -> Bool {
 // Places `counts[i]` pieces of each shape i, or returns none if that's impossible.
 pub fn Packer.pack(edit self, counts: [Int]) -> List<Piece>? {
   var left = copy counts, pieces = List<Piece>()
-  if @pack_from(0, edit left, edit pieces) { pieces } else { none }
+  if @pack_from(0, edit left, edit pieces, () => {}) { pieces } else { none }
 }
 
-// Says whether `pack` would succeed, and is quicker for counts that it has seen.
-pub fn Packer.fits(edit self, counts: [Int]) -> Bool {
+// Says whether `pack` would succeed, and is quicker for counts that it has seen. It calls
+// `on_step` as it works, which can stop it by failing.
+pub fn Packer.fits<E>(edit self, counts: [Int], on_step: fn() fails E) -> Bool {
   if @known_to_fit.has(counts) { return true }
-  if @pack(counts) is none { return false }
+  var left = copy counts, pieces = List<Piece>()
+  if not @pack_from(0, edit left, edit pieces, on_step) { return false }
   @known_to_fit.add(counts)
   true
 }
@@ -77,15 +79,25 @@ pub fn Packer.fits(edit self, counts: [Int]) -> Bool {
 // Adds the pieces that are `left`, at or after the slot `from`. If they don't fit, it returns false
 // and leaves both lists as they were.
 // allow(may-not-terminate): each call places one of the pieces that are left.
-fn Packer.pack_from(edit self, from: Int, edit left: List<Int>, edit pieces: List<Piece>) -> Bool {
+fn Packer.pack_from<E>(
+  edit self,
+  from: Int,
+  edit left: List<Int>,
+  edit pieces: List<Piece>,
+  on_step: fn() fails E,
+) -> Bool {
   if left.all(count => count == 0) { return true }
   if not @may_fit(from, left) { return false }
   if @dead_ends.get(left) is some(dead_end) and dead_end <= from { return false }
+  on_step()
 
   for piece in @first_pieces(from, left) {
     left[piece.shape] -= 1
     pieces.push(piece)
-    if @pack_from(piece.start + @shapes[piece.shape].span, edit left, edit pieces) { return true }
+    if @pack_from(piece.start + @shapes[piece.shape].span, edit left, edit pieces, on_step) {
+      return true
+    }
+
     _ = pieces.pop()
     left[piece.shape] += 1
   }

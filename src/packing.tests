@@ -41,7 +41,7 @@ test "packs whatever can be packed, whatever it was asked before" (seed: u64) {
     counts = shapes.map(_ => rng.below(4))
     packed = packer.pack(counts)
     expect (packed is not none) == fits_somehow(shapes, 0, counts)
-    expect packer.fits(counts) == (packed is not none)
+    expect packer.fits(counts, () => {}) == (packed is not none)
 
     pieces = packed else continue
     expect List.filled_by(3, shape => pieces.count(piece => piece.shape == shape)) == counts

@@ -86,3 +86,17 @@ spec fn load_on(phase: Phase, panel: Panel, placed: Placement) -> Int {
       range_list(0, poles.size).sum(i => if slots[i].phase == phase { poles[i] } else { 0 })
   }
 }
+
+// Wherever a breaker sits, the panel's phases carry all of its load between them, and no more. If
+// some went missing, an overloaded panel could look balanced.
+pub proof fn no_load_is_lost(panel: Panel, placed: Placement) {
+  require panel.can_hold(placed.breaker.loads, placed.column, placed.row)
+
+  spec on_c = if panel.phase_count == 3 { load_on(:c, panel, placed) } else { 0 }
+  claim load_on(:a, panel, placed) + load_on(:b, panel, placed) + on_c
+    == match placed.breaker.loads {
+      :single(load) => load
+      :tandem(first, second) => first + second
+      :multipole(poles) => poles.sum()
+    }
+}

@@ -1,3 +1,4 @@
+import random
 import ./src/jobs
 import ./src/model
 import ./src/samples { at, multipole, panel_of, single, tandem }
@@ -116,6 +117,23 @@ test "agrees with trying every breaker in every slot" (seed: u64) {
 test "agrees with the slot-by-slot model on larger jobs" (seed: u64) {
   job = jobs.any_job(seed, 20, 7)
   expect_answer(job, model.smallest_gap_by_slots(job))
+}
+
+// These have too many different sums for the bound to list, and seldom balance exactly.
+test "agrees with trying every split of 14 large loads between two phases" (seed: u64) {
+  var rng = random.new(seed)
+  sizes = List.filled_by(14, _ => rng.below(1_000_000_000))
+  room = rng.between(7, 9)
+
+  var splits: List<(Int, Int)> = [(0, 0)]  // How many are on A, and how far it leads B.
+  for size in sizes {
+    splits = splits.map(((on_a, lead)) => (on_a + 1, lead + size))
+      + splits.map(((on_a, lead)) => (on_a, lead - size))
+  }
+
+  splits.retain(((on_a, _)) => on_a <= room and 14 - on_a <= room)
+  job = Job { panel: panel_of(2, "AB".repeat(room)), new: sizes.map(size => single(size)) }
+  expect_answer(job, splits.map(((_, lead)) => lead.abs()).min())
 }
 
 test "refills a panel to its last slot, at least as evenly as it was" (seed: u64) {

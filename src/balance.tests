@@ -1,3 +1,4 @@
+import /panel_allocator { max_total_load }
 import ./jobs
 import ./layout { Layout }
 import ./model
@@ -16,7 +17,7 @@ test "each order finds the smallest gap, however often it's interrupted" (seed: 
 
   for order in Order.all {
     var search = Search.new(start, order.sort(items)), packer = Packer.new(space.slots.size, shapes)
-    var best = Best { gap: 1_000_000 }, steps = 0
+    var best = Best { gap: max_total_load }, steps = 0
     while not search.take_turn(steps, edit packer, edit best) { steps += 1 }
     expect best.shapes.map(_ => best.gap) == smallest_gap
   }

@@ -15,6 +15,7 @@ const load_styles: List<LoadStyle> = [
   LoadStyle { unit: 1, low: 100, high: 5000 },
   LoadStyle { unit: 100, low: 1, high: 30 },
   LoadStyle { unit: 180, low: 1, high: 10, odd_chance: 0.1 },
+  LoadStyle { unit: 5_000_000_000_000_000, low: 0, high: 4 },  // These add up to near the limit.
 ]
 
 fn LoadStyle.draw(self, edit rng: random.Rng) -> Load {

@@ -20,3 +20,8 @@
 ## Other rules
 - A phase with no load, or with no slots, counts as the lightest, at 0.
 - Names are only labels. They may repeat, and they never affect where a breaker goes.
+- When layouts tie, any of them may be chosen, but the same job always gets the same one.
+- Rule 5 is only relaxed if the caller limits the search's steps, and the answer then says so.
+- A job whose loads add up to more than 10^18 is refused, so that no total can overflow.
+- A breaker with more poles than the panel has phases is reported as not fitting.
+- The command refuses a JSON field that it doesn't know, since it may be a misspelling.

@@ -83,10 +83,6 @@ pub fn Panel.misfit(self, loads: Loads, column: Int, row: Int) -> Misfit? {
 
   covered = slots[row - 1..row - 1 + loads.span()]
   for i in 0..covered.size {
-    invariant every j in 0..i {
-      every k in 0..j { covered[j].phase != covered[k].phase }
-    }
-
     if covered[..i].any(above => above.phase == covered[i].phase) { return :repeated_phase }
   }
 

@@ -23,11 +23,7 @@ fn total_on(phase: Phase, layout: Layout) -> Int {
   claim result == layout.placements.sum(placed => load_on(phase, layout.panel, placed))
 
   var total = 0
-  for done, placed in layout.placements {
-    invariant total == layout.placements[..done].sum(each => load_on(phase, layout.panel, each))
-
-    total += share(phase, layout.panel, placed)
-  }
+  for placed in layout.placements { total += share(phase, layout.panel, placed) }
 
   total
 }

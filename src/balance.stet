@@ -1,7 +1,6 @@
 // Finds the choices with the smallest gap, by depth-first searches that skip only what can't beat
 // the best answer so far. There's a search for each Order. They take turns and share that answer,
 // and the first to finish has shown that nothing beats it.
-import arrays
 import ./bound { Bound }
 import ./choices { ByPhase, Item }
 import ./orders { Order }
@@ -124,10 +123,13 @@ fn Search.decide(
 
 // Leaves out what no longer matters, so that more paths lead to the same state.
 fn Search.state(self, depth: Int, tally: Tally, demand: [Int]) -> State {
+  var room = tally.room
+  for edit slots in room { slots = min(slots, @items.size - depth) }
+
   State {
     depth,
     loads: tally.loads,
-    room: arrays.map(tally.room, room => min(room, @items.size - depth)),
+    room,
     demand: if depth < @singles_from { copy demand } else { [] },
   }
 }

@@ -85,7 +85,7 @@ a large or irregular panel from empty with loads that are all nearly equal, and 
 or more.
 
 If someone is waiting for the answer, pass `--max-steps 1000000`, or `max_steps` to `allocate`. A
-million steps take about a second. You get the best layout found by then, and breakers that fit are
+million steps take a second or two. You get the best layout found by then, and breakers that fit are
 still always placed. Memory grows with the square of the number of new breakers, to 600 MB for 2,000.
 
 ## What's checked

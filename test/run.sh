@@ -20,3 +20,9 @@ grep -qF 'fits in no free slot' err
 code=0
 "$PROGRAM" missing.json 2> err || code=$?
 test "$code" = 2
+
+# Standard output is closed, so the allocation is lost.
+code=0
+"$PROGRAM" job.json >&- 2> err || code=$?
+test "$code" = 3
+grep -qF 'output was lost' err

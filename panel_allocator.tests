@@ -165,3 +165,33 @@ test "a limit on steps ends a long search" {
   allocation = allocate(Job { panel: panel_of(3, "{"abc".repeat(14)} ".repeat(2)), new }, 10_000)
   expect not allocation.is_optimal and allocation.placements.size == 84
 }
+
+// Returns where each breaker goes, or else the problem, with no names in either.
+fn outcome(job: Job, max_steps: StepCount?) -> Text {
+  allocation = allocate(job, max_steps) catch problem {
+    return match problem {
+      :bad_installed(index, _, reason) => "bad_installed {index} {reason}"
+      :no_place_for(index, _) => "no_place_for {index}"
+      :too_much_load | :no_room => problem.text()
+    }
+  }
+
+  "{allocation.placements.map(placed => (placed.column, placed.row))} {allocation.is_optimal}"
+}
+
+test "names never affect where a breaker goes" (seed: u64, name: Text) {
+  var rng = random.new(seed)
+  for job in [jobs.any_job(seed, 20, 7), jobs.job_that_fits(seed, 18).0] {
+    var alike = copy job, mixed = copy job
+    for edit placed in alike.installed { placed.breaker.name = name }
+    for edit breaker in alike.new { breaker.name = name }
+
+    // Some of these repeat, and they're in no order.
+    for edit placed in mixed.installed { placed.breaker.name = name.repeat(rng.below(3)) }
+    for edit breaker in mixed.new { breaker.name = "{rng.below(9)}{name}".repeat(rng.below(3)) }
+
+    max_steps: StepCount? = if rng.chance(0.5) { none } else { rng.below(20) }
+    expect outcome(alike, max_steps) == outcome(job, max_steps)
+    expect outcome(mixed, max_steps) == outcome(job, max_steps)
+  }
+}

@@ -7,9 +7,8 @@ import ./orders { Order }
 import ./packing { Packer }
 import ./tally { Tally }
 
-// These only affect speed and memory.
-const first_turn_steps = 2000
-const max_remembered = 1_000_000
+// These only affect speed and memory. Tests shrink them, so that a small job runs like a long one.
+pub data Tuning { first_turn_steps: Int = 2000, max_remembered: Int = 1_000_000 }
 
 pub data Best {
   gap: Int,
@@ -30,6 +29,7 @@ type Search {
   singles_from: Int,  // The depth from which only singles are left.
   bound: Bound,
   finished: Set<State>,  // Nothing that follows from these can beat the best answer.
+  max_remembered: Int,
 }
 
 // The choices on the way to where a search is, and how much further it may go.
@@ -50,11 +50,12 @@ pub fn improve(
   items: [Item],
   edit packer: Packer,
   max_steps: Int?,
+  tuning: Tuning = Tuning {},
 ) -> (Best, Bool) {
   claim if max_steps is none { result.1 }
 
-  var searches = Order.all.map(order => Search.new(start, order.sort(items)))
-  var best = Best { gap }, turn_steps = first_turn_steps, steps_used = 0
+  var searches = Order.all.map(order => Search.new(start, order.sort(items), tuning))
+  var best = Best { gap }, turn_steps = tuning.first_turn_steps, steps_used = 0
   loop {
     for edit search in searches {
       steps = min(turn_steps, max_steps.map(limit => limit - steps_used) else turn_steps)
@@ -67,13 +68,14 @@ pub fn improve(
   }
 }
 
-fn Search.new(start: Tally, items: [Item]) -> Search {
+fn Search.new(start: Tally, items: [Item], tuning: Tuning) -> Search {
   Search {
     start,
     items: copy items,
     singles_from: (items.find_last_where(item => not item.is_single) else -1) + 1,
     bound: Bound.new(start, items),
     finished: Set(),
+    max_remembered: tuning.max_remembered,
   }
 }
 
@@ -117,7 +119,7 @@ fn Search.decide(
     turn.set_shape(item, item.shape)
   }
 
-  if @finished.size == max_remembered { @finished.clear() }
+  if @finished.size == @max_remembered { @finished.clear() }
   @finished.add(state)
 }
 

@@ -5,7 +5,7 @@ pub module
 import json { Json }
 import ./src/balance
 import ./src/choices
-import ./src/layout { Layout, share_a_slot }
+import ./src/layout { Layout, keeps_rules }
 import ./src/packing { Packer, Shape }
 import ./src/panel
 import ./src/space { FreeSlot, Space }
@@ -71,6 +71,8 @@ pub Problem is Shown {
 pub fn allocate(job: Job, max_steps: StepCount? = none) -> Allocation fails Problem {
   claim if succeeds { is_valid(result, job) }
   claim if succeeds and max_steps is none { result.is_optimal }
+  claim (fails :too_much_load) == (load_of(job) > max_total_load)
+  claim if fails :bad_installed(index, name, _) { is_first_misplaced(job, index, name) }
 
   if total_load(job) > max_total_load { fail :too_much_load }
   installed = install(job)
@@ -95,6 +97,8 @@ pub fn allocate(job: Job, max_steps: StepCount? = none) -> Allocation fails Prob
 }
 
 fn total_load(job: Job) -> i128 {
+  claim result == load_of(job)
+
   job.installed.sum(placed => placed.breaker.loads.total())
     + job.new.sum(breaker => breaker.loads.total())
 }
@@ -102,6 +106,10 @@ fn total_load(job: Job) -> i128 {
 fn install(job: Job) -> Layout fails Problem {
   claim if succeeds {
     result.panel == job.panel and result.placements == job.installed
+  }
+
+  claim if fails {
+    fails :bad_installed(index, name, _) and is_first_misplaced(job, index, name)
   }
 
   var layout = Layout.new(job.panel)
@@ -134,16 +142,28 @@ fn build(job: Job, take layout: Layout, tops: [FreeSlot]) -> Allocation {
 
 // What's promised of every allocation, apart from how well it's balanced.
 pub spec fn is_valid(allocation: Allocation, job: Job) -> Bool {
-  all = allocation.placements
+  is_layout(allocation.placements, job)
+    and totals.are_totals(allocation.totals, job.panel, allocation.placements)
+    and totals.is_gap(allocation.gap, allocation.totals)
+}
+
+// The installed breakers where they were, and then each new one somewhere that the rules allow.
+pub spec fn is_layout(all: [Placement], job: Job) -> Bool {
   all.size == job.installed.size + job.new.size
     and all[..job.installed.size] == job.installed
     and (every i, breaker in job.new { all[job.installed.size + i].breaker == breaker })
-    and (every placed in all {
-      job.panel.can_hold(placed.breaker.loads, placed.column, placed.row)
-    })
-    and (every i in 0..all.size {
-      every j in 0..i { not share_a_slot(all[i], all[j]) }
-    })
-    and totals.are_totals(allocation.totals, job.panel, all)
-    and totals.is_gap(allocation.gap, allocation.totals)
+    and keeps_rules(job.panel, all)
+}
+
+// The installed breakers keep the rules up to this one, which breaks them.
+pub spec fn is_first_misplaced(job: Job, index: Int, name: Str) -> Bool {
+  0 <= index < job.installed.size
+    and name == job.installed[index].breaker.name
+    and keeps_rules(job.panel, job.installed[..index])
+    and not keeps_rules(job.panel, job.installed[..index + 1])
+}
+
+pub spec fn load_of(job: Job) -> Int {
+  job.installed.sum(placed => placed.breaker.loads.exact_total())
+    + job.new.sum(breaker => breaker.loads.exact_total())
 }

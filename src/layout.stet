@@ -38,6 +38,16 @@ fn overlap(one: Placement, other: Placement) -> Bool {
     and other.row < one.row + one.breaker.loads.span()
 }
 
+// Each breaker is somewhere that can hold it, and no slot holds two.
+pub spec fn keeps_rules(panel: Panel, all: [Placement]) -> Bool {
+  (every placed in all {
+    panel.can_hold(placed.breaker.loads, placed.column, placed.row)
+  })
+    and every i in 0..all.size {
+      every j in 0..i { not share_a_slot(all[i], all[j]) }
+    }
+}
+
 // Two runs of slots meet just when one of them covers the other's top slot.
 pub spec fn share_a_slot(one: Placement, other: Placement) -> Bool {
   covers(one, other.column, other.row) or covers(other, one.column, one.row)

@@ -52,6 +52,8 @@ pub fn Loads.span(self) -> Int {
 }
 
 pub fn Loads.total(self) -> i128 {
+  claim result == @exact_total()
+
   match self {
     :single(load) => load
     :tandem(first, second) => i128(first) + second
@@ -99,5 +101,13 @@ pub spec fn Panel.can_hold(self, loads: Loads, column: Int, row: Int) -> Bool {
     :multipole(poles) => poles.size <= from_top.size and every j in 0..poles.size {
       every k in 0..j { from_top[j].phase != from_top[k].phase }
     }
+  }
+}
+
+pub spec fn Loads.exact_total(self) -> Int {
+  match self {
+    :single(load) => load
+    :tandem(first, second) => first + second
+    :multipole(poles) => poles.sum()
   }
 }

@@ -1,7 +1,7 @@
 // Turns each new breaker into the few choices that matter for balance. Slots on the same phases
 // are interchangeable, so a choice names phases, and the packer picks the slots.
-import ./packing { Shape }
-import ./panel { Breaker }
+import ./packing { Shape, are_shapes }
+import ./panel { Breaker, Loads }
 import ./space { Space }
 
 // A number for each phase, from A to C.
@@ -32,34 +32,50 @@ pub fn Item.unit(self) -> Int {
 
 // Returns an item for each breaker, and adds the shapes that they name to `shapes`.
 pub fn items_for(breakers: [Breaker], space: Space, edit shapes: List<Shape>) -> List<Item> {
+  proved require are_shapes(shapes, space.slots.size)
+  claim are_shapes(shapes, space.slots.size)
+
   var items = List<Item>()
   for index, breaker in breakers {
-    anywhere = space.shape_for(breaker.loads)
-    loads = breaker.loads.by_slot()
-
-    var starts_by_effect = Map<Effect, List<Bool>>()
-    for start, can_start in anywhere.starts {
-      if not can_start { continue }
-      edit starts = starts_by_effect.get_or_insert_by(
-        effect_at(start, loads, space),
-        () => List.filled(space.slots.size, false),
-      )
-      starts[start] = true
-    }
-
-    var choices = List<Choice>()
-    for effect, starts in starts_by_effect {
-      choices.push(Choice {
-        effect,
-        shape: intern(edit shapes, Shape { span: anywhere.span, starts }),
-      })
-    }
-
-    is_single = breaker.loads is :single(_)
-    items.push(Item { index, is_single, shape: intern(edit shapes, anywhere), choices })
+    items.push(item_for(index, breaker.loads, space, edit shapes))
   }
 
   items
+}
+
+fn item_for(index: Int, loads: Loads, space: Space, edit shapes: List<Shape>) -> Item {
+  proved require are_shapes(shapes, space.slots.size)
+  claim are_shapes(shapes, space.slots.size)
+
+  anywhere = space.shape_for(loads)
+  var choices = List<Choice>()
+  for effect, starts in starts_by_effect(anywhere, loads, space) {
+    choices.push(Choice {
+      effect,
+      shape: intern(edit shapes, Shape { span: anywhere.span, starts }),
+    })
+  }
+
+  Item { index, is_single: loads is :single(_), shape: intern(edit shapes, anywhere), choices }
+}
+
+// Sorts the places where a breaker could go by the effect that it would have there.
+fn starts_by_effect(anywhere: Shape, loads: Loads, space: Space) -> Map<Effect, List<Bool>> {
+  proved require anywhere.is_within(space.slots.size)
+  claim every _, starts in result { are_among(starts, anywhere) }
+
+  by_slot = loads.by_slot()
+  var by_effect = Map<Effect, List<Bool>>()
+  for start, can_start in anywhere.starts {
+    if not can_start { continue }
+    edit starts = by_effect.get_or_insert_by(
+      effect_at(start, by_slot, space),
+      () => List.filled(space.slots.size, false),
+    )
+    starts[start] = true
+  }
+
+  by_effect
 }
 
 fn effect_at(start: Int, loads: [Int], space: Space) -> Effect {
@@ -78,4 +94,9 @@ fn intern(edit shapes: List<Shape>, take shape: Shape) -> Int {
   if shapes.find(shape) is some(index) { return index }
   shapes.push(shape)
   shapes.size - 1
+}
+
+spec fn are_among(starts: [Bool], shape: Shape) -> Bool {
+  starts.size == shape.starts.size
+    and every i, can_start in starts { not can_start or shape.starts[i] }
 }

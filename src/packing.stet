@@ -1,5 +1,6 @@
 // Fits shapes into a row of slots without overlap. It knows nothing of loads or phases, and it's
 // exact: it only gives up when no arrangement exists.
+part proofs/packing
 
 // Something that takes `span` consecutive slots. `starts` says, for each slot of the row, whether
 // it may begin there, and is false wherever it would run off the end.
@@ -10,7 +11,7 @@ pub data Piece { shape: Int, start: Int }
 
 pub type Packer {
   pub readonly shapes: List<Shape>,
-  slot_count: Int,
+  pub readonly slot_count: Int,
   outlooks: List<Outlook>,  // One for each shape.
 
   // For some counts of each shape, the first slot from which they're known not to fit. It makes the
@@ -18,6 +19,11 @@ pub type Packer {
   dead_ends: Map<List<Int>, Int>,
   known_to_fit: Set<List<Int>>,
 }
+  claim are_shapes(@shapes, @slot_count)
+  claim @outlooks.size == @shapes.size
+    and every i, outlook in @outlooks { outlook.describes(@shapes[i], @shapes, @slot_count) }
+
+  claim every counts, from in @dead_ends { not can_pack(@shapes, @slot_count, from, counts) }
 
 // What the rest of the row offers one shape. The first two lists are indexed by slot, and have an
 // entry for the row's end too.
@@ -29,15 +35,33 @@ data Outlook {
 }
 
 pub fn Packer.new(slot_count: Int, take shapes: List<Shape>) -> Packer {
+  proved require are_shapes(shapes, slot_count)
+  claim result.shapes == old shapes and result.slot_count == slot_count
+
   outlooks = shapes.map(shape => outlook_for(shape, shapes))
   Packer { shapes, slot_count, outlooks, dead_ends: Map(), known_to_fit: Set() }
 }
 
 fn outlook_for(shape: Shape, shapes: [Shape]) -> Outlook {
+  proved require are_shapes(shapes, shape.starts.size) and shape.is_within(shape.starts.size)
+  claim result.describes(shape, shapes, shape.starts.size)
+
   slot_count = shape.starts.size
   var next_start = List<Int?>.filled(slot_count + 1, none)
   var capacity = List.filled(slot_count + 1, 0)
   for slot in reverse 0..slot_count {
+    invariant next_start.size == slot_count + 1 and capacity.size == slot_count + 1
+    invariant every from in slot..=slot_count { shape.is_next_start(from, next_start[from]) }
+    invariant capacity[slot_count] == 0 and every i in slot..=slot_count {
+      every j in i..=slot_count {
+        capacity[j] <= capacity[i] and (j > i + shape.span or capacity[i] <= capacity[j] + 1)
+      }
+    }
+
+    invariant every i in slot..slot_count {
+      if shape.starts[i] { capacity[i] > capacity[i + shape.span] }
+    }
+
     can_start = shape.starts[slot]
     next_start[slot] = if can_start { slot } else { next_start[slot + 1] }
     capacity[slot] = if can_start { 1 + capacity[slot + shape.span] } else { capacity[slot + 1] }
@@ -45,6 +69,9 @@ fn outlook_for(shape: Shape, shapes: [Shape]) -> Outlook {
 
   var rivals = List<Int>()
   for index, other in shapes {
+    invariant rivals.all_distinct(rival => rival)
+    invariant every rival in rivals { 0 <= rival < index and shapes[rival].covers(shape) }
+
     if always_covers(other, shape.span, next_start) { rivals.push(index) }
   }
 
@@ -62,6 +89,9 @@ fn always_covers(shape: Shape, span: Int, next_start: [Int?]) -> Bool {
 
 // Places `counts[i]` pieces of each shape i, or returns none if that's impossible.
 pub fn Packer.pack(edit self, counts: [Int]) -> List<Piece>? {
+  require counts.size == @shapes.size
+  claim if result is none { not can_pack(@shapes, @slot_count, 0, counts) }
+
   var left = copy counts, pieces = List<Piece>()
   if @pack_from(0, edit left, edit pieces, () => {}) { pieces } else { none }
 }
@@ -69,6 +99,9 @@ pub fn Packer.pack(edit self, counts: [Int]) -> List<Piece>? {
 // Says whether `pack` would succeed, and is quicker for counts that it has seen. It calls
 // `on_step` as it works, which can stop it by failing.
 pub fn Packer.fits<E>(edit self, counts: [Int], on_step: fn() fails E) -> Bool {
+  require counts.size == @shapes.size
+  claim if succeeds and not result { not can_pack(@shapes, @slot_count, 0, counts) }
+
   if @known_to_fit.has(counts) { return true }
   var left = copy counts, pieces = List<Piece>()
   if not @pack_from(0, edit left, edit pieces, on_step) { return false }
@@ -86,12 +119,22 @@ fn Packer.pack_from<E>(
   edit pieces: List<Piece>,
   on_step: fn() fails E,
 ) -> Bool {
+  proved require left.size == @shapes.size and 0 <= from <= @slot_count
+  claim @shapes == old @shapes and @slot_count == old @slot_count
+  claim if succeeds and not result {
+    left == old left and not can_pack(@shapes, @slot_count, from, left)
+  }
+
   if left.all(count => count == 0) { return true }
   if not @may_fit(from, left) { return false }
   if @dead_ends.get(left) is some(dead_end) and dead_end <= from { return false }
   on_step()
 
-  for piece in @first_pieces(from, left) {
+  firsts = @first_pieces(from, left)
+  for tried, piece in firsts {
+    invariant left == old left and @shapes == old @shapes and @slot_count == old @slot_count
+    invariant every first in firsts[..tried] { not can_follow(@shapes, @slot_count, first, left) }
+
     left[piece.shape] -= 1
     pieces.push(piece)
     if @pack_from(piece.start + @shapes[piece.shape].span, edit left, edit pieces, on_step) {
@@ -108,8 +151,24 @@ fn Packer.pack_from<E>(
 
 // A quick test that everything which fits passes.
 fn Packer.may_fit(self, from: Int, left: [Int]) -> Bool {
+  proved require left.size == @shapes.size and 0 <= from <= @slot_count
+  claim if can_pack(@shapes, @slot_count, from, left) { result }
+
   var slots_needed = 0
-  for shape, count in left { slots_needed += count * @shapes[shape].span }
+  for shape, count in left {
+    invariant slots_needed == slots_for(@shapes, left, shape)
+
+    slots_needed += count * @shapes[shape].span
+  }
+
+  proof spans_add_up(@shapes, @slot_count, from, left)
+  prove every i, outlook in @outlooks {
+    if can_pack(@shapes, @slot_count, from, left) {
+      total_of(outlook.rivals, left) <= outlook.capacity[from]
+    }
+  } by {
+    rivals_share_places(outlook, @shapes[i], @shapes, @slot_count, from, left)
+  }
 
   slots_needed <= @slot_count - from
     and @outlooks.all(outlook => outlook.rivals.sum(rival => left[rival]) <= outlook.capacity[from])
@@ -119,17 +178,69 @@ fn Packer.may_fit(self, from: Int, left: [Int]) -> Bool {
 // moved as early as it can go, or with a later piece moved into the empty slots before that one. So
 // a piece is only tried at its earliest start, and not if another would fit in front of it.
 fn Packer.first_pieces(self, from: Int, left: [Int]) -> List<Piece> {
+  proved require left.size == @shapes.size and 0 <= from <= @slot_count
+  proved require any count in left { count != 0 }
+  claim every piece in result { is_open(@shapes, piece, from, left) }
+  claim if can_pack(@shapes, @slot_count, from, left) {
+    any piece in result { can_follow(@shapes, @slot_count, piece, left) }
+  }
+
   var pieces = List<Piece>(), earliest_end = @slot_count
   for shape, count in left {
+    invariant are_earliest(@shapes, pieces, from, left, shape)
+    invariant pieces.is_empty() or any piece in pieces { end_of(@shapes, piece) == earliest_end }
+    invariant pieces.is_empty() == false or earliest_end == @slot_count
+
     if count > 0 and @outlooks[shape].next_start[from] is some(start) {
       pieces.push(Piece { shape, start })
       earliest_end = min(earliest_end, start + @shapes[shape].span)
     }
   }
 
+  proof an_earliest_piece_will_do(@shapes, @slot_count, pieces, from, left, earliest_end)
   pieces.retain(piece => piece.start < earliest_end)
 
   // The order only affects speed. Waste no slot, and serve the shape with the least room to spare.
   pieces.sort_by(piece => (piece.start, @outlooks[piece.shape].capacity[from] - left[piece.shape]))
   pieces
+}
+
+// Whether the pieces that are `left` have an arrangement from the slot `from` on, which it finds by
+// trying every piece in every place.
+pub spec fn can_pack(shapes: [Shape], slot_count: Int, from: Int, left: [Int]) -> Bool {
+  opaque
+
+  decreases max(slot_count - from, 0)
+
+  (every count in left { count == 0 }) or any shape in 0..shapes.size {
+    any start in from..slot_count {
+      shape < left.size
+        and left[shape] > 0
+        and shapes[shape].allows(start)
+        and can_pack(shapes, slot_count, start + shapes[shape].span, less_one(left, shape))
+    }
+  }
+}
+
+pub spec fn less_one(counts: [Int], shape: Int) -> [Int] {
+  require 0 <= shape < counts.size
+
+  counts.with_item_at(shape, counts[shape] - 1)
+}
+
+pub spec fn Shape.allows(self, start: Int) -> Bool {
+  @span >= 1 and 0 <= start < @starts.size and @starts[start]
+}
+
+pub spec fn Shape.is_within(self, slot_count: Int) -> Bool {
+  @span >= 1 and @starts.size == slot_count and every start in 0..slot_count {
+    if @starts[start] { start + @span <= slot_count }
+  }
+}
+
+// The limits are only those of any list's size.
+pub spec fn are_shapes(shapes: [Shape], slot_count: Int) -> Bool {
+  0 <= slot_count <= 1 << 56
+    and shapes.size <= 1 << 56
+    and every shape in shapes { shape.is_within(slot_count) }
 }

@@ -28,6 +28,8 @@ pub fn Space.new(installed: Layout) -> Space {
 
 // Returns every place where the breaker could go, if it were the only new one.
 pub fn Space.shape_for(self, loads: Loads) -> Shape {
+  claim result.is_within(@slots.size)
+
   Shape {
     span: loads.span(),
     starts: List.filled_by(@slots.size, start => @can_start(loads, start)),

@@ -1,0 +1,243 @@
+// Why none of the packer's shortcuts loses an arrangement.
+part of packing
+
+spec fn Outlook.describes(self, shape: Shape, shapes: [Shape], slot_count: Int) -> Bool {
+  shape.is_within(slot_count)
+    and @next_start.size == slot_count + 1
+    and (every from in 0..=slot_count { shape.is_next_start(from, @next_start[from]) })
+    and shape.has_capacity(@capacity, slot_count)
+    and @rivals.all_distinct(rival => rival)
+    and every rival in @rivals { 0 <= rival < shapes.size and shapes[rival].covers(shape) }
+}
+
+spec fn Shape.is_next_start(self, from: Int, next: Int?) -> Bool {
+  (if next is some(start) { from <= start and @allows(start) })
+    and every slot in from..(next else @starts.size) { not @allows(slot) }
+}
+
+// The capacity never rises along the row, and it falls across each place for the shape.
+spec fn Shape.has_capacity(self, capacity: [Int], slot_count: Int) -> Bool {
+  @is_within(slot_count)
+    and capacity.size == slot_count + 1
+    and (every i in 0..=slot_count {
+      every j in i..=slot_count { 0 <= capacity[j] <= capacity[i] }
+    })
+    and every i in 0..slot_count {
+      if @starts[i] { capacity[i] > capacity[i + @span] }
+    }
+}
+
+// Wherever this shape goes, it covers a place for the other.
+spec fn Shape.covers(self, other: Shape) -> Bool {
+  every slot in 0..@starts.size {
+    if @starts[slot] { other.fits_between(slot, slot + @span) }
+  }
+}
+
+spec fn Shape.fits_between(self, from: Int, end: Int) -> Bool {
+  any start in from..end { @allows(start) and start + @span <= end }
+}
+
+spec fn end_of(shapes: [Shape], piece: Piece) -> Int {
+  if 0 <= piece.shape < shapes.size { piece.start + shapes[piece.shape].span } else { 0 }
+}
+
+// The piece is one of those that are left, in a place that its shape allows.
+spec fn is_open(shapes: [Shape], piece: Piece, from: Int, left: [Int]) -> Bool {
+  0 <= piece.shape < shapes.size == left.size
+    and left[piece.shape] > 0
+    and from <= piece.start
+    and shapes[piece.shape].allows(piece.start)
+}
+
+// The others that are left fit after this piece.
+spec fn can_follow(shapes: [Shape], slot_count: Int, piece: Piece, left: [Int]) -> Bool {
+  0 <= piece.shape < left.size
+    and can_pack(shapes, slot_count, end_of(shapes, piece), less_one(left, piece.shape))
+}
+
+// Returns the first piece of some arrangement.
+spec fn first_of(shapes: [Shape], slot_count: Int, from: Int, left: [Int]) -> Piece {
+  opaque
+
+  require are_shapes(shapes, slot_count), left.size == shapes.size
+  require can_pack(shapes, slot_count, from, left), any count in left { count != 0 }
+  claim is_open(shapes, result, from, left) and can_follow(shapes, slot_count, result, left)
+
+  proof unfold can_pack(shapes, slot_count, from, left)
+
+  for shape in 0..shapes.size {
+    invariant every earlier in 0..shape {
+      every start in from..slot_count { not can_lead(shapes, slot_count, earlier, start, left) }
+    }
+
+    for start in max(from, 0)..slot_count {
+      invariant every earlier in from..start {
+        not can_lead(shapes, slot_count, shape, earlier, left)
+      }
+
+      if can_lead(shapes, slot_count, shape, start, left) { return Piece { shape, start } }
+    }
+  }
+
+  Piece { shape: 0, start: 0 }
+}
+
+spec fn can_lead(shapes: [Shape], slot_count: Int, shape: Int, start: Int, left: [Int]) -> Bool {
+  0 <= shape < shapes.size == left.size
+    and left[shape] > 0
+    and shapes[shape].allows(start)
+    and can_pack(shapes, slot_count, start + shapes[shape].span, less_one(left, shape))
+}
+
+proof fn packs_after(shapes: [Shape], slot_count: Int, piece: Piece, from: Int, left: [Int]) {
+  require are_shapes(shapes, slot_count)
+  require is_open(shapes, piece, from, left), can_follow(shapes, slot_count, piece, left)
+  claim can_pack(shapes, slot_count, from, left)
+
+  unfold can_pack(shapes, slot_count, from, left)
+}
+
+proof fn packs_from_earlier(shapes: [Shape], slot_count: Int, from: Int, later: Int, left: [Int]) {
+  require from <= later
+  claim if can_pack(shapes, slot_count, later, left) { can_pack(shapes, slot_count, from, left) }
+
+  unfold can_pack(shapes, slot_count, from, left)
+  unfold can_pack(shapes, slot_count, later, left)
+}
+
+proof fn packs_with_fewer(shapes: [Shape], slot_count: Int, from: Int, left: [Int], shape: Int) {
+  require are_shapes(shapes, slot_count), 0 <= shape < left.size == shapes.size, left[shape] > 0
+  require can_pack(shapes, slot_count, from, left)
+  decreases max(slot_count - from, 0)
+  claim can_pack(shapes, slot_count, from, less_one(left, shape))
+
+  first = first_of(shapes, slot_count, from, left)
+  rest = less_one(left, first.shape)
+  if first.shape == shape {
+    packs_from_earlier(shapes, slot_count, from, end_of(shapes, first), rest)
+  } else {
+    packs_with_fewer(shapes, slot_count, end_of(shapes, first), rest, shape)
+    prove less_one(rest, shape) == less_one(less_one(left, shape), first.shape)
+    packs_after(shapes, slot_count, first, from, less_one(left, shape))
+  }
+}
+
+// For each of the first `count` shapes that's left and has a place, `pieces` has its earliest.
+spec fn are_earliest(shapes: [Shape], pieces: [Piece], from: Int, left: [Int], count: Int) -> Bool {
+  0 <= count <= shapes.size == left.size
+    and (every piece in pieces { is_open(shapes, piece, from, left) })
+    and every shape in 0..count {
+      left[shape] <= 0 or shapes[shape].is_next_start(from, none) or any piece in pieces {
+        piece.shape == shape and shapes[shape].is_next_start(from, piece.start)
+      }
+    }
+}
+
+// An arrangement's first piece can move up to its earliest start. If another piece would then fit
+// in front of it, that one can come first instead.
+proof fn an_earliest_piece_will_do(
+  shapes: [Shape],
+  slot_count: Int,
+  pieces: [Piece],
+  from: Int,
+  left: [Int],
+  end: Int,
+) {
+  require are_shapes(shapes, slot_count), are_earliest(shapes, pieces, from, left, shapes.size)
+  require pieces.is_empty() or any piece in pieces { end_of(shapes, piece) == end }
+  require any count in left { count != 0 }
+  claim if can_pack(shapes, slot_count, from, left) {
+    any piece in pieces {
+      piece.start < end and can_follow(shapes, slot_count, piece, left)
+    }
+  }
+
+  if not can_pack(shapes, slot_count, from, left) { return }
+  first = first_of(shapes, slot_count, from, left)
+  rest = less_one(left, first.shape)
+  prove any piece in pieces { piece.shape == first.shape and piece.start <= first.start }
+  if pieces.first_where(piece => piece.shape == first.shape and piece.start <= first.start)
+      is some(moved) {
+    packs_from_earlier(shapes, slot_count, end_of(shapes, moved), end_of(shapes, first), rest)
+    prove can_follow(shapes, slot_count, moved, left)
+    if moved.start >= end
+        and pieces.first_where(piece => end_of(shapes, piece) == end) is some(front) {
+      packs_after(shapes, slot_count, first, end, left)
+      packs_with_fewer(shapes, slot_count, end, left, front.shape)
+      prove front.start < end and can_follow(shapes, slot_count, front, left)
+    }
+  }
+}
+
+// How many slots the pieces of the first `count` shapes take.
+spec fn slots_for(shapes: [Shape], left: [Int], count: Int) -> Int {
+  require 0 <= count <= shapes.size == left.size
+
+  if count == 0 { return 0 }
+  slots_for(shapes, left, count - 1) + left[count - 1] * shapes[count - 1].span
+}
+
+proof fn slots_for_one_less(shapes: [Shape], left: [Int], count: Int, shape: Int) {
+  require 0 <= count <= shapes.size == left.size, 0 <= shape < left.size
+  claim slots_for(shapes, less_one(left, shape), count)
+    == slots_for(shapes, left, count) - if shape < count { shapes[shape].span } else { 0 }
+
+  if count > 0 { slots_for_one_less(shapes, left, count - 1, shape) }
+}
+
+proof fn slots_for_nothing(shapes: [Shape], left: [Int], count: Int) {
+  require 0 <= count <= shapes.size == left.size, every each in left { each == 0 }
+  claim slots_for(shapes, left, count) == 0
+}
+
+proof fn spans_add_up(shapes: [Shape], slot_count: Int, from: Int, left: [Int]) {
+  require are_shapes(shapes, slot_count), left.size == shapes.size, from <= slot_count
+  decreases slot_count - from
+  claim if can_pack(shapes, slot_count, from, left) {
+    slots_for(shapes, left, left.size) <= slot_count - from
+  }
+
+  if not can_pack(shapes, slot_count, from, left) { return }
+  if every count in left { count == 0 } {
+    slots_for_nothing(shapes, left, left.size)
+  } else {
+    first = first_of(shapes, slot_count, from, left)
+    spans_add_up(shapes, slot_count, end_of(shapes, first), less_one(left, first.shape))
+    slots_for_one_less(shapes, left, left.size, first.shape)
+  }
+}
+
+spec fn total_of(rivals: [Int], left: [Int]) -> Int { rivals.sum(rival => left.get(rival) else 0) }
+
+proof fn total_of_one_less(rivals: [Int], left: [Int], shape: Int) {
+  require rivals.all_distinct(rival => rival), 0 <= shape < left.size
+  claim total_of(rivals, less_one(left, shape)) == total_of(rivals, left) - Int(rivals.has(shape))
+
+  if rivals.size > 0 { total_of_one_less(rivals[..rivals.size - 1], left, shape) }
+}
+
+// Each rival uses up one of a shape's places.
+proof fn rivals_share_places(
+  outlook: Outlook,
+  shape: Shape,
+  shapes: [Shape],
+  slot_count: Int,
+  from: Int,
+  left: [Int],
+) {
+  require are_shapes(shapes, slot_count), left.size == shapes.size, 0 <= from <= slot_count
+  require outlook.describes(shape, shapes, slot_count), can_pack(shapes, slot_count, from, left)
+  decreases slot_count - from
+  claim total_of(outlook.rivals, left) <= outlook.capacity[from]
+
+  if every count in left { count == 0 } { return }
+  first = first_of(shapes, slot_count, from, left)
+  end = end_of(shapes, first)
+  rivals_share_places(outlook, shape, shapes, slot_count, end, less_one(left, first.shape))
+  total_of_one_less(outlook.rivals, left, first.shape)
+  if outlook.rivals.has(first.shape) {
+    prove shape.fits_between(first.start, end)
+    prove outlook.capacity[end] < outlook.capacity[from]
+  }
+}

@@ -53,7 +53,7 @@ pub spec fn share_a_slot(one: Placement, other: Placement) -> Bool {
   covers(one, other.column, other.row) or covers(other, one.column, one.row)
 }
 
-spec fn covers(placed: Placement, column: Int, row: Int) -> Bool {
+pub spec fn covers(placed: Placement, column: Int, row: Int) -> Bool {
   poles = if placed.breaker.loads is :multipole(loads) { loads.size } else { 1 }
   column == placed.column and placed.row <= row < placed.row + poles
 }

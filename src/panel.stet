@@ -111,3 +111,7 @@ pub spec fn Loads.exact_total(self) -> Int {
     :multipole(poles) => poles.sum()
   }
 }
+
+pub spec fn Loads.pole_count(self) -> Int {
+  if self is :multipole(poles) { poles.size } else { 1 }
+}

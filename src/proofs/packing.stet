@@ -98,7 +98,13 @@ proof fn packs_after(shapes: [Shape], slot_count: Int, piece: Piece, from: Int, 
   unfold can_pack(shapes, slot_count, from, left)
 }
 
-proof fn packs_from_earlier(shapes: [Shape], slot_count: Int, from: Int, later: Int, left: [Int]) {
+pub proof fn packs_from_earlier(
+  shapes: [Shape],
+  slot_count: Int,
+  from: Int,
+  later: Int,
+  left: [Int],
+) {
   require from <= later
   claim if can_pack(shapes, slot_count, later, left) { can_pack(shapes, slot_count, from, left) }
 

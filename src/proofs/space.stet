@@ -1,0 +1,92 @@
+// Why every valid place for a new breaker is a run of slots in the row.
+part of space
+
+spec fn FreeSlot.is_in(self, panel: Panel) -> Bool {
+  1 <= @column <= panel.columns.size
+    and 1 <= @row <= panel.columns[@column - 1].size
+    and @phase == panel.columns[@column - 1][@row - 1].phase
+}
+
+spec fn are_in_order(slots: [FreeSlot]) -> Bool {
+  every j in 0..slots.size {
+    every i in 0..j {
+      slots[i].column < slots[j].column
+        or (slots[i].column == slots[j].column and slots[i].row < slots[j].row)
+    }
+  }
+}
+
+spec fn lists(slots: [FreeSlot], column: Int, row: Int) -> Bool {
+  any slot in slots { slot.is_at(column, row) }
+}
+
+spec fn is_covered(installed: [Placement], column: Int, row: Int) -> Bool {
+  any placed in installed { covers(placed, column, row) }
+}
+
+// It has a mark for each slot, which is only set if a breaker is there.
+spec fn marks_only(is_taken: [List<Bool>], installed: Layout) -> Bool {
+  is_taken.size == installed.panel.columns.size and every i in 0..is_taken.size {
+    is_taken[i].size == installed.panel.columns[i].size and every j in 0..is_taken[i].size {
+      if is_taken[i][j] { is_covered(installed.placements, i + 1, j + 1) }
+    }
+  }
+}
+
+proof fn rows_spread(slots: [FreeSlot], top: Int, bottom: Int) {
+  require are_in_order(slots), 0 <= top <= bottom < slots.size
+  require slots[top].column == slots[bottom].column
+  decreases bottom - top
+  claim slots[bottom].row - slots[top].row >= bottom - top
+
+  if top < bottom { rows_spread(slots, top, bottom - 1) }
+}
+
+proof fn no_row_is_skipped(slots: [FreeSlot], top: Int, bottom: Int) {
+  require are_in_order(slots), 0 <= top <= bottom < slots.size
+  require slots[bottom].is_at(slots[top].column, slots[top].row + bottom - top)
+  claim every at in top..=bottom {
+    slots[at].is_at(slots[top].column, slots[top].row + at - top)
+  } by {
+    rows_spread(slots, top, at)
+    rows_spread(slots, at, bottom)
+  }
+}
+
+proof fn rows_follow(slots: [FreeSlot], top: Int, count: Int) {
+  require are_in_order(slots), 0 <= top < slots.size, count >= 1
+  require every row in slots[top].row..slots[top].row + count {
+    lists(slots, slots[top].column, row)
+  }
+
+  claim top + count <= slots.size
+    and slots[top + count - 1].is_at(slots[top].column, slots[top].row + count - 1)
+
+  if count == 1 { return }
+  rows_follow(slots, top, count - 1)
+  prove lists(slots, slots[top].column, slots[top].row + count - 1)
+  if slots.find_where(slot => slot.is_at(slots[top].column, slots[top].row + count - 1))
+      is some(at) {
+    prove at >= top + count - 1
+    prove slots[top + count - 1].column == slots[top].column
+    prove at == top + count - 1
+  }
+}
+
+pub proof fn Space.has_a_start(self, installed: [Placement], placed: Placement) {
+  require @has_all_but(installed), @panel.can_hold(placed.breaker.loads, placed.column, placed.row)
+  require every other in installed { not layout.share_a_slot(placed, other) }
+  claim @holds(placed.breaker.loads, @start_of(placed))
+  claim @slots[@start_of(placed)].is_at(placed.column, placed.row)
+
+  count = placed.breaker.loads.pole_count()
+  prove every row in placed.row..placed.row + count { lists(@slots, placed.column, row) } by {
+    prove not is_covered(installed, placed.column, row)
+    prove 0 <= row - 1 < @panel.columns[placed.column - 1].size
+  }
+
+  prove lists(@slots, placed.column, placed.row)
+  start = @start_of(placed)
+  rows_follow(@slots, start, count)
+  no_row_is_skipped(@slots, start, start + count - 1)
+}

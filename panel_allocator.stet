@@ -2,13 +2,16 @@
 
 pub module
 
+part src/proofs/allocator
+
 import json { Json }
 import ./src/balance
-import ./src/choices
-import ./src/layout { Layout, keeps_rules }
-import ./src/packing { Packer, Shape }
+import ./src/choices { Item, are_items_for }
+import ./src/layout { Layout, keeps_rules, share_a_slot }
+import ./src/packing { Packer, Shape, are_shapes }
 import ./src/panel
-import ./src/space { FreeSlot, Space }
+import ./src/space { FreeSlot, Space, Spots, singles_go_anywhere }
+import ./src/spots { Spot }
 import ./src/tally { Tally }
 import ./src/totals
 
@@ -73,6 +76,12 @@ pub fn allocate(job: Job, max_steps: StepCount? = none) -> Allocation fails Prob
   claim if succeeds and max_steps is none { result.is_optimal }
   claim (fails :too_much_load) == (load_of(job) > max_total_load)
   claim if fails :bad_installed(index, name, _) { is_first_misplaced(job, index, name) }
+  claim if fails :no_place_for(index, name) { has_no_place(job, index, name) }
+
+  // Short of too much load, a job is never refused if it has a layout.
+  claim if fails and load_of(job) <= max_total_load {
+    every all: List<Placement> { not is_layout(all, job) }
+  }
 
   if total_load(job) > max_total_load { fail :too_much_load }
   installed = install(job)
@@ -81,12 +90,15 @@ pub fn allocate(job: Job, max_steps: StepCount? = none) -> Allocation fails Prob
   var shapes = List<Shape>()
   items = choices.items_for(job.new, space, edit shapes)
   if items.find_where(item => item.choices.is_empty()) is some(index) {
+    proof nowhere_in_the_row(job, space, index)
     fail :no_place_for(index, job.new[index].name)
   }
 
   // Whether the breakers fit is settled first, and without regard to loads.
   var packer = Packer.new(space.slots.size, shapes)
-  any_fit = space.arrange(edit packer, job.new, items.map(item => item.shape)) else fail :no_room
+  anywhere = items.map(item => item.shape)
+  proof layouts_are_arrangements(job, space, items, packer.shapes)
+  any_fit = space.arrange(edit packer, job.new, anywhere) else fail :no_room
   first = build(job, installed, any_fit)
 
   start = Tally.new(installed, space)
@@ -110,6 +122,10 @@ fn install(job: Job) -> Layout fails Problem {
 
   claim if fails {
     fails :bad_installed(index, name, _) and is_first_misplaced(job, index, name)
+  }
+
+  claim if fails {
+    every all: List<Placement> { not is_layout(all, job) }
   }
 
   var layout = Layout.new(job.panel)
@@ -161,6 +177,18 @@ pub spec fn is_first_misplaced(job: Job, index: Int, name: Str) -> Bool {
     and name == job.installed[index].breaker.name
     and keeps_rules(job.panel, job.installed[..index])
     and not keeps_rules(job.panel, job.installed[..index + 1])
+}
+
+// This new breaker would break a rule wherever it went, even if it were the only one.
+pub spec fn has_no_place(job: Job, index: Int, name: Str) -> Bool {
+  0 <= index < job.new.size and name == job.new[index].name and every placed: Placement {
+    if placed.breaker == job.new[index] { not can_join(job, placed) }
+  }
+}
+
+spec fn can_join(job: Job, placed: Placement) -> Bool {
+  job.panel.can_hold(placed.breaker.loads, placed.column, placed.row)
+    and every other in job.installed { not share_a_slot(placed, other) }
 }
 
 pub spec fn load_of(job: Job) -> Int {

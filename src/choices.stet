@@ -34,9 +34,13 @@ pub fn Item.unit(self) -> Int {
 pub fn items_for(breakers: [Breaker], space: Space, edit shapes: List<Shape>) -> List<Item> {
   proved require are_shapes(shapes, space.slots.size)
   claim are_shapes(shapes, space.slots.size)
+  claim are_items_for(result, breakers, space, shapes)
 
   var items = List<Item>()
   for index, breaker in breakers {
+    invariant are_shapes(shapes, space.slots.size)
+    invariant are_items_for(items, breakers[..index], space, shapes)
+
     items.push(item_for(index, breaker.loads, space, edit shapes))
   }
 
@@ -45,7 +49,8 @@ pub fn items_for(breakers: [Breaker], space: Space, edit shapes: List<Shape>) ->
 
 fn item_for(index: Int, loads: Loads, space: Space, edit shapes: List<Shape>) -> Item {
   proved require are_shapes(shapes, space.slots.size)
-  claim are_shapes(shapes, space.slots.size)
+  claim are_shapes(shapes, space.slots.size) and (old shapes).is_prefix_of(shapes)
+  claim result.index == index and result.is_for(loads, space, shapes)
 
   anywhere = space.shape_for(loads)
   var choices = List<Choice>()
@@ -63,6 +68,7 @@ fn item_for(index: Int, loads: Loads, space: Space, edit shapes: List<Shape>) ->
 fn starts_by_effect(anywhere: Shape, loads: Loads, space: Space) -> Map<Effect, List<Bool>> {
   proved require anywhere.is_within(space.slots.size)
   claim every _, starts in result { are_among(starts, anywhere) }
+  claim if result.is_empty() { not anywhere.starts.has(true) }
 
   by_slot = loads.by_slot()
   var by_effect = Map<Effect, List<Bool>>()
@@ -99,4 +105,22 @@ fn intern(edit shapes: List<Shape>, take shape: Shape) -> Int {
 spec fn are_among(starts: [Bool], shape: Shape) -> Bool {
   starts.size == shape.starts.size
     and every i, can_start in starts { not can_start or shape.starts[i] }
+}
+
+pub spec fn are_items_for(
+  items: [Item],
+  breakers: [Breaker],
+  space: Space,
+  shapes: [Shape],
+) -> Bool {
+  items.size == breakers.size and every i, item in items {
+    item.index == i and item.is_for(breakers[i].loads, space, shapes)
+  }
+}
+
+pub spec fn Item.is_for(self, loads: Loads, space: Space, shapes: [Shape]) -> Bool {
+  @is_single == (loads is :single(_))
+    and 0 <= @shape < shapes.size
+    and space.is_shape_for(loads, shapes[@shape])
+    and if @choices.is_empty() { not shapes[@shape].starts.has(true) }
 }

@@ -2,7 +2,7 @@
 part proofs/space
 
 import ./layout { Layout, covers }
-import ./packing { Packer, Piece, Shape, are_shapes, can_pack }
+import ./packing { Packer, Shape, are_shapes, can_pack }
 import ./panel { Breaker, Loads, Panel, Phase, Placement }
 import ./spots { Spot, is_arrangement }
 
@@ -94,29 +94,64 @@ pub fn Space.arrange(
   breakers: [Breaker],
   shapes: [Int],
 ) -> List<FreeSlot>? {
+  require shapes.size == breakers.size
   proved require packer.slot_count == @slots.size
-  claim packer.shapes == old packer.shapes and packer.slot_count == old packer.slot_count
+  spec all_shapes = (old packer).shapes
+  claim packer.shapes == all_shapes and packer.slot_count == @slots.size
+  claim if result is none and singles_go_anywhere(breakers, shapes, all_shapes) {
+    every rival: Spots { not rival.arranges(shapes, all_shapes, @slots.size) }
+  }
 
+  // The most slots that each breaker can take.
+  spec spans = shapes.map(shape => span_of(shape, all_shapes))
   var waiting = packer.shapes.map(_ => List<Int>())
   for index, breaker in reverse breakers {
+    invariant waiting.size == all_shapes.size and are_waiting(waiting, shapes)
+    invariant every shape, indexes in waiting { indexes.size <= shapes[index..].count_of(shape) }
+    invariant waiting_span(waiting, spans) == packed_span(breakers, spans, index)
+
     if breaker.loads is not :single(_) { waiting[shapes[index]].push(index) }
   }
 
+  counts = waiting.map(indexes => Int(indexes.size))
+  prove every rival: Spots {
+    if rival.arranges(shapes, all_shapes, @slots.size) {
+      can_pack(all_shapes, @slots.size, 0, counts) and spans.sum() <= @slots.size
+    }
+  } by {
+    rival.passes_both_tests(shapes, all_shapes, @slots.size, counts)
+  }
+
   var tops = List<FreeSlot?>.filled(breakers.size, none), is_taken = List.filled(@slots.size, false)
-  for piece in try packer.pack(waiting.map(indexes => Int(indexes.size))) {
+  for piece in try packer.pack(counts) {
+    invariant is_taken.size == @slots.size and are_waiting(waiting, shapes)
+    invariant is_taken.count_of(true) + waiting_span(waiting, spans)
+      <= packed_span(breakers, spans, 0)
+
     index = waiting[piece.shape].pop() else panic("each piece is for a breaker")
     tops[index] = @slots[piece.start]
-    is_taken[piece.start..piece.start + packer.shapes[piece.shape].span].fill(true)
+    take_slots(edit is_taken, piece.start, packer.shapes[piece.shape].span)
   }
 
   for index, breaker in breakers {
+    invariant is_taken.size == @slots.size
+    invariant is_taken.count_of(true) <= spans[..index].sum() + packed_span(breakers, spans, index)
+
     if breaker.loads is not :single(_) { continue }
+    prove is_taken.count_of(true) < spans.sum()
     start = try first_open(packer.shapes[shapes[index]], is_taken)
     tops[index] = @slots[start]
     is_taken[start] = true
   }
 
   tops.map(top => top else panic("each breaker was given a slot"))
+}
+
+fn take_slots(edit is_taken: List<Bool>, start: Int, span: Int) {
+  claim is_taken.size == (old is_taken).size
+  claim is_taken.count_of(true) <= (old is_taken).count_of(true) + span
+
+  is_taken[start..start + span].fill(true)
 }
 
 fn first_open(shape: Shape, is_taken: [Bool]) -> Int? {
@@ -158,4 +193,21 @@ pub spec fn FreeSlot.is_at(self, column: Int, row: Int) -> Bool {
 // Returns where a placed breaker's top slot is in the row.
 pub spec fn Space.start_of(self, placed: Placement) -> Int {
   @slots.find_where(slot => slot.is_at(placed.column, placed.row)) else 0
+}
+
+// A spot for each new breaker.
+pub spec data Spots { all: List<Spot> }
+
+pub spec fn Spots.arranges(self, shapes: [Int], all_shapes: [Shape], slot_count: Int) -> Bool {
+  is_arrangement(@all, all_shapes, slot_count)
+    and @all.size == shapes.size
+    and every i, shape in shapes { shape >= 0 and @all[i].shape == shape }
+}
+
+pub spec fn singles_go_anywhere(breakers: [Breaker], shapes: [Int], all_shapes: [Shape]) -> Bool {
+  shapes.size == breakers.size and every i, shape in shapes {
+    if breakers[i].loads is :single(_) {
+      0 <= shape < all_shapes.size and every can_start in all_shapes[shape].starts { can_start }
+    }
+  }
 }

@@ -90,3 +90,52 @@ pub proof fn Space.has_a_start(self, installed: [Placement], placed: Placement) 
   rows_follow(@slots, start, count)
   no_row_is_skipped(@slots, start, start + count - 1)
 }
+
+spec fn span_of(shape: Int, all_shapes: [Shape]) -> Int {
+  if 0 <= shape < all_shapes.size { max(all_shapes[shape].span, 1) } else { 1 }
+}
+
+spec fn are_waiting(waiting: [List<Int>], shapes: [Int]) -> Bool {
+  every shape, indexes in waiting {
+    every index in indexes { 0 <= index < shapes.size and shapes[index] == shape }
+  }
+}
+
+spec fn waiting_span(waiting: [List<Int>], spans: [Int]) -> Int {
+  claim result >= 0
+
+  waiting.sum(indexes => indexes.sum(index => max(spans.get(index) else 0, 0)))
+}
+
+// How many slots the tandems and multipoles take, of the breakers from the index `from` on.
+spec fn packed_span(breakers: [Breaker], spans: [Int], from: Int) -> Int {
+  require 0 <= from <= breakers.size == spans.size, every span in spans { span >= 1 }
+  decreases breakers.size - from
+  claim result <= spans[from..].sum()
+
+  if from == breakers.size { return 0 }
+  packed_span(breakers, spans, from + 1)
+    + if breakers[from].loads is :single(_) { 0 } else { spans[from] }
+}
+
+// If there's an arrangement, the packer can place its share, and there are slots for everything.
+proof fn Spots.passes_both_tests(
+  self,
+  shapes: [Int],
+  all_shapes: [Shape],
+  slot_count: Int,
+  counts: [Int],
+) {
+  require are_shapes(all_shapes, slot_count), @arranges(shapes, all_shapes, slot_count)
+  require counts.size == all_shapes.size
+  require every shape, count in counts { 0 <= count <= shapes.count_of(shape) }
+  claim can_pack(all_shapes, slot_count, 0, counts)
+  claim shapes.map(shape => span_of(shape, all_shapes)).sum() <= slot_count
+
+  prove shapes == @all.map(spot => spot.shape)
+  prove every shape in 0..counts.size { spots.count_from(@all, shape, 0) == shapes.count_of(shape) }
+
+  spots.packs_if_apart(@all, all_shapes, slot_count, 0, counts)
+  prove shapes.map(shape => span_of(shape, all_shapes)) == @all.map(spot => spot.end - spot.start)
+  spots.spans_fit(@all, slot_count)
+}

@@ -1,0 +1,111 @@
+// Why every valid layout is among the arrangements that the packer and the search consider.
+part of panel_allocator
+
+spec fn is_space_for(space: Space, job: Job) -> Bool {
+  space.panel == job.panel and space.has_all_but(job.installed)
+}
+
+proof fn nowhere_in_the_row(job: Job, space: Space, index: Int) {
+  require is_space_for(space, job), 0 <= index < job.new.size
+  require every start in 0..space.slots.size { not space.holds(job.new[index].loads, start) }
+  claim has_no_place(job, index, job.new[index].name)
+  claim every all: List<Placement> { not is_layout(all, job) } by {
+    new_breaker_joins(all, job, index)
+    space.has_a_start(job.installed, all[job.installed.size + index])
+  }
+
+  prove every placed: Placement {
+    if placed.breaker == job.new[index] { not can_join(job, placed) }
+  } by {
+    space.has_a_start(job.installed, placed)
+  }
+}
+
+proof fn new_breaker_joins(all: [Placement], job: Job, index: Int) {
+  require is_layout(all, job), 0 <= index < job.new.size
+  claim can_join(job, all[job.installed.size + index])
+
+  prove every j, other in job.installed { other == all[j] }
+}
+
+// Where the layout has each new breaker, in the packer's terms.
+spec fn spots_in(all: [Placement], job: Job, space: Space, items: [Item]) -> Spots {
+  opaque
+
+  require all.size == job.installed.size + items.size
+  claim result.all.size == items.size
+  claim every i, spot in result.all {
+    spot == spot_of(all[job.installed.size + i], space, items[i])
+  }
+
+  Spots {
+    all: range_list(0, items.size).map(i => spot_of(all[job.installed.size + i], space, items[i])),
+  }
+}
+
+spec fn spot_of(placed: Placement, space: Space, item: Item) -> Spot {
+  start = space.start_of(placed)
+  Spot { shape: item.shape, start, end: start + placed.breaker.loads.pole_count() }
+}
+
+spec fn is_placed_at(placed: Placement, space: Space, start: Int) -> Bool {
+  space.holds(placed.breaker.loads, start) and space.slots[start].is_at(placed.column, placed.row)
+}
+
+proof fn runs_are_apart(
+  space: Space,
+  one: Placement,
+  start: Int,
+  other: Placement,
+  other_start: Int,
+) {
+  require is_placed_at(one, space, start), is_placed_at(other, space, other_start)
+  require not share_a_slot(one, other)
+  claim start + one.breaker.loads.pole_count() <= other_start
+    or other_start + other.breaker.loads.pole_count() <= start
+}
+
+proof fn layout_is_an_arrangement(
+  all: [Placement],
+  job: Job,
+  space: Space,
+  items: [Item],
+  shapes: [Shape],
+) {
+  require is_space_for(space, job),
+    are_items_for(items, job.new, space, shapes),
+    is_layout(all, job)
+
+  spec rival = spots_in(all, job, space, items)
+  claim every i, spot in rival.all { is_placed_at(all[job.installed.size + i], space, spot.start) }
+  claim spots.is_arrangement(rival.all, shapes, space.slots.size)
+
+  skip = job.installed.size
+  prove every i, spot in rival.all { is_placed_at(all[skip + i], space, spot.start) } by {
+    new_breaker_joins(all, job, i)
+    space.has_a_start(job.installed, all[skip + i])
+  }
+
+  prove every i in 0..items.size {
+    every j in 0..i {
+      rival.all[i].end <= rival.all[j].start or rival.all[j].end <= rival.all[i].start
+    }
+  } by {
+    runs_are_apart(space, all[skip + i], rival.all[i].start, all[skip + j], rival.all[j].start)
+  }
+}
+
+proof fn layouts_are_arrangements(job: Job, space: Space, items: [Item], shapes: [Shape]) {
+  require is_space_for(space, job), are_items_for(items, job.new, space, shapes)
+
+  spec anywhere = items.map(item => item.shape)
+  claim singles_go_anywhere(job.new, anywhere, shapes)
+  claim every all: List<Placement> {
+    if is_layout(all, job) {
+      any rival: Spots { rival.arranges(anywhere, shapes, space.slots.size) }
+    }
+  } by {
+    layout_is_an_arrangement(all, job, space, items, shapes)
+    prove spots_in(all, job, space, items).arranges(anywhere, shapes, space.slots.size)
+  }
+}

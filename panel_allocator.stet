@@ -2,7 +2,7 @@
 
 pub module
 
-part src/proofs/allocator
+part proofs/allocator
 
 import json { Json }
 import ./src/balance

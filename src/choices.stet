@@ -124,3 +124,9 @@ pub spec fn Item.is_for(self, loads: Loads, space: Space, shapes: [Shape]) -> Bo
     and space.is_shape_for(loads, shapes[@shape])
     and if @choices.is_empty() { not shapes[@shape].starts.has(true) }
 }
+
+pub spec fn Item.takes_a_slot_at_most(self) -> Bool {
+  every choice in @choices {
+    every phase in 0..3 { 0 <= choice.effect.slots[phase] <= 1 }
+  }
+}

@@ -1,6 +1,10 @@
 // Says what loads the undecided items could still add to one phase, in a given number of its slots.
 // It may allow a load that they can't make, but never rules out one that they can.
+part proofs/reach
+
 import ./choices { Item }
+import ./multiples { common_unit, is_multiple }
+import ./plans { Plan }
 
 // The loads from `low` to `high`, including both. A list of them is sorted, with no overlaps.
 pub data Range { low: Int, high: Int }
@@ -18,44 +22,122 @@ type Tail {
   unit: Int,  // Every load that these items can add is a multiple of this, which is 0 if all are 0.
   by_slot_count: List<List<Range>>,
 }
+  claim @unit >= 0 and every ranges in @by_slot_count { are_sorted(ranges) }
 
 // The phase has `room` free slots. Each list of loads is blurred until it has at most `max_ranges`
 // ranges, so that memory doesn't depend on how large the loads are.
 pub fn Reach.new(items: [Item], phase: Int, room: Int, max_ranges: Int) -> Reach {
-  require max_ranges >= 1
+  require max_ranges >= 1 and 0 <= phase < 3
+  claim if every item in items { item.takes_a_slot_at_most() } {
+    result.has_plans(items, phase, room)
+  }
 
   var tails: List<Tail> = [Tail { unit: 0, by_slot_count: [[Range { low: 0, high: 0 }]] }]
-  for item in reverse items {
+  proof multiples.zero_is_a_multiple(0)
+  for depth, item in reverse items {
+    invariant tails.size == items.size - depth + 1 and tails[0].has(0, 0)
+    invariant every i in 1..tails.size {
+      tails[i].extends(tails[i - 1], items[items.size - i], phase, room)
+    }
+
     tails.push(tails[tails.size - 1].with_item(item, phase, room, max_ranges))
   }
 
   tails.reverse()
+  prove are_tails(tails, items, phase, room)
+  prove every plan: Plan {
+    every depth in 0..=items.size {
+      if plan.decides(items)
+          and plan.slots(items, depth, phase) <= room
+          and every item in items { item.takes_a_slot_at_most() } {
+        tails[depth].has(plan.slots(items, depth, phase), plan.load(items, depth, phase))
+      }
+    }
+  } by {
+    tails_have_plan(tails, items, phase, room, plan, depth)
+  }
+
   Reach { tails }
 }
 
 fn Tail.with_item(self, item: Item, phase: Int, room: Int, max_ranges: Int) -> Tail {
+  proved require 0 <= phase < 3
+  claim result.extends(self, item, phase, room)
+
   var additions = List<(Int, Int)>()
-  for choice in item.choices {
+  for done, choice in item.choices {
+    invariant every each in item.choices[..done] {
+      additions.has((each.effect.slots[phase], each.effect.loads[phase]))
+    }
+
     additions.push_unique((choice.effect.slots[phase], choice.effect.loads[phase]))
   }
 
   var unit = @unit, by_slot_count = List.filled(min(@by_slot_count.size, room) + 1, List<Range>())
-  for (slots, load) in additions {
-    unit = unit.gcd(load)
-    for count, ranges in @by_slot_count {
-      if edit by_slot_count.get(count + slots) is some(known) { known = union(known, ranges, load) }
+  for done, (slots, load) in additions {
+    invariant by_slot_count.size == min(@by_slot_count.size, room) + 1
+    invariant every ranges in by_slot_count { are_sorted(ranges) }
+    invariant unit >= 0
+      and is_multiple(@unit, unit)
+      and every each in additions[..done] { is_multiple(each.1, unit) }
+    invariant every each in additions[..done] {
+      @is_added_to(by_slot_count, each.0, each.1, @by_slot_count.size)
     }
+
+    spec larger = unit
+    unit = common_unit(unit, load)
+    proof multiples.multiples_chain(@unit, larger, unit)
+    prove every each in additions[..done] { is_multiple(each.1, unit) } by {
+      multiples.multiples_chain(each.1, larger, unit)
+    }
+
+    @add_to(edit by_slot_count, slots, load)
   }
 
-  for edit ranges in by_slot_count { blur(edit ranges, max_ranges) }
+  blur_all(edit by_slot_count, max_ranges)
   Tail { unit, by_slot_count }
+}
+
+// Adds this tail's loads to `lists`, as they'd be after taking more slots and load.
+fn Tail.add_to(self, edit lists: List<List<Range>>, slots: Int, load: Int) {
+  proved require every ranges in lists { are_sorted(ranges) }
+  claim have_grown(lists, old lists) and @is_added_to(lists, slots, load, @by_slot_count.size)
+
+  for count, ranges in @by_slot_count {
+    invariant have_grown(lists, old lists) and @is_added_to(lists, slots, load, count)
+
+    if edit lists.get(count + slots) is some(known) { known = union(known, ranges, load) }
+  }
+}
+
+fn blur_all(edit lists: List<List<Range>>, max_ranges: Int) {
+  proved require every ranges in lists { are_sorted(ranges) }
+  claim have_grown(lists, old lists)
+
+  for edit ranges in lists { blur(edit ranges, max_ranges) }
 }
 
 // Returns the loads in `first`, together with those in `second` raised by `shift`.
 fn union(first: [Range], second: [Range], shift: Int) -> List<Range> {
+  proved require are_sorted(first) and are_sorted(second)
+  claim are_sorted(result)
+    and includes_all(result, first, 0)
+    and includes_all(result, second, shift)
+
   var merged = List<Range>(), next = 0
-  for range in second {
+  for done, range in second {
+    invariant 0 <= next <= first.size and are_sorted(merged)
+    invariant includes_all(merged, first[..next], 0) and includes_all(merged, second[..done], shift)
+    invariant next == first.size or can_append(merged, first[next].low)
+    invariant done == second.size or can_append(merged, second[done].low + shift)
+
     while next < first.size and first[next].low <= range.low + shift {
+      invariant 0 <= next <= first.size and are_sorted(merged)
+      invariant includes_all(merged, first[..next], 0)
+        and includes_all(merged, second[..done], shift)
+      invariant next == first.size or can_append(merged, first[next].low)
+      invariant can_append(merged, range.low + shift)
+
       append(edit merged, first[next], 1)
       next += 1
     }
@@ -63,23 +145,45 @@ fn union(first: [Range], second: [Range], shift: Int) -> List<Range> {
     append(edit merged, range.shifted(shift), 1)
   }
 
-  for range in first[next..] { append(edit merged, range, 1) }
+  for at in next..first.size {
+    invariant are_sorted(merged) and (at == first.size or can_append(merged, first[at].low))
+    invariant includes_all(merged, first[..at], 0) and includes_all(merged, second, shift)
+
+    append(edit merged, first[at], 1)
+  }
+
   merged
 }
 
 // Fills in the narrowest holes between the ranges, until there are few enough.
 fn blur(edit ranges: List<Range>, max_ranges: Int) {
+  proved require are_sorted(ranges)
+  claim are_sorted(ranges) and includes_all(ranges, old ranges, 0)
+
   var distance = 1
   while ranges.size > max_ranges {
+    invariant distance >= 1 and are_sorted(ranges) and includes_all(ranges, old ranges, 0)
+
     distance *= 2
     var fewer = List<Range>()
-    for range in ranges { append(edit fewer, range, distance) }
+    for done, range in ranges {
+      invariant are_sorted(fewer) and includes_all(fewer, ranges[..done], 0)
+      invariant done == ranges.size or can_append(fewer, ranges[done].low)
+
+      append(edit fewer, range, distance)
+    }
+
     ranges = fewer
   }
 }
 
 // Adds a range that starts no lower than the last one, and joins them if they're within `distance`.
 fn append(edit ranges: List<Range>, range: Range, distance: Int) {
+  proved require are_sorted(ranges) and can_append(ranges, range.low)
+  proved require range.low <= range.high and distance >= 0
+  claim are_sorted(ranges) and can_append(ranges, range.low)
+  claim includes_all(ranges, old ranges, 0) and includes_range(ranges, range.low, range.high)
+
   if edit ranges.last() is some(last) and range.low - last.high <= distance {
     last.high = max(last.high, range.high)
   } else {
@@ -90,14 +194,24 @@ fn append(edit ranges: List<Range>, range: Range, distance: Int) {
 // Narrows `wanted` to the least and the most of it that the items from `depth` on could add, in a
 // number of slots that's within `slots`. Returns none if they can add none of it.
 pub fn Reach.narrow(self, depth: Int, slots: Range, wanted: Range) -> Range? {
+  claim every count in slots.low..=slots.high {
+    every load in wanted.low..=wanted.high {
+      if @has(depth, count, load) { result is some(range) and range.has(load) }
+    }
+  }
+
   tail = @tails[depth]
-  unit = max(tail.unit, 1)
-  low = wanted.low.ceil_div(unit) * unit
-  high = wanted.high.floor_div(unit) * unit
+  Range { low, high } = wanted.rounded_in(tail.unit)
   if low > high { return none }
 
   var found = Range { low: high + 1, high: low - 1 }
   for count in max(slots.low, 0)..min(slots.high + 1, tail.by_slot_count.size) {
+    invariant every done in max(slots.low, 0)..min(count, tail.by_slot_count.size) {
+      every load in low..=high {
+        if includes(tail.by_slot_count[done], load) { found.has(load) }
+      }
+    }
+
     ranges = tail.by_slot_count[count]
     first = ranges.partition_point(range => range.high < low)
     if first == ranges.size or ranges[first].low > high { continue }
@@ -109,4 +223,40 @@ pub fn Reach.narrow(self, depth: Int, slots: Range, wanted: Range) -> Range? {
   }
 
   if found.low <= found.high { found } else { none }
+}
+
+// Moves each end inward to a multiple of `unit`, unless that's 0.
+inline fn Range.rounded_in(self, unit: Int) -> Range {
+  claim every load in @low..=@high {
+    if is_multiple(load, unit) { result.has(load) }
+  }
+
+  step = max(unit, 1)
+  (fewest, most) = (@low.ceil_div(step), @high.floor_div(step))
+  prove every load in @low..=@high {
+    if is_multiple(load, unit) { fewest * step <= load <= most * step }
+  } by {
+    multiples.rounding_passes_none(load, unit, @low, fewest)
+    multiples.rounding_passes_none(load, unit, @high, most)
+  }
+
+  Range { low: fewest * step, high: most * step }
+}
+
+pub spec fn Range.has(self, number: Int) -> Bool { @low <= number <= @high }
+
+// The items from `depth` on may be able to add this load, in this many slots.
+pub spec fn Reach.has(self, depth: Int, count: Int, load: Int) -> Bool {
+  0 <= depth < @tails.size and @tails[depth].has(count, load)
+}
+
+// It has what each plan adds to the phase, from any depth, unless that takes too many slots.
+pub spec fn Reach.has_plans(self, items: [Item], phase: Int, room: Int) -> Bool {
+  0 <= phase < 3 and every plan: Plan {
+    every depth in 0..=items.size {
+      if plan.decides(items) and plan.slots(items, depth, phase) <= room {
+        @has(depth, plan.slots(items, depth, phase), plan.load(items, depth, phase))
+      }
+    }
+  }
 }

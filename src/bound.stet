@@ -1,5 +1,9 @@
 // Decides whether a partly finished layout could still end with a small gap.
-import ./choices { Item }
+part proofs/bound
+
+import ./choices { Item, are_sound }
+import ./multiples { common_unit, is_multiple }
+import ./plans { Plan }
 import ./reach { Range, Reach }
 import ./tally { Tally }
 
@@ -16,25 +20,54 @@ pub type Bound {
   spare_slots: Int,  // How many slots will be left then.
   units: List<Int>,  // For each depth, what divides all the undecided loads, or 0 if they're all 0.
   reaches: List<Reach>,  // One for each phase.
+  pub readonly items: ProofOnly<List<Item>>,
+  start: ProofOnly<Tally>,
 }
+  claim are_units(@units, @items, 0) or not are_sound(@items, @start.phase_count)
+  claim @units.size == @items.size + 1 and @reaches.size == @start.phase_count
+  claim if are_sound(@items, @start.phase_count) {
+    every phase, reach in @reaches { reach.has_plans(@items, phase, @start.room[phase]) }
+  }
 
 // The items are in the order that they'll be decided, and each has a choice.
 pub fn Bound.new(start: Tally, items: [Item]) -> Bound {
+  claim result.items == items
+  claim if start.is_start_for(items) { result.expects(0, start) }
+
   list_count = (items.size + 1) * (min(items.size, start.room.sum()) / start.phase_count + 1)
   max_ranges = (ranges_per_phase / list_count).clamp(1, ranges_per_list)
-
-  var units = List.filled(items.size + 1, 0)
-  for depth in reverse 0..items.size { units[depth] = units[depth + 1].gcd(items[depth].unit()) }
 
   Bound {
     final_load: start.loads.sum() + items.sum(item => item.load()),
     spare_slots: start.room.sum() - items.sum(item => item.span()),
-    units,
+    units: units_for(items, proof_only(start.phase_count)),
     reaches: List.filled_by(
       start.phase_count,
       phase => Reach.new(items, phase, start.room[phase], max_ranges),
     ),
+    items: proof_only(items),
+    start: proof_only(start),
   }
+}
+
+fn units_for(items: [Item], phase_count: ProofOnly<Int>) -> List<Int> {
+  claim result.size == items.size + 1
+  claim if are_sound(items, phase_count) { are_units(result, items, 0) }
+
+  var units = List.filled(items.size + 1, 0)
+  for depth in reverse 0..items.size {
+    invariant units.size == items.size + 1
+    invariant if are_sound(items, phase_count) { are_units(units, items, depth) }
+
+    own = items[depth].unit()
+    units[depth] = common_unit(units[depth + 1], own)
+    proof multiples.zero_is_a_multiple(units[depth])
+    prove every load in items[depth].first_effect().loads { is_multiple(load, units[depth]) } by {
+      multiples.multiples_chain(load, own, units[depth])
+    }
+  }
+
+  units
 }
 
 // Returns false only if no choices for the items from `depth` on end with a gap of at most `gap`.
@@ -42,16 +75,42 @@ pub fn Bound.new(start: Tally, items: [Item]) -> Bound {
 // It keeps a range for each phase's final load, and narrows each by the others and by what the
 // items can add, until one is empty or none changes.
 pub fn Bound.allows(self, depth: Int, tally: Tally, gap: Int) -> Bool {
+  claim if @expects(depth, tally) and not result {
+    every plan: Plan {
+      if plan.finishes(@items, depth, tally) { plan.gap(@items, depth, tally) > gap }
+    }
+  }
+
+  prove every plan: Plan {
+    if @expects(depth, tally) and plan.finishes(@items, depth, tally) {
+      @foresees(plan, depth, tally)
+    }
+  } by {
+    @foresees_every_plan(plan, depth, tally)
+  }
+
   if gap < 0 { return false }
 
   phase_count = tally.phase_count
   var finals = [Range { low: 0, high: 0 }; 3]
-  for phase in 0..phase_count { finals[phase] = @near_mean(depth, tally, phase, gap) }
+  for phase in 0..phase_count {
+    invariant @are_finals(finals, phase, depth, tally, gap)
+
+    finals[phase] = @near_mean(depth, tally, phase, gap)
+  }
 
   for round in 0..max_rounds {
+    invariant @are_finals(finals, phase_count, depth, tally, gap)
+
     var has_changed = false
     for phase in 0..phase_count {
+      invariant @are_finals(finals, phase_count, depth, tally, gap)
+
       wanted = @left_by_others(finals[..phase_count], phase, gap)
+      prove every plan: Plan {
+        if @wants(plan, depth, tally, gap) { wanted.has(plan.final(@items, depth, tally, phase)) }
+      }
+
       if round > 0 and wanted == finals[phase] { continue }
 
       load = tally.loads[phase]
@@ -70,19 +129,62 @@ pub fn Bound.allows(self, depth: Int, tally: Tally, gap: Int) -> Bool {
 // Returns a phase's range, given how far it can end above or below each other phase. That's `gap`
 // at most, and may be less, since their difference can only change by whole units.
 fn Bound.near_mean(self, depth: Int, tally: Tally, phase: Int, gap: Int) -> Range {
-  unit = max(@units[depth], 1)
+  require 0 <= phase < tally.phase_count
+  claim every plan: Plan {
+    if @wants(plan, depth, tally, gap) { result.has(plan.final(@items, depth, tally, phase)) }
+  }
+
+  unit = @units[depth]
   var most_above = 0, most_below = 0
   for other in 0..tally.phase_count {
+    invariant every plan: Plan {
+      if @wants(plan, depth, tally, gap) {
+        -most_below <= lead_over(plan, @items, depth, tally, phase, other) <= most_above
+      }
+    }
+
     if other == phase { continue }
     lead = tally.loads[phase] - tally.loads[other]
-    most_above += gap - (gap - lead).floor_mod(unit)
-    most_below += gap - (gap + lead).floor_mod(unit)
+    (above, below) = (most_lead(lead, unit, gap), most_lead(-lead, unit, gap))
+    prove every plan: Plan {
+      if @wants(plan, depth, tally, gap) {
+        -below
+          <= plan.final(@items, depth, tally, phase) - plan.final(@items, depth, tally, other)
+          <= above
+      }
+    } by {
+      (own, others) = (plan.load(@items, depth, phase), plan.load(@items, depth, other))
+      multiples.multiples_add(own, others, unit)
+      multiples.multiples_add(others, own, unit)
+    }
+
+    most_above += above
+    most_below += below
   }
 
   Range {
     low: (@final_load - most_below).ceil_div(tally.phase_count),
     high: (@final_load + most_above).floor_div(tally.phase_count),
   }
+}
+
+// Returns the most that a lead can become without passing `gap`, if it changes by whole units.
+inline fn most_lead(lead: Int, unit: Int, gap: Int) -> Int {
+  claim every change in Int.min_value()..=gap - lead {
+    if is_multiple(change, unit) { lead + change <= result }
+  }
+
+  step = max(unit, 1)
+  over = (gap - lead).floor_mod(step)
+  spec count = (gap - lead).floor_div(step)
+  prove gap - lead == count * step + over
+  prove every change in Int.min_value()..=gap - lead {
+    if is_multiple(change, unit) { change <= count * step }
+  } by {
+    multiples.rounding_passes_none(change, unit, gap - lead, count)
+  }
+
+  gap - over
 }
 
 // Narrows one phase's range: it's within `gap` of each other phase, and takes what they don't.
@@ -95,4 +197,14 @@ fn Bound.left_by_others(self, finals: [Range], phase: Int, gap: Int) -> Range {
   }
 
   range.within(rest)
+}
+
+// The tally could come from deciding the items before `depth`.
+pub spec fn Bound.expects(self, depth: Int, tally: Tally) -> Bool {
+  0 <= depth <= @items.size
+    and tally.phase_count == @start.phase_count
+    and tally.is_start_for(@items)
+    and tally.loads[0] + tally.loads[1] + tally.loads[2] + load_from(@items, depth) == @final_load
+    and tally.room[0] + tally.room[1] + tally.room[2] - span_from(@items, depth) == @spare_slots
+    and every phase in 0..3 { tally.room[phase] <= @start.room[phase] }
 }

@@ -1,5 +1,6 @@
 // Turns each new breaker into the few choices that matter for balance. Slots on the same phases
 // are interchangeable, so a choice names phases, and the packer picks the slots.
+import ./multiples { common_unit, is_multiple }
 import ./packing { Shape, are_shapes }
 import ./panel { Breaker, Loads }
 import ./space { Space }
@@ -21,13 +22,28 @@ pub data Item {
 }
 
 // These are the same for all of an item's choices. It has to have one.
-pub fn Item.load(self) -> Int { @choices[0].effect.loads.sum() }
-pub fn Item.span(self) -> Int { @choices[0].effect.slots.sum() }
+pub fn Item.load(self) -> Int {
+  claim result == @first_effect().load()
+
+  @choices[0].effect.loads.sum()
+}
+
+pub fn Item.span(self) -> Int {
+  claim result == @first_effect().span()
+
+  @choices[0].effect.slots.sum()
+}
 
 // Returns the largest number that divides each of its loads, or 0 if they're all 0.
 pub fn Item.unit(self) -> Int {
+  claim every load in @first_effect().loads { is_multiple(load, result) }
+
   [a, b, c] = @choices[0].effect.loads
-  a.gcd(b).gcd(c)
+  of_two = common_unit(a, b)
+  unit = common_unit(of_two, c)
+  proof multiples.multiples_chain(a, of_two, unit)
+  proof multiples.multiples_chain(b, of_two, unit)
+  unit
 }
 
 // Returns an item for each breaker, and adds the shapes that they name to `shapes`.
@@ -128,5 +144,35 @@ pub spec fn Item.is_for(self, loads: Loads, space: Space, shapes: [Shape]) -> Bo
 pub spec fn Item.takes_a_slot_at_most(self) -> Bool {
   every choice in @choices {
     every phase in 0..3 { 0 <= choice.effect.slots[phase] <= 1 }
+  }
+}
+
+pub spec fn no_effect() -> Effect { Effect { loads: [0; 3], slots: [0; 3] } }
+
+pub spec fn Effect.load(self) -> Int { @loads[0] + @loads[1] + @loads[2] }
+pub spec fn Effect.span(self) -> Int { @slots[0] + @slots[1] + @slots[2] }
+
+pub spec fn Item.first_effect(self) -> Effect {
+  if @choices.is_empty() { no_effect() } else { @choices[0].effect }
+}
+
+// Each choice puts the same loads on some of the panel's phases.
+pub spec fn Item.is_sound(self, phase_count: Int) -> Bool {
+  first = @first_effect()
+  @takes_a_slot_at_most() and every choice in @choices {
+    choice.effect.load() == first.load()
+      and choice.effect.span() == first.span()
+      and (phase_count == 3 or choice.effect.loads[2] == 0)
+      and every load in choice.effect.loads { load == 0 or first.loads.has(load) }
+  }
+}
+
+pub spec fn are_sound(items: [Item], phase_count: Int) -> Bool {
+  every item in items { item.is_sound(phase_count) }
+}
+
+pub spec fn Item.has_unit(self, unit: Int) -> Bool {
+  every choice in @choices {
+    every phase in 0..3 { is_multiple(choice.effect.loads[phase], unit) }
   }
 }

@@ -1,13 +1,14 @@
 // Describes one complete way to decide the items, for proofs alone. The search is proved never to
 // skip a plan that would beat its answer.
-import ./choices { Choice, Effect, Item }
+import ./choices { Choice, Item, no_effect }
 import ./spots { Spot }
+import ./tally { Tally }
 
 // A choice and a spot for each new breaker, in the job's order.
 pub spec data Plan { choices: List<Choice>, spots: List<Spot> }
 
 pub spec fn Plan.choice(self, item: Item) -> Choice {
-  @choices.get(item.index) else Choice { effect: Effect { loads: [0; 3], slots: [0; 3] }, shape: 0 }
+  @choices.get(item.index) else Choice { effect: no_effect(), shape: 0 }
 }
 
 pub spec fn Plan.decides(self, items: [Item]) -> Bool {
@@ -32,4 +33,27 @@ pub spec fn Plan.slots(self, items: [Item], depth: Int, phase: Int) -> Int {
 
   if depth == items.size { return 0 }
   @choice(items[depth]).effect.slots[phase] + @slots(items, depth + 1, phase)
+}
+
+// The plan has a choice for each item, and the phases have slots for those from `depth` on.
+pub spec fn Plan.finishes(self, items: [Item], depth: Int, tally: Tally) -> Bool {
+  0 <= depth <= items.size
+    and @decides(items)
+    and every phase in 0..3 { @slots(items, depth, phase) <= tally.room[phase] }
+}
+
+// The load that a phase ends with.
+pub spec fn Plan.final(self, items: [Item], depth: Int, tally: Tally, phase: Int) -> Int {
+  require 0 <= depth <= items.size, 0 <= phase < 3
+
+  tally.loads[phase] + @load(items, depth, phase)
+}
+
+// The gap that the panel ends with.
+pub spec fn Plan.gap(self, items: [Item], depth: Int, tally: Tally) -> Int {
+  require 0 <= depth <= items.size
+
+  (a, b) = (@final(items, depth, tally, 0), @final(items, depth, tally, 1))
+  c = if tally.phase_count == 3 { @final(items, depth, tally, 2) } else { a }
+  max(a, max(b, c)) - min(a, min(b, c))
 }

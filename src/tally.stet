@@ -1,11 +1,12 @@
 // The state of each phase while breakers are being chosen.
-import ./choices { ByPhase, Effect }
+import ./choices { ByPhase, Effect, Item, are_sound }
 import ./layout { Layout }
+import ./panel { PhaseCount }
 import ./space { Space }
 import ./totals
 
 // The load and the free slots that each phase has.
-pub data Tally { phase_count: Int, loads: ByPhase, room: ByPhase }
+pub data Tally { phase_count: PhaseCount, loads: ByPhase, room: ByPhase }
 
 pub fn Tally.new(installed: Layout, space: Space) -> Tally {
   var tally = Tally { phase_count: installed.panel.phase_count, loads: [0; 3], room: [0; 3] }
@@ -36,3 +37,8 @@ pub fn Tally.gap(self) -> Int {
 
 // Larger totals have larger squares, so this is smallest for the most even loads.
 pub fn Tally.unevenness(self) -> i128 { @loads.sum(load => i128(load) * load) }
+
+// Neither the tally nor the items put any load on a phase that the panel doesn't have.
+pub spec fn Tally.is_start_for(self, items: [Item]) -> Bool {
+  are_sound(items, @phase_count) and (@phase_count == 3 or @loads[2] == 0)
+}

@@ -1,0 +1,138 @@
+// Why the bound never rules out a plan that has a small enough gap.
+part of bound
+
+spec fn are_units(units: [Int], items: [Item], from: Int) -> Bool {
+  require 0 <= from
+
+  units.size == items.size + 1 and every depth in from..items.size {
+    is_multiple(units[depth + 1], units[depth]) and items[depth].has_unit(units[depth])
+  }
+}
+
+proof fn plans_add_whole_units(units: [Int], items: [Item], plan: Plan, depth: Int, phase: Int) {
+  require are_units(units, items, 0), plan.decides(items), 0 <= depth <= items.size, 0 <= phase < 3
+  decreases items.size - depth
+  claim is_multiple(plan.load(items, depth, phase), units[depth])
+
+  if depth == items.size {
+    multiples.zero_is_a_multiple(units[depth])
+  } else {
+    plans_add_whole_units(units, items, plan, depth + 1, phase)
+    rest = plan.load(items, depth + 1, phase)
+    multiples.multiples_chain(rest, units[depth + 1], units[depth])
+    multiples.multiples_add(plan.choice(items[depth]).effect.loads[phase], rest, units[depth])
+  }
+}
+
+// Whatever the choices, the items bring the same load, and take as many slots.
+proof fn plans_add_the_same(items: [Item], phase_count: Int, plan: Plan, depth: Int) {
+  require are_sound(items, phase_count), plan.decides(items), 0 <= depth <= items.size
+  decreases items.size - depth
+  claim plan.load(items, depth, 0) + plan.load(items, depth, 1) + plan.load(items, depth, 2)
+    == load_from(items, depth)
+  claim plan.slots(items, depth, 0) + plan.slots(items, depth, 1) + plan.slots(items, depth, 2)
+    == span_from(items, depth)
+  claim phase_count == 3 or plan.load(items, depth, 2) == 0
+
+  if depth == items.size { return }
+  plans_add_the_same(items, phase_count, plan, depth + 1)
+  (effect, first) = (plan.choice(items[depth]).effect, items[depth].first_effect())
+  prove effect.load() == first.load() and effect.span() == first.span()
+  prove every phase in 0..3 {
+    plan.slots(items, depth, phase) == effect.slots[phase] + plan.slots(items, depth + 1, phase)
+  }
+}
+
+spec fn load_from(items: [Item], depth: Int) -> Int {
+  require 0 <= depth <= items.size
+  decreases items.size - depth
+  claim result == items[depth..].sum(item => item.first_effect().load())
+
+  if depth == items.size {
+    0
+  } else {
+    items[depth].first_effect().load() + load_from(items, depth + 1)
+  }
+}
+
+spec fn span_from(items: [Item], depth: Int) -> Int {
+  require 0 <= depth <= items.size
+  decreases items.size - depth
+  claim result == items[depth..].sum(item => item.first_effect().span())
+
+  if depth == items.size {
+    0
+  } else {
+    items[depth].first_effect().span() + span_from(items, depth + 1)
+  }
+}
+
+// What the bound knows of how any plan ends.
+spec fn Bound.foresees(self, plan: Plan, depth: Int, tally: Tally) -> Bool {
+  require 0 <= depth <= @items.size
+
+  tally.phase_count == @reaches.size
+    and plan.final(@items, depth, tally, 0)
+        + plan.final(@items, depth, tally, 1)
+        + (if tally.phase_count == 3 { plan.final(@items, depth, tally, 2) } else { 0 })
+      == @final_load
+    and every phase in 0..tally.phase_count {
+      slots = plan.slots(@items, depth, phase)
+      load = plan.load(@items, depth, phase)
+      tally.room[phase] - @spare_slots <= slots <= tally.room[phase]
+        and @reaches[phase].has(depth, slots, load)
+        and is_multiple(load, @units[depth])
+    }
+}
+
+proof fn Bound.foresees_every_plan(self, plan: Plan, depth: Int, tally: Tally) {
+  require @expects(depth, tally), plan.finishes(@items, depth, tally)
+  claim @foresees(plan, depth, tally)
+
+  plans_add_the_same(@items, tally.phase_count, plan, depth)
+  prove every phase in 0..3 { is_multiple(plan.load(@items, depth, phase), @units[depth]) } by {
+    plans_add_whole_units(@units, @items, plan, depth, phase)
+  }
+}
+
+// The bound has to allow this plan.
+spec fn Bound.wants(self, plan: Plan, depth: Int, tally: Tally, gap: Int) -> Bool {
+  0 <= depth <= @items.size
+    and @foresees(plan, depth, tally)
+    and plan.gap(@items, depth, tally) <= gap
+}
+
+// Each of the first `count` ranges has its phase's final load, in every plan that's wanted.
+spec fn Bound.are_finals(
+  self,
+  finals: [Range],
+  count: Int,
+  depth: Int,
+  tally: Tally,
+  gap: Int,
+) -> Bool {
+  require 0 <= count <= 3, count <= finals.size
+
+  every plan: Plan {
+    if @wants(plan, depth, tally, gap) {
+      every phase in 0..count { finals[phase].has(plan.final(@items, depth, tally, phase)) }
+    }
+  }
+}
+
+// How far a phase ends above each of the first `count` phases, added up.
+spec fn lead_over(
+  plan: Plan,
+  items: [Item],
+  depth: Int,
+  tally: Tally,
+  phase: Int,
+  count: Int,
+) -> Int {
+  require 0 <= depth <= items.size, 0 <= phase < 3
+
+  own = plan.final(items, depth, tally, phase)
+  (if count > 0 { own - plan.final(items, depth, tally, 0) } else { 0 })
+    + (if count > 1 { own - plan.final(items, depth, tally, 1) } else { 0 })
+    + if count > 2 { own - plan.final(items, depth, tally, 2) } else { 0 }
+}

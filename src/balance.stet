@@ -1,10 +1,15 @@
 // Finds the choices with the smallest gap, by depth-first searches that skip only what can't beat
 // the best answer so far. There's a search for each Order. They take turns and share that answer,
 // and the first to finish has shown that nothing beats it.
+part proofs/balance
+
 import ./bound { Bound }
-import ./choices { ByPhase, Item }
+import ./choices { ByPhase, Choice, Item, are_numbered, are_sound }
 import ./orders { Order }
-import ./packing { Packer }
+import ./packing { Packer, Row, are_shapes, can_pack }
+import ./panel { PhaseCount }
+import ./plans { Plan }
+import ./spots { Spot }
 import ./tally { Tally }
 
 // These only affect speed and memory. Tests shrink them, so that a small job runs like a long one.
@@ -31,6 +36,11 @@ type Search {
   finished: Set<State>,  // Nothing that follows from these can beat the best answer.
   max_remembered: Int,
 }
+  claim @bound.items == @items
+    and @bound.start == @start
+    and @bound.expects(0, @start)
+    and are_distinct(@items)
+  claim 0 <= @singles_from and every depth in @singles_from..@items.size { @items[depth].is_single }
 
 // The choices on the way to where a search is, and how much further it may go.
 type Turn {
@@ -52,14 +62,41 @@ pub fn improve(
   max_steps: Int?,
   tuning: Tuning = Tuning {},
 ) -> (Best, Bool) {
+  proved require are_numbered(items) and start.is_start_for(items)
+  spec row = (old packer).row()
+  claim packer.row() == row
   claim if max_steps is none { result.1 }
+  claim if result.1 {
+    every plan: Plan {
+      if plan.is_possible(items, start, row) { plan.gap(items, 0, start) >= result.0.gap }
+    }
+  }
 
-  var searches = Order.all.map(order => Search.new(start, order.sort(items), tuning))
+  var searches = Order.all.map(order => Search.new(start, items, order, tuning))
   var best = Best { gap }, turn_steps = tuning.first_turn_steps, steps_used = 0
   loop {
-    for edit search in searches {
+    invariant packer.row() == row
+    invariant every each in searches {
+      each.is_for(items, start) and each.remembers_rightly(best.gap, row)
+    }
+
+    for at in 0..searches.size {
+      invariant packer.row() == row
+      invariant every each in searches {
+        each.is_for(items, start) and each.remembers_rightly(best.gap, row)
+      }
+
       steps = min(turn_steps, max_steps.map(limit => limit - steps_used) else turn_steps)
-      if search.take_turn(steps, edit packer, edit best) { return (best, true) }
+      spec (before, gap_before) = (searches, best.gap)
+      if searches[at].take_turn(steps, edit packer, edit best) {
+        proof none_is_below(best.gap, items, searches[at].items, start, row)
+        return (best, true)
+      }
+
+      prove every each in before { each.remembers_rightly(best.gap, row) } by {
+        each.remembers_for_less(gap_before, best.gap, row)
+      }
+
       steps_used += steps
       if steps_used == max_steps { return (best, false) }
     }
@@ -68,12 +105,17 @@ pub fn improve(
   }
 }
 
-fn Search.new(start: Tally, items: [Item], tuning: Tuning) -> Search {
+fn Search.new(start: Tally, items: [Item], order: Order, tuning: Tuning) -> Search {
+  proved require are_numbered(items) and start.is_start_for(items)
+  claim result.is_for(items, start) and result.finished.is_empty()
+
+  sorted = order.sort(items)
+  proof permutation_distinct(sorted, items, item => item.index)
   Search {
     start,
-    items: copy items,
-    singles_from: (items.find_last_where(item => not item.is_single) else -1) + 1,
-    bound: Bound.new(start, items),
+    singles_from: (sorted.find_last_where(item => not item.is_single) else -1) + 1,
+    bound: Bound.new(start, sorted),
+    items: sorted,
     finished: Set(),
     max_remembered: tuning.max_remembered,
   }
@@ -81,6 +123,12 @@ fn Search.new(start: Tally, items: [Item], tuning: Tuning) -> Search {
 
 // Returns true if the search finished. Each turn starts from the top, and skips what's finished.
 fn Search.take_turn(edit self, steps: Int, edit packer: Packer, edit best: Best) -> Bool {
+  spec row = (old packer).row()
+  proved require @remembers_rightly(best.gap, packer.row())
+  claim @items == old @items and @start == old @start and packer.row() == row
+  claim best.gap <= (old best).gap and @remembers_rightly(best.gap, row)
+  claim if result { has_none_below(best.gap, @items, @start, row) }
+
   var turn = Turn.new(@items, packer.shapes.size, steps)
   @decide(0, @start, edit turn, edit packer, edit best) catch OutOfSteps {} { return false }
   true
@@ -96,35 +144,62 @@ fn Search.decide(
   edit packer: Packer,
   edit best: Best,
 ) fails OutOfSteps {
+  spec row = (old packer).row()
+  spec demand = (old turn).demand
+  proved require @bound.expects(depth, tally) and are_undecided(turn.shapes, @items, depth)
+  proved require @remembers_rightly(best.gap, packer.row())
+  claim identical(self, Search { ..old self, finished: @finished }) and packer.row() == row
+  claim best.gap <= (old best).gap and @remembers_rightly(best.gap, row)
+  claim if succeeds { turn.shapes == (old turn).shapes and turn.demand == demand }
+  claim if succeeds { cannot_beat(best.gap, @items, depth, tally, demand, row) }
+
   if depth == @items.size {
     if tally.gap() < best.gap { best = Best { gap: tally.gap(), shapes: turn.shapes } }
+    proof @remembers_for_less((old best).gap, best.gap, row)
+    proof unfold cannot_beat(best.gap, @items, depth, tally, demand, row)
     return
   }
 
   state = @state(depth, tally, turn.demand)
+  proof state.loses_nothing(best.gap, @items, depth, tally, demand, row)
   if @finished.has(state) { return }
   turn.budget.spend()
 
   item = copy @items[depth]
-  for choice in item.choices.sorted_by(choice => tally.with_effect(choice.effect).unevenness()) {
-    next = tally.with_effect(choice.effect)
-    if next.room.any(room => room < 0) { continue }
-    if not @bound.allows(depth + 1, next, best.gap - 1) { continue }
-
-    turn.set_shape(item, choice.shape)
-    if item.is_single or packer.fits(turn.demand, () => turn.budget.spend()) {
-      @decide(depth + 1, next, edit turn, edit packer, edit best)
+  evenest_first = item.choices.sorted_by(choice => tally.with_effect(choice.effect).unevenness())
+  for tried, choice in evenest_first {
+    invariant identical(self, Search { ..old self, finished: @finished }) and packer.row() == row
+    invariant best.gap <= (old best).gap and @remembers_rightly(best.gap, row)
+    invariant turn.shapes == (old turn).shapes and turn.demand == demand
+    invariant every each in evenest_first[..tried] {
+      is_ruled_out(each, best.gap, @items, depth, tally, demand, row)
     }
 
-    turn.set_shape(item, item.shape)
+    next = tally.with_effect(choice.effect)
+    proof @bound.expects_next(depth, tally, choice, next)
+    if next.room.all(room => room >= 0) and @bound.allows(depth + 1, next, best.gap - 1) {
+      turn.set_shape(item, choice.shape)
+      if item.is_single or packer.fits(turn.demand, () => turn.budget.spend()) {
+        @decide(depth + 1, next, edit turn, edit packer, edit best)
+      }
+
+      turn.set_shape(item, item.shape)
+    }
+
+    proof rules_out(choice, best.gap, @items, depth, tally, next, demand, row)
   }
 
+  proof all_are_ruled_out(best.gap, @items, depth, tally, demand, row)
+  proof state.loses_nothing(best.gap, @items, depth, tally, demand, row)
   if @finished.size == @max_remembered { @finished.clear() }
   @finished.add(state)
 }
 
 // Leaves out what no longer matters, so that more paths lead to the same state.
 fn Search.state(self, depth: Int, tally: Tally, demand: [Int]) -> State {
+  proved require 0 <= depth <= @items.size
+  claim result.stands_for(@items, depth, tally, demand)
+
   var room = tally.room
   for edit slots in room { slots = min(slots, @items.size - depth) }
 
@@ -137,8 +212,15 @@ fn Search.state(self, depth: Int, tally: Tally, demand: [Int]) -> State {
 }
 
 fn Turn.new(items: [Item], shape_count: Int, steps: Int) -> Turn {
+  proved require are_distinct(items)
+  claim are_undecided(result.shapes, items, 0)
+    and is_first_demand(result.demand, items, shape_count)
+
   var shapes = List.filled(items.size, 0), demand = List.filled(shape_count, 0)
-  for item in items {
+  for done, item in items {
+    invariant are_undecided(shapes, items[..done], 0)
+      and is_first_demand(demand, items[..done], shape_count)
+
     shapes[item.index] = item.shape
     if not item.is_single { demand[item.shape] += 1 }
   }
@@ -147,6 +229,10 @@ fn Turn.new(items: [Item], shape_count: Int, steps: Int) -> Turn {
 }
 
 fn Turn.set_shape(edit self, item: Item, shape: Int) {
+  claim 0 <= item.index < (old @shapes).size
+    and @shapes == (old @shapes).with_item_at(item.index, shape)
+  claim @demand == moved(old @demand, item, (old @shapes)[item.index], shape)
+
   if not item.is_single {
     @demand[@shapes[item.index]] -= 1
     @demand[shape] += 1

@@ -22,7 +22,7 @@ test "each order finds the smallest gap, however often it's interrupted" (seed: 
   smallest_gap = model.smallest_gap_by_slots(job) else return
 
   for order in Order.all {
-    var search = Search.new(start, order.sort(items), Tuning {}), packer = copy new_packer
+    var search = Search.new(start, items, order, Tuning {}), packer = copy new_packer
     var best = Best { gap: max_total_load }, steps = 0
     while not search.take_turn(steps, edit packer, edit best) { steps += 1 }
     expect best.shapes.map(_ => best.gap) == smallest_gap
@@ -47,7 +47,8 @@ test "a search never remembers more states than its limit" {
   (start, items, new_packer) = prepare(Job { panel: panel_of(3, "ABCABCABC"), new })
 
   for max_remembered in [2, 1000] {
-    var search = Search.new(start, items, Tuning { max_remembered }), packer = copy new_packer
+    var search = Search.new(start, items, :hardest_first, Tuning { max_remembered })
+    var packer = copy new_packer
     var best = Best { gap: max_total_load }
     expect search.take_turn(1000, edit packer, edit best)
     expect (search.finished.size <= 2) == (max_remembered == 2)

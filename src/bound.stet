@@ -1,7 +1,7 @@
 // Decides whether a partly finished layout could still end with a small gap.
 part proofs/bound
 
-import ./choices { Item, are_sound }
+import ./choices { Choice, Item, are_sound }
 import ./multiples { common_unit, is_multiple }
 import ./plans { Plan }
 import ./reach { Range, Reach }
@@ -21,7 +21,7 @@ pub type Bound {
   units: List<Int>,  // For each depth, what divides all the undecided loads, or 0 if they're all 0.
   reaches: List<Reach>,  // One for each phase.
   pub readonly items: ProofOnly<List<Item>>,
-  start: ProofOnly<Tally>,
+  pub readonly start: ProofOnly<Tally>,
 }
   claim are_units(@units, @items, 0) or not are_sound(@items, @start.phase_count)
   claim @units.size == @items.size + 1 and @reaches.size == @start.phase_count
@@ -31,7 +31,7 @@ pub type Bound {
 
 // The items are in the order that they'll be decided, and each has a choice.
 pub fn Bound.new(start: Tally, items: [Item]) -> Bound {
-  claim result.items == items
+  claim result.items == items and result.start == start
   claim if start.is_start_for(items) { result.expects(0, start) }
 
   list_count = (items.size + 1) * (min(items.size, start.room.sum()) / start.phase_count + 1)

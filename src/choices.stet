@@ -1,5 +1,7 @@
 // Turns each new breaker into the few choices that matter for balance. Slots on the same phases
 // are interchangeable, so a choice names phases, and the packer picks the slots.
+part proofs/choices
+
 import ./multiples { common_unit, is_multiple }
 import ./packing { Shape, are_shapes }
 import ./panel { Breaker, Loads }
@@ -51,13 +53,20 @@ pub fn items_for(breakers: [Breaker], space: Space, edit shapes: List<Shape>) ->
   proved require are_shapes(shapes, space.slots.size)
   claim are_shapes(shapes, space.slots.size)
   claim are_items_for(result, breakers, space, shapes)
+    and are_sound(result, space.panel.phase_count)
 
   var items = List<Item>()
   for index, breaker in breakers {
-    invariant are_shapes(shapes, space.slots.size)
+    invariant are_shapes(shapes, space.slots.size) and are_sound(items, space.panel.phase_count)
     invariant are_items_for(items, breakers[..index], space, shapes)
 
-    items.push(item_for(index, breaker.loads, space, edit shapes))
+    spec fewer = shapes
+    item = item_for(index, breaker.loads, space, edit shapes)
+    prove every i, each in items { each.is_for(breakers[i].loads, space, shapes) } by {
+      each.is_still_for(breakers[i].loads, space, fewer, shapes)
+    }
+
+    items.push(item)
   }
 
   items
@@ -67,31 +76,57 @@ fn item_for(index: Int, loads: Loads, space: Space, edit shapes: List<Shape>) ->
   proved require are_shapes(shapes, space.slots.size)
   claim are_shapes(shapes, space.slots.size) and (old shapes).is_prefix_of(shapes)
   claim result.index == index and result.is_for(loads, space, shapes)
+  claim result.is_sound(space.panel.phase_count)
 
   anywhere = space.shape_for(loads)
+  by_effect = starts_by_effect(anywhere, loads, space)
   var choices = List<Choice>()
-  for effect, starts in starts_by_effect(anywhere, loads, space) {
+  for effect, starts in by_effect {
+    invariant are_shapes(shapes, space.slots.size) and (old shapes).is_prefix_of(shapes)
+    invariant every choice in choices { choice.is_for(loads, space, shapes) }
+    invariant every done, its_starts in by_effect {
+      _rest.has(done) or any choice in choices { shapes[choice.shape].starts == its_starts }
+    }
+
     choices.push(Choice {
       effect,
       shape: intern(edit shapes, Shape { span: anywhere.span, starts }),
     })
   }
 
-  Item { index, is_single: loads is :single(_), shape: intern(edit shapes, anywhere), choices }
+  item = Item {
+    index,
+    is_single: loads is :single(_),
+    shape: intern(edit shapes, anywhere),
+    choices,
+  }
+
+  proof choices_are_sound(item, loads, space, shapes)
+  item
 }
 
 // Sorts the places where a breaker could go by the effect that it would have there.
 fn starts_by_effect(anywhere: Shape, loads: Loads, space: Space) -> Map<Effect, List<Bool>> {
-  proved require anywhere.is_within(space.slots.size)
-  claim every _, starts in result { are_among(starts, anywhere) }
-  claim if result.is_empty() { not anywhere.starts.has(true) }
+  proved require space.is_shape_for(loads, anywhere)
+  claim every effect, starts in result { are_starts_for(starts, effect, loads, space) }
+  claim every start, can_start in anywhere.starts {
+    if can_start {
+      any _, starts in result { starts[start] }
+    }
+  }
 
-  by_slot = loads.by_slot()
   var by_effect = Map<Effect, List<Bool>>()
   for start, can_start in anywhere.starts {
+    invariant every effect, starts in by_effect { are_starts_for(starts, effect, loads, space) }
+    invariant every done in 0..start {
+      if anywhere.starts[done] {
+        any _, starts in by_effect { starts[done] }
+      }
+    }
+
     if not can_start { continue }
     edit starts = by_effect.get_or_insert_by(
-      effect_at(start, by_slot, space),
+      effect_at(start, loads, space),
       () => List.filled(space.slots.size, false),
     )
     starts[start] = true
@@ -100,9 +135,15 @@ fn starts_by_effect(anywhere: Shape, loads: Loads, space: Space) -> Map<Effect, 
   by_effect
 }
 
-fn effect_at(start: Int, loads: [Int], space: Space) -> Effect {
+fn effect_at(start: Int, loads: Loads, space: Space) -> Effect {
+  proved require space.holds(loads, start)
+  claim result.is_at(start, loads, space)
+
+  proof three_poles_at_most(space, loads, start)
   var effect = Effect { loads: [0; 3], slots: [0; 3] }
-  for pole, load in loads {
+  for pole, load in loads.by_slot() {
+    invariant effect.has_poles(pole, start, loads, space)
+
     phase = Int(space.slots[start + pole].phase)
     effect.loads[phase] = load
     effect.slots[phase] = 1
@@ -118,9 +159,23 @@ fn intern(edit shapes: List<Shape>, take shape: Shape) -> Int {
   shapes.size - 1
 }
 
-spec fn are_among(starts: [Bool], shape: Shape) -> Bool {
-  starts.size == shape.starts.size
-    and every i, can_start in starts { not can_start or shape.starts[i] }
+// A breaker has this effect if its top is at `start`.
+pub spec fn Effect.is_at(self, start: Int, loads: Loads, space: Space) -> Bool {
+  opaque
+
+  @has_poles(loads.pole_count(), start, loads, space)
+}
+
+// Each of the breaker's first `count` poles is on its slot's phase, and nothing else is on any.
+pub spec fn Effect.has_poles(self, count: Int, start: Int, loads: Loads, space: Space) -> Bool {
+  (every pole in 0..count {
+    phase = space.phase_at(start + pole)
+    @loads[phase] == loads.on_pole(pole) and @slots[phase] == 1
+  })
+    and every phase in 0..3 {
+      (@loads[phase] == 0 and @slots[phase] == 0)
+        or any pole in 0..count { space.phase_at(start + pole) == phase }
+    }
 }
 
 pub spec fn are_items_for(
@@ -138,7 +193,12 @@ pub spec fn Item.is_for(self, loads: Loads, space: Space, shapes: [Shape]) -> Bo
   @is_single == (loads is :single(_))
     and 0 <= @shape < shapes.size
     and space.is_shape_for(loads, shapes[@shape])
-    and if @choices.is_empty() { not shapes[@shape].starts.has(true) }
+    and (every choice in @choices { choice.is_for(loads, space, shapes) })
+    and every start in 0..space.slots.size {
+      if space.holds(loads, start) {
+        any choice in @choices { shapes[choice.shape].starts[start] }
+      }
+    }
 }
 
 pub spec fn Item.takes_a_slot_at_most(self) -> Bool {
@@ -175,4 +235,8 @@ pub spec fn Item.has_unit(self, unit: Int) -> Bool {
   every choice in @choices {
     every phase in 0..3 { is_multiple(choice.effect.loads[phase], unit) }
   }
+}
+
+pub spec fn are_numbered(items: [Item]) -> Bool {
+  every i, item in items { item.index == i }
 }

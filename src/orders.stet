@@ -5,6 +5,8 @@ import ./choices { Item }
 pub type Order = hardest_first | least_round_first
 
 pub fn Order.sort(self, items: [Item]) -> List<Item> {
+  claim is_permutation(result, items)
+
   hardest_first = items.sorted_by(item => (item.is_single, -item.load()))
   match self {
     // Small singles come last, where they can even out whatever the others left.
@@ -17,8 +19,12 @@ pub fn Order.sort(self, items: [Item]) -> List<Item> {
 // are decided, each phase can only change by such multiples, which often rules out a smaller gap at
 // once. So this keeps moving forward the fewest items that make the rest rounder.
 fn by_roundness(take rest: List<Item>) -> List<Item> {
+  claim is_permutation(result, old rest)
+
   var ordered = List<Item>()
   loop {
+    invariant is_permutation(ordered + rest, old rest)
+
     var unit = 0
     for item in rest { unit = unit.gcd(item.unit()) }
     if unit == 0 { return ordered + rest }

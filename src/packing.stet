@@ -244,3 +244,8 @@ pub spec fn are_shapes(shapes: [Shape], slot_count: Int) -> Bool {
     and shapes.size <= 1 << 56
     and every shape in shapes { shape.is_within(slot_count) }
 }
+
+// The part of a packer that never changes.
+pub spec data Row { shapes: List<Shape>, slot_count: Int }
+
+pub spec fn Packer.row(self) -> Row { Row { shapes: @shapes, slot_count: @slot_count } }

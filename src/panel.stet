@@ -115,3 +115,11 @@ pub spec fn Loads.exact_total(self) -> Int {
 pub spec fn Loads.pole_count(self) -> Int {
   if self is :multipole(poles) { poles.size } else { 1 }
 }
+
+// The load on one of the breaker's slots, counting from 0 at the top.
+pub spec fn Loads.on_pole(self, pole: Int) -> Int {
+  match self {
+    :single(_) | :tandem(_, _) => if pole == 0 { @exact_total() } else { 0 }
+    :multipole(poles) => poles.get(pole) else 0
+  }
+}

@@ -1,8 +1,9 @@
 // Describes one complete way to decide the items, for proofs alone. The search is proved never to
 // skip a plan that would beat its answer.
 import ./choices { Choice, Item, no_effect }
-import ./spots { Spot }
-import ./tally { Tally }
+import ./packing { Row }
+import ./spots { Spot, is_arrangement }
+import ./tally { Tally, gap_between }
 
 // A choice and a spot for each new breaker, in the job's order.
 pub spec data Plan { choices: List<Choice>, spots: List<Spot> }
@@ -53,7 +54,26 @@ pub spec fn Plan.final(self, items: [Item], depth: Int, tally: Tally, phase: Int
 pub spec fn Plan.gap(self, items: [Item], depth: Int, tally: Tally) -> Int {
   require 0 <= depth <= items.size
 
-  (a, b) = (@final(items, depth, tally, 0), @final(items, depth, tally, 1))
-  c = if tally.phase_count == 3 { @final(items, depth, tally, 2) } else { a }
-  max(a, max(b, c)) - min(a, min(b, c))
+  gap_between(
+    tally.phase_count,
+    @final(items, depth, tally, 0),
+    @final(items, depth, tally, 1),
+    @final(items, depth, tally, 2),
+  )
+}
+
+// The item's spot is one that its own shape allows, and so does the shape of its choice.
+pub spec fn Plan.suits(self, item: Item, spots: [Spot], row: Row) -> Bool {
+  0 <= item.index < spots.size
+    and 0 <= item.shape == spots[item.index].shape
+    and 0 <= @choice(item).shape < row.shapes.size
+    and spots[item.index].suits(row.shapes[@choice(item).shape])
+}
+
+// The plan could be built in the panel.
+pub spec fn Plan.is_possible(self, items: [Item], start: Tally, row: Row) -> Bool {
+  @finishes(items, 0, start)
+    and @spots.size == items.size
+    and is_arrangement(@spots, row.shapes, row.slot_count)
+    and every item in items { @suits(item, @spots, row) }
 }

@@ -190,6 +190,10 @@ pub spec fn FreeSlot.is_at(self, column: Int, row: Int) -> Bool {
   @column == column and @row == row
 }
 
+pub spec fn Space.phase_at(self, slot: Int) -> Int {
+  if 0 <= slot < @slots.size { Int(@slots[slot].phase) } else { 0 }
+}
+
 // Returns where a placed breaker's top slot is in the row.
 pub spec fn Space.start_of(self, placed: Placement) -> Int {
   @slots.find_where(slot => slot.is_at(placed.column, placed.row)) else 0

@@ -72,7 +72,7 @@ pub spec fn are_totals(totals: [PhaseTotal], panel: Panel, placements: [Placemen
 }
 
 // What one breaker puts on a phase. Both circuits of a tandem are on its slot's phase.
-spec fn load_on(phase: Phase, panel: Panel, placed: Placement) -> Int {
+pub spec fn load_on(phase: Phase, panel: Panel, placed: Placement) -> Int {
   if not panel.can_hold(placed.breaker.loads, placed.column, placed.row) { return 0 }
   slots = panel.columns[placed.column - 1][placed.row - 1..]
   match placed.breaker.loads {

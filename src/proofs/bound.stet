@@ -136,3 +136,12 @@ spec fn lead_over(
     + (if count > 1 { own - plan.final(items, depth, tally, 1) } else { 0 })
     + if count > 2 { own - plan.final(items, depth, tally, 2) } else { 0 }
 }
+
+pub proof fn Bound.expects_next(self, depth: Int, tally: Tally, choice: Choice, next: Tally) {
+  require @expects(depth, tally), depth < @items.size, @items[depth].choices.has(choice)
+  require next.follows(tally, choice.effect)
+  claim @expects(depth + 1, next)
+
+  first = @items[depth].first_effect()
+  prove choice.effect.load() == first.load() and choice.effect.span() == first.span()
+}

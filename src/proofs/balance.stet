@@ -1,0 +1,354 @@
+// Why a search that has finished has skipped no plan that beats its answer.
+part of balance
+
+// How many tandems and multipoles are still to be given a choice, of those that have this shape.
+spec fn undecided(items: [Item], shape: Int) -> Int {
+  items.count(item => not item.is_single and item.shape == shape)
+}
+
+spec fn is_first_demand(demand: [Int], items: [Item], shape_count: Int) -> Bool {
+  demand.size == shape_count and every shape, count in demand { count == undecided(items, shape) }
+}
+
+// The demand after a tandem or a multipole has moved from one shape to another.
+spec fn moved(demand: [Int], item: Item, from: Int, to: Int) -> [Int] {
+  if item.is_single or not (0 <= from < demand.size and 0 <= to < demand.size) { return demand }
+  fewer = demand.with_item_at(from, demand[from] - 1)
+  fewer.with_item_at(to, fewer[to] + 1)
+}
+
+// The packer has an arrangement after each of the plan's choices, from `depth` on.
+spec fn stays_packable(plan: Plan, items: [Item], depth: Int, demand: [Int], row: Row) -> Bool {
+  require 0 <= depth
+  decreases max(items.size - depth, 0)
+
+  if depth >= items.size { return true }
+  item = items[depth]
+  next = moved(demand, item, item.shape, plan.choice(item).shape)
+  (item.is_single or can_pack(row.shapes, row.slot_count, 0, next))
+    and stays_packable(plan, items, depth + 1, next, row)
+}
+
+// The search could go on from here by this plan.
+spec fn is_open(
+  plan: Plan,
+  items: [Item],
+  depth: Int,
+  tally: Tally,
+  demand: [Int],
+  row: Row,
+) -> Bool {
+  plan.finishes(items, depth, tally) and stays_packable(plan, items, depth, demand, row)
+}
+
+// No way to go on from here ends with less than `gap`.
+spec fn cannot_beat(
+  gap: Int,
+  items: [Item],
+  depth: Int,
+  tally: Tally,
+  demand: [Int],
+  row: Row,
+) -> Bool {
+  opaque
+
+  every plan: Plan {
+    if is_open(plan, items, depth, tally, demand, row) { plan.gap(items, depth, tally) >= gap }
+  }
+}
+
+spec fn State.cannot_beat(
+  self,
+  gap: Int,
+  items: [Item],
+  phase_count: PhaseCount,
+  row: Row,
+) -> Bool {
+  cannot_beat(gap, items, @depth, Tally { phase_count, loads: @loads, room: @room }, @demand, row)
+}
+
+spec fn Search.remembers_rightly(self, gap: Int, row: Row) -> Bool {
+  every state in @finished { state.cannot_beat(gap, @items, @start.phase_count, row) }
+}
+
+proof fn Search.remembers_for_less(self, gap: Int, less: Int, row: Row) {
+  require @remembers_rightly(gap, row), less <= gap
+  claim @remembers_rightly(less, row)
+
+  prove every state in @finished { state.cannot_beat(less, @items, @start.phase_count, row) } by {
+    tally = Tally { phase_count: @start.phase_count, loads: state.loads, room: state.room }
+    unfold cannot_beat(gap, @items, state.depth, tally, state.demand, row)
+    unfold cannot_beat(less, @items, state.depth, tally, state.demand, row)
+  }
+}
+
+proof fn singles_stay_packable(plan: Plan, items: [Item], depth: Int, demand: [Int], row: Row) {
+  require 0 <= depth, every later in depth..items.size { items[later].is_single }
+  decreases max(items.size - depth, 0)
+  claim stays_packable(plan, items, depth, demand, row)
+
+  if depth < items.size { singles_stay_packable(plan, items, depth + 1, demand, row) }
+}
+
+proof fn a_slot_each_at_most(plan: Plan, items: [Item], depth: Int, phase: Int) {
+  require 0 <= depth <= items.size, 0 <= phase < 3, plan.decides(items)
+  require every item in items { item.takes_a_slot_at_most() }
+  decreases items.size - depth
+  claim 0 <= plan.slots(items, depth, phase) <= items.size - depth
+
+  if depth < items.size { a_slot_each_at_most(plan, items, depth + 1, phase) }
+}
+
+spec fn State.stands_for(self, items: [Item], depth: Int, tally: Tally, demand: [Int]) -> Bool {
+  @depth == depth
+    and 0 <= depth <= items.size
+    and @loads == tally.loads
+    and (every phase in 0..3 { @room[phase] == min(tally.room[phase], items.size - depth) })
+    and (@demand == demand or every later in depth..items.size { items[later].is_single })
+}
+
+// What a state leaves out makes no difference to the rest of the search.
+proof fn State.loses_nothing(
+  self,
+  gap: Int,
+  items: [Item],
+  depth: Int,
+  tally: Tally,
+  demand: [Int],
+  row: Row,
+) {
+  require @stands_for(items, depth, tally, demand), are_sound(items, tally.phase_count)
+  claim @cannot_beat(gap, items, tally.phase_count, row)
+    == cannot_beat(gap, items, depth, tally, demand, row)
+
+  kept = Tally { phase_count: tally.phase_count, loads: @loads, room: @room }
+  prove every plan: Plan {
+    is_open(plan, items, depth, tally, demand, row)
+        == is_open(plan, items, depth, kept, @demand, row)
+      and plan.gap(items, depth, tally) == plan.gap(items, depth, kept)
+  } by {
+    if plan.decides(items) {
+      a_slot_each_at_most(plan, items, depth, 0)
+      a_slot_each_at_most(plan, items, depth, 1)
+      a_slot_each_at_most(plan, items, depth, 2)
+    }
+
+    if @demand != demand {
+      singles_stay_packable(plan, items, depth, demand, row)
+      singles_stay_packable(plan, items, depth, @demand, row)
+    }
+  }
+
+  unfold cannot_beat(gap, items, depth, tally, demand, row)
+  unfold cannot_beat(gap, items, depth, kept, @demand, row)
+}
+
+// No way to go on from here that starts with `choice` ends with less than `gap`.
+spec fn is_ruled_out(
+  choice: Choice,
+  gap: Int,
+  items: [Item],
+  depth: Int,
+  tally: Tally,
+  demand: [Int],
+  row: Row,
+) -> Bool {
+  require 0 <= depth < items.size
+
+  every plan: Plan {
+    if plan.choice(items[depth]) == choice and is_open(plan, items, depth, tally, demand, row) {
+      plan.gap(items, depth, tally) >= gap
+    }
+  }
+}
+
+// A choice is ruled out by a lack of slots, by the bound, by the packer, or by trying it.
+proof fn rules_out(
+  choice: Choice,
+  gap: Int,
+  items: [Item],
+  depth: Int,
+  tally: Tally,
+  next: Tally,
+  demand: [Int],
+  row: Row,
+) {
+  require 0 <= depth < items.size,
+    are_sound(items, tally.phase_count),
+    next.follows(tally, choice.effect)
+
+  spec next_demand = moved(demand, items[depth], items[depth].shape, choice.shape)
+
+  require (any room in next.room { room < 0 })
+    or (every plan: Plan {
+      if plan.finishes(items, depth + 1, next) { plan.gap(items, depth + 1, next) >= gap }
+    })
+    or (not items[depth].is_single and not can_pack(row.shapes, row.slot_count, 0, next_demand))
+    or cannot_beat(gap, items, depth + 1, next, next_demand, row)
+
+  claim is_ruled_out(choice, gap, items, depth, tally, demand, row)
+
+  unfold cannot_beat(gap, items, depth + 1, next, next_demand, row)
+  prove every plan: Plan {
+    if plan.choice(items[depth]) == choice and is_open(plan, items, depth, tally, demand, row) {
+      plan.gap(items, depth, tally) >= gap
+    }
+  } by {
+    a_slot_each_at_most(plan, items, depth + 1, 0)
+    a_slot_each_at_most(plan, items, depth + 1, 1)
+    a_slot_each_at_most(plan, items, depth + 1, 2)
+    prove every phase in 0..3 {
+      plan.slots(items, depth, phase)
+          == choice.effect.slots[phase] + plan.slots(items, depth + 1, phase)
+        and plan.final(items, depth, tally, phase) == plan.final(items, depth + 1, next, phase)
+    }
+
+    prove is_open(plan, items, depth + 1, next, next_demand, row)
+    prove plan.gap(items, depth, tally) == plan.gap(items, depth + 1, next)
+  }
+}
+
+proof fn all_are_ruled_out(
+  gap: Int,
+  items: [Item],
+  depth: Int,
+  tally: Tally,
+  demand: [Int],
+  row: Row,
+) {
+  require 0 <= depth < items.size
+  require every choice in items[depth].choices {
+    is_ruled_out(choice, gap, items, depth, tally, demand, row)
+  }
+
+  claim cannot_beat(gap, items, depth, tally, demand, row)
+
+  unfold cannot_beat(gap, items, depth, tally, demand, row)
+}
+
+// The items from `depth` on still have their own shapes.
+spec fn are_undecided(shapes: [Int], items: [Item], depth: Int) -> Bool {
+  require 0 <= depth
+
+  every later in depth..items.size { shapes.get(items[later].index) == items[later].shape }
+}
+
+spec fn are_distinct(items: [Item]) -> Bool { items.all_distinct(item => item.index) }
+
+// Moving each breaker to its chosen shape, one at a time, always leaves an arrangement.
+proof fn arrangements_stay_packable(
+  plan: Plan,
+  items: [Item],
+  depth: Int,
+  demand: [Int],
+  row: Row,
+  now: [Spot],
+) {
+  require 0 <= depth <= items.size, are_distinct(items), are_shapes(row.shapes, row.slot_count)
+  require spots.is_arrangement(now, row.shapes, row.slot_count), demand.size == row.shapes.size
+  require every later in depth..items.size { plan.suits(items[later], now, row) }
+  require every shape, count in demand {
+    undecided(items[depth..], shape) <= count <= spots.count_from(now, shape, 0)
+  }
+
+  decreases items.size - depth
+  claim stays_packable(plan, items, depth, demand, row)
+
+  if depth == items.size { return }
+  item = items[depth]
+  prove every shape in 0..demand.size {
+    undecided(items[depth..], shape)
+      == undecided(items[depth + 1..], shape) + Int(not item.is_single and item.shape == shape)
+  }
+
+  if item.is_single {
+    arrangements_stay_packable(plan, items, depth + 1, demand, row, now)
+    return
+  }
+
+  chosen = Spot { ..now[item.index], shape: plan.choice(item).shape }
+  after = now.with_item_at(item.index, chosen)
+  next = moved(demand, item, item.shape, chosen.shape)
+  prove every shape in 0..demand.size {
+    spots.count_from(after, shape, 0)
+      == spots.count_from(now, shape, 0) - Int(shape == item.shape) + Int(shape == chosen.shape)
+  } by {
+    count_with(now, item.index, chosen, spot => spot.shape == shape and spot.start >= 0)
+  }
+
+  spots.packs_if_apart(after, row.shapes, row.slot_count, 0, next)
+  arrangements_stay_packable(plan, items, depth + 1, next, row, after)
+}
+
+// The order of the items doesn't change which plans are possible, or their gaps.
+proof fn possible_plans_are_open(
+  plan: Plan,
+  items: [Item],
+  sorted: [Item],
+  start: Tally,
+  demand: [Int],
+  row: Row,
+) {
+  require are_numbered(items), is_permutation(sorted, items), are_shapes(row.shapes, row.slot_count)
+  require plan.is_possible(items, start, row), is_first_demand(demand, sorted, row.shapes.size)
+  claim is_open(plan, sorted, 0, start, demand, row)
+  claim plan.gap(sorted, 0, start) == plan.gap(items, 0, start)
+
+  prove every phase in 0..3 {
+    plan.load(sorted, 0, phase) == plan.load(items, 0, phase)
+      and plan.slots(sorted, 0, phase) == plan.slots(items, 0, phase)
+  } by {
+    permutation_sum(sorted, items, item => plan.choice(item).effect.loads[phase])
+    permutation_sum(sorted, items, item => plan.choice(item).effect.slots[phase])
+  }
+
+  prove every shape in 0..demand.size {
+    demand[shape] <= spots.count_from(plan.spots, shape, 0)
+  } by {
+    prove undecided(sorted, shape) == undecided(items, shape)
+    spots_cover_demand(items, plan.spots, shape)
+  }
+
+  permutation_distinct(sorted, items, item => item.index)
+  prove every item in sorted { items.has(item) }
+  arrangements_stay_packable(plan, sorted, 0, demand, row, plan.spots)
+}
+
+proof fn spots_cover_demand(items: [Item], all: [Spot], shape: Int) {
+  require all.size == items.size,
+    every i, item in items { all[i].shape == item.shape and all[i].start >= 0 }
+  claim undecided(items, shape) <= spots.count_from(all, shape, 0)
+
+  if items.size > 0 {
+    spots_cover_demand(items[..items.size - 1], all[..items.size - 1], shape)
+  }
+}
+
+spec fn Search.is_for(self, items: [Item], start: Tally) -> Bool {
+  @start == start and is_permutation(@items, items)
+}
+
+spec fn has_none_below(gap: Int, sorted: [Item], start: Tally, row: Row) -> Bool {
+  any demand: List<Int> {
+    is_first_demand(demand, sorted, row.shapes.size)
+      and cannot_beat(gap, sorted, 0, start, demand, row)
+  }
+}
+
+proof fn none_is_below(gap: Int, items: [Item], sorted: [Item], start: Tally, row: Row) {
+  require are_numbered(items), is_permutation(sorted, items), are_shapes(row.shapes, row.slot_count)
+  require has_none_below(gap, sorted, start, row)
+  claim every plan: Plan {
+    if plan.is_possible(items, start, row) { plan.gap(items, 0, start) >= gap }
+  } by {
+    prove every demand: List<Int> {
+      if is_first_demand(demand, sorted, row.shapes.size)
+          and cannot_beat(gap, sorted, 0, start, demand, row) {
+        plan.gap(items, 0, start) >= gap
+      }
+    } by {
+      possible_plans_are_open(plan, items, sorted, start, demand, row)
+      unfold cannot_beat(gap, sorted, 0, start, demand, row)
+    }
+  }
+}

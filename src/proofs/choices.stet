@@ -1,0 +1,92 @@
+// Why an item's choices stand for all of its breaker's places, and for nothing else.
+part of choices
+
+// The starts are some of the places where a breaker has this effect.
+spec fn are_starts_for(starts: [Bool], effect: Effect, loads: Loads, space: Space) -> Bool {
+  starts.size == space.slots.size and starts.has(true) and every start, can_start in starts {
+    if can_start {
+      space.holds(loads, start) and effect.is_at(start, loads, space)
+    }
+  }
+}
+
+spec fn Choice.is_for(self, loads: Loads, space: Space, shapes: [Shape]) -> Bool {
+  0 <= @shape < shapes.size
+    and shapes[@shape].span == loads.pole_count()
+    and are_starts_for(shapes[@shape].starts, @effect, loads, space)
+}
+
+pub proof fn three_poles_at_most(space: Space, loads: Loads, start: Int) {
+  require space.holds(loads, start)
+  claim 1 <= loads.pole_count() <= 3
+  claim every pole in 0..loads.pole_count() {
+    every above in 0..pole {
+      space.phase_at(start + above) != space.phase_at(start + pole)
+    }
+  }
+
+  top = space.slots[start]
+  column = space.panel.columns[top.column - 1][top.row - 1..]
+  prove every pole in 0..loads.pole_count() {
+    space.slots[start + pole].phase == column[pole].phase
+  }
+
+  if loads.pole_count() > 3 {
+    prove column[0].phase != column[1].phase and column[0].phase != column[2].phase
+    prove column[1].phase != column[2].phase
+    prove column[3].phase != column[0].phase and column[3].phase != column[1].phase
+    prove column[3].phase != column[2].phase
+  }
+}
+
+// What's true of a breaker's effect wherever it is.
+spec fn Effect.carries(self, loads: Loads, phase_count: Int) -> Bool {
+  count = loads.pole_count()
+  count <= 3
+    and @load() == loads.on_pole(0) + loads.on_pole(1) + loads.on_pole(2)
+    and @span() == count
+    and (phase_count == 3 or @loads[2] == 0)
+    and (every pole in 0..count { @loads.has(loads.on_pole(pole)) })
+    and every phase in 0..3 {
+      0 <= @slots[phase] <= 1
+        and (@loads[phase] == 0 or any pole in 0..count { @loads[phase] == loads.on_pole(pole) })
+    }
+}
+
+proof fn effects_carry_the_loads(effect: Effect, start: Int, loads: Loads, space: Space) {
+  require space.holds(loads, start), effect.is_at(start, loads, space)
+  claim effect.carries(loads, space.panel.phase_count)
+
+  three_poles_at_most(space, loads, start)
+  unfold effect.is_at(start, loads, space)
+  prove every pole in 0..loads.pole_count() {
+    space.phase_at(start + pole) < space.panel.phase_count
+  }
+
+  prove every pole in 0..loads.pole_count() {
+    effect.loads[space.phase_at(start + pole)] == loads.on_pole(pole)
+  }
+
+  prove effect.load() == loads.on_pole(0) + loads.on_pole(1) + loads.on_pole(2)
+      and effect.span() == loads.pole_count() by {
+    cases loads.pole_count()
+  }
+}
+
+proof fn choices_are_sound(item: Item, loads: Loads, space: Space, shapes: [Shape]) {
+  require every choice in item.choices { choice.is_for(loads, space, shapes) }
+  claim item.is_sound(space.panel.phase_count)
+
+  prove every choice in item.choices { choice.effect.carries(loads, space.panel.phase_count) } by {
+    if shapes[choice.shape].starts.find(true) is some(start) {
+      effects_carry_the_loads(choice.effect, start, loads, space)
+    }
+  }
+}
+
+proof fn Item.is_still_for(self, loads: Loads, space: Space, shapes: [Shape], more: [Shape]) {
+  require @is_for(loads, space, shapes), shapes.is_prefix_of(more)
+  claim @is_for(loads, space, more)
+
+  prove every choice in @choices { more[choice.shape] == shapes[choice.shape] }
+}

@@ -2,14 +2,15 @@
 
 pub module
 
-part proofs/allocator
+part proofs/fit, proofs/gaps
 
 import json { Json }
-import ./src/balance
-import ./src/choices { Item, are_items_for }
+import ./src/balance { Best }
+import ./src/choices { Choice, Effect, Item, are_items_for }
 import ./src/layout { Layout, keeps_rules, share_a_slot }
-import ./src/packing { Packer, Shape, are_shapes }
+import ./src/packing { Packer, Row, Shape, are_shapes }
 import ./src/panel
+import ./src/plans { Plan }
 import ./src/space { FreeSlot, Space, Spots, singles_go_anywhere }
 import ./src/spots { Spot }
 import ./src/tally { Tally }
@@ -74,6 +75,12 @@ pub Problem is Shown {
 pub fn allocate(job: Job, max_steps: StepCount? = none) -> Allocation fails Problem {
   claim if succeeds { is_valid(result, job) }
   claim if succeeds and max_steps is none { result.is_optimal }
+  claim if succeeds and result.is_optimal {
+    every other: Allocation {
+      if is_valid(other, job) { result.gap <= other.gap }
+    }
+  }
+
   claim (fails :too_much_load) == (load_of(job) > max_total_load)
   claim if fails :bad_installed(index, name, _) { is_first_misplaced(job, index, name) }
   claim if fails :no_place_for(index, name) { has_no_place(job, index, name) }
@@ -103,9 +110,13 @@ pub fn allocate(job: Job, max_steps: StepCount? = none) -> Allocation fails Prob
 
   start = Tally.new(installed, space)
   (best, is_optimal) = balance.improve(first.gap, start, items, edit packer, max_steps)
+  spec setup = Setup { job, space, items, row: packer.row(), start }
+  proof if is_optimal { setup.no_layout_is_below(best.gap) }
   best_shapes = best.shapes else return Allocation { ..first, is_optimal }
   tops = space.arrange(edit packer, job.new, best_shapes) else panic("the best shapes fit")
-  Allocation { ..build(job, installed, tops), is_optimal }
+  balanced = build(job, installed, tops)
+  proof setup.best_is_built(best, best_shapes, tops, balanced)
+  Allocation { ..balanced, is_optimal }
 }
 
 fn total_load(job: Job) -> i128 {
@@ -139,7 +150,7 @@ fn install(job: Job) -> Layout fails Problem {
 // The search only proposes slots. They go through `place`, so a bug there can't break a rule.
 fn build(job: Job, take layout: Layout, tops: [FreeSlot]) -> Allocation {
   proved require layout.panel == job.panel and layout.placements == job.installed
-  claim is_valid(result, job)
+  claim is_valid(result, job) and are_at(result.placements, job, tops)
 
   for index, breaker in job.new {
     layout.place(Placement { breaker, column: tops[index].column, row: tops[index].row }) catch _ {

@@ -4,13 +4,13 @@
 part proofs/balance
 
 import ./bound { Bound }
-import ./choices { ByPhase, Choice, Item, are_numbered, are_sound }
+import ./choices { ByPhase, Choice, Item, are_numbered, are_sound, no_choice }
 import ./orders { Order }
 import ./packing { Packer, Row, are_shapes, can_pack }
 import ./panel { PhaseCount }
 import ./plans { Plan }
 import ./spots { Spot }
-import ./tally { Tally }
+import ./tally { Tally, gap_between }
 
 // These only affect speed and memory. Tests shrink them, so that a small job runs like a long one.
 pub data Tuning { first_turn_steps: Int = 2000, max_remembered: Int = 1_000_000 }
@@ -66,6 +66,12 @@ pub fn improve(
   spec row = (old packer).row()
   claim packer.row() == row
   claim if max_steps is none { result.1 }
+  claim if result.0.shapes is none {
+    result.0.gap == gap
+  } else {
+    result.0.is_reached(items, start)
+  }
+
   claim if result.1 {
     every plan: Plan {
       if plan.is_possible(items, start, row) { plan.gap(items, 0, start) >= result.0.gap }
@@ -76,19 +82,23 @@ pub fn improve(
   var best = Best { gap }, turn_steps = tuning.first_turn_steps, steps_used = 0
   loop {
     invariant packer.row() == row
+    invariant if best.shapes is none { best.gap == gap } else { best.is_reached(items, start) }
     invariant every each in searches {
       each.is_for(items, start) and each.remembers_rightly(best.gap, row)
     }
 
     for at in 0..searches.size {
       invariant packer.row() == row
+      invariant if best.shapes is none { best.gap == gap } else { best.is_reached(items, start) }
       invariant every each in searches {
         each.is_for(items, start) and each.remembers_rightly(best.gap, row)
       }
 
       steps = min(turn_steps, max_steps.map(limit => limit - steps_used) else turn_steps)
       spec (before, gap_before) = (searches, best.gap)
-      if searches[at].take_turn(steps, edit packer, edit best) {
+      has_finished = searches[at].take_turn(steps, edit packer, edit best)
+      proof best.is_reached_in_any_order(items, searches[at].items, start)
+      if has_finished {
         proof none_is_below(best.gap, items, searches[at].items, start, row)
         return (best, true)
       }
@@ -127,6 +137,7 @@ fn Search.take_turn(edit self, steps: Int, edit packer: Packer, edit best: Best)
   proved require @remembers_rightly(best.gap, packer.row())
   claim @items == old @items and @start == old @start and packer.row() == row
   claim best.gap <= (old best).gap and @remembers_rightly(best.gap, row)
+  claim best == old best or best.is_reached(@items, @start)
   claim if result { has_none_below(best.gap, @items, @start, row) }
 
   var turn = Turn.new(@items, packer.shapes.size, steps)
@@ -147,9 +158,11 @@ fn Search.decide(
   spec row = (old packer).row()
   spec demand = (old turn).demand
   proved require @bound.expects(depth, tally) and are_undecided(turn.shapes, @items, depth)
+  proved require leads_to(turn.shapes, @items[..depth], @start, tally)
   proved require @remembers_rightly(best.gap, packer.row())
   claim identical(self, Search { ..old self, finished: @finished }) and packer.row() == row
   claim best.gap <= (old best).gap and @remembers_rightly(best.gap, row)
+  claim best == old best or best.is_reached(@items, @start)
   claim if succeeds { turn.shapes == (old turn).shapes and turn.demand == demand }
   claim if succeeds { cannot_beat(best.gap, @items, depth, tally, demand, row) }
 
@@ -157,6 +170,7 @@ fn Search.decide(
     if tally.gap() < best.gap { best = Best { gap: tally.gap(), shapes: turn.shapes } }
     proof @remembers_for_less((old best).gap, best.gap, row)
     proof unfold cannot_beat(best.gap, @items, depth, tally, demand, row)
+    proof unfold best.is_reached(@items, @start)
     return
   }
 
@@ -170,6 +184,7 @@ fn Search.decide(
   for tried, choice in evenest_first {
     invariant identical(self, Search { ..old self, finished: @finished }) and packer.row() == row
     invariant best.gap <= (old best).gap and @remembers_rightly(best.gap, row)
+    invariant best == old best or best.is_reached(@items, @start)
     invariant turn.shapes == (old turn).shapes and turn.demand == demand
     invariant every each in evenest_first[..tried] {
       is_ruled_out(each, best.gap, @items, depth, tally, demand, row)
@@ -179,6 +194,7 @@ fn Search.decide(
     proof @bound.expects_next(depth, tally, choice, next)
     if next.room.all(room => room >= 0) and @bound.allows(depth + 1, next, best.gap - 1) {
       turn.set_shape(item, choice.shape)
+      proof leads_on((old turn).shapes, @items, depth, @start, tally, choice, next)
       if item.is_single or packer.fits(turn.demand, () => turn.budget.spend()) {
         @decide(depth + 1, next, edit turn, edit packer, edit best)
       }
@@ -239,4 +255,25 @@ fn Turn.set_shape(edit self, item: Item, shape: Int) {
   }
 
   @shapes[item.index] = shape
+}
+
+// The answer's shapes make a choice for each item, and its gap is the one that they end with.
+pub spec fn Best.is_reached(self, items: [Item], start: Tally) -> Bool {
+  opaque
+
+  @shapes is some(shapes)
+    and (every item in items { item.choice_in(shapes) is not none })
+    and @gap == gap_between(
+      start.phase_count,
+      load_after(shapes, items, start, 0),
+      load_after(shapes, items, start, 1),
+      load_after(shapes, items, start, 2),
+    )
+}
+
+pub spec fn load_after(shapes: [Int], items: [Item], start: Tally, phase: Int) -> Int {
+  require 0 <= phase < 3
+
+  start.loads[phase]
+    + items.sum(item => (item.choice_in(shapes) else no_choice()).effect.loads[phase])
 }

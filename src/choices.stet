@@ -207,22 +207,23 @@ pub spec fn Item.takes_a_slot_at_most(self) -> Bool {
   }
 }
 
-pub spec fn no_effect() -> Effect { Effect { loads: [0; 3], slots: [0; 3] } }
+pub spec fn no_choice() -> Choice {
+  Choice { effect: Effect { loads: [0; 3], slots: [0; 3] }, shape: 0 }
+}
 
 pub spec fn Effect.load(self) -> Int { @loads[0] + @loads[1] + @loads[2] }
 pub spec fn Effect.span(self) -> Int { @slots[0] + @slots[1] + @slots[2] }
 
-pub spec fn Item.first_effect(self) -> Effect {
-  if @choices.is_empty() { no_effect() } else { @choices[0].effect }
-}
+pub spec fn Item.first_effect(self) -> Effect { (@choices.first() else no_choice()).effect }
 
-// Each choice puts the same loads on some of the panel's phases.
+// Each choice puts the same loads on some of the panel's phases, and has a shape of its own.
 pub spec fn Item.is_sound(self, phase_count: Int) -> Bool {
   first = @first_effect()
   @takes_a_slot_at_most() and every choice in @choices {
     choice.effect.load() == first.load()
       and choice.effect.span() == first.span()
       and (phase_count == 3 or choice.effect.loads[2] == 0)
+      and (every other in @choices { other.shape != choice.shape or other == choice })
       and every load in choice.effect.loads { load == 0 or first.loads.has(load) }
   }
 }
@@ -239,4 +240,9 @@ pub spec fn Item.has_unit(self, unit: Int) -> Bool {
 
 pub spec fn are_numbered(items: [Item]) -> Bool {
   every i, item in items { item.index == i }
+}
+
+// Returns the item's choice that has the shape which `shapes` gives its breaker.
+pub spec fn Item.choice_in(self, shapes: [Int]) -> Choice? {
+  @choices.first_where(choice => shapes.get(@index) == choice.shape)
 }

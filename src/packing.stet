@@ -91,6 +91,7 @@ fn always_covers(shape: Shape, span: Int, next_start: [Int?]) -> Bool {
 pub fn Packer.pack(edit self, counts: [Int]) -> List<Piece>? {
   require counts.size == @shapes.size
   claim if result is none { not can_pack(@shapes, @slot_count, 0, counts) }
+  claim if result is some(pieces) { are_allowed(pieces, @shapes) }
 
   var left = copy counts, pieces = List<Piece>()
   if @pack_from(0, edit left, edit pieces, () => {}) { pieces } else { none }
@@ -121,6 +122,7 @@ fn Packer.pack_from<E>(
 ) -> Bool {
   proved require left.size == @shapes.size and 0 <= from <= @slot_count
   claim @shapes == old @shapes and @slot_count == old @slot_count
+  claim if succeeds and are_allowed(old pieces, @shapes) { are_allowed(pieces, @shapes) }
   claim if succeeds and not result {
     left == old left and not can_pack(@shapes, @slot_count, from, left)
   }
@@ -133,6 +135,7 @@ fn Packer.pack_from<E>(
   firsts = @first_pieces(from, left)
   for tried, piece in firsts {
     invariant left == old left and @shapes == old @shapes and @slot_count == old @slot_count
+    invariant if are_allowed(old pieces, @shapes) { are_allowed(pieces, @shapes) }
     invariant every first in firsts[..tried] { not can_follow(@shapes, @slot_count, first, left) }
 
     left[piece.shape] -= 1
@@ -230,6 +233,12 @@ pub spec fn less_one(counts: [Int], shape: Int) -> [Int] {
 
 pub spec fn Shape.allows(self, start: Int) -> Bool {
   @span >= 1 and 0 <= start < @starts.size and @starts[start]
+}
+
+pub spec fn are_allowed(pieces: [Piece], shapes: [Shape]) -> Bool {
+  every piece in pieces {
+    0 <= piece.shape < shapes.size and shapes[piece.shape].allows(piece.start)
+  }
 }
 
 pub spec fn Shape.is_within(self, slot_count: Int) -> Bool {

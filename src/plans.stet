@@ -1,6 +1,6 @@
 // Describes one complete way to decide the items, for proofs alone. The search is proved never to
 // skip a plan that would beat its answer.
-import ./choices { Choice, Item, no_effect }
+import ./choices { Choice, Item, no_choice }
 import ./packing { Row }
 import ./spots { Spot, is_arrangement }
 import ./tally { Tally, gap_between }
@@ -8,9 +8,7 @@ import ./tally { Tally, gap_between }
 // A choice and a spot for each new breaker, in the job's order.
 pub spec data Plan { choices: List<Choice>, spots: List<Spot> }
 
-pub spec fn Plan.choice(self, item: Item) -> Choice {
-  @choices.get(item.index) else Choice { effect: no_effect(), shape: 0 }
-}
+pub spec fn Plan.choice(self, item: Item) -> Choice { @choices.get(item.index) else no_choice() }
 
 pub spec fn Plan.decides(self, items: [Item]) -> Bool {
   every item in items { item.choices.has(@choice(item)) }

@@ -98,6 +98,10 @@ pub fn Space.arrange(
   proved require packer.slot_count == @slots.size
   spec all_shapes = (old packer).shapes
   claim packer.shapes == all_shapes and packer.slot_count == @slots.size
+  claim if result is some(tops) {
+    tops.size == shapes.size and every i, top in tops { @is_top_for(top, shapes[i], all_shapes) }
+  }
+
   claim if result is none and singles_go_anywhere(breakers, shapes, all_shapes) {
     every rival: Spots { not rival.arranges(shapes, all_shapes, @slots.size) }
   }
@@ -125,6 +129,7 @@ pub fn Space.arrange(
   var tops = List<FreeSlot?>.filled(breakers.size, none), is_taken = List.filled(@slots.size, false)
   for piece in try packer.pack(counts) {
     invariant is_taken.size == @slots.size and are_waiting(waiting, shapes)
+    invariant @are_tops_for(tops, shapes, all_shapes)
     invariant is_taken.count_of(true) + waiting_span(waiting, spans)
       <= packed_span(breakers, spans, 0)
 
@@ -134,7 +139,7 @@ pub fn Space.arrange(
   }
 
   for index, breaker in breakers {
-    invariant is_taken.size == @slots.size
+    invariant is_taken.size == @slots.size and @are_tops_for(tops, shapes, all_shapes)
     invariant is_taken.count_of(true) <= spans[..index].sum() + packed_span(breakers, spans, index)
 
     if breaker.loads is not :single(_) { continue }
@@ -188,6 +193,12 @@ pub spec fn Space.has_all_but(self, installed: [Placement]) -> Bool {
 
 pub spec fn FreeSlot.is_at(self, column: Int, row: Int) -> Bool {
   @column == column and @row == row
+}
+
+// The slot is one where the shape at this index may begin.
+pub spec fn Space.is_top_for(self, top: FreeSlot, shape: Int, all_shapes: [Shape]) -> Bool {
+  0 <= shape < all_shapes.size
+    and any start, slot in @slots { slot == top and all_shapes[shape].allows(start) }
 }
 
 pub spec fn Space.phase_at(self, slot: Int) -> Int {

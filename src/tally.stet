@@ -1,7 +1,7 @@
 // The state of each phase while breakers are being chosen.
 import ./choices { ByPhase, Effect, Item, are_sound }
 import ./layout { Layout }
-import ./panel { Phase, PhaseCount }
+import ./panel { Panel, Phase, PhaseCount, Placement }
 import ./space { Space }
 import ./totals
 
@@ -9,7 +9,7 @@ import ./totals
 pub data Tally { phase_count: PhaseCount, loads: ByPhase, room: ByPhase }
 
 pub fn Tally.new(installed: Layout, space: Space) -> Tally {
-  claim result.counts(installed, space)
+  claim result.counts(installed.panel, installed.placements, space)
 
   var tally = Tally { phase_count: installed.panel.phase_count, loads: [0; 3], room: [0; 3] }
   for total in totals.of(installed) { tally.loads[Int(total.phase)] = total.load }
@@ -60,9 +60,9 @@ pub spec fn gap_between(phase_count: Int, a: Int, b: Int, c: Int) -> Int {
   if phase_count == 3 { max(a, max(b, c)) - min(a, min(b, c)) } else { max(a, b) - min(a, b) }
 }
 
-pub spec fn Tally.counts(self, installed: Layout, space: Space) -> Bool {
-  @phase_count == installed.panel.phase_count and every phase: Phase {
-    load = installed.placements.sum(placed => totals.load_on(phase, installed.panel, placed))
+pub spec fn Tally.counts(self, panel: Panel, installed: [Placement], space: Space) -> Bool {
+  @phase_count == panel.phase_count and every phase: Phase {
+    load = installed.sum(placed => totals.load_on(phase, panel, placed))
     @loads[Int(phase)] == (if Int(phase) < @phase_count { load } else { 0 })
       and @room[Int(phase)] == space.slots.count(slot => slot.phase == phase)
   }

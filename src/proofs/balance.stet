@@ -352,3 +352,60 @@ proof fn none_is_below(gap: Int, items: [Item], sorted: [Item], start: Tally, ro
     }
   }
 }
+
+// The shapes make a choice for each of these items, and the tally has the loads that they add.
+spec fn leads_to(shapes: [Int], decided: [Item], start: Tally, tally: Tally) -> Bool {
+  (every item in decided { item.choice_in(shapes) is not none }) and every phase in 0..3 {
+    tally.loads[phase] == load_after(shapes, decided, start, phase)
+  }
+}
+
+proof fn leads_on(
+  shapes: [Int],
+  items: [Item],
+  depth: Int,
+  start: Tally,
+  tally: Tally,
+  choice: Choice,
+  next: Tally,
+) {
+  require 0 <= depth < items.size, are_distinct(items), are_sound(items, start.phase_count)
+  require leads_to(shapes, items[..depth], start, tally), next.follows(tally, choice.effect)
+  require items[depth].choices.has(choice), 0 <= items[depth].index < shapes.size
+
+  spec after = shapes.with_item_at(items[depth].index, choice.shape)
+  claim leads_to(after, items[..depth + 1], start, next)
+
+  prove every item in items[..depth] { item.choice_in(after) == item.choice_in(shapes) } by {
+    prove after.get(item.index) == shapes.get(item.index)
+  }
+
+  prove items[depth].choice_in(after) == choice
+  prove every phase in 0..3 {
+    next.loads[phase] == load_after(after, items[..depth + 1], start, phase)
+  } by {
+    prove load_after(after, items[..depth], start, phase)
+      == load_after(shapes, items[..depth], start, phase)
+  }
+}
+
+proof fn Best.is_reached_in_any_order(self, items: [Item], sorted: [Item], start: Tally) {
+  require is_permutation(sorted, items)
+  claim if @is_reached(sorted, start) { @shapes is not none and @is_reached(items, start) }
+
+  unfold @is_reached(sorted, start)
+  unfold @is_reached(items, start)
+  if @shapes is some(shapes) {
+    prove every phase in 0..3 {
+      load_after(shapes, sorted, start, phase) == load_after(shapes, items, start, phase)
+    } by {
+      permutation_sum(
+        sorted,
+        items,
+        item => (item.choice_in(shapes) else no_choice()).effect.loads[phase],
+      )
+    }
+
+    prove every item in items { sorted.has(item) }
+  }
+}

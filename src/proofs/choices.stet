@@ -73,6 +73,23 @@ proof fn effects_carry_the_loads(effect: Effect, start: Int, loads: Loads, space
   }
 }
 
+proof fn one_effect_for_each_place(
+  one: Effect,
+  other: Effect,
+  start: Int,
+  loads: Loads,
+  space: Space,
+) {
+  require one.is_at(start, loads, space), other.is_at(start, loads, space)
+  claim one == other
+
+  unfold one.is_at(start, loads, space)
+  unfold other.is_at(start, loads, space)
+  prove every phase in 0..3 {
+    one.loads[phase] == other.loads[phase] and one.slots[phase] == other.slots[phase]
+  }
+}
+
 proof fn choices_are_sound(item: Item, loads: Loads, space: Space, shapes: [Shape]) {
   require every choice in item.choices { choice.is_for(loads, space, shapes) }
   claim item.is_sound(space.panel.phase_count)
@@ -80,6 +97,14 @@ proof fn choices_are_sound(item: Item, loads: Loads, space: Space, shapes: [Shap
   prove every choice in item.choices { choice.effect.carries(loads, space.panel.phase_count) } by {
     if shapes[choice.shape].starts.find(true) is some(start) {
       effects_carry_the_loads(choice.effect, start, loads, space)
+    }
+  }
+
+  prove every choice in item.choices {
+    every other in item.choices { other.shape != choice.shape or other == choice }
+  } by {
+    if shapes[choice.shape].starts.find(true) is some(start) {
+      one_effect_for_each_place(choice.effect, other.effect, start, loads, space)
     }
   }
 }

@@ -91,6 +91,17 @@ pub proof fn Space.has_a_start(self, installed: [Placement], placed: Placement) 
   no_row_is_skipped(@slots, start, start + count - 1)
 }
 
+pub proof fn Space.starts_only_at(self, placed: Placement, start: Int) {
+  require 0 <= start < @slots.size, @slots[start].is_at(placed.column, placed.row)
+  claim @start_of(placed) == start
+}
+
+spec fn Space.are_tops_for(self, tops: [FreeSlot?], shapes: [Int], all_shapes: [Shape]) -> Bool {
+  tops.size == shapes.size and every i, found in tops {
+    if found is some(top) { @is_top_for(top, shapes[i], all_shapes) }
+  }
+}
+
 spec fn span_of(shape: Int, all_shapes: [Shape]) -> Int {
   if 0 <= shape < all_shapes.size { max(all_shapes[shape].span, 1) } else { 1 }
 }

@@ -1,4 +1,4 @@
-// Why every valid layout is among the arrangements that the packer and the search consider.
+// Why every valid layout is among the arrangements that the packer considers.
 part of panel_allocator
 
 spec fn is_space_for(space: Space, job: Job) -> Bool {

@@ -72,7 +72,7 @@ pub Problem is Shown {
 // That usually takes milliseconds, but the problem is NP-hard, and a rare job takes far longer.
 // With `max_steps`, the search for a smaller gap stops there. It never affects whether the breakers
 // fit.
-pub fn allocate(job: Job, max_steps: StepCount? = none) -> Allocation fails Problem {
+pub fn allocate(job: Job, max_steps: StepCount? = none) -> Allocation fails Problem uses nothing {
   claim if succeeds { is_valid(result, job) }
   claim if succeeds and max_steps is none { result.is_optimal }
   claim if succeeds and result.is_optimal {

@@ -98,13 +98,20 @@ test "round loads that can't be shared equally don't make a full-size panel slow
   expect allocate(Job { panel: panel_of(3, "{"ABC".repeat(7)} ".repeat(2)), new }).gap == 100
 }
 
+// Names the first breaker that the model can't place by itself, if there is one.
+fn why_it_wont_fit(job: Job) -> Problem {
+  index = job.new.find_where(breaker => model.smallest_gap(Job { ..job, new: [breaker] }) is none)
+    else return :no_room
+  :no_place_for(index, job.new[index].name)
+}
+
 fn expect_answer(job: Job, smallest_gap: Int?) {
   allocation = allocate(job) catch problem {
-    expect smallest_gap is none and problem is :no_room | :no_place_for(_, _)
+    expect smallest_gap is none and problem == why_it_wont_fit(job)
     return
   }
 
-  expect allocation.gap == smallest_gap
+  expect allocation.gap == smallest_gap and allocation.is_optimal
   expect model.totals_if_valid(job.panel, allocation.placements) == loads(allocation)
 }
 

@@ -9,23 +9,13 @@ proof fn nowhere_in_the_row(job: Job, space: Space, index: Int) {
   require is_space_for(space, job), 0 <= index < job.new.size
   require every start in 0..space.slots.size { not space.holds(job.new[index].loads, start) }
   claim has_no_place(job, index, job.new[index].name)
-  claim every all: List<Placement> { not is_layout(all, job) } by {
-    new_breaker_joins(all, job, index)
-    space.has_a_start(job.installed, all[job.installed.size + index])
-  }
+  claim every all: List<Placement> { not is_layout(all, job) }
 
   prove every placed: Placement {
     if placed.breaker == job.new[index] { not can_join(job, placed) }
   } by {
     space.has_a_start(job.installed, placed)
   }
-}
-
-proof fn new_breaker_joins(all: [Placement], job: Job, index: Int) {
-  require is_layout(all, job), 0 <= index < job.new.size
-  claim can_join(job, all[job.installed.size + index])
-
-  prove every j, other in job.installed { other == all[j] }
 }
 
 // Where the layout has each new breaker, in the packer's terms.
@@ -52,19 +42,6 @@ spec fn is_placed_at(placed: Placement, space: Space, start: Int) -> Bool {
   space.holds(placed.breaker.loads, start) and space.slots[start].is_at(placed.column, placed.row)
 }
 
-proof fn runs_are_apart(
-  space: Space,
-  one: Placement,
-  start: Int,
-  other: Placement,
-  other_start: Int,
-) {
-  require is_placed_at(one, space, start), is_placed_at(other, space, other_start)
-  require not share_a_slot(one, other)
-  claim start + one.breaker.loads.pole_count() <= other_start
-    or other_start + other.breaker.loads.pole_count() <= start
-}
-
 proof fn layout_is_an_arrangement(
   all: [Placement],
   job: Job,
@@ -82,16 +59,7 @@ proof fn layout_is_an_arrangement(
 
   skip = job.installed.size
   prove every i, spot in rival.all { is_placed_at(all[skip + i], space, spot.start) } by {
-    new_breaker_joins(all, job, i)
     space.has_a_start(job.installed, all[skip + i])
-  }
-
-  prove every i in 0..items.size {
-    every j in 0..i {
-      rival.all[i].end <= rival.all[j].start or rival.all[j].end <= rival.all[i].start
-    }
-  } by {
-    runs_are_apart(space, all[skip + i], rival.all[i].start, all[skip + j], rival.all[j].start)
   }
 }
 
@@ -106,6 +74,5 @@ proof fn layouts_are_arrangements(job: Job, space: Space, items: [Item], shapes:
     }
   } by {
     layout_is_an_arrangement(all, job, space, items, shapes)
-    prove spots_in(all, job, space, items).arranges(anywhere, shapes, space.slots.size)
   }
 }

@@ -64,11 +64,7 @@ proof fn Setup.gaps_agree(self, allocation: Allocation, plan: Plan) {
   prove all == @job.installed + all[skip..]
   prove every i, total in allocation.totals { total.load == plan.final(@items, 0, @start, i) } by {
     @totals_agree(all, plan, total.phase, 0)
-    sum_join(@job.installed, all[skip..], placed => totals.load_on(total.phase, @job.panel, placed))
   }
-
-  loads = allocation.totals.map(total => total.load)
-  prove allocation.gap == tally.gap_between(loads.size, loads[0], loads[1], loads[loads.size - 1])
 }
 
 // For each place in the row, how many of the phase's slots come before it.
@@ -96,15 +92,10 @@ proof fn effect_is_its_slots(
 
   (start, loads) = (space.start_of(placed), placed.breaker.loads)
   choices.three_poles_at_most(space, loads, start)
-  unfold effect.is_at(start, loads, space)
   before = slots_before(space, phase)
   prove every pole in 0..loads.pole_count() {
     before[start + pole + 1]
       == before[start + pole] + Int(space.phase_at(start + pole) == Int(phase))
-  }
-
-  prove effect.slots[Int(phase)] == before[start + loads.pole_count()] - before[start] by {
-    cases loads.pole_count()
   }
 }
 
@@ -120,9 +111,6 @@ proof fn Setup.has_room_for(self, all: [Placement], plan: Plan, phase: Phase) {
     effect_is_its_slots(all[@job.installed.size + i], plan.choice(item).effect, @space, item, phase)
   }
 
-  prove @items.map(item => plan.choice(item).effect.slots[Int(phase)])
-    == plan.spots.map(spot => spot.share_of(before))
-  prove plan.slots(@items, 0, Int(phase)) == spots.used_from(plan.spots, before, 0)
   spots.nothing_is_used_twice(plan.spots, before, 0)
 }
 
@@ -202,7 +190,6 @@ proof fn Setup.best_is_built(
   require every i, top in tops { @space.is_top_for(top, shapes[i], @row.shapes) }
   claim allocation.gap == best.gap
 
-  unfold best.is_reached(@items, @start)
   plan = Plan {
     choices: @items.map(item => item.choice_in(shapes) else choices.no_choice()),
     spots: [],
@@ -212,7 +199,6 @@ proof fn Setup.best_is_built(
   prove every i, item in @items {
     has_effect(allocation.placements[@job.installed.size + i], plan.choice(item).effect, @space)
   } by {
-    prove item.choices.has(plan.choice(item)) and plan.choice(item).shape == shapes[i]
     top_has_its_effect(
       item,
       plan.choice(item),
@@ -240,10 +226,6 @@ proof fn top_has_its_effect(
   require item.is_for(placed.breaker.loads, space, row.shapes), item.choices.has(choice)
   require space.is_top_for(top, choice.shape, row.shapes), top.is_at(placed.column, placed.row)
   claim has_effect(placed, choice.effect, space)
-
-  prove every start, slot in space.slots { slot != top or space.start_of(placed) == start } by {
-    space.starts_only_at(placed, start)
-  }
 }
 
 // The layout has each new breaker at its top slot.

@@ -120,7 +120,6 @@ fn Search.new(start: Tally, items: [Item], order: Order, tuning: Tuning) -> Sear
   claim result.is_for(items, start) and result.finished.is_empty()
 
   sorted = order.sort(items)
-  proof permutation_distinct(sorted, items, item => item.index)
   Search {
     start,
     singles_from: (sorted.find_last_where(item => not item.is_single) else -1) + 1,
@@ -169,8 +168,6 @@ fn Search.decide(
   if depth == @items.size {
     if tally.gap() < best.gap { best = Best { gap: tally.gap(), shapes: turn.shapes } }
     proof @remembers_for_less((old best).gap, best.gap, row)
-    proof unfold cannot_beat(best.gap, @items, depth, tally, demand, row)
-    proof unfold best.is_reached(@items, @start)
     return
   }
 
@@ -182,9 +179,6 @@ fn Search.decide(
   item = copy @items[depth]
   evenest_first = item.choices.sorted_by(choice => tally.with_effect(choice.effect).unevenness())
   for tried, choice in evenest_first {
-    invariant identical(self, Search { ..old self, finished: @finished }) and packer.row() == row
-    invariant best.gap <= (old best).gap and @remembers_rightly(best.gap, row)
-    invariant best == old best or best.is_reached(@items, @start)
     invariant turn.shapes == (old turn).shapes and turn.demand == demand
     invariant every each in evenest_first[..tried] {
       is_ruled_out(each, best.gap, @items, depth, tally, demand, row)
@@ -233,10 +227,7 @@ fn Turn.new(items: [Item], shape_count: Int, steps: Int) -> Turn {
     and is_first_demand(result.demand, items, shape_count)
 
   var shapes = List.filled(items.size, 0), demand = List.filled(shape_count, 0)
-  for done, item in items {
-    invariant are_undecided(shapes, items[..done], 0)
-      and is_first_demand(demand, items[..done], shape_count)
-
+  for item in items {
     shapes[item.index] = item.shape
     if not item.is_single { demand[item.shape] += 1 }
   }

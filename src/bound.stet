@@ -56,7 +56,6 @@ fn units_for(items: [Item], phase_count: ProofOnly<Int>) -> List<Int> {
 
   var units = List.filled(items.size + 1, 0)
   for depth in reverse 0..items.size {
-    invariant units.size == items.size + 1
     invariant if are_sound(items, phase_count) { are_units(units, items, depth) }
 
     own = items[depth].unit()
@@ -109,6 +108,10 @@ pub fn Bound.allows(self, depth: Int, tally: Tally, gap: Int) -> Bool {
       wanted = @left_by_others(finals[..phase_count], phase, gap)
       prove every plan: Plan {
         if @wants(plan, depth, tally, gap) { wanted.has(plan.final(@items, depth, tally, phase)) }
+      } by {
+        // The plan's own loads are among those that the ranges allow.
+        ending = ending_of(plan, @items, depth, tally)
+        prove ending.is_within(finals[..phase_count], @final_load, gap)
       }
 
       if round > 0 and wanted == finals[phase] { continue }
@@ -175,22 +178,23 @@ inline fn most_lead(lead: Int, unit: Int, gap: Int) -> Int {
   }
 
   step = max(unit, 1)
-  over = (gap - lead).floor_mod(step)
-  spec count = (gap - lead).floor_div(step)
-  prove gap - lead == count * step + over
-  prove every change in Int.min_value()..=gap - lead {
-    if is_multiple(change, unit) { change <= count * step }
-  } by {
-    multiples.rounding_passes_none(change, unit, gap - lead, count)
-  }
-
-  gap - over
+  gap - (gap - lead).floor_mod(step)
 }
 
 // Narrows one phase's range: it's within `gap` of each other phase, and takes what they don't.
 fn Bound.left_by_others(self, finals: [Range], phase: Int, gap: Int) -> Range {
+  claim every ending: Ending {
+    if ending.is_within(finals, @final_load, gap) { result.has(ending.on(phase)) }
+  }
+
   var range = finals[phase], rest = Range { low: @final_load, high: @final_load }
   for index, other in finals {
+    invariant every ending: Ending {
+      if ending.is_within(finals, @final_load, gap) {
+        range.has(ending.on(phase)) and rest.has(@final_load - ending.on_others(phase, index))
+      }
+    }
+
     if index == phase { continue }
     range = range.within(Range { low: other.low - gap, high: other.high + gap })
     rest = Range { low: rest.low - other.high, high: rest.high - other.low }

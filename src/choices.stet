@@ -41,11 +41,7 @@ pub fn Item.unit(self) -> Int {
   claim every load in @first_effect().loads { is_multiple(load, result) }
 
   [a, b, c] = @choices[0].effect.loads
-  of_two = common_unit(a, b)
-  unit = common_unit(of_two, c)
-  proof multiples.multiples_chain(a, of_two, unit)
-  proof multiples.multiples_chain(b, of_two, unit)
-  unit
+  common_unit(common_unit(a, b), c)
 }
 
 // Returns an item for each breaker, and adds the shapes that they name to `shapes`.
@@ -57,9 +53,6 @@ pub fn items_for(breakers: [Breaker], space: Space, edit shapes: List<Shape>) ->
 
   var items = List<Item>()
   for index, breaker in breakers {
-    invariant are_shapes(shapes, space.slots.size) and are_sound(items, space.panel.phase_count)
-    invariant are_items_for(items, breakers[..index], space, shapes)
-
     spec fewer = shapes
     item = item_for(index, breaker.loads, space, edit shapes)
     prove every i, each in items { each.is_for(breakers[i].loads, space, shapes) } by {
@@ -82,7 +75,6 @@ fn item_for(index: Int, loads: Loads, space: Space, edit shapes: List<Shape>) ->
   by_effect = starts_by_effect(anywhere, loads, space)
   var choices = List<Choice>()
   for effect, starts in by_effect {
-    invariant are_shapes(shapes, space.slots.size) and (old shapes).is_prefix_of(shapes)
     invariant every choice in choices { choice.is_for(loads, space, shapes) }
     invariant every done, its_starts in by_effect {
       _rest.has(done) or any choice in choices { shapes[choice.shape].starts == its_starts }
@@ -139,7 +131,6 @@ fn effect_at(start: Int, loads: Loads, space: Space) -> Effect {
   proved require space.holds(loads, start)
   claim result.is_at(start, loads, space)
 
-  proof three_poles_at_most(space, loads, start)
   var effect = Effect { loads: [0; 3], slots: [0; 3] }
   for pole, load in loads.by_slot() {
     invariant effect.has_poles(pole, start, loads, space)

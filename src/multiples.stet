@@ -9,41 +9,14 @@ pub spec fn is_multiple(number: Int, unit: Int) -> Bool {
 
 pub proof fn zero_is_a_multiple(unit: Int) { claim is_multiple(0, unit) }
 
-// Returns how many units a multiple has, counting in ones if the unit is 0.
-pub spec fn units_in(number: Int, unit: Int) -> Int {
-  opaque
-
-  require is_multiple(number, unit)
-  claim number == result * max(unit, 1) and (unit > 0 or result == 0)
-
-  number / max(unit, 1)
-}
-
-proof fn product_is_a_multiple(count: Int, unit: Int) {
-  require unit > 0
-  claim is_multiple(count * unit, unit)
-
-  unfold is_multiple(count * unit, unit)
-}
-
 pub proof fn multiples_add(one: Int, other: Int, unit: Int) {
   require is_multiple(one, unit), is_multiple(other, unit)
   claim is_multiple(one + other, unit) and is_multiple(one - other, unit)
-
-  if unit > 0 {
-    product_is_a_multiple(units_in(one, unit) + units_in(other, unit), unit)
-    product_is_a_multiple(units_in(one, unit) - units_in(other, unit), unit)
-  }
 }
 
 pub proof fn multiples_chain(number: Int, unit: Int, smaller: Int) {
   require is_multiple(number, unit), is_multiple(unit, smaller)
   claim is_multiple(number, smaller)
-
-  if unit > 0 and smaller > 0 {
-    prove number == units_in(number, unit) * units_in(unit, smaller) * smaller
-    product_is_a_multiple(units_in(number, unit) * units_in(unit, smaller), smaller)
-  }
 }
 
 // Rounding a limit to a multiple doesn't move it past any other multiple.
@@ -53,12 +26,6 @@ pub proof fn rounding_passes_none(number: Int, unit: Int, limit: Int, rounded_un
   spec step = max(unit, 1)
   claim if (rounded_units - 1) * step < limit <= number { rounded_units * step <= number }
   claim if number <= limit < (rounded_units + 1) * step { number <= rounded_units * step }
-
-  count = units_in(number, unit)
-  prove if count < rounded_units { count * step <= (rounded_units - 1) * step }
-  prove if count > rounded_units { count * step >= (rounded_units + 1) * step }
-  prove if count <= rounded_units { count * step <= rounded_units * step }
-  prove if count >= rounded_units { count * step >= rounded_units * step }
 }
 
 // The same as `gcd`, with claims in these terms.

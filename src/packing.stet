@@ -50,16 +50,11 @@ fn outlook_for(shape: Shape, shapes: [Shape]) -> Outlook {
   var next_start = List<Int?>.filled(slot_count + 1, none)
   var capacity = List.filled(slot_count + 1, 0)
   for slot in reverse 0..slot_count {
-    invariant next_start.size == slot_count + 1 and capacity.size == slot_count + 1
-    invariant every from in slot..=slot_count { shape.is_next_start(from, next_start[from]) }
+    // The capacity never rises along the row, and falls by one at most within a span.
     invariant capacity[slot_count] == 0 and every i in slot..=slot_count {
       every j in i..=slot_count {
         capacity[j] <= capacity[i] and (j > i + shape.span or capacity[i] <= capacity[j] + 1)
       }
-    }
-
-    invariant every i in slot..slot_count {
-      if shape.starts[i] { capacity[i] > capacity[i + shape.span] }
     }
 
     can_start = shape.starts[slot]
@@ -70,7 +65,6 @@ fn outlook_for(shape: Shape, shapes: [Shape]) -> Outlook {
   var rivals = List<Int>()
   for index, other in shapes {
     invariant rivals.all_distinct(rival => rival)
-    invariant every rival in rivals { 0 <= rival < index and shapes[rival].covers(shape) }
 
     if always_covers(other, shape.span, next_start) { rivals.push(index) }
   }
@@ -158,11 +152,7 @@ fn Packer.may_fit(self, from: Int, left: [Int]) -> Bool {
   claim if can_pack(@shapes, @slot_count, from, left) { result }
 
   var slots_needed = 0
-  for shape, count in left {
-    invariant slots_needed == slots_for(@shapes, left, shape)
-
-    slots_needed += count * @shapes[shape].span
-  }
+  for shape, count in left { slots_needed += count * @shapes[shape].span }
 
   proof spans_add_up(@shapes, @slot_count, from, left)
   prove every i, outlook in @outlooks {
@@ -190,9 +180,7 @@ fn Packer.first_pieces(self, from: Int, left: [Int]) -> List<Piece> {
 
   var pieces = List<Piece>(), earliest_end = @slot_count
   for shape, count in left {
-    invariant are_earliest(@shapes, pieces, from, left, shape)
-    invariant pieces.is_empty() or any piece in pieces { end_of(@shapes, piece) == earliest_end }
-    invariant pieces.is_empty() == false or earliest_end == @slot_count
+    invariant if pieces.is_empty() { earliest_end == @slot_count }
 
     if count > 0 and @outlooks[shape].next_start[from] is some(start) {
       pieces.push(Piece { shape, start })

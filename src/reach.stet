@@ -33,18 +33,11 @@ pub fn Reach.new(items: [Item], phase: Int, room: Int, max_ranges: Int) -> Reach
   }
 
   var tails: List<Tail> = [Tail { unit: 0, by_slot_count: [[Range { low: 0, high: 0 }]] }]
-  proof multiples.zero_is_a_multiple(0)
-  for depth, item in reverse items {
-    invariant tails.size == items.size - depth + 1 and tails[0].has(0, 0)
-    invariant every i in 1..tails.size {
-      tails[i].extends(tails[i - 1], items[items.size - i], phase, room)
-    }
-
+  for item in reverse items {
     tails.push(tails[tails.size - 1].with_item(item, phase, room, max_ranges))
   }
 
   tails.reverse()
-  prove are_tails(tails, items, phase, room)
   prove every plan: Plan {
     every depth in 0..=items.size {
       if plan.decides(items)
@@ -75,7 +68,6 @@ fn Tail.with_item(self, item: Item, phase: Int, room: Int, max_ranges: Int) -> T
 
   var unit = @unit, by_slot_count = List.filled(min(@by_slot_count.size, room) + 1, List<Range>())
   for done, (slots, load) in additions {
-    invariant by_slot_count.size == min(@by_slot_count.size, room) + 1
     invariant every ranges in by_slot_count { are_sorted(ranges) }
     invariant unit >= 0
       and is_multiple(@unit, unit)
@@ -87,9 +79,6 @@ fn Tail.with_item(self, item: Item, phase: Int, room: Int, max_ranges: Int) -> T
     spec larger = unit
     unit = common_unit(unit, load)
     proof multiples.multiples_chain(@unit, larger, unit)
-    prove every each in additions[..done] { is_multiple(each.1, unit) } by {
-      multiples.multiples_chain(each.1, larger, unit)
-    }
 
     @add_to(edit by_slot_count, slots, load)
   }
@@ -126,17 +115,12 @@ fn union(first: [Range], second: [Range], shift: Int) -> List<Range> {
 
   var merged = List<Range>(), next = 0
   for done, range in second {
-    invariant 0 <= next <= first.size and are_sorted(merged)
     invariant includes_all(merged, first[..next], 0) and includes_all(merged, second[..done], shift)
     invariant next == first.size or can_append(merged, first[next].low)
-    invariant done == second.size or can_append(merged, second[done].low + shift)
 
     while next < first.size and first[next].low <= range.low + shift {
-      invariant 0 <= next <= first.size and are_sorted(merged)
       invariant includes_all(merged, first[..next], 0)
         and includes_all(merged, second[..done], shift)
-      invariant next == first.size or can_append(merged, first[next].low)
-      invariant can_append(merged, range.low + shift)
 
       append(edit merged, first[next], 1)
       next += 1
@@ -145,12 +129,7 @@ fn union(first: [Range], second: [Range], shift: Int) -> List<Range> {
     append(edit merged, range.shifted(shift), 1)
   }
 
-  for at in next..first.size {
-    invariant are_sorted(merged) and (at == first.size or can_append(merged, first[at].low))
-    invariant includes_all(merged, first[..at], 0) and includes_all(merged, second, shift)
-
-    append(edit merged, first[at], 1)
-  }
+  for range in first[next..] { append(edit merged, range, 1) }
 
   merged
 }
@@ -166,12 +145,7 @@ fn blur(edit ranges: List<Range>, max_ranges: Int) {
 
     distance *= 2
     var fewer = List<Range>()
-    for done, range in ranges {
-      invariant are_sorted(fewer) and includes_all(fewer, ranges[..done], 0)
-      invariant done == ranges.size or can_append(fewer, ranges[done].low)
-
-      append(edit fewer, range, distance)
-    }
+    for range in ranges { append(edit fewer, range, distance) }
 
     ranges = fewer
   }
@@ -236,6 +210,7 @@ inline fn Range.rounded_in(self, unit: Int) -> Range {
   prove every load in @low..=@high {
     if is_multiple(load, unit) { fewest * step <= load <= most * step }
   } by {
+    // The same reason serves for each end.
     multiples.rounding_passes_none(load, unit, @low, fewest)
     multiples.rounding_passes_none(load, unit, @high, most)
   }

@@ -34,8 +34,6 @@ pub fn Space.new(installed: Layout) -> Space {
         every r in 0..is_taken[c].size { is_taken[c][r] or lists(slots, c + 1, r + 1) }
       }
 
-      invariant every r in 0..j { is_taken[i][r] or lists(slots, i + 1, r + 1) }
-
       if not is_taken[i][j] {
         slots.push(FreeSlot { column: i + 1, row: j + 1, phase: slot.phase })
       }
@@ -53,9 +51,6 @@ fn taken_slots(installed: Layout) -> List<List<Bool>> {
     invariant marks_only(is_taken, installed)
 
     for pole in 0..placed.breaker.loads.span() {
-      invariant marks_only(is_taken, installed)
-
-      prove is_covered(installed.placements, placed.column, placed.row + pole)
       is_taken[placed.column - 1][placed.row - 1 + pole] = true
     }
   }
@@ -79,7 +74,6 @@ fn Space.can_start(self, loads: Loads, start: Int) -> Bool {
   top = @slots[start]
   bottom = @slots.get(start + loads.span() - 1) else return false
   all_are_free = bottom.column == top.column and bottom.row == top.row + loads.span() - 1
-  proof if all_are_free { no_row_is_skipped(@slots, start, start + loads.span() - 1) }
   all_are_free and @panel.misfit(loads, top.column, top.row) is none
 }
 

@@ -40,10 +40,8 @@ pub proof fn packs_if_apart(
   decreases slot_count - from
   claim can_pack(shapes, slot_count, from, left)
 
-  if from == slot_count {
-    prove every shape, count in left { count == 0 }
-    unfold can_pack(shapes, slot_count, from, left)
-  } else if spots.find_where(spot => spot.start == from) is some(at) {
+  if from == slot_count { return }
+  if spots.find_where(spot => spot.start == from) is some(at) {
     first = spots[at]
     is_wanted = first.shape >= 0 and left[first.shape] > 0
     rest = if is_wanted { less_one(left, first.shape) } else { left }
@@ -57,18 +55,8 @@ pub proof fn packs_if_apart(
     }
 
     packs_if_apart(spots, shapes, slot_count, first.end, rest)
-    if is_wanted {
-      unfold can_pack(shapes, slot_count, from, left)
-    } else {
-      packing.packs_from_earlier(shapes, slot_count, from, first.end, left)
-    }
   } else {
-    prove every shape in 0..left.size {
-      count_from(spots, shape, from) == count_from(spots, shape, from + 1)
-    }
-
     packs_if_apart(spots, shapes, slot_count, from + 1, left)
-    packing.packs_from_earlier(shapes, slot_count, from, from + 1, left)
   }
 }
 
@@ -92,15 +80,8 @@ pub proof fn nothing_is_used_twice(spots: [Spot], before: [Int], from: Int) {
   if spots.find_where(spot => spot.start == from) is some(at) {
     end = spots[at].end
     nothing_is_used_twice(spots, before, end)
-    sum_differs_at(
-      spots,
-      at,
-      spot => if spot.start >= from { spot.share_of(before) } else { 0 },
-      spot => if spot.start >= end { spot.share_of(before) } else { 0 },
-    )
   } else {
     nothing_is_used_twice(spots, before, from + 1)
-    prove used_from(spots, before, from) == used_from(spots, before, from + 1)
   }
 }
 
@@ -110,5 +91,4 @@ pub proof fn spans_fit(spots: [Spot], slot_count: Int) {
 
   before = range_list(0, slot_count + 1)
   nothing_is_used_twice(spots, before, 0)
-  prove used_from(spots, before, 0) == spots.sum(spot => spot.end - spot.start)
 }

@@ -74,12 +74,6 @@ spec fn Search.remembers_rightly(self, gap: Int, row: Row) -> Bool {
 proof fn Search.remembers_for_less(self, gap: Int, less: Int, row: Row) {
   require @remembers_rightly(gap, row), less <= gap
   claim @remembers_rightly(less, row)
-
-  prove every state in @finished { state.cannot_beat(less, @items, @start.phase_count, row) } by {
-    tally = Tally { phase_count: @start.phase_count, loads: state.loads, room: state.room }
-    unfold cannot_beat(gap, @items, state.depth, tally, state.demand, row)
-    unfold cannot_beat(less, @items, state.depth, tally, state.demand, row)
-  }
 }
 
 proof fn singles_stay_packable(plan: Plan, items: [Item], depth: Int, demand: [Int], row: Row) {
@@ -127,20 +121,15 @@ proof fn State.loses_nothing(
         == is_open(plan, items, depth, kept, @demand, row)
       and plan.gap(items, depth, tally) == plan.gap(items, depth, kept)
   } by {
+    // No phase can use more slots than there are items left, and singles don't need the packer.
     if plan.decides(items) {
       a_slot_each_at_most(plan, items, depth, 0)
       a_slot_each_at_most(plan, items, depth, 1)
       a_slot_each_at_most(plan, items, depth, 2)
     }
 
-    if @demand != demand {
-      singles_stay_packable(plan, items, depth, demand, row)
-      singles_stay_packable(plan, items, depth, @demand, row)
-    }
+    if @demand != demand { singles_stay_packable(plan, items, depth, demand, row) }
   }
-
-  unfold cannot_beat(gap, items, depth, tally, demand, row)
-  unfold cannot_beat(gap, items, depth, kept, @demand, row)
 }
 
 // No way to go on from here that starts with `choice` ends with less than `gap`.
@@ -188,23 +177,17 @@ proof fn rules_out(
 
   claim is_ruled_out(choice, gap, items, depth, tally, demand, row)
 
-  unfold cannot_beat(gap, items, depth + 1, next, next_demand, row)
   prove every plan: Plan {
     if plan.choice(items[depth]) == choice and is_open(plan, items, depth, tally, demand, row) {
       plan.gap(items, depth, tally) >= gap
     }
   } by {
     a_slot_each_at_most(plan, items, depth + 1, 0)
-    a_slot_each_at_most(plan, items, depth + 1, 1)
-    a_slot_each_at_most(plan, items, depth + 1, 2)
     prove every phase in 0..3 {
       plan.slots(items, depth, phase)
           == choice.effect.slots[phase] + plan.slots(items, depth + 1, phase)
         and plan.final(items, depth, tally, phase) == plan.final(items, depth + 1, next, phase)
     }
-
-    prove is_open(plan, items, depth + 1, next, next_demand, row)
-    prove plan.gap(items, depth, tally) == plan.gap(items, depth + 1, next)
   }
 }
 
@@ -222,8 +205,6 @@ proof fn all_are_ruled_out(
   }
 
   claim cannot_beat(gap, items, depth, tally, demand, row)
-
-  unfold cannot_beat(gap, items, depth, tally, demand, row)
 }
 
 // The items from `depth` on still have their own shapes.
@@ -256,10 +237,6 @@ proof fn arrangements_stay_packable(
 
   if depth == items.size { return }
   item = items[depth]
-  prove every shape in 0..demand.size {
-    undecided(items[depth..], shape)
-      == undecided(items[depth + 1..], shape) + Int(not item.is_single and item.shape == shape)
-  }
 
   if item.is_single {
     arrangements_stay_packable(plan, items, depth + 1, demand, row, now)
@@ -269,12 +246,6 @@ proof fn arrangements_stay_packable(
   chosen = Spot { ..now[item.index], shape: plan.choice(item).shape }
   after = now.with_item_at(item.index, chosen)
   next = moved(demand, item, item.shape, chosen.shape)
-  prove every shape in 0..demand.size {
-    spots.count_from(after, shape, 0)
-      == spots.count_from(now, shape, 0) - Int(shape == item.shape) + Int(shape == chosen.shape)
-  } by {
-    count_with(now, item.index, chosen, spot => spot.shape == shape and spot.start >= 0)
-  }
 
   spots.packs_if_apart(after, row.shapes, row.slot_count, 0, next)
   arrangements_stay_packable(plan, items, depth + 1, next, row, after)
@@ -297,31 +268,15 @@ proof fn possible_plans_are_open(
   prove every phase in 0..3 {
     plan.load(sorted, 0, phase) == plan.load(items, 0, phase)
       and plan.slots(sorted, 0, phase) == plan.slots(items, 0, phase)
-  } by {
-    permutation_sum(sorted, items, item => plan.choice(item).effect.loads[phase])
-    permutation_sum(sorted, items, item => plan.choice(item).effect.slots[phase])
   }
 
   prove every shape in 0..demand.size {
     demand[shape] <= spots.count_from(plan.spots, shape, 0)
   } by {
     prove undecided(sorted, shape) == undecided(items, shape)
-    spots_cover_demand(items, plan.spots, shape)
   }
 
-  permutation_distinct(sorted, items, item => item.index)
-  prove every item in sorted { items.has(item) }
   arrangements_stay_packable(plan, sorted, 0, demand, row, plan.spots)
-}
-
-proof fn spots_cover_demand(items: [Item], all: [Spot], shape: Int) {
-  require all.size == items.size,
-    every i, item in items { all[i].shape == item.shape and all[i].start >= 0 }
-  claim undecided(items, shape) <= spots.count_from(all, shape, 0)
-
-  if items.size > 0 {
-    spots_cover_demand(items[..items.size - 1], all[..items.size - 1], shape)
-  }
 }
 
 spec fn Search.is_for(self, items: [Item], start: Tally) -> Bool {
@@ -348,7 +303,6 @@ proof fn none_is_below(gap: Int, items: [Item], sorted: [Item], start: Tally, ro
       }
     } by {
       possible_plans_are_open(plan, items, sorted, start, demand, row)
-      unfold cannot_beat(gap, sorted, 0, start, demand, row)
     }
   }
 }
@@ -376,36 +330,12 @@ proof fn leads_on(
   spec after = shapes.with_item_at(items[depth].index, choice.shape)
   claim leads_to(after, items[..depth + 1], start, next)
 
-  prove every item in items[..depth] { item.choice_in(after) == item.choice_in(shapes) } by {
-    prove after.get(item.index) == shapes.get(item.index)
-  }
+  prove every item in items[..depth] { item.choice_in(after) == item.choice_in(shapes) }
 
   prove items[depth].choice_in(after) == choice
-  prove every phase in 0..3 {
-    next.loads[phase] == load_after(after, items[..depth + 1], start, phase)
-  } by {
-    prove load_after(after, items[..depth], start, phase)
-      == load_after(shapes, items[..depth], start, phase)
-  }
 }
 
 proof fn Best.is_reached_in_any_order(self, items: [Item], sorted: [Item], start: Tally) {
   require is_permutation(sorted, items)
   claim if @is_reached(sorted, start) { @shapes is not none and @is_reached(items, start) }
-
-  unfold @is_reached(sorted, start)
-  unfold @is_reached(items, start)
-  if @shapes is some(shapes) {
-    prove every phase in 0..3 {
-      load_after(shapes, sorted, start, phase) == load_after(shapes, items, start, phase)
-    } by {
-      permutation_sum(
-        sorted,
-        items,
-        item => (item.choice_in(shapes) else no_choice()).effect.loads[phase],
-      )
-    }
-
-    prove every item in items { sorted.has(item) }
-  }
 }

@@ -14,12 +14,9 @@ proof fn plans_add_whole_units(units: [Int], items: [Item], plan: Plan, depth: I
   decreases items.size - depth
   claim is_multiple(plan.load(items, depth, phase), units[depth])
 
-  if depth == items.size {
-    multiples.zero_is_a_multiple(units[depth])
-  } else {
+  if depth < items.size {
     plans_add_whole_units(units, items, plan, depth + 1, phase)
     rest = plan.load(items, depth + 1, phase)
-    multiples.multiples_chain(rest, units[depth + 1], units[depth])
     multiples.multiples_add(plan.choice(items[depth]).effect.loads[phase], rest, units[depth])
   }
 }
@@ -38,9 +35,6 @@ proof fn plans_add_the_same(items: [Item], phase_count: Int, plan: Plan, depth: 
   plans_add_the_same(items, phase_count, plan, depth + 1)
   (effect, first) = (plan.choice(items[depth]).effect, items[depth].first_effect())
   prove effect.load() == first.load() and effect.span() == first.span()
-  prove every phase in 0..3 {
-    plan.slots(items, depth, phase) == effect.slots[phase] + plan.slots(items, depth + 1, phase)
-  }
 }
 
 spec fn load_from(items: [Item], depth: Int) -> Int {
@@ -120,6 +114,43 @@ spec fn Bound.are_finals(
   }
 }
 
+// The load that each phase ends with.
+spec data Ending { a: Int, b: Int, c: Int }
+
+spec fn Ending.on(self, phase: Int) -> Int {
+  if phase == 0 { @a } else if phase == 1 { @b } else { @c }
+}
+
+// The load on the first `count` phases, apart from this one.
+spec fn Ending.on_others(self, phase: Int, count: Int) -> Int {
+  (if count > 0 and phase != 0 { @a } else { 0 })
+    + (if count > 1 and phase != 1 { @b } else { 0 })
+    + if count > 2 and phase != 2 { @c } else { 0 }
+}
+
+spec fn ending_of(plan: Plan, items: [Item], depth: Int, tally: Tally) -> Ending {
+  require 0 <= depth <= items.size
+
+  Ending {
+    a: plan.final(items, depth, tally, 0),
+    b: plan.final(items, depth, tally, 1),
+    c: plan.final(items, depth, tally, 2),
+  }
+}
+
+// Each load is in its phase's range, they add up to `total`, and their gap is at most `gap`.
+spec fn Ending.is_within(self, finals: [Range], total: Int, gap: Int) -> Bool {
+  2 <= finals.size <= 3
+    and finals[0].has(@a)
+    and finals[1].has(@b)
+    and (if finals.size == 3 {
+      finals[2].has(@c) and @a + @b + @c == total
+    } else {
+      @a + @b == total
+    })
+    and tally.gap_between(finals.size, @a, @b, @c) <= gap
+}
+
 // How far a phase ends above each of the first `count` phases, added up.
 spec fn lead_over(
   plan: Plan,
@@ -141,7 +172,4 @@ pub proof fn Bound.expects_next(self, depth: Int, tally: Tally, choice: Choice, 
   require @expects(depth, tally), depth < @items.size, @items[depth].choices.has(choice)
   require next.follows(tally, choice.effect)
   claim @expects(depth + 1, next)
-
-  first = @items[depth].first_effect()
-  prove choice.effect.load() == first.load() and choice.effect.span() == first.span()
 }

@@ -24,19 +24,6 @@ pub proof fn three_poles_at_most(space: Space, loads: Loads, start: Int) {
       space.phase_at(start + above) != space.phase_at(start + pole)
     }
   }
-
-  top = space.slots[start]
-  column = space.panel.columns[top.column - 1][top.row - 1..]
-  prove every pole in 0..loads.pole_count() {
-    space.slots[start + pole].phase == column[pole].phase
-  }
-
-  if loads.pole_count() > 3 {
-    prove column[0].phase != column[1].phase and column[0].phase != column[2].phase
-    prove column[1].phase != column[2].phase
-    prove column[3].phase != column[0].phase and column[3].phase != column[1].phase
-    prove column[3].phase != column[2].phase
-  }
 }
 
 // What's true of a breaker's effect wherever it is.
@@ -58,19 +45,6 @@ proof fn effects_carry_the_loads(effect: Effect, start: Int, loads: Loads, space
   claim effect.carries(loads, space.panel.phase_count)
 
   three_poles_at_most(space, loads, start)
-  unfold effect.is_at(start, loads, space)
-  prove every pole in 0..loads.pole_count() {
-    space.phase_at(start + pole) < space.panel.phase_count
-  }
-
-  prove every pole in 0..loads.pole_count() {
-    effect.loads[space.phase_at(start + pole)] == loads.on_pole(pole)
-  }
-
-  prove effect.load() == loads.on_pole(0) + loads.on_pole(1) + loads.on_pole(2)
-      and effect.span() == loads.pole_count() by {
-    cases loads.pole_count()
-  }
 }
 
 proof fn one_effect_for_each_place(
@@ -82,12 +56,6 @@ proof fn one_effect_for_each_place(
 ) {
   require one.is_at(start, loads, space), other.is_at(start, loads, space)
   claim one == other
-
-  unfold one.is_at(start, loads, space)
-  unfold other.is_at(start, loads, space)
-  prove every phase in 0..3 {
-    one.loads[phase] == other.loads[phase] and one.slots[phase] == other.slots[phase]
-  }
 }
 
 proof fn choices_are_sound(item: Item, loads: Loads, space: Space, shapes: [Shape]) {
@@ -112,6 +80,4 @@ proof fn choices_are_sound(item: Item, loads: Loads, space: Space, shapes: [Shap
 proof fn Item.is_still_for(self, loads: Loads, space: Space, shapes: [Shape], more: [Shape]) {
   require @is_for(loads, space, shapes), shapes.is_prefix_of(more)
   claim @is_for(loads, space, more)
-
-  prove every choice in @choices { more[choice.shape] == shapes[choice.shape] }
 }

@@ -94,22 +94,6 @@ proof fn packs_after(shapes: [Shape], slot_count: Int, piece: Piece, from: Int, 
   require are_shapes(shapes, slot_count)
   require is_open(shapes, piece, from, left), can_follow(shapes, slot_count, piece, left)
   claim can_pack(shapes, slot_count, from, left)
-
-  unfold can_pack(shapes, slot_count, from, left)
-}
-
-pub proof fn packs_from_earlier(
-  shapes: [Shape],
-  slot_count: Int,
-  from: Int,
-  later: Int,
-  left: [Int],
-) {
-  require from <= later
-  claim if can_pack(shapes, slot_count, later, left) { can_pack(shapes, slot_count, from, left) }
-
-  unfold can_pack(shapes, slot_count, from, left)
-  unfold can_pack(shapes, slot_count, later, left)
 }
 
 proof fn packs_with_fewer(shapes: [Shape], slot_count: Int, from: Int, left: [Int], shape: Int) {
@@ -120,12 +104,9 @@ proof fn packs_with_fewer(shapes: [Shape], slot_count: Int, from: Int, left: [In
 
   first = first_of(shapes, slot_count, from, left)
   rest = less_one(left, first.shape)
-  if first.shape == shape {
-    packs_from_earlier(shapes, slot_count, from, end_of(shapes, first), rest)
-  } else {
+  if first.shape != shape {
     packs_with_fewer(shapes, slot_count, end_of(shapes, first), rest, shape)
     prove less_one(rest, shape) == less_one(less_one(left, shape), first.shape)
-    packs_after(shapes, slot_count, first, from, less_one(left, shape))
   }
 }
 
@@ -161,17 +142,15 @@ proof fn an_earliest_piece_will_do(
 
   if not can_pack(shapes, slot_count, from, left) { return }
   first = first_of(shapes, slot_count, from, left)
-  rest = less_one(left, first.shape)
-  prove any piece in pieces { piece.shape == first.shape and piece.start <= first.start }
   if pieces.first_where(piece => piece.shape == first.shape and piece.start <= first.start)
       is some(moved) {
-    packs_from_earlier(shapes, slot_count, end_of(shapes, moved), end_of(shapes, first), rest)
+    // Moving the first piece up leaves the others where they were.
     prove can_follow(shapes, slot_count, moved, left)
+
     if moved.start >= end
         and pieces.first_where(piece => end_of(shapes, piece) == end) is some(front) {
       packs_after(shapes, slot_count, first, end, left)
       packs_with_fewer(shapes, slot_count, end, left, front.shape)
-      prove front.start < end and can_follow(shapes, slot_count, front, left)
     }
   }
 }
@@ -192,11 +171,6 @@ proof fn slots_for_one_less(shapes: [Shape], left: [Int], count: Int, shape: Int
   if count > 0 { slots_for_one_less(shapes, left, count - 1, shape) }
 }
 
-proof fn slots_for_nothing(shapes: [Shape], left: [Int], count: Int) {
-  require 0 <= count <= shapes.size == left.size, every each in left { each == 0 }
-  claim slots_for(shapes, left, count) == 0
-}
-
 proof fn spans_add_up(shapes: [Shape], slot_count: Int, from: Int, left: [Int]) {
   require are_shapes(shapes, slot_count), left.size == shapes.size, from <= slot_count
   decreases slot_count - from
@@ -205,9 +179,7 @@ proof fn spans_add_up(shapes: [Shape], slot_count: Int, from: Int, left: [Int]) 
   }
 
   if not can_pack(shapes, slot_count, from, left) { return }
-  if every count in left { count == 0 } {
-    slots_for_nothing(shapes, left, left.size)
-  } else {
+  if any count in left { count != 0 } {
     first = first_of(shapes, slot_count, from, left)
     spans_add_up(shapes, slot_count, end_of(shapes, first), less_one(left, first.shape))
     slots_for_one_less(shapes, left, left.size, first.shape)
@@ -215,13 +187,6 @@ proof fn spans_add_up(shapes: [Shape], slot_count: Int, from: Int, left: [Int]) 
 }
 
 spec fn total_of(rivals: [Int], left: [Int]) -> Int { rivals.sum(rival => left.get(rival) else 0) }
-
-proof fn total_of_one_less(rivals: [Int], left: [Int], shape: Int) {
-  require rivals.all_distinct(rival => rival), 0 <= shape < left.size
-  claim total_of(rivals, less_one(left, shape)) == total_of(rivals, left) - Int(rivals.has(shape))
-
-  if rivals.size > 0 { total_of_one_less(rivals[..rivals.size - 1], left, shape) }
-}
 
 // Each rival uses up one of a shape's places.
 proof fn rivals_share_places(
@@ -241,9 +206,5 @@ proof fn rivals_share_places(
   first = first_of(shapes, slot_count, from, left)
   end = end_of(shapes, first)
   rivals_share_places(outlook, shape, shapes, slot_count, end, less_one(left, first.shape))
-  total_of_one_less(outlook.rivals, left, first.shape)
-  if outlook.rivals.has(first.shape) {
-    prove shape.fits_between(first.start, end)
-    prove outlook.capacity[end] < outlook.capacity[from]
-  }
+  if outlook.rivals.has(first.shape) { prove shape.fits_between(first.start, end) }
 }

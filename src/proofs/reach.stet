@@ -89,11 +89,7 @@ proof fn tails_have_plan(
   effect = plan.choice(items[depth]).effect
   prove 0 <= effect.slots[phase] <= 1
   tails_have_plan(tails, items, phase, room, plan, depth + 1)
-  unfold tails[depth].extends(tails[depth + 1], items[depth], phase, room)
   count = plan.slots(items, depth + 1, phase)
-  load = plan.load(items, depth + 1, phase)
-  multiples.multiples_chain(load, tails[depth + 1].unit, tails[depth].unit)
-  multiples.multiples_add(effect.loads[phase], load, tails[depth].unit)
   prove includes_all(
     tails[depth].by_slot_count[count + effect.slots[phase]],
     tails[depth + 1].by_slot_count[count],

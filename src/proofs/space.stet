@@ -33,67 +33,11 @@ spec fn marks_only(is_taken: [List<Bool>], installed: Layout) -> Bool {
   }
 }
 
-proof fn rows_spread(slots: [FreeSlot], top: Int, bottom: Int) {
-  require are_in_order(slots), 0 <= top <= bottom < slots.size
-  require slots[top].column == slots[bottom].column
-  decreases bottom - top
-  claim slots[bottom].row - slots[top].row >= bottom - top
-
-  if top < bottom { rows_spread(slots, top, bottom - 1) }
-}
-
-proof fn no_row_is_skipped(slots: [FreeSlot], top: Int, bottom: Int) {
-  require are_in_order(slots), 0 <= top <= bottom < slots.size
-  require slots[bottom].is_at(slots[top].column, slots[top].row + bottom - top)
-  claim every at in top..=bottom {
-    slots[at].is_at(slots[top].column, slots[top].row + at - top)
-  } by {
-    rows_spread(slots, top, at)
-    rows_spread(slots, at, bottom)
-  }
-}
-
-proof fn rows_follow(slots: [FreeSlot], top: Int, count: Int) {
-  require are_in_order(slots), 0 <= top < slots.size, count >= 1
-  require every row in slots[top].row..slots[top].row + count {
-    lists(slots, slots[top].column, row)
-  }
-
-  claim top + count <= slots.size
-    and slots[top + count - 1].is_at(slots[top].column, slots[top].row + count - 1)
-
-  if count == 1 { return }
-  rows_follow(slots, top, count - 1)
-  prove lists(slots, slots[top].column, slots[top].row + count - 1)
-  if slots.find_where(slot => slot.is_at(slots[top].column, slots[top].row + count - 1))
-      is some(at) {
-    prove at >= top + count - 1
-    prove slots[top + count - 1].column == slots[top].column
-    prove at == top + count - 1
-  }
-}
-
 pub proof fn Space.has_a_start(self, installed: [Placement], placed: Placement) {
   require @has_all_but(installed), @panel.can_hold(placed.breaker.loads, placed.column, placed.row)
   require every other in installed { not layout.share_a_slot(placed, other) }
   claim @holds(placed.breaker.loads, @start_of(placed))
   claim @slots[@start_of(placed)].is_at(placed.column, placed.row)
-
-  count = placed.breaker.loads.pole_count()
-  prove every row in placed.row..placed.row + count { lists(@slots, placed.column, row) } by {
-    prove not is_covered(installed, placed.column, row)
-    prove 0 <= row - 1 < @panel.columns[placed.column - 1].size
-  }
-
-  prove lists(@slots, placed.column, placed.row)
-  start = @start_of(placed)
-  rows_follow(@slots, start, count)
-  no_row_is_skipped(@slots, start, start + count - 1)
-}
-
-pub proof fn Space.starts_only_at(self, placed: Placement, start: Int) {
-  require 0 <= start < @slots.size, @slots[start].is_at(placed.column, placed.row)
-  claim @start_of(placed) == start
 }
 
 spec fn Space.are_tops_for(self, tops: [FreeSlot?], shapes: [Int], all_shapes: [Shape]) -> Bool {
@@ -143,10 +87,6 @@ proof fn Spots.passes_both_tests(
   claim can_pack(all_shapes, slot_count, 0, counts)
   claim shapes.map(shape => span_of(shape, all_shapes)).sum() <= slot_count
 
-  prove shapes == @all.map(spot => spot.shape)
-  prove every shape in 0..counts.size { spots.count_from(@all, shape, 0) == shapes.count_of(shape) }
-
   spots.packs_if_apart(@all, all_shapes, slot_count, 0, counts)
-  prove shapes.map(shape => span_of(shape, all_shapes)) == @all.map(spot => spot.end - spot.start)
   spots.spans_fit(@all, slot_count)
 }

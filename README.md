@@ -47,7 +47,7 @@ It prints JSON with these fields:
 | `is_optimal` | Whether no layout has a smaller gap, which is always true without `--max-steps` |
 
 It exits with 1 if the breakers won't fit, 2 if the job can't be read or is wrong, and 3 if the
-output can't be written.
+output can't be written. A pipe that's closed early ends it with SIGPIPE, as it does other tools.
 
 ## The library
 
@@ -90,10 +90,19 @@ still always placed. Memory grows with the square of the number of new breakers,
 
 ## What's checked
 
-**Proved,** of every allocation that the library returns:
+**Proved,** for any job, by the claims on `allocate` in [panel_allocator.stet](panel_allocator.stet):
 - The installed breakers are unchanged, and each new breaker is placed once.
 - Each phase's total is the sum of the loads on it, no load goes missing, and the gap is the largest
   difference between two totals.
+- If an allocation says that it's optimal, no valid layout has a smaller gap. Without `max_steps`,
+  it always says so.
+- A job is refused for its load just when that passes the limit. Otherwise it's never refused if it
+  has a valid layout, with or without `max_steps`, so "won't fit" is never wrong.
+- An installed breaker that's named as wrong is the first to break a rule, and a new one that's
+  named as having no place wouldn't fit even by itself.
+
+These proofs cover the library's real search, with all of its shortcuts. They're about the calls
+that return or refuse, and don't show that a call ends, or that it never panics.
 
 **Checked on every call,** by a check that's proved to match the rules, so a bug in the search would
 cause a panic and never a bad layout:
@@ -101,8 +110,16 @@ cause a panic and never a bad layout:
 - Linked poles are in adjacent slots of one column, each on a different phase.
 
 **Only tested:**
-- That "won't fit" is never wrong, and that the gap is the smallest. Both are compared with
-  exhaustive models on small jobs, and with full panels of up to 84 slots that have a known layout.
-- The command's JSON, messages and exit codes.
+- That a job gets an answer, with no panic. Answers are compared with exhaustive models on small
+  jobs, with full panels of up to 84 slots that have a known layout, and with long searches whose
+  smallest gap is known.
+- That `max_steps` ends a search, and that one which finishes within it says that it's optimal.
+- That names never affect where a breaker goes.
+- The reason that's given for a wrong installed breaker, and that "no arrangement holds all the new
+  breakers" is only said when each would fit by itself.
+- The command: its JSON, messages and exit codes.
+
+To check it all, run `stet prove --thorough` and `stet test --thorough --scripts`. One more search,
+[slow/longer_search.py](slow/longer_search.py), takes about a minute and is run by hand.
 
 [NOTES.md](NOTES.md) has the open questions about the spec.

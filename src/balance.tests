@@ -1,19 +1,8 @@
 import /panel_allocator { Job, max_total_load }
-import ./jobs
-import ./layout { Layout }
+import ./jobs { prepare }
 import ./model
-import ./packing { Shape }
 import ./panel { Load }
 import ./samples { panel_of, single }
-import ./space { Space }
-
-fn prepare(job: Job) -> (Tally, List<Item>, Packer) {
-  var installed = Layout.new(job.panel), shapes = List<Shape>()
-  for placed in job.installed { installed.place(placed) }
-  space = Space.new(installed)
-  items = choices.items_for(job.new, space, edit shapes)
-  (Tally.new(installed, space), items, Packer.new(space.slots.size, shapes))
-}
 
 // Small jobs end within the first search's first turn, so this runs each search by itself.
 test "each order finds the smallest gap, however often it's interrupted" (seed: u64) {

@@ -1,9 +1,14 @@
 // Makes up jobs for tests.
 import random
 import /panel_allocator { Job }
+import ./choices { Item }
+import ./layout { Layout }
 import ./model
+import ./packing { Packer, Shape }
 import ./panel { Breaker, Load, Panel, Phase, Placement, Slot }
-import ./samples { at, multipole, single, tandem }
+import ./samples { at, multipole, panel_of, single, tandem }
+import ./space { Space }
+import ./tally { Tally }
 
 // The loads in one job: a multiple of `unit` from `low` to `high` units, or now and then
 // any load at all.
@@ -60,6 +65,30 @@ pub fn job_that_fits(seed: u64, slot_count: Int) -> (Job, List<Placement>) {
 
   rng.shuffle(edit job.new)
   (job, full)
+}
+
+// An irregular 84-slot panel, nearly filled with tandems and multipoles. They fit, but almost all
+// of the search's steps go to the packer, and it doesn't finish in any reasonable time.
+pub fn hard_to_pack() -> Job {
+  panel = panel_of(
+    3,
+    "BbCBBAbABCCbAccbCCcCABCCbBacAbBbcAcCBCBbac bABAACaCccAABABABCccCBBcAbBCCABccbABCbCCAB",
+  )
+
+  var rng = random.new(1)
+  tandems = List.filled_by(12, _ => tandem(rng.below(1000), rng.below(1000)))
+  two_poles = List.filled_by(30, _ => multipole([rng.below(5000), rng.below(5000)]))
+  three_poles = List.filled_by(2, _ => multipole(List.filled_by(3, _ => Load(rng.below(5000)))))
+  Job { panel, new: tandems + two_poles + three_poles }
+}
+
+// Returns what `allocate` gives the search.
+pub fn prepare(job: Job) -> (Tally, List<Item>, Packer) {
+  var installed = Layout.new(job.panel), shapes = List<Shape>()
+  for placed in job.installed { installed.place(placed) }
+  space = Space.new(installed)
+  items = choices.items_for(job.new, space, edit shapes)
+  (Tally.new(installed, space), items, Packer.new(space.slots.size, shapes))
 }
 
 fn any_panel(edit rng: random.Rng, slot_count: Int) -> Panel {

@@ -1,4 +1,7 @@
 import random
+import /panel_allocator { max_total_load }
+import ./balance
+import ./jobs
 
 fn shape_of(span: Int, starts: Str) -> Shape {
   Shape { span, starts: starts.bytes.map(c => c == 'x') }
@@ -51,4 +54,13 @@ test "packs whatever can be packed, whatever it was asked before" (seed: u64) {
       first_free = piece.start + shapes[piece.shape].span
     }
   }
+}
+
+test "a long search doesn't keep adding to the packer's memory" {
+  set_time_limit(120s)
+  (start, items, new_packer) = jobs.prepare(jobs.hard_to_pack())
+  var packer = copy new_packer
+  (_, is_optimal) = balance.improve(max_total_load, start, items, edit packer, 4_000_000)
+  expect not is_optimal
+  expect packer.dead_ends.size <= 2_000_000
 }

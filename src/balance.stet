@@ -6,14 +6,14 @@ part proofs/balance
 import ./bound { Bound }
 import ./choices { ByPhase, Choice, Item, are_numbered, are_sound, no_choice }
 import ./orders { Order }
-import ./packing { Packer, Row, are_shapes, can_pack }
+import ./packing { MemoryLimit, Packer, Row, are_shapes, can_pack }
 import ./panel { PhaseCount }
 import ./plans { Plan }
 import ./spots { Spot }
 import ./tally { Tally, gap_between }
 
 // These only affect speed and memory. Tests shrink them, so that a small job runs like a long one.
-pub data Tuning { first_turn_steps: Int = 2000, max_remembered: Int = 1_000_000 }
+pub data Tuning { first_turn_steps: Int = 2000, max_remembered: MemoryLimit = 1_000_000 }
 
 pub data Best {
   gap: Int,
@@ -34,13 +34,16 @@ type Search {
   singles_from: Int,  // The depth from which only singles are left.
   bound: Bound,
   finished: Set<State>,  // Nothing that follows from these can beat the best answer.
-  max_remembered: Int,
+  max_remembered: MemoryLimit,
 }
   claim @bound.items == @items
     and @bound.start == @start
     and @bound.expects(0, @start)
     and are_distinct(@items)
   claim 0 <= @singles_from and every depth in @singles_from..@items.size { @items[depth].is_single }
+
+  // However long it runs, its memory stays within the limit.
+  claim @finished.size <= @max_remembered
 
 // The choices on the way to where a search is, and how much further it may go.
 type Turn {

@@ -9,6 +9,9 @@ pub data Shape { span: Int, starts: List<Bool> }
 // A shape, by its index, and the slot where it begins.
 pub data Piece { shape: Int, start: Int }
 
+// The most entries that one of a search's memories may hold.
+pub type MemoryLimit = Int where 1 <= it
+
 pub type Packer {
   pub readonly shapes: List<Shape>,
   pub readonly slot_count: Int,
@@ -18,12 +21,16 @@ pub type Packer {
   // time polynomial for a given set of shapes, and stays true from one call to the next.
   dead_ends: Map<List<Int>, Int>,
   known_to_fit: Set<List<Int>>,
+  max_remembered: MemoryLimit,
 }
   claim are_shapes(@shapes, @slot_count)
   claim @outlooks.size == @shapes.size
     and every i, outlook in @outlooks { outlook.describes(@shapes[i], @shapes, @slot_count) }
 
   claim every counts, from in @dead_ends { not can_pack(@shapes, @slot_count, from, counts) }
+
+  // However long it's used, its memory stays within the limit.
+  claim @dead_ends.size <= @max_remembered and @known_to_fit.size <= @max_remembered
 
 // What the rest of the row offers one shape. The first two lists are indexed by slot, and have an
 // entry for the row's end too.
@@ -34,12 +41,17 @@ data Outlook {
   rivals: List<Int>,
 }
 
-pub fn Packer.new(slot_count: Int, take shapes: List<Shape>) -> Packer {
+// `max_remembered` only trades memory for speed. An entry takes about 200 bytes.
+pub fn Packer.new(
+  slot_count: Int,
+  take shapes: List<Shape>,
+  max_remembered: MemoryLimit = 2_000_000,
+) -> Packer {
   proved require are_shapes(shapes, slot_count)
   claim result.shapes == old shapes and result.slot_count == slot_count
 
   outlooks = shapes.map(shape => outlook_for(shape, shapes))
-  Packer { shapes, slot_count, outlooks, dead_ends: Map(), known_to_fit: Set() }
+  Packer { shapes, slot_count, outlooks, dead_ends: Map(), known_to_fit: Set(), max_remembered }
 }
 
 fn outlook_for(shape: Shape, shapes: [Shape]) -> Outlook {

@@ -68,7 +68,7 @@ pub fn job_that_fits(seed: u64, slot_count: Int) -> (Job, List<Placement>) {
 }
 
 // An irregular 84-slot panel, nearly filled with tandems and multipoles. They fit, but almost all
-// of the search's steps go to the packer, and it doesn't finish in any reasonable time.
+// of the search's steps go to the packer, and it needs millions of them.
 pub fn hard_to_pack() -> Job {
   panel = panel_of(
     3,

@@ -17,8 +17,9 @@ pub type Packer {
   pub readonly slot_count: Int,
   outlooks: List<Outlook>,  // One for each shape.
 
-  // For some counts of each shape, the first slot from which they're known not to fit. It makes the
-  // time polynomial for a given set of shapes, and stays true from one call to the next.
+  // For some counts of each shape, the first slot from which they're known not to fit. It stays
+  // true from one call to the next. Until it fills up, the time is polynomial for a given set of
+  // shapes.
   dead_ends: Map<List<Int>, Int>,
   known_to_fit: Set<List<Int>>,
   max_remembered: MemoryLimit,
@@ -112,6 +113,7 @@ pub fn Packer.fits<E>(edit self, counts: [Int], on_step: fn() fails E) -> Bool {
   if @known_to_fit.has(counts) { return true }
   var left = copy counts, pieces = List<Piece>()
   if not @pack_from(0, edit left, edit pieces, on_step) { return false }
+  if @known_to_fit.size == @max_remembered { @known_to_fit.clear() }
   @known_to_fit.add(counts)
   true
 }
@@ -154,8 +156,19 @@ fn Packer.pack_from<E>(
     left[piece.shape] += 1
   }
 
+  if @dead_ends.size == @max_remembered { forget_later_half(edit @dead_ends) }
   @dead_ends[left] = from
   false
+}
+
+// Keeps the dead ends that are earliest in the row, since they took the longest to find.
+fn forget_later_half(edit dead_ends: Map<List<Int>, Int>) {
+  proved require dead_ends.size > 0
+  claim dead_ends.size < (old dead_ends).size
+  claim every counts, from in dead_ends { (old dead_ends).get(counts) == from }
+
+  middle = dead_ends.values().sorted()[dead_ends.size / 2]
+  dead_ends.retain((_, from) => from < middle)
 }
 
 // A quick test that everything which fits passes.

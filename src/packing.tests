@@ -28,7 +28,7 @@ fn fits_somehow(shapes: [Shape], from: Int, counts: [Int]) -> Bool {
   fits_somehow(shapes, from + 1, counts)
 }
 
-test "packs whatever can be packed, whatever it was asked before" (seed: u64) {
+test "packs whatever can be packed, whatever it was asked before or has forgotten" (seed: u64) {
   var rng = random.new(seed)
   slot_count = rng.between(0, 12)
   shapes = List.filled_by(3, _ => {
@@ -39,7 +39,7 @@ test "packs whatever can be packed, whatever it was asked before" (seed: u64) {
     }
   })
 
-  var packer = Packer.new(slot_count, shapes)
+  var packer = Packer.new(slot_count, shapes, max_remembered: each(1, 3, 1000))
   for _ in 0..20 {
     counts = shapes.map(_ => rng.below(4))
     packed = packer.pack(counts)
@@ -57,10 +57,9 @@ test "packs whatever can be packed, whatever it was asked before" (seed: u64) {
 }
 
 test "a long search doesn't keep adding to the packer's memory" {
-  set_time_limit(120s)
-  (start, items, new_packer) = jobs.prepare(jobs.hard_to_pack())
-  var packer = copy new_packer
-  (_, is_optimal) = balance.improve(max_total_load, start, items, edit packer, 4_000_000)
+  (start, items, roomy) = jobs.prepare(jobs.hard_to_pack())
+  var packer = Packer.new(roomy.slot_count, roomy.shapes, max_remembered: 2000)
+  (_, is_optimal) = balance.improve(max_total_load, start, items, edit packer, 100_000)
   expect not is_optimal
-  expect packer.dead_ends.size <= 2_000_000
+  expect packer.dead_ends.size <= 2000
 }

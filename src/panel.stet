@@ -1,4 +1,8 @@
 // Describes a panel and its breakers, and says where a breaker may sit.
+
+// The library's users can call these methods, with loads that `allocate` hasn't checked.
+must not panic
+
 import json { Json }
 
 // A load is a whole number in any one unit, such as volt-amperes.

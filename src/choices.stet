@@ -136,7 +136,7 @@ fn effect_at(start: Int, loads: Loads, space: Space) -> Effect {
     invariant effect.has_poles(pole, start, loads, space)
 
     phase = Int(space.slots[start + pole].phase)
-    effect.loads[phase] = load
+    effect.loads[phase] = Int(load)
     effect.slots[phase] = 1
   }
 

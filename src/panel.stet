@@ -66,11 +66,11 @@ pub fn Loads.total(self) -> i128 {
 }
 
 // Returns the load that the breaker puts on each of its slots, from the top.
-pub fn Loads.by_slot(self) -> List<Int> {
+pub fn Loads.by_slot(self) -> List<i128> {
   match self {
     :single(load) => [load]
-    :tandem(first, second) => [first + second]
-    :multipole(poles) => poles.map(load => Int(load))
+    :tandem(first, second) => [i128(first) + second]
+    :multipole(poles) => poles.map(load => i128(load))
   }
 }
 

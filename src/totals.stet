@@ -39,7 +39,7 @@ fn share(phase: Phase, panel: Panel, placed: Placement) -> Int {
     invariant total
       == range_list(0, pole).sum(i => if slots[i].phase == phase { loads[i] } else { 0 })
 
-    if slots[pole].phase == phase { total += load }
+    if slots[pole].phase == phase { total += Int(load) }
   }
 
   total

@@ -47,7 +47,7 @@ It prints JSON with these fields:
 | `is_optimal` | Whether no layout has a smaller gap, which is always true without `--max-steps` |
 
 It exits with 1 if the breakers won't fit, 2 if the job can't be read or is wrong, and 3 if the
-output can't be written. A pipe that's closed early ends it with SIGPIPE, as it does other tools.
+output can't be written, as on a full disk or a closed pipe.
 
 ## The library
 

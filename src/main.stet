@@ -41,6 +41,6 @@ fn main() -> u8 {
   }
 
   output = json.pretty(json.encode(allocation)) + "\n"
-  io.with_stdout(add => add(output)) catch e { return report(output_lost, "output was lost: {e}") }
+  io.write_stdout(output) catch e { return report(output_lost, "output was lost: {e}") }
   0
 }

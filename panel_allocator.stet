@@ -7,7 +7,7 @@ part proofs/fit, proofs/gaps
 import json { Json }
 import ./src/balance { Best }
 import ./src/choices { Choice, Effect, Item, are_items_for }
-import ./src/layout { Layout, keeps_rules, share_a_slot }
+import ./src/layout { Layout, is_true_of, keeps_rules, share_a_slot }
 import ./src/packing { Packer, Row, Shape, are_shapes }
 import ./src/panel
 import ./src/plans { Plan }
@@ -82,7 +82,10 @@ pub fn allocate(job: Job, max_steps: StepCount? = none) -> Allocation fails Prob
   }
 
   claim (fails :too_much_load) == (load_of(job) > max_total_load)
-  claim if fails :bad_installed(index, name, _) { is_first_misplaced(job, index, name) }
+  claim if fails :bad_installed(index, name, reason) {
+    is_first_misplaced(job, index, name, reason)
+  }
+
   claim if fails :no_place_for(index, name) { has_no_place(job, index, name) }
 
   // Short of too much load, a job is never refused if it has a layout.
@@ -132,7 +135,7 @@ fn install(job: Job) -> Layout fails Problem {
   }
 
   claim if fails {
-    fails :bad_installed(index, name, _) and is_first_misplaced(job, index, name)
+    fails :bad_installed(index, name, reason) and is_first_misplaced(job, index, name, reason)
   }
 
   claim if fails {
@@ -182,12 +185,13 @@ pub spec fn is_layout(all: [Placement], job: Job) -> Bool {
     and keeps_rules(job.panel, all)
 }
 
-// The installed breakers keep the rules up to this one, which breaks them.
-pub spec fn is_first_misplaced(job: Job, index: Int, name: Str) -> Bool {
+// The installed breakers keep the rules up to this one, which breaks them for this reason.
+pub spec fn is_first_misplaced(job: Job, index: Int, name: Str, reason: Misfit) -> Bool {
   0 <= index < job.installed.size
     and name == job.installed[index].breaker.name
     and keeps_rules(job.panel, job.installed[..index])
     and not keeps_rules(job.panel, job.installed[..index + 1])
+    and is_true_of(reason, job.installed[index], job.panel, job.installed[..index])
 }
 
 // This new breaker would break a rule wherever it went, even if it were the only one.

@@ -25,6 +25,7 @@ pub fn Layout.place(edit self, take placement: Placement) fails Misfit {
   claim succeeds
     == (@panel.can_hold(wanted.breaker.loads, wanted.column, wanted.row)
       and every other in old @placements { not share_a_slot(wanted, other) })
+  claim if fails Misfit(reason) { is_true_of(reason, wanted, @panel, @placements) }
 
   misfit = @panel.misfit(placement.breaker.loads, placement.column, placement.row)
   if misfit is some(reason) { fail reason }
@@ -46,6 +47,20 @@ pub spec fn keeps_rules(panel: Panel, all: [Placement]) -> Bool {
     and every i in 0..all.size {
       every j in 0..i { not share_a_slot(all[i], all[j]) }
     }
+}
+
+// The reason is a real one for not putting the breaker there, beside the others.
+pub spec fn is_true_of(
+  reason: Misfit,
+  placed: Placement,
+  panel: Panel,
+  others: [Placement],
+) -> Bool {
+  if reason == :slot_taken {
+    any other in others { share_a_slot(placed, other) }
+  } else {
+    panel.has_misfit(reason, placed.breaker.loads, placed.column, placed.row)
+  }
 }
 
 // Two runs of slots meet just when one of them covers the other's top slot.

@@ -81,6 +81,7 @@ pub fn Panel.phases(self) -> List<Phase> {
 // Says why a breaker can't sit there even in an empty panel, or returns none if it can.
 pub fn Panel.misfit(self, loads: Loads, column: Int, row: Int) -> Misfit? {
   claim (result is none) == @can_hold(loads, column, row)
+  claim if result is some(reason) { @has_misfit(reason, loads, column, row) }
 
   if not (1 <= column <= @columns.size) { return :outside_panel }
   slots = @columns[column - 1]
@@ -106,6 +107,24 @@ pub spec fn Panel.can_hold(self, loads: Loads, column: Int, row: Int) -> Bool {
       every k in 0..j { from_top[j].phase != from_top[k].phase }
     }
   }
+}
+
+// What the reason's message says is true of the breaker there, in an empty panel.
+pub spec fn Panel.has_misfit(self, reason: Misfit, loads: Loads, column: Int, row: Int) -> Bool {
+  is_inside = @has_slot(column, row) and @has_slot(column, row + loads.pole_count() - 1)
+  if not is_inside { return reason == :outside_panel }
+  from_top = @columns[column - 1][row - 1..]
+  match reason {
+    :outside_panel | :slot_taken => false
+    :no_tandem => loads is :tandem(_, _) and not from_top[0].accepts_tandem
+    :repeated_phase => any j in 0..loads.pole_count() {
+      any k in 0..j { from_top[j].phase == from_top[k].phase }
+    }
+  }
+}
+
+spec fn Panel.has_slot(self, column: Int, row: Int) -> Bool {
+  1 <= column <= @columns.size and 1 <= row <= @columns[column - 1].size
 }
 
 pub spec fn Loads.exact_total(self) -> Int {

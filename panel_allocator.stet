@@ -87,6 +87,9 @@ pub fn allocate(job: Job, max_steps: StepCount? = none) -> Allocation fails Prob
   }
 
   claim if fails :no_place_for(index, name) { has_no_place(job, index, name) }
+  claim if fails :no_room {
+    keeps_rules(job.panel, job.installed) and each_fits_alone(job)
+  }
 
   // Short of too much load, a job is never refused if it has a layout.
   claim if fails and load_of(job) <= max_total_load {
@@ -108,6 +111,7 @@ pub fn allocate(job: Job, max_steps: StepCount? = none) -> Allocation fails Prob
   var packer = Packer.new(space.slots.size, shapes)
   anywhere = items.map(item => item.shape)
   proof layouts_are_arrangements(job, space, items, packer.shapes)
+  proof choices_are_places(job, space, items, packer.shapes)
   any_fit = space.arrange(edit packer, job.new, anywhere) else fail :no_room
   first = build(job, installed, any_fit)
 
@@ -198,6 +202,13 @@ pub spec fn is_first_misplaced(job: Job, index: Int, name: Str, reason: Misfit) 
 pub spec fn has_no_place(job: Job, index: Int, name: Str) -> Bool {
   0 <= index < job.new.size and name == job.new[index].name and every placed: Placement {
     if placed.breaker == job.new[index] { not can_join(job, placed) }
+  }
+}
+
+// Each new breaker has somewhere to go, if it's the only one.
+pub spec fn each_fits_alone(job: Job) -> Bool {
+  every breaker in job.new {
+    any placed: Placement { placed.breaker == breaker and can_join(job, placed) }
   }
 }
 

@@ -18,6 +18,25 @@ proof fn nowhere_in_the_row(job: Job, space: Space, index: Int) {
   }
 }
 
+// A breaker that has a choice has a place in the panel.
+proof fn choices_are_places(job: Job, space: Space, items: [Item], shapes: [Shape]) {
+  require space.panel == job.panel, space.has_none_of(job.installed)
+  require are_items_for(items, job.new, space, shapes)
+  require every item in items { not item.choices.is_empty() }
+  claim each_fits_alone(job)
+
+  prove every i, breaker in job.new {
+    any placed: Placement { placed.breaker == breaker and can_join(job, placed) }
+  } by {
+    if shapes[items[i].choices[0].shape].starts.find(true) is some(start) {
+      top = space.slots[start]
+      placed = Placement { breaker, column: top.column, row: top.row }
+      space.starts_are_free(job.installed, placed, start)
+      prove can_join(job, placed)
+    }
+  }
+}
+
 // Where the layout has each new breaker, in the packer's terms.
 spec fn spots_in(all: [Placement], job: Job, space: Space, items: [Item]) -> Spots {
   opaque

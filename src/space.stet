@@ -14,12 +14,14 @@ pub type Space { pub readonly panel: Panel, pub readonly slots: List<FreeSlot> }
 
 pub fn Space.new(installed: Layout) -> Space {
   claim result.panel == installed.panel and result.has_all_but(installed.placements)
+  claim result.has_none_of(installed.placements)
 
   is_taken = taken_slots(installed)
   var slots = List<FreeSlot>()
   for i, column in installed.panel.columns {
     invariant are_in_order(slots)
       and every slot in slots { slot.is_in(installed.panel) and slot.column <= i }
+    invariant every slot in slots { not is_covered(installed.placements, slot.column, slot.row) }
     invariant every c in 0..i {
       every r in 0..is_taken[c].size { is_taken[c][r] or lists(slots, c + 1, r + 1) }
     }
@@ -30,6 +32,7 @@ pub fn Space.new(installed: Layout) -> Space {
           and (free.column <= i or (free.column == i + 1 and free.row <= j))
       }
 
+      invariant every free in slots { not is_covered(installed.placements, free.column, free.row) }
       invariant every c in 0..i {
         every r in 0..is_taken[c].size { is_taken[c][r] or lists(slots, c + 1, r + 1) }
       }
@@ -44,13 +47,17 @@ pub fn Space.new(installed: Layout) -> Space {
 }
 
 fn taken_slots(installed: Layout) -> List<List<Bool>> {
-  claim marks_only(result, installed)
+  claim marks_only(result, installed) and marks_all(result, installed.placements)
 
   var is_taken = installed.panel.columns.map(column => List.filled(column.size, false))
-  for placed in installed.placements {
-    invariant marks_only(is_taken, installed)
+  for done, placed in installed.placements {
+    invariant marks_only(is_taken, installed) and marks_all(is_taken, installed.placements[..done])
 
     for pole in 0..placed.breaker.loads.span() {
+      invariant marks_only(is_taken, installed)
+        and marks_all(is_taken, installed.placements[..done])
+      invariant every above in 0..pole { is_taken[placed.column - 1][placed.row - 1 + above] }
+
       is_taken[placed.column - 1][placed.row - 1 + pole] = true
     }
   }
@@ -183,6 +190,11 @@ pub spec fn Space.has_all_but(self, installed: [Placement]) -> Bool {
       is_covered(installed, i + 1, j + 1) or lists(@slots, i + 1, j + 1)
     }
   }
+}
+
+// None of these breakers' slots is in the row.
+pub spec fn Space.has_none_of(self, installed: [Placement]) -> Bool {
+  every slot in @slots { not is_covered(installed, slot.column, slot.row) }
 }
 
 pub spec fn FreeSlot.is_at(self, column: Int, row: Int) -> Bool {

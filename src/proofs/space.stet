@@ -33,6 +33,20 @@ spec fn marks_only(is_taken: [List<Bool>], installed: Layout) -> Bool {
   }
 }
 
+spec fn marks_all(is_taken: [List<Bool>], installed: [Placement]) -> Bool {
+  every i in 0..is_taken.size {
+    every j in 0..is_taken[i].size {
+      if is_covered(installed, i + 1, j + 1) { is_taken[i][j] }
+    }
+  }
+}
+
+pub proof fn Space.starts_are_free(self, installed: [Placement], placed: Placement, start: Int) {
+  require @has_none_of(installed), @holds(placed.breaker.loads, start)
+  require @slots[start].is_at(placed.column, placed.row)
+  claim every other in installed { not layout.share_a_slot(placed, other) }
+}
+
 pub proof fn Space.has_a_start(self, installed: [Placement], placed: Placement) {
   require @has_all_but(installed), @panel.can_hold(placed.breaker.loads, placed.column, placed.row)
   require every other in installed { not layout.share_a_slot(placed, other) }

@@ -165,12 +165,27 @@ test "a limit on steps never costs a fit, and is admitted if it costs balance" (
   }
 }
 
-test "a limit on steps ends a long search" {
+test "more steps never give a larger gap" (seed: u64) {
+  (job, _) = jobs.job_that_fits(seed, 24)
+  gaps = [0, 5, 20, 50, 2000, 2001].map(max_steps => allocate(job, StepCount(max_steps)).gap)
+  expect gaps == gaps.sorted_by(gap => -gap)
+}
+
+test "each breaker that the search decides costs a step" {
+  new = [900, 800, 700, 600].map(load => single(Load(load)))
+  job = Job { panel: panel_of(2, "AAAABBBB"), new }
+  expect loads(allocate(job, 3)) == [3000, 0]
+  expect loads(allocate(job, 4)) == [1500, 1500]
+}
+
+test "a limit on steps ends a long search, with the best layout so far" {
   // These loads are all nearly equal, but the phases can't have equally many of them.
   var new = List.filled_by(73, i => single(1400 + i * 37 % 101))
   new.append(List.filled_by(11, i => tandem(1400 + i * 17 % 101, 1400 + i * 53 % 101)))
-  allocation = allocate(Job { panel: panel_of(3, "{"abc".repeat(14)} ".repeat(2)), new }, 10_000)
+  job = Job { panel: panel_of(3, "{"abc".repeat(14)} ".repeat(2)), new }
+  allocation = allocate(job, 10_000)
   expect not allocation.is_optimal and allocation.placements.size == 84
+  expect allocation.gap < allocate(job, 0).gap
 }
 
 // Returns where each breaker goes, or else the problem, with no names in either.

@@ -63,3 +63,10 @@ test "a long search doesn't keep adding to the packer's memory" {
   expect not is_optimal
   expect packer.dead_ends.size <= 2000
 }
+
+test "each dead end that the packer finds costs one of the search's steps" {
+  (start, items, new_packer) = jobs.prepare(jobs.hard_to_pack())
+  var packer = copy new_packer
+  _ = balance.improve(max_total_load, start, items, edit packer, 20_000)
+  expect 0 < packer.dead_ends.size <= 20_000
+}

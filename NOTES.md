@@ -8,6 +8,11 @@
   motor turns.
 - **What if an installed breaker already breaks a rule,** such as a tandem in a slot that doesn't
   accept one? We refuse the job and name the breaker, since a typing mistake is the likeliest cause.
+- **Should a search stop by itself after a while?** We say no. The spec prefers the smallest gap, so
+  a rare job runs for minutes or more unless the caller limits its steps. A default limit would
+  answer such a job in seconds, but maybe with a larger gap, marked as not optimal.
+- **Is there a largest job?** We refuse none for its size. Memory grows with the square of the number
+  of new breakers, so 8,000 of them need over 6 GB. A limit would refuse such a job with a message.
 
 ## Rules that must always hold
 1. My installed breakers stay exactly where they are, and each new breaker is placed once.

@@ -44,7 +44,7 @@ It prints JSON with these fields:
 | `placements` | Every breaker, installed and then new, in the same form as `installed` |
 | `totals` | Each phase's load: here 3,660 on A, 2,800 on B and 2,400 on C |
 | `gap` | The heaviest total less the lightest: here 1,260 |
-| `is_optimal` | Whether no layout has a smaller gap, which is always true without `--max-steps` |
+| `is_optimal` | True if no layout has a smaller gap. False if `--max-steps` ran out before that was settled |
 
 It exits with 1 if the breakers won't fit, 2 if the job can't be read or is wrong, and 3 if the
 output can't be written, as on a full disk or a closed pipe.
@@ -80,29 +80,46 @@ whole interface, and [src/balance.stet](src/balance.stet) has the search.
 ## Speed
 
 Finding the smallest gap is NP-hard, so a rare job takes very long. Of 3,600 generated jobs on
-ordinary 42-slot panels, the slowest took 0.1 s. On 84 slots, 99% took under 2 s. The slow ones fill
-a large or irregular panel from empty with loads that are all nearly equal, and can run for minutes
-or more.
+ordinary 42-slot panels, the slowest took 0.1 s. On 84 slots, 99% took under 2 s. But these kinds of
+job can run for minutes or more, and the first two can be slow even on an ordinary 42-slot panel:
+- Many loads that are all nearly equal.
+- Many loads in very fine units, so that each has six or seven digits that matter. Round them.
+- A large, irregular panel that's nearly filled with tandems and multipoles.
 
 If someone is waiting for the answer, pass `--max-steps 1000000`, or `max_steps` to `allocate`. A
-million steps take a second or two. You get the best layout found by then, and breakers that fit are
-still always placed. Memory grows with the square of the number of new breakers, to 600 MB for 2,000.
+million steps take a second or two. You get the best layout found by then, which for the third kind
+of job may not be balanced at all. Breakers that fit are still always placed, since the limit doesn't
+cover the work of fitting them in. That's only been slow on panels with thousands of slots.
+
+A long search forgets some of what it has learned, to save memory. The most seen on 84 slots, in
+runs of up to five minutes, was 730 MB. Memory also grows with the square of the number of new
+breakers, whatever the limit on steps: 600 MB for 2,000, and 2.3 GB for 4,000.
 
 ## What's checked
 
 **Proved,** for any job, by the claims on `allocate` in [panel_allocator.stet](panel_allocator.stet):
 - The installed breakers are unchanged, and each new breaker is placed once.
-- Each phase's total is the sum of the loads on it, no load goes missing, and the gap is the largest
-  difference between two totals.
+- Each phase's total is the sum of the loads on it, and the gap is the largest difference between
+  two totals.
 - If an allocation says that it's optimal, no valid layout has a smaller gap. Without `max_steps`,
   it always says so.
 - A job is refused for its load just when that passes the limit. Otherwise it's never refused if it
   has a valid layout, with or without `max_steps`, so "won't fit" is never wrong.
-- An installed breaker that's named as wrong is the first to break a rule, and a new one that's
-  named as having no place wouldn't fit even by itself.
+- An installed breaker that's named as wrong is the first to break a rule, and the reason that's
+  given is true of it.
+- A new breaker that's named as having no place wouldn't fit even by itself. "No arrangement holds
+  all the new breakers" is only said when the installed ones are right, and each new one would fit
+  by itself.
 
 These proofs cover the library's real search, with all of its shortcuts. They're about the calls
 that return or refuse, and don't show that a call ends, or that it never panics.
+
+**Also proved:**
+- No load goes missing from the totals of a valid layout ([src/totals.stet](src/totals.stet)).
+- What a search remembers stays within a fixed number of entries, however long it runs
+  ([src/balance.stet](src/balance.stet), [src/packing.stet](src/packing.stet)). The bytes that they
+  take are only measured.
+- The methods of a panel and of a breaker's loads never panic ([src/panel.stet](src/panel.stet)).
 
 **Checked on every call,** by a check that's proved to match the rules, so a bug in the search would
 cause a panic and never a bad layout:
@@ -113,10 +130,9 @@ cause a panic and never a bad layout:
 - That a job gets an answer, with no panic. Answers are compared with exhaustive models on small
   jobs, with full panels of up to 84 slots that have a known layout, and with long searches whose
   smallest gap is known.
-- That `max_steps` ends a search, and that one which finishes within it says that it's optimal.
+- That `max_steps` ends a search, with the best layout found so far, and that one which finishes
+  within it says that it's optimal.
 - That names never affect where a breaker goes.
-- The reason that's given for a wrong installed breaker, and that "no arrangement holds all the new
-  breakers" is only said when each would fit by itself.
 - The command: its JSON, messages and exit codes.
 
 To check it all, run `stet prove --thorough` and `stet test --thorough --scripts`. One more search,

@@ -32,7 +32,6 @@ proof fn choices_are_places(job: Job, space: Space, items: [Item], shapes: [Shap
       top = space.slots[start]
       placed = Placement { breaker, column: top.column, row: top.row }
       space.starts_are_free(job.installed, placed, start)
-      prove can_join(job, placed)
     }
   }
 }

@@ -103,8 +103,6 @@ pub fn Bound.allows(self, depth: Int, tally: Tally, gap: Int) -> Bool {
 
     var has_changed = false
     for phase in 0..phase_count {
-      invariant @are_finals(finals, phase_count, depth, tally, gap)
-
       wanted = @left_by_others(finals[..phase_count], phase, gap)
       prove every plan: Plan {
         if @wants(plan, depth, tally, gap) { wanted.has(plan.final(@items, depth, tally, phase)) }

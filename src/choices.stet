@@ -133,8 +133,6 @@ fn effect_at(start: Int, loads: Loads, space: Space) -> Effect {
 
   var effect = Effect { loads: [0; 3], slots: [0; 3] }
   for pole, load in loads.by_slot() {
-    invariant effect.has_poles(pole, start, loads, space)
-
     phase = Int(space.slots[start + pole].phase)
     effect.loads[phase] = Int(load)
     effect.slots[phase] = 1

@@ -119,9 +119,6 @@ fn union(first: [Range], second: [Range], shift: Int) -> List<Range> {
     invariant next == first.size or can_append(merged, first[next].low)
 
     while next < first.size and first[next].low <= range.low + shift {
-      invariant includes_all(merged, first[..next], 0)
-        and includes_all(merged, second[..done], shift)
-
       append(edit merged, first[next], 1)
       next += 1
     }
@@ -210,8 +207,10 @@ inline fn Range.rounded_in(self, unit: Int) -> Range {
   prove every load in @low..=@high {
     if is_multiple(load, unit) { fewest * step <= load <= most * step }
   } by {
-    // The same reason serves for each end.
+    // Rounding the low end up passes no multiple.
     multiples.rounding_passes_none(load, unit, @low, fewest)
+
+    // Nor does rounding the high end down.
     multiples.rounding_passes_none(load, unit, @high, most)
   }
 

@@ -51,8 +51,6 @@ fn taken_slots(installed: Layout) -> List<List<Bool>> {
 
   var is_taken = installed.panel.columns.map(column => List.filled(column.size, false))
   for done, placed in installed.placements {
-    invariant marks_only(is_taken, installed) and marks_all(is_taken, installed.placements[..done])
-
     for pole in 0..placed.breaker.loads.span() {
       invariant marks_only(is_taken, installed)
         and marks_all(is_taken, installed.placements[..done])

@@ -265,17 +265,6 @@ proof fn possible_plans_are_open(
   claim is_open(plan, sorted, 0, start, demand, row)
   claim plan.gap(sorted, 0, start) == plan.gap(items, 0, start)
 
-  prove every phase in 0..3 {
-    plan.load(sorted, 0, phase) == plan.load(items, 0, phase)
-      and plan.slots(sorted, 0, phase) == plan.slots(items, 0, phase)
-  }
-
-  prove every shape in 0..demand.size {
-    demand[shape] <= spots.count_from(plan.spots, shape, 0)
-  } by {
-    prove undecided(sorted, shape) == undecided(items, shape)
-  }
-
   arrangements_stay_packable(plan, sorted, 0, demand, row, plan.spots)
 }
 

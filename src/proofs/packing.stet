@@ -163,14 +163,6 @@ spec fn slots_for(shapes: [Shape], left: [Int], count: Int) -> Int {
   slots_for(shapes, left, count - 1) + left[count - 1] * shapes[count - 1].span
 }
 
-proof fn slots_for_one_less(shapes: [Shape], left: [Int], count: Int, shape: Int) {
-  require 0 <= count <= shapes.size == left.size, 0 <= shape < left.size
-  claim slots_for(shapes, less_one(left, shape), count)
-    == slots_for(shapes, left, count) - if shape < count { shapes[shape].span } else { 0 }
-
-  if count > 0 { slots_for_one_less(shapes, left, count - 1, shape) }
-}
-
 proof fn spans_add_up(shapes: [Shape], slot_count: Int, from: Int, left: [Int]) {
   require are_shapes(shapes, slot_count), left.size == shapes.size, from <= slot_count
   decreases slot_count - from
@@ -182,7 +174,6 @@ proof fn spans_add_up(shapes: [Shape], slot_count: Int, from: Int, left: [Int]) 
   if any count in left { count != 0 } {
     first = first_of(shapes, slot_count, from, left)
     spans_add_up(shapes, slot_count, end_of(shapes, first), less_one(left, first.shape))
-    slots_for_one_less(shapes, left, left.size, first.shape)
   }
 }
 

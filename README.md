@@ -138,4 +138,4 @@ cause a panic and never a bad layout:
 To check it all, run `stet prove --thorough` and `stet test --thorough --scripts`. One more search,
 [slow/longer_search.py](slow/longer_search.py), takes about a minute and is run by hand.
 
-[NOTES.md](NOTES.md) has the open questions about the spec.
+[NOTES.md](NOTES.md) has the rules, including those that the spec leaves unsaid.

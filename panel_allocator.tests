@@ -98,6 +98,20 @@ test "round loads that can't be shared equally don't make a full-size panel slow
   expect allocate(Job { panel: panel_of(3, "{"ABC".repeat(7)} ".repeat(2)), new }).gap == 100
 }
 
+test "nearly equal singles don't make a full-size panel slow, however many there are" (seed: u64) {
+  var rng = random.new(seed)
+  phase_count: PhaseCount = if rng.chance(0.25) { 2 } else { 3 }
+  rows = if rng.chance(0.5) { 21 } else { 42 }
+  column = "ABC"[..phase_count].repeat(rows)[..rows]
+  lightest = rng.between(500, 3000)
+  heaviest = lightest + rng.below(lightest / 4)
+  new = List.filled_by(rng.between(rows, 2 * rows), _ => single(rng.between(lightest, heaviest)))
+
+  // That many steps take under a second.
+  job = Job { panel: panel_of(phase_count, "{column} {column}"), new }
+  expect allocate(job, 200_000).is_optimal
+}
+
 // Names the first breaker that the model can't place by itself, if there is one.
 fn why_it_wont_fit(job: Job) -> Problem {
   index = job.new.find_where(breaker => model.smallest_gap(Job { ..job, new: [breaker] }) is none)

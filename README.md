@@ -81,13 +81,12 @@ whole interface, and [src/balance.stet](src/balance.stet) has the search.
 
 Finding the smallest gap is NP-hard, so a rare job takes very long. Of 3,600 generated jobs on
 ordinary 42-slot panels, the slowest took 0.1 s. On 84 slots, 99% took under 2 s. But these kinds of
-job can run for minutes or more, and the first two can be slow even on an ordinary 42-slot panel:
-- Many loads that are all nearly equal.
+job can run for minutes or more, and the first can be slow even on an ordinary 42-slot panel:
 - Many loads in very fine units, so that each has six or seven digits that matter. Round them.
 - A large, irregular panel that's nearly filled with tandems and multipoles.
 
 If someone is waiting for the answer, pass `--max-steps 1000000`, or `max_steps` to `allocate`. A
-million steps take a second or two. You get the best layout found by then, which for the third kind
+million steps take a second or two. You get the best layout found by then, which for the second kind
 of job may not be balanced at all. Breakers that fit are still always placed, since the limit doesn't
 cover the work of fitting them in. That's only been slow on panels with thousands of slots.
 

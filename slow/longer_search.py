@@ -8,7 +8,12 @@ sys.path.insert(0, str(pathlib.Path(__file__).parent.parent / "test"))
 from long_search import check
 
 check([
-    2857, 3169, 3485, 3057, 3421, 3497, 3241, 3321, 3357, 3314, 2836, 3172, 3126, 3233, 3338, 2981,
-    2824, 2977, 3322, 3326, 2986, 3256, 3337, 3172, 3162, 3256, 3209, 3272, 3055, 3310, 3162, 3265,
-    3272, 3370, 3298, 3132, 2970, 3431,
-], 106)
+    303692736995, 325709086509, 328440676091, 338508573600, 336354992595, 300149331271,
+    312483206769, 347845994755, 313337969315, 328114516579, 312875141831, 305611798098,
+    301083707990, 317650074812, 320419893629, 333956336345, 321702216163, 345956052681,
+    317332823206, 320033278130, 318024551330, 321489313550, 334078206321, 307563057675,
+    325084282671, 319347678116, 336880888436, 300988439135, 325523147213, 309265300178,
+    323306560803, 331934084080, 339356669567, 310652363735, 332775035958, 337969563324,
+    327244649899, 310332794559, 314728812283, 330289987562, 313330449857, 318403472524,
+    314914267852, 317776123094, 332696964197, 316048720621, 304771247719,
+], 279706675)

@@ -1,6 +1,7 @@
 // Decides whether a partly finished layout could still end with a small gap.
 part proofs/bound
 
+import arrays
 import ./choices { Choice, Item, are_sound }
 import ./multiples { common_unit, is_multiple }
 import ./plans { Plan }
@@ -71,8 +72,10 @@ fn units_for(items: [Item], phase_count: ProofOnly<Int>) -> List<Int> {
 
 // Returns false only if no choices for the items from `depth` on end with a gap of at most `gap`.
 //
-// It keeps a range for each phase's final load, and narrows each by the others and by what the
-// items can add, until one is empty or none changes.
+// For each phase, it keeps a range for its final load, and one for how many more of its slots are
+// taken. It narrows each by the others and by what the items can add, until one is empty or none
+// changes. The slots matter when loads are nearly equal: each phase may be able to reach the mean,
+// but only with more than its share of the breakers.
 pub fn Bound.allows(self, depth: Int, tally: Tally, gap: Int) -> Bool {
   claim if @expects(depth, tally) and not result {
     every plan: Plan {
@@ -98,8 +101,11 @@ pub fn Bound.allows(self, depth: Int, tally: Tally, gap: Int) -> Bool {
     finals[phase] = @near_mean(depth, tally, phase, gap)
   }
 
+  slots_needed = tally.room.sum() - @spare_slots
+  var taken = arrays.map(tally.room, room => Range { low: max(room - @spare_slots, 0), high: room })
   for round in 0..max_rounds {
     invariant @are_finals(finals, phase_count, depth, tally, gap)
+    invariant @are_taken(taken, depth, tally, gap)
 
     var has_changed = false
     for phase in 0..phase_count {
@@ -112,11 +118,12 @@ pub fn Bound.allows(self, depth: Int, tally: Tally, gap: Int) -> Bool {
         prove ending.is_within(finals[..phase_count], @final_load, gap)
       }
 
-      if round > 0 and wanted == finals[phase] { continue }
+      slots = slots_left_by_others(taken, phase, slots_needed)
+      if round > 0 and wanted == finals[phase] and slots == taken[phase] { continue }
 
       load = tally.loads[phase]
-      slots = Range { low: tally.room[phase] - @spare_slots, high: tally.room[phase] }
-      added = @reaches[phase].narrow(depth, slots, wanted.shifted(-load)) else return false
+      taken[phase] = @reaches[phase].narrow_slots(depth, slots, wanted.shifted(-load))
+      added = @reaches[phase].narrow(depth, taken[phase], wanted.shifted(-load)) else return false
       finals[phase] = added.shifted(load)
       has_changed = true
     }
@@ -199,6 +206,13 @@ fn Bound.left_by_others(self, finals: [Range], phase: Int, gap: Int) -> Range {
   }
 
   range.within(rest)
+}
+
+// Narrows how many of one phase's slots are taken: as many as the other two leave of `needed`.
+fn slots_left_by_others(taken: [Range; 3], phase: Int, needed: Int) -> Range {
+  (one, other) = (taken[(phase + 1) % 3], taken[(phase + 2) % 3])
+  rest = Range { low: needed - one.high - other.high, high: needed - one.low - other.low }
+  taken[phase].within(rest)
 }
 
 // The tally could come from deciding the items before `depth`.

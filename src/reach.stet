@@ -196,6 +196,32 @@ pub fn Reach.narrow(self, depth: Int, slots: Range, wanted: Range) -> Range? {
   if found.low <= found.high { found } else { none }
 }
 
+// Narrows `slots` to the fewest and the most of them in which the items from `depth` on could add a
+// load that's within `wanted`. The result has `low` above `high` if there are none.
+pub fn Reach.narrow_slots(self, depth: Int, slots: Range, wanted: Range) -> Range {
+  claim every count in slots.low..=slots.high {
+    every load in wanted.low..=wanted.high {
+      if @has(depth, count, load) { result.has(count) }
+    }
+  }
+
+  lists = @tails[depth].by_slot_count
+  var low = max(slots.low, 0), high = min(slots.high, lists.size - 1)
+  while low <= high and not meets(lists[low], wanted) { low += 1 }
+  while low < high and not meets(lists[high], wanted) { high -= 1 }
+  Range { low, high }
+}
+
+fn meets(ranges: [Range], wanted: Range) -> Bool {
+  proved require are_sorted(ranges)
+  claim every load in wanted.low..=wanted.high {
+    if includes(ranges, load) { result }
+  }
+
+  first = ranges.partition_point(range => range.high < wanted.low)
+  first < ranges.size and ranges[first].low <= wanted.high
+}
+
 // Moves each end inward to a multiple of `unit`, unless that's 0.
 inline fn Range.rounded_in(self, unit: Int) -> Range {
   claim every load in @low..=@high {

@@ -20,6 +20,15 @@ test "narrows a range to the sums that so many slots can hold" {
   expect reach.narrow(1, range(0, 3), range(1, 249)) is none
 }
 
+test "narrows a number of slots to those that can hold a wanted sum" {
+  reach = Reach.new([100, 250, 700].map(item_of), 0, 3, 8)
+  expect reach.narrow_slots(0, range(-1, 9), range(101, 799)) == range(1, 2)
+  expect reach.narrow_slots(0, range(0, 2), range(701, 2000)) == range(2, 2)
+
+  impossible = reach.narrow_slots(1, range(0, 3), range(1, 249))
+  expect impossible.low > impossible.high
+}
+
 test "is exact until it's blurred, and never loses a sum" (seed: u64) {
   var rng = random.new(seed)
   unit = rng.between(1, 4)

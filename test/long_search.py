@@ -1,13 +1,14 @@
 #!/usr/bin/env python3
 # Checks the gap that the built command ends a long search with. These singles are nearly equal,
-# but the phases can't have equally many of them, and the best layout is among the last to be found.
+# and in very fine units. The best layout has the heaviest third on one phase, and the rest split
+# exactly in half, which is possible only because one load was chosen to make it so.
 import json
 import os
 import subprocess
 
 
 def allocate(loads, *options):
-    column = [{"phase": "ABC"[row % 3]} for row in range(21)]
+    column = [{"phase": "ABC"[row % 3]} for row in range(27)]
     job = {
         "panel": {"phase_count": 3, "columns": [column, column]},
         "new": [{"name": "", "loads": {"single": load}} for load in loads],
@@ -40,6 +41,10 @@ def check(loads, smallest_gap):
 
 if __name__ == "__main__":
     check([
-        3160, 2864, 3240, 3366, 3264, 3384, 3151, 3063, 3324, 3195, 3201, 3430, 2841, 3228, 3474, 2824,
-        2904, 2800, 3070, 3293, 3359, 2809, 3123, 3381, 3237, 3035, 3043, 3335, 3326, 3167, 3252, 3047,
-    ], 87)
+        31782872720, 33005127656, 33724208136, 32232670494, 31289285412, 32667785436, 34338389798,
+        30258651995, 32282241724, 31244217447, 32993729365, 34894257395, 31459818206, 32870147923,
+        33200651262, 34520048816, 33402629747, 31638219741, 34293614943, 31236624635, 30452948398,
+        30702462340, 32432556718, 30722651436, 32538594012, 31255222092, 30027588513, 32047476410,
+        30674610395, 32025201071, 32873365678, 31366831154, 31869471609, 32666645574, 30109722680,
+        32700722292, 33385196273, 30973613345, 32693544448, 34580397187, 31418180035,
+    ], 3303450987)

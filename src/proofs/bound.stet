@@ -30,6 +30,7 @@ proof fn plans_add_the_same(items: [Item], phase_count: Int, plan: Plan, depth: 
   claim plan.slots(items, depth, 0) + plan.slots(items, depth, 1) + plan.slots(items, depth, 2)
     == span_from(items, depth)
   claim phase_count == 3 or plan.load(items, depth, 2) == 0
+  claim every phase in 0..3 { plan.slots(items, depth, phase) >= 0 }
 
   if depth == items.size { return }
   plans_add_the_same(items, phase_count, plan, depth + 1)
@@ -70,11 +71,16 @@ spec fn Bound.foresees(self, plan: Plan, depth: Int, tally: Tally) -> Bool {
         + plan.final(@items, depth, tally, 1)
         + (if tally.phase_count == 3 { plan.final(@items, depth, tally, 2) } else { 0 })
       == @final_load
+    and plan.slots(@items, depth, 0) + plan.slots(@items, depth, 1) + plan.slots(@items, depth, 2)
+      == tally.room[0] + tally.room[1] + tally.room[2] - @spare_slots
+    and (every phase in 0..3 {
+      max(tally.room[phase] - @spare_slots, 0)
+        <= plan.slots(@items, depth, phase)
+        <= tally.room[phase]
+    })
     and every phase in 0..tally.phase_count {
-      slots = plan.slots(@items, depth, phase)
       load = plan.load(@items, depth, phase)
-      tally.room[phase] - @spare_slots <= slots <= tally.room[phase]
-        and @reaches[phase].has(depth, slots, load)
+      @reaches[phase].has(depth, plan.slots(@items, depth, phase), load)
         and is_multiple(load, @units[depth])
     }
 }
@@ -110,6 +116,15 @@ spec fn Bound.are_finals(
   every plan: Plan {
     if @wants(plan, depth, tally, gap) {
       every phase in 0..count { finals[phase].has(plan.final(@items, depth, tally, phase)) }
+    }
+  }
+}
+
+// Each range has the number of its phase's slots that are still to be taken, in every such plan.
+spec fn Bound.are_taken(self, taken: [Range; 3], depth: Int, tally: Tally, gap: Int) -> Bool {
+  every plan: Plan {
+    if @wants(plan, depth, tally, gap) {
+      every phase in 0..3 { taken[phase].has(plan.slots(@items, depth, phase)) }
     }
   }
 }

@@ -179,6 +179,62 @@ test "a limit on steps never costs a fit, and is admitted if it costs balance" (
   }
 }
 
+fn places(allocation: Allocation) -> List<(Int, Int)> {
+  allocation.placements.map(placed => (placed.column, placed.row))
+}
+
+test "with no steps, singles still change places to even out the phases" {
+  new = [900, 800, 200, 100].map(load => single(Load(load)))
+  allocation = allocate(Job { panel: panel_of(2, "AABB"), new }, 0)
+  expect loads(allocation) == [1000, 1000] and allocation.gap == 0
+}
+
+test "with no steps, a multipole still moves to a place that overlaps its own" {
+  job = Job {
+    panel: panel_of(3, "ABC A"),
+    installed: [at(2, 1, single(3000))],
+    new: [multipole([2000, 2000])],
+  }
+
+  allocation = allocate(job, 0)
+  expect places(allocation) == [(2, 1), (1, 2)]
+  expect loads(allocation) == [3000, 2000, 2000] and allocation.gap == 1000
+}
+
+test "with no steps, two multipoles are still swapped" {
+  job = Job {
+    panel: panel_of(2, "AB BA A"),
+    installed: [at(3, 1, single(1000))],
+    new: [multipole([900, 100]), multipole([300, 200])],
+  }
+
+  allocation = allocate(job, 0)
+  expect places(allocation) == [(3, 1), (2, 1), (1, 1)]
+  expect loads(allocation) == [1400, 1100] and allocation.gap == 300
+}
+
+test "a tandem isn't swapped into a slot that doesn't accept one" {
+  job = Job {
+    panel: panel_of(2, "aB A"),
+    installed: [at(2, 1, single(1000))],
+    new: [tandem(600, 500), single(100)],
+  }
+
+  allocation = allocate(job, 0)
+  expect places(allocation) == [(2, 1), (1, 1), (1, 2)] and allocation.gap == 2000
+}
+
+test "a new breaker isn't swapped with an installed one" {
+  job = Job {
+    panel: panel_of(2, "AB A"),
+    installed: [at(1, 1, single(1000)), at(1, 2, single(100))],
+    new: [single(800)],
+  }
+
+  allocation = allocate(job, 0)
+  expect places(allocation) == [(1, 1), (1, 2), (2, 1)] and allocation.gap == 1700
+}
+
 test "more steps never give a larger gap" (seed: u64) {
   (job, _) = jobs.job_that_fits(seed, 24)
   gaps = [0, 5, 20, 50, 2000, 2001].map(max_steps => allocate(job, StepCount(max_steps)).gap)

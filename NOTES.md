@@ -7,9 +7,12 @@ None.
 1. My installed breakers stay exactly where they are, and each new breaker is placed once.
 2. No slot holds two breakers, and a tandem only goes in a slot that accepts one.
 3. Linked poles sit in adjacent slots of one column, each on a different phase.
-4. I'm never told that my breakers won't fit when some arrangement holds them.
+4. With or without a limit, I'm never told that my breakers won't fit when some arrangement holds
+   them.
 5. No valid layout has a smaller gap between its heaviest and lightest phases than the one I get.
 6. Each phase's total is the sum of the loads that are on it.
+7. However soon I stop the search, I can't get a smaller gap by moving one new breaker or by swapping
+   two.
 
 ## Other rules
 - Two singles are never combined into a tandem unasked. A single always takes a slot of its own.
@@ -21,6 +24,10 @@ None.
 - Names are only labels. They may repeat, and they never affect where a breaker goes.
 - When layouts tie, any of them may be chosen, but the same job always gets the same one.
 - Rule 5 is only relaxed if the caller limits the search's steps, and the answer then says so.
+- A higher limit on steps never gives a larger gap.
+- A move takes one new breaker to any other place, even one that overlaps the slots that it leaves. A
+  swap gives each of two new breakers, of any kinds, the other's column and row. Either counts only
+  if it leads to a valid layout.
 - A job whose loads add up to more than 10^18 is refused, so that no total can overflow.
 - A breaker with more poles than the panel has phases is reported as not fitting.
 - The command refuses a JSON field that it doesn't know, since it may be a misspelling.

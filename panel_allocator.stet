@@ -81,6 +81,9 @@ pub fn allocate(job: Job, max_steps: StepCount? = none) -> Allocation fails Prob
     }
   }
 
+  // However soon the search stops, one move or one swap can't give a smaller gap.
+  claim if succeeds { is_settled(result, job) }
+
   claim (fails :too_much_load) == (load_of(job) > max_total_load)
   claim if fails :bad_installed(index, name, reason) {
     is_first_misplaced(job, index, name, reason)
@@ -187,6 +190,29 @@ pub spec fn is_layout(all: [Placement], job: Job) -> Bool {
     and all[..job.installed.size] == job.installed
     and (every i, breaker in job.new { all[job.installed.size + i].breaker == breaker })
     and keeps_rules(job.panel, all)
+}
+
+// No valid layout that's one move or one swap away has a smaller gap.
+pub spec fn is_settled(allocation: Allocation, job: Job) -> Bool {
+  every other: Allocation {
+    if is_valid(other, job) and is_move_or_swap(allocation.placements, other.placements) {
+      allocation.gap <= other.gap
+    }
+  }
+}
+
+// One breaker has gone anywhere, or two have each other's column and row. The rest have stayed.
+pub spec fn is_move_or_swap(before: [Placement], after: [Placement]) -> Bool {
+  after.size == before.size and any i in 0..before.size {
+    any j in 0..before.size {
+      (i == j or (is_in_place_of(after[i], before[j]) and is_in_place_of(after[j], before[i])))
+        and every k in 0..before.size { k == i or k == j or after[k] == before[k] }
+    }
+  }
+}
+
+spec fn is_in_place_of(one: Placement, other: Placement) -> Bool {
+  one.column == other.column and one.row == other.row
 }
 
 // The installed breakers keep the rules up to this one, which breaks them for this reason.

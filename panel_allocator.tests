@@ -235,6 +235,31 @@ test "a new breaker isn't swapped with an installed one" {
   expect places(allocation) == [(1, 1), (1, 2), (2, 1)] and allocation.gap == 1700
 }
 
+// The limits are in rising order.
+fn expect_no_better_by_hand(job: Job, limits: [StepCount]) {
+  var gap_before = max_total_load
+  for max_steps in limits {
+    allocation = allocate(job, max_steps)
+    expect model.totals_if_valid(job.panel, allocation.placements) == loads(allocation)
+    expect model.smallest_gap_by_hand(job, allocation.placements) == allocation.gap
+    expect allocation.gap <= gap_before
+    gap_before = allocation.gap
+  }
+}
+
+test "however soon a search stops, no one move or swap gives a smaller gap" (seed: u64) {
+  var rng = random.new(seed)
+  var job = jobs.job_that_fits(seed, rng.between(4, 30)).0
+
+  // A full panel only allows swaps, so this frees some of its slots.
+  for _ in 0..rng.below(6) { _ = job.new.pop() }
+  expect_no_better_by_hand(job, [0, 10, 20, 40, 80, 160, 2001])
+}
+
+test "no one move or swap betters a panel that's hard to pack" {
+  expect_no_better_by_hand(jobs.hard_to_pack(), [0, 1000, 1_000_000])
+}
+
 test "more steps never give a larger gap" (seed: u64) {
   (job, _) = jobs.job_that_fits(seed, 24)
   gaps = [0, 5, 20, 50, 2000, 2001].map(max_steps => allocate(job, StepCount(max_steps)).gap)

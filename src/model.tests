@@ -54,6 +54,36 @@ pub fn smallest_gap_by_slots(job: Job) -> Int? {
   complete.filter_map(((_, totals)) => spread(totals)).min()
 }
 
+// Returns the smallest gap of any valid layout that one move or one swap of new breakers makes of
+// this one. That includes moving a breaker to where it is.
+pub fn smallest_gap_by_hand(job: Job, placements: [Placement]) -> Int? {
+  var gaps: List<Int?> = [gap_if_valid(job.panel, placements)]
+  for index in job.installed.size..placements.size {
+    one = placements[index]
+    var changed = copy placements
+    for i, column in job.panel.columns {
+      for j in 0..column.size {
+        changed[index] = at(i + 1, j + 1, one.breaker)
+        gaps.push(gap_if_valid(job.panel, changed))
+      }
+    }
+
+    for later in index + 1..placements.size {
+      other = placements[later]
+      changed[index] = at(other.column, other.row, one.breaker)
+      changed[later] = at(one.column, one.row, other.breaker)
+      gaps.push(gap_if_valid(job.panel, changed))
+      changed[later] = other
+    }
+  }
+
+  gaps.filter_map(gap => gap).min()
+}
+
+fn gap_if_valid(panel: Panel, placements: [Placement]) -> Int? {
+  spread(try totals_if_valid(panel, placements))
+}
+
 pub fn spread(totals: [Int]) -> Int? { (try totals.max()) - (try totals.min()) }
 
 // Returns the total of each phase, or none if the layout breaks a rule.

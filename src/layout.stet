@@ -33,6 +33,20 @@ pub fn Layout.place(edit self, take placement: Placement) fails Misfit {
   @placements.push(placement)
 }
 
+// Takes the breaker at `index` to another place.
+pub data Move { index: Int, column: Int, row: Int }
+
+// Makes both moves at once, since the layout may break a rule between them.
+pub fn Layout.make_moves(edit self, one: Move, other: Move) {
+  proved require keeps_rules(@panel, after_moves(@placements, one, other))
+  claim @panel == old @panel and @placements == after_moves(old @placements, one, other)
+
+  @placements[one.index].column = one.column
+  @placements[one.index].row = one.row
+  @placements[other.index].column = other.column
+  @placements[other.index].row = other.row
+}
+
 fn overlap(one: Placement, other: Placement) -> Bool {
   one.column == other.column
     and one.row < other.row + other.breaker.loads.span()
@@ -47,6 +61,15 @@ pub spec fn keeps_rules(panel: Panel, all: [Placement]) -> Bool {
     and every i in 0..all.size {
       every j in 0..i { not share_a_slot(all[i], all[j]) }
     }
+}
+
+pub spec fn after_moves(all: [Placement], one: Move, other: Move) -> [Placement] {
+  after_move(after_move(all, one), other)
+}
+
+pub spec fn after_move(all: [Placement], move: Move) -> [Placement] {
+  placed = all.get(move.index) else return all
+  all.with_item_at(move.index, Placement { ..placed, column: move.column, row: move.row })
 }
 
 // The reason is a real one for not putting the breaker there, beside the others.

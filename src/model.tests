@@ -80,7 +80,7 @@ pub fn smallest_gap_by_hand(job: Job, placements: [Placement]) -> Int? {
   gaps.filter_map(gap => gap).min()
 }
 
-fn gap_if_valid(panel: Panel, placements: [Placement]) -> Int? {
+pub fn gap_if_valid(panel: Panel, placements: [Placement]) -> Int? {
   spread(try totals_if_valid(panel, placements))
 }
 

@@ -46,7 +46,8 @@ pub fn Space.new(installed: Layout) -> Space {
   Space { panel: installed.panel, slots }
 }
 
-fn taken_slots(installed: Layout) -> List<List<Bool>> {
+// Says of each slot, column by column, whether a breaker is in it.
+pub fn taken_slots(installed: Layout) -> List<List<Bool>> {
   claim marks_only(result, installed) and marks_all(result, installed.placements)
 
   var is_taken = installed.panel.columns.map(column => List.filled(column.size, false))

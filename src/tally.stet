@@ -29,11 +29,13 @@ pub fn Tally.with_effect(self, effect: Effect) -> Tally {
   next
 }
 
-pub fn Tally.gap(self) -> Int {
-  claim result == gap_between(@phase_count, @loads[0], @loads[1], @loads[2])
+pub fn Tally.gap(self) -> Int { gap_among(@phase_count, @loads) }
 
-  var lightest = @loads[0], heaviest = @loads[0]
-  for load in @loads[..@phase_count] {
+pub fn gap_among(phase_count: PhaseCount, loads: ByPhase) -> Int {
+  claim result == gap_between(phase_count, loads[0], loads[1], loads[2])
+
+  var lightest = loads[0], heaviest = loads[0]
+  for load in loads[..phase_count] {
     lightest = min(lightest, load)
     heaviest = max(heaviest, load)
   }

@@ -1,7 +1,7 @@
 // Adds up the load on each phase of a layout.
 import json { Json }
 import ./layout { Layout }
-import ./panel { Panel, Phase, Placement }
+import ./panel { Breaker, Panel, Phase, Placement }
 
 pub data PhaseTotal { phase: Phase, load: Int }
 
@@ -23,26 +23,36 @@ fn total_on(phase: Phase, layout: Layout) -> Int {
   claim result == layout.placements.sum(placed => load_on(phase, layout.panel, placed))
 
   var total = 0
-  for placed in layout.placements { total += share(phase, layout.panel, placed) }
+  for placed in layout.placements {
+    total += shares(layout.panel, placed.breaker, placed.column, placed.row)[Int(phase)]
+  }
 
   total
 }
 
-fn share(phase: Phase, panel: Panel, placed: Placement) -> Int {
-  proved require panel.can_hold(placed.breaker.loads, placed.column, placed.row)
-  claim result == load_on(phase, panel, placed)
-
-  slots = panel.columns[placed.column - 1][placed.row - 1..]
-  loads = placed.breaker.loads.by_slot()
-  var total = 0
-  for pole, load in loads {
-    invariant total
-      == range_list(0, pole).sum(i => if slots[i].phase == phase { loads[i] } else { 0 })
-
-    if slots[pole].phase == phase { total += Int(load) }
+// Returns what the breaker would put on each phase, from A to C, if it were there.
+pub fn shares(panel: Panel, breaker: Breaker, column: Int, row: Int) -> [Int; 3] {
+  proved require panel.can_hold(breaker.loads, column, row)
+  claim every phase: Phase {
+    result[Int(phase)] == load_on(phase, panel, Placement { breaker, column, row })
   }
 
-  total
+  slots = panel.columns[column - 1][row - 1..]
+  var loads = [0; 3]
+  match breaker.loads {
+    :single(load) => loads[Int(slots[0].phase)] = load
+    :tandem(first, second) => loads[Int(slots[0].phase)] = first + second
+    :multipole(poles) => for pole, load in poles {
+      invariant every phase: Phase {
+        loads[Int(phase)]
+          == range_list(0, pole).sum(i => if slots[i].phase == phase { poles[i] } else { 0 })
+      }
+
+      loads[Int(slots[pole].phase)] += load
+    }
+  }
+
+  loads
 }
 
 // Returns how much more the heaviest phase carries than the lightest.

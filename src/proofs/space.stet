@@ -25,7 +25,7 @@ spec fn is_covered(installed: [Placement], column: Int, row: Int) -> Bool {
 }
 
 // It has a mark for each slot, which is only set if a breaker is there.
-spec fn marks_only(is_taken: [List<Bool>], installed: Layout) -> Bool {
+pub spec fn marks_only(is_taken: [List<Bool>], installed: Layout) -> Bool {
   is_taken.size == installed.panel.columns.size and every i in 0..is_taken.size {
     is_taken[i].size == installed.panel.columns[i].size and every j in 0..is_taken[i].size {
       if is_taken[i][j] { is_covered(installed.placements, i + 1, j + 1) }
@@ -33,7 +33,7 @@ spec fn marks_only(is_taken: [List<Bool>], installed: Layout) -> Bool {
   }
 }
 
-spec fn marks_all(is_taken: [List<Bool>], installed: [Placement]) -> Bool {
+pub spec fn marks_all(is_taken: [List<Bool>], installed: [Placement]) -> Bool {
   every i in 0..is_taken.size {
     every j in 0..is_taken[i].size {
       if is_covered(installed, i + 1, j + 1) { is_taken[i][j] }

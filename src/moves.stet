@@ -1,0 +1,168 @@
+// Betters a layout as an electrician would by hand: it moves one breaker, or swaps two, for as long
+// as that gives a smaller gap.
+part proofs/moves
+
+import ./choices { ByPhase }
+import ./layout { Layout, Move, after_moves, covers, keeps_rules, share_a_slot }
+import ./panel { Panel, Phase, Placement }
+import ./space { marks_all, marks_only, taken_slots }
+import ./tally { gap_among, gap_between }
+import ./totals { load_on }
+
+// A swap is two moves that are made together, and a plain move is the same one twice.
+data Change { one: Move, other: Move, gap: Int }
+
+// What's needed to judge a change to a layout without looking at the breakers that stay.
+data Survey { loads: ByPhase, is_taken: List<List<Bool>> }
+
+// The breakers before the index `from` stay where they are.
+pub fn settle(edit layout: Layout, from: Int) {
+  proved require 0 <= from <= layout.placements.size
+  claim is_no_worse(layout, old layout, from)
+  claim every index in from..layout.placements.size { is_best_placed(layout, index) }
+
+  var survey = Survey.new(layout)
+  loop {
+    invariant survey.describes(layout) and is_no_worse(layout, old layout, from)
+
+    var has_changed = false
+    for index in from..layout.placements.size {
+      invariant survey.describes(layout) and is_no_worse(layout, old layout, from)
+      invariant has_changed or every done in from..index { is_best_placed(layout, done) }
+
+      change = survey.best_change(layout, index) else continue
+      layout.make_moves(change.one, change.other)
+      survey = Survey.new(layout)
+      has_changed = true
+    }
+
+    if not has_changed { return }
+  }
+}
+
+fn Survey.new(layout: Layout) -> Survey {
+  claim result.describes(layout)
+
+  var loads = [0; 3]
+  for total in totals.of(layout) { loads[Int(total.phase)] = total.load }
+  Survey { loads, is_taken: taken_slots(layout) }
+}
+
+// Tries this breaker in every slot, and in the place of each later one. Returns the change that
+// gives the smallest gap, or none if no change gives a smaller gap than the layout has.
+fn Survey.best_change(self, layout: Layout, index: Int) -> Change? {
+  proved require @describes(layout) and 0 <= index < layout.placements.size
+  claim if result is none { is_best_placed(layout, index) }
+  claim if result is some(change) { change.betters(layout, index) }
+
+  placed = layout.placements[index]
+  stay = Move { index, column: placed.column, row: placed.row }
+  gap = gap_among(layout.panel.phase_count, @loads)
+  var best = Change { one: stay, other: stay, gap }
+  for i, column in layout.panel.columns {
+    invariant best.gap == gap or best.betters(layout, index)
+    invariant no_move_beats(best.gap, layout, index, i + 1, 1)
+
+    for j in 0..column.size {
+      invariant best.gap == gap or best.betters(layout, index)
+      invariant no_move_beats(best.gap, layout, index, i + 1, j + 1)
+
+      move = Move { index, column: i + 1, row: j + 1 }
+      best = @better_of(best, layout, move, move)
+    }
+  }
+
+  for later in index + 1..layout.placements.size {
+    invariant best.gap == gap or best.betters(layout, index)
+    invariant no_move_beats(best.gap, layout, index, layout.panel.columns.size + 1, 1)
+    invariant no_swap_beats(best.gap, layout, index, later)
+
+    other = layout.placements[later]
+    there = Move { index, column: other.column, row: other.row }
+    best = @better_of(best, layout, there, Move { ..stay, index: later })
+  }
+
+  if best.gap < gap { best } else { none }
+}
+
+fn Survey.better_of(self, best: Change, layout: Layout, one: Move, other: Move) -> Change {
+  proved require @describes(layout) and are_moves(one, other, layout.placements)
+  claim cannot_beat(result.gap, layout, one, other)
+  claim result == best
+    or (result.gap < best.gap
+      and result.one == one
+      and result.other == other
+      and result.is_right_for(layout))
+
+  if not @allows(layout, one, other) { return best }
+  gap = @gap_after(layout, one, other)
+  if gap < best.gap { Change { one, other, gap } } else { best }
+}
+
+fn Survey.allows(self, layout: Layout, one: Move, other: Move) -> Bool {
+  proved require @describes(layout) and are_moves(one, other, layout.placements)
+  claim result == keeps_rules(layout.panel, after_moves(layout.placements, one, other))
+
+  @has_room(layout, one, other)
+    and (one == other or (@has_room(layout, other, one) and not collide(layout, one, other)))
+}
+
+// Says whether the panel can take `move`, once its breaker and that of `other` have been taken out.
+fn Survey.has_room(self, layout: Layout, move: Move, other: Move) -> Bool {
+  proved require @describes(layout) and are_moves(move, other, layout.placements)
+  claim result == has_room(layout, move, other)
+
+  (own, others) = (layout.placements[move.index], layout.placements[other.index])
+  if layout.panel.misfit(own.breaker.loads, move.column, move.row) is not none { return false }
+  for row in move.row..move.row + own.breaker.loads.span() {
+    is_left = is_in(own, move.column, row) or is_in(others, move.column, row)
+    if @is_taken[move.column - 1][row - 1] and not is_left { return false }
+  }
+
+  true
+}
+
+fn is_in(placed: Placement, column: Int, row: Int) -> Bool {
+  column == placed.column and placed.row <= row < placed.row + placed.breaker.loads.span()
+}
+
+fn collide(layout: Layout, one: Move, other: Move) -> Bool {
+  one.column == other.column
+    and one.row < other.row + layout.placements[other.index].breaker.loads.span()
+    and other.row < one.row + layout.placements[one.index].breaker.loads.span()
+}
+
+fn Survey.gap_after(self, layout: Layout, one: Move, other: Move) -> Int {
+  proved require @describes(layout) and are_moves(one, other, layout.placements)
+  proved require keeps_rules(layout.panel, after_moves(layout.placements, one, other))
+  claim result == gap_of(layout.panel, after_moves(layout.placements, one, other))
+
+  prove every phase: Phase {
+    total_of(phase, layout.panel, after_moves(layout.placements, one, other))
+      == total_of(phase, layout.panel, layout.placements)
+        + gain(phase, layout, one)
+        + if one == other { 0 } else { gain(phase, layout, other) }
+  } by {
+    gains_add_up(phase, layout, one, other)
+  }
+
+  var loads = loads_after(@loads, layout, one)
+  if other != one { loads = loads_after(loads, layout, other) }
+  gap_among(layout.panel.phase_count, loads)
+}
+
+fn loads_after(loads: ByPhase, layout: Layout, move: Move) -> ByPhase {
+  proved require can_hold(layout, move)
+  claim every phase: Phase {
+    result[Int(phase)] == loads[Int(phase)] + gain(phase, layout, move)
+  }
+
+  placed = layout.placements[move.index]
+  before = totals.shares(layout.panel, placed.breaker, placed.column, placed.row)
+  after = totals.shares(layout.panel, placed.breaker, move.column, move.row)
+  [
+    loads[0] - before[0] + after[0],
+    loads[1] - before[1] + after[1],
+    loads[2] - before[2] + after[2],
+  ]
+}

@@ -1,0 +1,52 @@
+import random
+import /panel_allocator { Job }
+import ./jobs
+import ./model
+import ./samples { at, multipole, panel_of, single }
+
+fn settled(panel: Panel, placements: [Placement], from: Int) -> List<Placement> {
+  var layout = Layout.new(panel)
+  for placed in placements { layout.place(placed) }
+  settle(edit layout, from)
+  layout.placements
+}
+
+test "a multipole moves up or down into a slot of its own" {
+  (slots, row, best_row) = each(("ABC A", 1, 2), ("CBA A", 2, 1))
+  placements: List<Placement> = [at(2, 1, single(30)), at(1, row, multipole([20, 20]))]
+  expect settled(panel_of(3, slots), placements, 1)[1].row == best_row
+}
+
+test "breakers of different sizes are swapped if the larger has room" {
+  placements: List<Placement> = [
+    at(3, 1, multipole([50, 50])),
+    at(1, 1, single(50)),
+    at(2, 1, multipole([10, 10])),
+  ]
+
+  expect settled(panel_of(3, "AB CA AB"), placements, 1).map(placed => placed.column) == [3, 2, 1]
+  expect settled(panel_of(3, "A CA AB"), placements, 1) == placements
+}
+
+test "breakers aren't swapped if they'd then share a slot" {
+  placements: List<Placement> = [
+    at(2, 1, single(50)),
+    at(1, 1, single(50)),
+    at(1, 2, multipole([10, 10])),
+  ]
+
+  expect settled(panel_of(2, "ABA A"), placements, 1) == placements
+}
+
+test "leaves a layout no worse than it was, and with no better move or swap" (seed: u64) {
+  var rng = random.new(seed)
+  (job, full) = jobs.job_that_fits(seed, rng.between(4, 30))
+  before = full.filter(_ => rng.chance(0.8))
+  installed = copy before[..rng.between(0, before.size / 2)]
+  after = settled(job.panel, before, installed.size)
+
+  gap = model.gap_if_valid(job.panel, after) else panic("the layout is valid")
+  expect model.gap_if_valid(job.panel, before) is some(gap_before) and gap <= gap_before
+  expect after.starts_with(installed)
+  expect model.smallest_gap_by_hand(Job { ..job, installed }, after) == gap
+}

@@ -1,0 +1,136 @@
+// What it means to be settled, and why a survey judges a change rightly.
+part of moves
+
+spec fn total_of(phase: Phase, panel: Panel, all: [Placement]) -> Int {
+  all.sum(placed => load_on(phase, panel, placed))
+}
+
+pub spec fn gap_of(panel: Panel, all: [Placement]) -> Int {
+  gap_between(
+    panel.phase_count,
+    total_of(:a, panel, all),
+    total_of(:b, panel, all),
+    total_of(:c, panel, all),
+  )
+}
+
+// The same breakers in the same order, and those before the index `from` are where they were.
+pub spec fn are_rearranged(all: [Placement], before: [Placement], from: Int) -> Bool {
+  all.size == before.size and every i, placed in all {
+    placed.breaker == before[i].breaker and (i >= from or placed == before[i])
+  }
+}
+
+pub spec fn is_no_worse(layout: Layout, before: Layout, from: Int) -> Bool {
+  layout.panel == before.panel
+    and are_rearranged(layout.placements, before.placements, from)
+    and gap_of(layout.panel, layout.placements) <= gap_of(before.panel, before.placements)
+}
+
+spec fn Survey.describes(self, layout: Layout) -> Bool {
+  marks_only(@is_taken, layout)
+    and marks_all(@is_taken, layout.placements)
+    and are_loads(@loads, layout.panel, layout.placements)
+}
+
+spec fn are_loads(loads: ByPhase, panel: Panel, all: [Placement]) -> Bool {
+  every phase: Phase {
+    Int(phase) >= panel.phase_count or loads[Int(phase)] == total_of(phase, panel, all)
+  }
+}
+
+// If these moves lead to a valid layout, its gap is at least `gap`.
+spec fn cannot_beat(gap: Int, layout: Layout, one: Move, other: Move) -> Bool {
+  after = after_moves(layout.placements, one, other)
+  if keeps_rules(layout.panel, after) { gap_of(layout.panel, after) >= gap }
+}
+
+spec fn are_moves(one: Move, other: Move, all: [Placement]) -> Bool {
+  0 <= one.index < all.size
+    and 0 <= other.index < all.size
+    and (one == other or one.index != other.index)
+}
+
+spec fn moved(layout: Layout, move: Move) -> Placement {
+  require 0 <= move.index < layout.placements.size
+
+  Placement { ..layout.placements[move.index], column: move.column, row: move.row }
+}
+
+spec fn can_hold(layout: Layout, move: Move) -> Bool {
+  0 <= move.index < layout.placements.size
+    and layout.panel.can_hold(layout.placements[move.index].breaker.loads, move.column, move.row)
+}
+
+// The panel can hold the breaker there, and it meets none of those that stay.
+spec fn has_room(layout: Layout, move: Move, other: Move) -> Bool {
+  can_hold(layout, move) and every k, placed in layout.placements {
+    k == move.index or k == other.index or not share_a_slot(moved(layout, move), placed)
+  }
+}
+
+// How much more load the move puts on a phase.
+spec fn gain(phase: Phase, layout: Layout, move: Move) -> Int {
+  require 0 <= move.index < layout.placements.size
+
+  load_on(phase, layout.panel, moved(layout, move))
+    - load_on(phase, layout.panel, layout.placements[move.index])
+}
+
+proof fn gains_add_up(phase: Phase, layout: Layout, one: Move, other: Move) {
+  require are_moves(one, other, layout.placements)
+  claim total_of(phase, layout.panel, after_moves(layout.placements, one, other))
+    == total_of(phase, layout.panel, layout.placements)
+      + gain(phase, layout, one)
+      + if one == other { 0 } else { gain(phase, layout, other) }
+}
+
+// It leads to a valid layout, which has the gap that it says.
+spec fn Change.is_right_for(self, layout: Layout) -> Bool {
+  after = after_moves(layout.placements, @one, @other)
+  keeps_rules(layout.panel, after) and @gap == gap_of(layout.panel, after)
+}
+
+spec fn Change.betters(self, layout: Layout, index: Int) -> Bool {
+  index == @one.index <= @other.index
+    and @is_right_for(layout)
+    and @gap < gap_of(layout.panel, layout.placements)
+}
+
+// That's so of each move of this breaker to a place before this column and row.
+spec fn no_move_beats(gap: Int, layout: Layout, index: Int, column: Int, row: Int) -> Bool {
+  every move: Move {
+    if move.index == index
+        and (move.column < column or (move.column == column and move.row < row)) {
+      cannot_beat(gap, layout, move, move)
+    }
+  }
+}
+
+// And of each swap of it with a later breaker, before the one at `end`.
+spec fn no_swap_beats(gap: Int, layout: Layout, index: Int, end: Int) -> Bool {
+  require 0 <= index < layout.placements.size, end <= layout.placements.size
+
+  every later in index + 1..end {
+    cannot_beat(
+      gap,
+      layout,
+      move_to(index, layout.placements[later]),
+      move_to(later, layout.placements[index]),
+    )
+  }
+}
+
+spec fn move_to(index: Int, placed: Placement) -> Move {
+  Move { index, column: placed.column, row: placed.row }
+}
+
+// No move of this breaker gives a smaller gap, and nor does a swap with a later one.
+pub spec fn is_best_placed(layout: Layout, index: Int) -> Bool {
+  opaque
+
+  gap = gap_of(layout.panel, layout.placements)
+  0 <= index < layout.placements.size
+    and no_move_beats(gap, layout, index, layout.panel.columns.size + 1, 1)
+    and no_swap_beats(gap, layout, index, layout.placements.size)
+}

@@ -5,7 +5,7 @@ pub module
 part proofs/fit, proofs/gaps
 
 import json { Json }
-import ./src/balance { Best }
+import ./src/balance { Answer, Balancer }
 import ./src/choices { Choice, Effect, Item, are_items_for }
 import ./src/layout { Layout, is_true_of, keeps_rules, share_a_slot }
 import ./src/packing { Packer, Row, Shape, are_shapes }
@@ -116,17 +116,33 @@ pub fn allocate(job: Job, max_steps: StepCount? = none) -> Allocation fails Prob
   proof layouts_are_arrangements(job, space, items, packer.shapes)
   proof choices_are_places(job, space, items, packer.shapes)
   any_fit = space.arrange(edit packer, job.new, anywhere) else fail :no_room
-  first = build(job, installed, any_fit)
+  var best = build(job, installed, any_fit)
 
   start = Tally.new(installed, space)
-  (best, is_optimal) = balance.improve(first.gap, start, items, edit packer, max_steps)
+  var balancer = Balancer.new(start, items, max_steps)
   spec setup = Setup { job, space, items, row: packer.row(), start }
-  proof if is_optimal { setup.no_layout_is_below(best.gap) }
-  best_shapes = best.shapes else return Allocation { ..first, is_optimal }
-  tops = space.arrange(edit packer, job.new, best_shapes) else panic("the best shapes fit")
-  balanced = build(job, installed, tops)
-  proof setup.best_is_built(best, best_shapes, tops, balanced)
-  Allocation { ..balanced, is_optimal }
+  loop {
+    invariant is_valid(best, job) and not best.is_optimal
+    invariant packer.row() == setup.row and balancer.remembers_rightly(best.gap, setup.row)
+    invariant balancer.items == items
+      and balancer.start == start
+      and balancer.max_steps == max_steps
+
+    match balancer.beat(best.gap, edit packer) {
+      :found(answer) => {
+        tops = space.arrange(edit packer, job.new, answer.shapes) else panic("its shapes fit")
+        spec gap_before = best.gap
+        best = build(job, installed, tops)
+        proof setup.answer_is_built(answer, tops, best)
+        proof balancer.remembers_for_less(gap_before, best.gap, setup.row)
+      }
+      :none_is_smaller => {
+        proof setup.no_layout_is_below(best.gap)
+        return Allocation { ..best, is_optimal: true }
+      }
+      :out_of_steps => return best
+    }
+  }
 }
 
 fn total_load(job: Job) -> i128 {
@@ -160,7 +176,7 @@ fn install(job: Job) -> Layout fails Problem {
 // The search only proposes slots. They go through `place`, so a bug there can't break a rule.
 fn build(job: Job, take layout: Layout, tops: [FreeSlot]) -> Allocation {
   proved require layout.panel == job.panel and layout.placements == job.installed
-  claim is_valid(result, job) and are_at(result.placements, job, tops)
+  claim is_valid(result, job) and are_at(result.placements, job, tops) and not result.is_optimal
 
   for index, breaker in job.new {
     layout.place(Placement { breaker, column: tops[index].column, row: tops[index].row }) catch _ {

@@ -176,19 +176,16 @@ proof fn Setup.no_layout_is_below(self, gap: Int) {
   }
 }
 
-proof fn Setup.best_is_built(
-  self,
-  best: Best,
-  shapes: [Int],
-  tops: [FreeSlot],
-  allocation: Allocation,
-) {
-  require @is_ready(), best.is_reached(@items, @start), best.shapes == shapes
+proof fn Setup.answer_is_built(self, answer: Answer, tops: [FreeSlot], allocation: Allocation) {
+  spec shapes = answer.shapes
+
+  require @is_ready(), answer.is_reached(@items, @start)
   require is_valid(allocation, @job),
     are_at(allocation.placements, @job, tops),
     tops.size == shapes.size
   require every i, top in tops { @space.is_top_for(top, shapes[i], @row.shapes) }
-  claim allocation.gap == best.gap
+
+  claim allocation.gap == answer.gap
 
   plan = Plan {
     choices: @items.map(item => item.choice_in(shapes) else choices.no_choice()),

@@ -1,6 +1,6 @@
-// Finds the choices with the smallest gap, by depth-first searches that skip only what can't beat
-// the best answer so far. There's a search for each Order. They take turns and share that answer,
-// and the first to finish has shown that nothing beats it.
+// Finds choices with a smaller gap than the best so far, by depth-first searches that skip only
+// what can't beat it. There's a search for each Order. They take turns, and the first to finish has
+// shown that nothing beats it.
 part proofs/balance
 
 import ./bound { Bound }
@@ -15,10 +15,20 @@ import ./tally { Tally, gap_between }
 // These only affect speed and memory. Tests shrink them, so that a small job runs like a long one.
 pub data Tuning { first_turn_steps: Int = 2000, max_remembered: MemoryLimit = 1_000_000 }
 
-pub data Best {
-  gap: Int,
-  shapes: List<Int>? = none,  // One for each new breaker, once the starting gap has been beaten.
+// A shape for each new breaker, and the gap that they give.
+pub data Answer { gap: Int, shapes: List<Int> }
+
+pub type Outcome = found(Answer) | none_is_smaller | out_of_steps
+
+// It keeps what its searches have learned from one call of `beat` to the next.
+pub type Balancer {
+  searches: List<Search>,
+  pub readonly max_steps: Int?,
+  first_turn_steps: Int,
+  pub readonly items: ProofOnly<List<Item>>,
+  pub readonly start: ProofOnly<Tally>,
 }
+  claim are_numbered(@items) and every search in @searches { search.is_for(@items, @start) }
 
 type Budget { steps_left: Int }
 data OutOfSteps {}
@@ -35,6 +45,7 @@ type Search {
   bound: Bound,
   finished: Set<State>,  // Nothing that follows from these can beat the best answer.
   max_remembered: MemoryLimit,
+  steps_used: Int = 0,
 }
   claim @bound.items == @items
     and @bound.start == @start
@@ -55,66 +66,63 @@ type Turn {
 // All that the rest of a search depends on.
 data State { depth: Int, loads: ByPhase, room: ByPhase, demand: List<Int> }
 
-// Looks for the smallest gap below `gap`. Returns the best answer that it finds within `max_steps`,
-// and whether it has shown that none is better.
-pub fn improve(
-  gap: Int,
+// `max_steps` is for all the calls of `beat` together.
+pub fn Balancer.new(
   start: Tally,
   items: [Item],
-  edit packer: Packer,
   max_steps: Int?,
   tuning: Tuning = Tuning {},
-) -> (Best, Bool) {
+) -> Balancer {
   proved require are_numbered(items) and start.is_start_for(items)
+  claim result.items == items and result.start == start and result.max_steps == max_steps
+  claim every gap: Int {
+    every row: Row { result.remembers_rightly(gap, row) }
+  }
+
+  Balancer {
+    searches: Order.all.map(order => Search.new(start, items, order, tuning)),
+    max_steps,
+    first_turn_steps: tuning.first_turn_steps,
+    items: proof_only(items),
+    start: proof_only(start),
+  }
+}
+
+// Looks for any answer below `gap`, which is no larger than in the last call. The limit only
+// decides where the searches stop, so a higher one gives the same answers first.
+pub fn Balancer.beat(edit self, gap: Int, edit packer: Packer) -> Outcome {
   spec row = (old packer).row()
-  claim packer.row() == row
-  claim if max_steps is none { result.1 }
-  claim if result.0.shapes is none {
-    result.0.gap == gap
-  } else {
-    result.0.is_reached(items, start)
-  }
-
-  claim if result.1 {
+  proved require @remembers_rightly(gap, packer.row())
+  claim identical(self, Balancer { ..old self, searches: @searches }) and packer.row() == row
+  claim @remembers_rightly(gap, row)
+  claim if result is :found(answer) { answer.gap < gap and answer.is_reached(@items, @start) }
+  claim if result is :out_of_steps { @max_steps is not none }
+  claim if result is :none_is_smaller {
     every plan: Plan {
-      if plan.is_possible(items, start, row) { plan.gap(items, 0, start) >= result.0.gap }
+      if plan.is_possible(@items, @start, row) { plan.gap(@items, 0, @start) >= gap }
     }
   }
 
-  var searches = Order.all.map(order => Search.new(start, items, order, tuning))
-  var best = Best { gap }, turn_steps = tuning.first_turn_steps, steps_used = 0
   loop {
-    invariant packer.row() == row
-    invariant if best.shapes is none { best.gap == gap } else { best.is_reached(items, start) }
-    invariant every each in searches {
-      each.is_for(items, start) and each.remembers_rightly(best.gap, row)
+    invariant packer.row() == row and @remembers_rightly(gap, row)
+    invariant every search in @searches { search.is_for(@items, @start) }
+
+    steps_used = @searches.sum(search => search.steps_used)
+    at = @searches.find_min_by(search => search.steps_used) else panic("there's a search")
+
+    // Each of a search's turns is a little longer than all of its others together.
+    turn_steps = @first_turn_steps + @searches[at].steps_used
+    steps = min(turn_steps, @max_steps.map(limit => limit - steps_used) else turn_steps)
+    outcome = @searches[at].take_turn(steps, gap, edit packer)
+    proof if outcome is :found(answer) {
+      answer.is_reached_in_any_order(@items, @searches[at].items, @start)
     }
 
-    for at in 0..searches.size {
-      invariant packer.row() == row
-      invariant if best.shapes is none { best.gap == gap } else { best.is_reached(items, start) }
-      invariant every each in searches {
-        each.is_for(items, start) and each.remembers_rightly(best.gap, row)
-      }
-
-      steps = min(turn_steps, max_steps.map(limit => limit - steps_used) else turn_steps)
-      spec (before, gap_before) = (searches, best.gap)
-      has_finished = searches[at].take_turn(steps, edit packer, edit best)
-      proof best.is_reached_in_any_order(items, searches[at].items, start)
-      if has_finished {
-        proof none_is_below(best.gap, items, searches[at].items, start, row)
-        return (best, true)
-      }
-
-      prove every each in before { each.remembers_rightly(best.gap, row) } by {
-        each.remembers_for_less(gap_before, best.gap, row)
-      }
-
-      steps_used += steps
-      if steps_used == max_steps { return (best, false) }
+    proof if outcome is :none_is_smaller {
+      none_is_below(gap, @items, @searches[at].items, @start, row)
     }
 
-    turn_steps *= 2
+    if outcome is not :out_of_steps or steps_used + steps == @max_steps { return outcome }
   }
 }
 
@@ -133,50 +141,59 @@ fn Search.new(start: Tally, items: [Item], order: Order, tuning: Tuning) -> Sear
   }
 }
 
-// Returns true if the search finished. Each turn starts from the top, and skips what's finished.
-fn Search.take_turn(edit self, steps: Int, edit packer: Packer, edit best: Best) -> Bool {
+// Each turn starts from the top, and skips what's finished.
+fn Search.take_turn(edit self, steps: Int, gap: Int, edit packer: Packer) -> Outcome {
   spec row = (old packer).row()
-  proved require @remembers_rightly(best.gap, packer.row())
+  proved require @remembers_rightly(gap, packer.row())
   claim @items == old @items and @start == old @start and packer.row() == row
-  claim best.gap <= (old best).gap and @remembers_rightly(best.gap, row)
-  claim best == old best or best.is_reached(@items, @start)
-  claim if result { has_none_below(best.gap, @items, @start, row) }
+  claim @remembers_rightly(gap, row)
+  claim if result is :found(answer) { answer.gap < gap and answer.is_reached(@items, @start) }
+  claim if result is :none_is_smaller { has_none_below(gap, @items, @start, row) }
 
   var turn = Turn.new(@items, packer.shapes.size, steps)
-  @decide(0, @start, edit turn, edit packer, edit best) catch OutOfSteps {} { return false }
-  true
+  found = @decide(0, @start, gap, edit turn, edit packer) catch OutOfSteps {} {
+    @steps_used += steps
+    return :out_of_steps
+  }
+
+  @steps_used += steps - turn.budget.steps_left
+  if found is some(answer) { :found(answer) } else { :none_is_smaller }
 }
 
-// Tries each choice for the item at `depth`, and for all that follow it.
+// Tries each choice for the item at `depth`, and for all that follow it, until it beats `gap`.
 // allow(may-not-terminate): each call decides one more item.
 fn Search.decide(
   edit self,
   depth: Int,
   tally: Tally,
+  gap: Int,
   edit turn: Turn,
   edit packer: Packer,
-  edit best: Best,
-) fails OutOfSteps {
+) -> Answer? fails OutOfSteps {
   spec row = (old packer).row()
   spec demand = (old turn).demand
   proved require @bound.expects(depth, tally) and are_undecided(turn.shapes, @items, depth)
   proved require leads_to(turn.shapes, @items[..depth], @start, tally)
-  proved require @remembers_rightly(best.gap, packer.row())
+  proved require @remembers_rightly(gap, packer.row())
   claim identical(self, Search { ..old self, finished: @finished }) and packer.row() == row
-  claim best.gap <= (old best).gap and @remembers_rightly(best.gap, row)
-  claim best == old best or best.is_reached(@items, @start)
-  claim if succeeds { turn.shapes == (old turn).shapes and turn.demand == demand }
-  claim if succeeds { cannot_beat(best.gap, @items, depth, tally, demand, row) }
+  claim @remembers_rightly(gap, row)
+  claim if succeeds and result is some(answer) {
+    answer.gap < gap and answer.is_reached(@items, @start)
+  }
+
+  claim if succeeds and result is none {
+    turn.shapes == (old turn).shapes
+      and turn.demand == demand
+      and cannot_beat(gap, @items, depth, tally, demand, row)
+  }
 
   if depth == @items.size {
-    if tally.gap() < best.gap { best = Best { gap: tally.gap(), shapes: turn.shapes } }
-    proof @remembers_for_less((old best).gap, best.gap, row)
-    return
+    return if tally.gap() < gap { Answer { gap: tally.gap(), shapes: turn.shapes } } else { none }
   }
 
   state = @state(depth, tally, turn.demand)
-  proof state.loses_nothing(best.gap, @items, depth, tally, demand, row)
-  if @finished.has(state) { return }
+  proof state.loses_nothing(gap, @items, depth, tally, demand, row)
+  if @finished.has(state) { return none }
   turn.budget.spend()
 
   item = copy @items[depth]
@@ -184,28 +201,29 @@ fn Search.decide(
   for tried, choice in evenest_first {
     invariant turn.shapes == (old turn).shapes and turn.demand == demand
     invariant every each in evenest_first[..tried] {
-      is_ruled_out(each, best.gap, @items, depth, tally, demand, row)
+      is_ruled_out(each, gap, @items, depth, tally, demand, row)
     }
 
     next = tally.with_effect(choice.effect)
     proof @bound.expects_next(depth, tally, choice, next)
-    if next.room.all(room => room >= 0) and @bound.allows(depth + 1, next, best.gap - 1) {
+    if next.room.all(room => room >= 0) and @bound.allows(depth + 1, next, gap - 1) {
       turn.set_shape(item, choice.shape)
       proof leads_on((old turn).shapes, @items, depth, @start, tally, choice, next)
       if item.is_single or packer.fits(turn.demand, () => turn.budget.spend()) {
-        @decide(depth + 1, next, edit turn, edit packer, edit best)
+        if @decide(depth + 1, next, gap, edit turn, edit packer) is some(answer) { return answer }
       }
 
       turn.set_shape(item, item.shape)
     }
 
-    proof rules_out(choice, best.gap, @items, depth, tally, next, demand, row)
+    proof rules_out(choice, gap, @items, depth, tally, next, demand, row)
   }
 
-  proof all_are_ruled_out(best.gap, @items, depth, tally, demand, row)
-  proof state.loses_nothing(best.gap, @items, depth, tally, demand, row)
+  proof all_are_ruled_out(gap, @items, depth, tally, demand, row)
+  proof state.loses_nothing(gap, @items, depth, tally, demand, row)
   if @finished.size == @max_remembered { @finished.clear() }
   @finished.add(state)
+  none
 }
 
 // Leaves out what no longer matters, so that more paths lead to the same state.
@@ -252,16 +270,15 @@ fn Turn.set_shape(edit self, item: Item, shape: Int) {
 }
 
 // The answer's shapes make a choice for each item, and its gap is the one that they end with.
-pub spec fn Best.is_reached(self, items: [Item], start: Tally) -> Bool {
+pub spec fn Answer.is_reached(self, items: [Item], start: Tally) -> Bool {
   opaque
 
-  @shapes is some(shapes)
-    and (every item in items { item.choice_in(shapes) is not none })
+  (every item in items { item.choice_in(@shapes) is not none })
     and @gap == gap_between(
       start.phase_count,
-      load_after(shapes, items, start, 0),
-      load_after(shapes, items, start, 1),
-      load_after(shapes, items, start, 2),
+      load_after(@shapes, items, start, 0),
+      load_after(@shapes, items, start, 1),
+      load_after(@shapes, items, start, 2),
     )
 }
 

@@ -1,6 +1,7 @@
 // Makes up jobs for tests.
 import random
-import /panel_allocator { Job }
+import /panel_allocator { Job, max_total_load }
+import ./balance { Balancer }
 import ./choices { Item }
 import ./layout { Layout }
 import ./model
@@ -89,6 +90,19 @@ pub fn prepare(job: Job) -> (Tally, List<Item>, Packer) {
   space = Space.new(installed)
   items = choices.items_for(job.new, space, edit shapes)
   (Tally.new(installed, space), items, Packer.new(space.slots.size, shapes))
+}
+
+// Has the balancer beat its own answers for as long as it can, with no moves or swaps to help it.
+// Returns the last one's gap, and whether it showed that none is smaller.
+pub fn search(take balancer: Balancer, edit packer: Packer) -> (Int?, Bool) {
+  var gap: Int? = none
+  loop {
+    match balancer.beat(gap else max_total_load, edit packer) {
+      :found(answer) => gap = answer.gap
+      :none_is_smaller => return (gap, true)
+      :out_of_steps => return (gap, false)
+    }
+  }
 }
 
 fn any_panel(edit rng: random.Rng, slot_count: Int) -> Panel {

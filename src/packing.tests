@@ -1,6 +1,5 @@
 import random
-import /panel_allocator { max_total_load }
-import ./balance
+import ./balance { Balancer }
 import ./jobs
 
 fn shape_of(span: Int, starts: Str) -> Shape {
@@ -59,7 +58,7 @@ test "packs whatever can be packed, whatever it was asked before or has forgotte
 test "a long search doesn't keep adding to the packer's memory" {
   (start, items, roomy) = jobs.prepare(jobs.hard_to_pack())
   var packer = Packer.new(roomy.slot_count, roomy.shapes, max_remembered: 2000)
-  (_, is_optimal) = balance.improve(max_total_load, start, items, edit packer, 100_000)
+  (_, is_optimal) = jobs.search(Balancer.new(start, items, 100_000), edit packer)
   expect not is_optimal
   expect packer.dead_ends.size <= 2000
 }
@@ -67,6 +66,6 @@ test "a long search doesn't keep adding to the packer's memory" {
 test "each dead end that the packer finds costs one of the search's steps" {
   (start, items, new_packer) = jobs.prepare(jobs.hard_to_pack())
   var packer = copy new_packer
-  _ = balance.improve(max_total_load, start, items, edit packer, 20_000)
+  _ = jobs.search(Balancer.new(start, items, 20_000), edit packer)
   expect 0 < packer.dead_ends.size <= 20_000
 }

@@ -71,7 +71,11 @@ spec fn Search.remembers_rightly(self, gap: Int, row: Row) -> Bool {
   every state in @finished { state.cannot_beat(gap, @items, @start.phase_count, row) }
 }
 
-proof fn Search.remembers_for_less(self, gap: Int, less: Int, row: Row) {
+pub spec fn Balancer.remembers_rightly(self, gap: Int, row: Row) -> Bool {
+  every search in @searches { search.remembers_rightly(gap, row) }
+}
+
+pub proof fn Balancer.remembers_for_less(self, gap: Int, less: Int, row: Row) {
   require @remembers_rightly(gap, row), less <= gap
   claim @remembers_rightly(less, row)
 }
@@ -324,7 +328,7 @@ proof fn leads_on(
   prove items[depth].choice_in(after) == choice
 }
 
-proof fn Best.is_reached_in_any_order(self, items: [Item], sorted: [Item], start: Tally) {
+proof fn Answer.is_reached_in_any_order(self, items: [Item], sorted: [Item], start: Tally) {
   require is_permutation(sorted, items)
-  claim if @is_reached(sorted, start) { @shapes is not none and @is_reached(items, start) }
+  claim if @is_reached(sorted, start) { @is_reached(items, start) }
 }

@@ -221,9 +221,19 @@ fn Search.decide(
 
   proof all_are_ruled_out(gap, @items, depth, tally, demand, row)
   proof state.loses_nothing(gap, @items, depth, tally, demand, row)
-  if @finished.size == @max_remembered { @finished.clear() }
+  if @finished.size == @max_remembered { forget_deeper_half(edit @finished) }
   @finished.add(state)
   none
+}
+
+// Keeps the states that are nearest the top. They took the longest to finish, and the next turn
+// needs them to find its way back to where this one ends.
+fn forget_deeper_half(edit finished: Set<State>) {
+  proved require finished.size > 0
+  claim finished.size < (old finished).size and (old finished).has_all(finished)
+
+  middle = finished.map(state => state.depth).sorted()[finished.size / 2]
+  finished.retain(state => state.depth < middle)
 }
 
 // Leaves out what no longer matters, so that more paths lead to the same state.

@@ -55,3 +55,10 @@ test "a search never remembers more states than its limit" {
     expect (search.finished.size <= 2) == (max_remembered == 2)
   }
 }
+
+test "a full memory keeps the states that are nearest the top" {
+  var finished =
+    Set.of([3, 0, 2, 1].map(depth => State { depth, loads: [0; 3], room: [0; 3], demand: [] }))
+  forget_deeper_half(edit finished)
+  expect finished.map(state => state.depth) == [0, 1]
+}

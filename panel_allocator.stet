@@ -2,12 +2,13 @@
 
 pub module
 
-part proofs/fit, proofs/gaps
+part proofs/fit, proofs/gaps, proofs/settled
 
 import json { Json }
 import ./src/balance { Answer, Balancer }
 import ./src/choices { Choice, Effect, Item, are_items_for }
-import ./src/layout { Layout, is_true_of, keeps_rules, share_a_slot }
+import ./src/layout { Layout, Move, after_moves, is_true_of, keeps_rules, share_a_slot }
+import ./src/moves { gap_of }
 import ./src/packing { Packer, Row, Shape, are_shapes }
 import ./src/panel
 import ./src/plans { Plan }
@@ -71,7 +72,7 @@ pub Problem is Shown {
 //
 // That usually takes milliseconds, but the problem is NP-hard, and a rare job takes far longer.
 // With `max_steps`, the search for a smaller gap stops there. It never affects whether the breakers
-// fit.
+// fit, and no one move or swap of new breakers betters the layout that it stops at.
 pub fn allocate(job: Job, max_steps: StepCount? = none) -> Allocation fails Problem uses nothing {
   claim if succeeds { is_valid(result, job) }
   claim if succeeds and max_steps is none { result.is_optimal }
@@ -116,13 +117,15 @@ pub fn allocate(job: Job, max_steps: StepCount? = none) -> Allocation fails Prob
   proof layouts_are_arrangements(job, space, items, packer.shapes)
   proof choices_are_places(job, space, items, packer.shapes)
   any_fit = space.arrange(edit packer, job.new, anywhere) else fail :no_room
-  var best = build(job, installed, any_fit)
+  var best = settled(job, build(job, installed, any_fit))
 
   start = Tally.new(installed, space)
   var balancer = Balancer.new(start, items, max_steps)
   spec setup = Setup { job, space, items, row: packer.row(), start }
+
+  // Each answer is settled as it's found. If only the last were, more steps could end worse.
   loop {
-    invariant is_valid(best, job) and not best.is_optimal
+    invariant is_valid(best, job) and is_settled(best, job) and not best.is_optimal
     invariant packer.row() == setup.row and balancer.remembers_rightly(best.gap, setup.row)
     invariant balancer.items == items
       and balancer.start == start
@@ -132,8 +135,9 @@ pub fn allocate(job: Job, max_steps: StepCount? = none) -> Allocation fails Prob
       :found(answer) => {
         tops = space.arrange(edit packer, job.new, answer.shapes) else panic("its shapes fit")
         spec gap_before = best.gap
-        best = build(job, installed, tops)
-        proof setup.answer_is_built(answer, tops, best)
+        built = build(job, installed, tops)
+        proof setup.answer_is_built(answer, tops, built)
+        best = settled(job, built)
         proof balancer.remembers_for_less(gap_before, best.gap, setup.row)
       }
       :none_is_smaller => {
@@ -174,9 +178,10 @@ fn install(job: Job) -> Layout fails Problem {
 }
 
 // The search only proposes slots. They go through `place`, so a bug there can't break a rule.
-fn build(job: Job, take layout: Layout, tops: [FreeSlot]) -> Allocation {
+fn build(job: Job, take layout: Layout, tops: [FreeSlot]) -> Layout {
   proved require layout.panel == job.panel and layout.placements == job.installed
-  claim is_valid(result, job) and are_at(result.placements, job, tops) and not result.is_optimal
+  claim result.panel == job.panel and is_layout(result.placements, job)
+  claim are_at(result.placements, job, tops)
 
   for index, breaker in job.new {
     layout.place(Placement { breaker, column: tops[index].column, row: tops[index].row }) catch _ {
@@ -184,6 +189,17 @@ fn build(job: Job, take layout: Layout, tops: [FreeSlot]) -> Allocation {
     }
   }
 
+  layout
+}
+
+// Makes whatever moves and swaps help, and adds up the totals.
+fn settled(job: Job, take layout: Layout) -> Allocation {
+  proved require layout.panel == job.panel and is_layout(layout.placements, job)
+  claim is_valid(result, job) and is_settled(result, job) and not result.is_optimal
+  claim result.gap <= gap_of(job.panel, (old layout).placements)
+
+  moves.settle(edit layout, job.installed.size)
+  proof nothing_near_is_better(layout, job)
   by_phase = totals.of(layout)
   Allocation {
     placements: layout.placements,
@@ -220,11 +236,15 @@ pub spec fn is_settled(allocation: Allocation, job: Job) -> Bool {
 // One breaker has gone anywhere, or two have each other's column and row. The rest have stayed.
 pub spec fn is_move_or_swap(before: [Placement], after: [Placement]) -> Bool {
   after.size == before.size and any i in 0..before.size {
-    any j in 0..before.size {
-      (i == j or (is_in_place_of(after[i], before[j]) and is_in_place_of(after[j], before[i])))
-        and every k in 0..before.size { k == i or k == j or after[k] == before[k] }
-    }
+    any j in 0..before.size { is_change_at(i, j, before, after) }
   }
+}
+
+spec fn is_change_at(i: Int, j: Int, before: [Placement], after: [Placement]) -> Bool {
+  require after.size == before.size, 0 <= i < before.size, 0 <= j < before.size
+
+  (i == j or (is_in_place_of(after[i], before[j]) and is_in_place_of(after[j], before[i])))
+    and every k in 0..before.size { k == i or k == j or after[k] == before[k] }
 }
 
 spec fn is_in_place_of(one: Placement, other: Placement) -> Bool {

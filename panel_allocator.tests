@@ -267,16 +267,19 @@ test "more steps never give a larger gap" (seed: u64) {
 }
 
 test "each breaker that the search decides costs a step" {
-  new = [900, 800, 700, 600].map(load => single(Load(load)))
+  new = [900, 700, 500, 300, 300, 100].map(load => single(Load(load)))
   job = Job { panel: panel_of(2, "AAAABBBB"), new }
-  expect loads(allocate(job, 3)) == [3000, 0]
-  expect loads(allocate(job, 4)) == [1500, 1500]
+  expect loads(allocate(job, 5)) == [1500, 1300]
+  expect loads(allocate(job, 6)) == [1400, 1400]
 }
 
 test "a limit on steps ends a long search, with the best layout so far" {
-  // These loads are all nearly equal, but the phases can't have equally many of them.
-  var new = List.filled_by(73, i => single(1400 + i * 37 % 101))
-  new.append(List.filled_by(11, i => tandem(1400 + i * 17 % 101, 1400 + i * 53 % 101)))
+  // These loads are in very fine units.
+  var rng = random.new(1)
+  var new = List.filled_by(73, _ => single(rng.below(1_000_000_000_000)))
+  new.append(
+    List.filled_by(11, _ => tandem(rng.below(1_000_000_000_000), rng.below(1_000_000_000_000)))
+  )
   job = Job { panel: panel_of(3, "{"abc".repeat(14)} ".repeat(2)), new }
   allocation = allocate(job, 10_000)
   expect not allocation.is_optimal and allocation.placements.size == 84

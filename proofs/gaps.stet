@@ -56,15 +56,25 @@ proof fn Setup.totals_agree(self, all: [Placement], plan: Plan, phase: Phase, fr
   )
 }
 
-proof fn Setup.gaps_agree(self, allocation: Allocation, plan: Plan) {
-  require @is_ready(), is_valid(allocation, @job), @is_built_by(allocation.placements, plan)
-  claim allocation.gap == plan.gap(@items, 0, @start)
+proof fn Setup.gaps_agree(self, all: [Placement], plan: Plan) {
+  require @is_ready(), is_layout(all, @job), @is_built_by(all, plan)
+  claim gap_of(@job.panel, all) == plan.gap(@items, 0, @start)
 
-  (all, skip) = (allocation.placements, @job.installed.size)
-  prove all == @job.installed + all[skip..]
-  prove every i, total in allocation.totals { total.load == plan.final(@items, 0, @start, i) } by {
-    @totals_agree(all, plan, total.phase, 0)
-  }
+  prove all == @job.installed + all[@job.installed.size..]
+
+  @totals_agree(all, plan, :a, 0)
+  @totals_agree(all, plan, :b, 0)
+  @totals_agree(all, plan, :c, 0)
+}
+
+proof fn gap_is_its_layouts(allocation: Allocation, job: Job) {
+  require is_valid(allocation, job)
+  claim allocation.gap == gap_of(job.panel, allocation.placements)
+
+  (all, loads) = (allocation.placements, allocation.totals)
+  prove loads[0].load == moves.total_of(:a, job.panel, all)
+  prove loads[1].load == moves.total_of(:b, job.panel, all)
+  prove loads.size == 2 or loads[2].load == moves.total_of(:c, job.panel, all)
 }
 
 // For each place in the row, how many of the phase's slots come before it.
@@ -172,20 +182,21 @@ proof fn Setup.no_layout_is_below(self, gap: Int) {
     if is_valid(other, @job) { gap <= other.gap }
   } by {
     @layout_is_a_plan(other.placements)
-    @gaps_agree(other, @plan_in(other.placements))
+    @gaps_agree(other.placements, @plan_in(other.placements))
+    gap_is_its_layouts(other, @job)
   }
 }
 
-proof fn Setup.answer_is_built(self, answer: Answer, tops: [FreeSlot], allocation: Allocation) {
+proof fn Setup.answer_is_built(self, answer: Answer, tops: [FreeSlot], built: Layout) {
   spec shapes = answer.shapes
 
   require @is_ready(), answer.is_reached(@items, @start)
-  require is_valid(allocation, @job),
-    are_at(allocation.placements, @job, tops),
+  require is_layout(built.placements, @job),
+    are_at(built.placements, @job, tops),
     tops.size == shapes.size
   require every i, top in tops { @space.is_top_for(top, shapes[i], @row.shapes) }
 
-  claim allocation.gap == answer.gap
+  claim gap_of(@job.panel, built.placements) == answer.gap
 
   plan = Plan {
     choices: @items.map(item => item.choice_in(shapes) else choices.no_choice()),
@@ -194,19 +205,19 @@ proof fn Setup.answer_is_built(self, answer: Answer, tops: [FreeSlot], allocatio
 
   prove every item in @items { item.choice_in(shapes) == plan.choice(item) }
   prove every i, item in @items {
-    has_effect(allocation.placements[@job.installed.size + i], plan.choice(item).effect, @space)
+    has_effect(built.placements[@job.installed.size + i], plan.choice(item).effect, @space)
   } by {
     top_has_its_effect(
       item,
       plan.choice(item),
-      allocation.placements[@job.installed.size + i],
+      built.placements[@job.installed.size + i],
       tops[i],
       @space,
       @row,
     )
   }
 
-  @gaps_agree(allocation, plan)
+  @gaps_agree(built.placements, plan)
   prove every phase in 0..3 {
     plan.final(@items, 0, @start, phase) == balance.load_after(shapes, @items, @start, phase)
   }

@@ -1,6 +1,6 @@
 #!/usr/bin/env python3
-# Like test/long_search.py, but it takes about a minute, and the search's memory fills up for real.
-# After `stet build`, run `PROGRAM=tmp/main slow/longer_search.py`.
+# Like test/long_search.py, but it takes about half a minute, and the search's memory fills up for
+# real. After `stet build`, run `PROGRAM=tmp/main slow/longer_search.py`.
 import pathlib
 import sys
 
@@ -8,12 +8,14 @@ sys.path.insert(0, str(pathlib.Path(__file__).parent.parent / "test"))
 from long_search import check
 
 check([
-    303692736995, 325709086509, 328440676091, 338508573600, 336354992595, 300149331271,
-    312483206769, 347845994755, 313337969315, 328114516579, 312875141831, 305611798098,
-    301083707990, 317650074812, 320419893629, 333956336345, 321702216163, 345956052681,
-    317332823206, 320033278130, 318024551330, 321489313550, 334078206321, 307563057675,
-    325084282671, 319347678116, 336880888436, 300988439135, 325523147213, 309265300178,
-    323306560803, 331934084080, 339356669567, 310652363735, 332775035958, 337969563324,
-    327244649899, 310332794559, 314728812283, 330289987562, 313330449857, 318403472524,
-    314914267852, 317776123094, 332696964197, 316048720621, 304771247719,
-], 279706675)
+    33320131854730, 32877358281472, 31072479485799, 33671517199974, 31526109885813, 32473419609272,
+    32232922242968, 33729908307174, 33825842538037, 32699000944144, 32778417891073, 34076595255031,
+    31050408023686, 31961548131713, 32091854845289, 33291817290419, 33389668804123, 30885413690375,
+    31847400364774, 33359878058737, 32288435332711, 31963339217129, 30897688291089, 32378840237385,
+    31120904826014, 33334553553746, 30464643344839, 32535842822209, 33983021045639, 32404823060061,
+    32611254811960, 32178136433035, 31905650997001, 34228284067886, 30790837682156, 31816061493154,
+    31096360604834, 30016908620069, 32556519021844, 32981031363448, 34049909417992, 31662370793218,
+    33145515951052, 30121490453595, 32766094122837, 33945341202287, 33642120473475, 32805257417305,
+    32546490850830, 31398285536544, 34333249677397, 32661862860211, 32291389810170, 33403508693487,
+    32248685148469, 32673981951789,
+], 137349813784)

@@ -43,7 +43,9 @@ test "prints placements and totals, for a file or for standard input" with scena
 }
 
 test "says when --max-steps cut the search short" with scenarios {
-  loads = [300, 300, 200, 200, 200].map(load => `{"name": "", "loads": {"single": ` + "{load}}}")
+  // The first layout is 200 apart, and no one move or swap betters it.
+  loads =
+    [900, 700, 500, 300, 300, 100].map(load => `{"name": "", "loads": {"single": ` + "{load}}}")
   column = `[{"phase": "A"}, {"phase": "B"}]`
   input = `{"panel": {"phase_count": 2, "columns": [`
     + [column; 4].join(",")

@@ -8,7 +8,7 @@ import subprocess
 
 
 def allocate(loads, *options):
-    column = [{"phase": "ABC"[row % 3]} for row in range(27)]
+    column = [{"phase": "ABC"[row % 3]} for row in range(42)]
     job = {
         "panel": {"phase_count": 3, "columns": [column, column]},
         "new": [{"name": "", "loads": {"single": load}} for load in loads],
@@ -41,10 +41,14 @@ def check(loads, smallest_gap):
 
 if __name__ == "__main__":
     check([
-        31782872720, 33005127656, 33724208136, 32232670494, 31289285412, 32667785436, 34338389798,
-        30258651995, 32282241724, 31244217447, 32993729365, 34894257395, 31459818206, 32870147923,
-        33200651262, 34520048816, 33402629747, 31638219741, 34293614943, 31236624635, 30452948398,
-        30702462340, 32432556718, 30722651436, 32538594012, 31255222092, 30027588513, 32047476410,
-        30674610395, 32025201071, 32873365678, 31366831154, 31869471609, 32666645574, 30109722680,
-        32700722292, 33385196273, 30973613345, 32693544448, 34580397187, 31418180035,
-    ], 3303450987)
+        34724566965419, 32511036837716, 31928389526255, 31710822760791, 32800946010207,
+        31279210286821, 32263663444321, 30439559640669, 30321535028360, 32083395900850,
+        30821821752084, 30893597252846, 34689479600533, 30885093000904, 33629020713299,
+        30185739141910, 33397228906876, 32936540858400, 32427633090055, 32822796599815,
+        32076316692814, 30230976258710, 31177447495476, 33301461919794, 32919683296204,
+        34683930406799, 31478613156701, 33091571160597, 33153157167875, 33077408483557,
+        33251810034043, 32160088419645, 32506997609108, 34464201254261, 34558600914646,
+        32758234675250, 32327957836891, 32738514215229, 33483265118194, 32681518565232,
+        32505730844923, 31428001227452, 32511444494920, 30986046552483, 32305762969461,
+        33300164260099, 31916118725681, 30878279648965, 31877371775070, 32712210509299,
+    ], 1654344912861)

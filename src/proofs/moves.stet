@@ -1,7 +1,7 @@
 // What it means to be settled, and why a survey judges a change rightly.
 part of moves
 
-spec fn total_of(phase: Phase, panel: Panel, all: [Placement]) -> Int {
+pub spec fn total_of(phase: Phase, panel: Panel, all: [Placement]) -> Int {
   all.sum(placed => load_on(phase, panel, placed))
 }
 

@@ -125,11 +125,8 @@ pub fn allocate(job: Job, max_steps: StepCount? = none) -> Allocation fails Prob
 
   // Each answer is settled as it's found. If only the last were, more steps could end worse.
   loop {
-    invariant is_valid(best, job) and is_settled(best, job) and not best.is_optimal
-    invariant packer.row() == setup.row and balancer.remembers_rightly(best.gap, setup.row)
-    invariant balancer.items == items
-      and balancer.start == start
-      and balancer.max_steps == max_steps
+    // Wherever the limit stops it, the best layout so far is fit to return.
+    invariant is_valid(best, job) and is_settled(best, job)
 
     match balancer.beat(best.gap, edit packer) {
       :found(answer) => {

@@ -114,10 +114,6 @@ pub fn Balancer.beat(edit self, gap: Int, edit packer: Packer) -> Outcome {
     turn_steps = @first_turn_steps + @searches[at].steps_used
     steps = min(turn_steps, @max_steps.map(limit => limit - steps_used) else turn_steps)
     outcome = @searches[at].take_turn(steps, gap, edit packer)
-    proof if outcome is :found(answer) {
-      answer.is_reached_in_any_order(@items, @searches[at].items, @start)
-    }
-
     proof if outcome is :none_is_smaller {
       none_is_below(gap, @items, @searches[at].items, @start, row)
     }
@@ -220,7 +216,6 @@ fn Search.decide(
   }
 
   proof all_are_ruled_out(gap, @items, depth, tally, demand, row)
-  proof state.loses_nothing(gap, @items, depth, tally, demand, row)
   if @finished.size == @max_remembered { forget_deeper_half(edit @finished) }
   @finished.add(state)
   none

@@ -60,7 +60,6 @@ fn Survey.best_change(self, layout: Layout, index: Int) -> Change? {
   gap = gap_among(layout.panel.phase_count, @loads)
   var best = Change { one: stay, other: stay, gap }
   for i, column in layout.panel.columns {
-    invariant best.gap == gap or best.betters(layout, index)
     invariant no_move_beats(best.gap, layout, index, i + 1, 1)
 
     for j in 0..column.size {

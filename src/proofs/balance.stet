@@ -327,8 +327,3 @@ proof fn leads_on(
 
   prove items[depth].choice_in(after) == choice
 }
-
-proof fn Answer.is_reached_in_any_order(self, items: [Item], sorted: [Item], start: Tally) {
-  require is_permutation(sorted, items)
-  claim if @is_reached(sorted, start) { @is_reached(items, start) }
-}

@@ -75,24 +75,31 @@ fn main() {
 ```
 
 `allocate` fails with a `Problem` that says why. [panel_allocator.stet](panel_allocator.stet) has the
-whole interface, and [src/balance.stet](src/balance.stet) has the search.
+whole interface, [src/balance.stet](src/balance.stet) has the search, and
+[src/moves.stet](src/moves.stet) has the moves and swaps.
 
 ## Speed
 
 Finding the smallest gap is NP-hard, so a rare job takes very long. Of 3,600 generated jobs on
-ordinary 42-slot panels, the slowest took 0.1 s. On 84 slots, 99% took under 2 s. But these kinds of
-job can run for minutes or more, and the first can be slow even on an ordinary 42-slot panel:
-- Many loads in very fine units, so that each has six or seven digits that matter. Round them.
+ordinary panels of 42 and 84 slots, most of them with nearly equal loads, the slowest took a quarter
+of a second. But these kinds of job can still run for minutes or more, and the first can be slow even
+on an ordinary 42-slot panel:
+- Many loads in very fine units, so that each has six or more digits that matter. Round them.
 - A large, irregular panel that's nearly filled with tandems and multipoles.
 
-If someone is waiting for the answer, pass `--max-steps 1000000`, or `max_steps` to `allocate`. A
-million steps take a second or two. You get the best layout found by then, which for the second kind
-of job may not be balanced at all. Breakers that fit are still always placed, since the limit doesn't
-cover the work of fitting them in. That's only been slow on panels with thousands of slots.
+A search never stops by itself. If someone is waiting for the answer, pass `--max-steps 1000000`, or
+`max_steps` to `allocate`. A million steps take one to three seconds, and you get the best layout
+found by then. A higher limit never gives a larger gap. Whatever the limit, even 0:
+- You can't get a smaller gap by moving one new breaker to any other place, or by giving two new
+  breakers each other's column and row. The limit doesn't count that work, which took at most 0.02 s
+  on 84 slots, and up to 2 s for 2,000 breakers.
+- Breakers that fit are always placed. The limit doesn't count fitting them in either, which has only
+  been slow on panels with thousands of slots.
 
 A long search forgets some of what it has learned, to save memory. The most seen on 84 slots, in
-runs of up to five minutes, was 730 MB. Memory also grows with the square of the number of new
-breakers, whatever the limit on steps: 600 MB for 2,000, and 2.3 GB for 4,000.
+runs of up to five minutes, was 730 MB. No job is refused for its size, but memory grows with the
+square of the number of new breakers, whatever the limit on steps: 600 to 900 MB for 2,000, and 2.3
+to 3.6 GB for 4,000.
 
 ## What's checked
 
@@ -102,6 +109,7 @@ breakers, whatever the limit on steps: 600 MB for 2,000, and 2.3 GB for 4,000.
   two totals.
 - If an allocation says that it's optimal, no valid layout has a smaller gap. Without `max_steps`,
   it always says so.
+- With or without `max_steps`, no valid layout that's one move or one swap away has a smaller gap.
 - A job is refused for its load just when that passes the limit. Otherwise it's never refused if it
   has a valid layout, with or without `max_steps`, so "won't fit" is never wrong.
 - An installed breaker that's named as wrong is the first to break a rule, and the reason that's
@@ -129,12 +137,13 @@ cause a panic and never a bad layout:
 - That a job gets an answer, with no panic. Answers are compared with exhaustive models on small
   jobs, with full panels of up to 84 slots that have a known layout, and with long searches whose
   smallest gap is known.
-- That `max_steps` ends a search, with the best layout found so far, and that one which finishes
-  within it says that it's optimal.
+- That `max_steps` ends a search, with the best layout found so far, that a higher limit never gives
+  a larger gap, and that a search which finishes within it says that it's optimal.
+- That jobs of nearly equal singles are quick.
 - That names never affect where a breaker goes.
 - The command: its JSON, messages and exit codes.
 
 To check it all, run `stet prove --thorough` and `stet test --thorough --scripts`. One more search,
-[slow/longer_search.py](slow/longer_search.py), takes about a minute and is run by hand.
+[slow/longer_search.py](slow/longer_search.py), takes about half a minute and is run by hand.
 
 [NOTES.md](NOTES.md) has the rules, including those that the spec leaves unsaid.

@@ -111,7 +111,7 @@ pub fn allocate(job: Job, max_steps: StepCount? = none) -> Allocation fails Prob
     fail :no_place_for(index, job.new[index].name)
   }
 
-  // Whether the breakers fit is settled first, and without regard to loads.
+  // Whether the breakers fit is decided first, and without regard to loads.
   var packer = Packer.new(space.slots.size, shapes)
   anywhere = items.map(item => item.shape)
   proof layouts_are_arrangements(job, space, items, packer.shapes)

@@ -1,7 +1,6 @@
 // Decides whether a partly finished layout could still end with a small gap.
 part proofs/bound
 
-import arrays
 import ./choices { Choice, Item, are_sound }
 import ./multiples { common_unit, is_multiple }
 import ./plans { Plan }
@@ -102,13 +101,16 @@ pub fn Bound.allows(self, depth: Int, tally: Tally, gap: Int) -> Bool {
   }
 
   slots_needed = tally.room.sum() - @spare_slots
-  var taken = arrays.map(tally.room, room => Range { low: max(room - @spare_slots, 0), high: room })
+  var taken = [@slots_for(tally, 0), @slots_for(tally, 1), @slots_for(tally, 2)]
   for round in 0..max_rounds {
     invariant @are_finals(finals, phase_count, depth, tally, gap)
     invariant @are_taken(taken, depth, tally, gap)
 
     var has_changed = false
     for phase in 0..phase_count {
+      invariant @are_finals(finals, phase_count, depth, tally, gap)
+      invariant @are_taken(taken, depth, tally, gap)
+
       wanted = @left_by_others(finals[..phase_count], phase, gap)
       prove every plan: Plan {
         if @wants(plan, depth, tally, gap) { wanted.has(plan.final(@items, depth, tally, phase)) }
@@ -119,11 +121,26 @@ pub fn Bound.allows(self, depth: Int, tally: Tally, gap: Int) -> Bool {
       }
 
       slots = slots_left_by_others(taken, phase, slots_needed)
+
+      // The plan's slots on the three phases add up to those that are needed.
+      prove every plan: Plan {
+        if @wants(plan, depth, tally, gap) { slots.has(plan.slots(@items, depth, phase)) }
+      }
+
       if round > 0 and wanted == finals[phase] and slots == taken[phase] { continue }
 
       load = tally.loads[phase]
       taken[phase] = @reaches[phase].narrow_slots(depth, slots, wanted.shifted(-load))
       added = @reaches[phase].narrow(depth, taken[phase], wanted.shifted(-load)) else return false
+
+      // The items can add what the plan adds, so narrowing loses neither.
+      prove every plan: Plan {
+        if @wants(plan, depth, tally, gap) {
+          taken[phase].has(plan.slots(@items, depth, phase))
+            and added.has(plan.load(@items, depth, phase))
+        }
+      }
+
       finals[phase] = added.shifted(load)
       has_changed = true
     }
@@ -206,6 +223,11 @@ fn Bound.left_by_others(self, finals: [Range], phase: Int, gap: Int) -> Range {
   }
 
   range.within(rest)
+}
+
+// Returns how many of a phase's free slots may be taken: all but the spare ones, at the least.
+fn Bound.slots_for(self, tally: Tally, phase: Int) -> Range {
+  Range { low: max(tally.room[phase] - @spare_slots, 0), high: tally.room[phase] }
 }
 
 // Narrows how many of one phase's slots are taken: as many as the other two leave of `needed`.

@@ -8,16 +8,20 @@ None.
 2. No slot holds two breakers, and a tandem only goes in a slot that accepts one.
 3. Linked poles sit in adjacent slots of one column, each on a different phase.
 4. With or without a limit, I'm never told that my breakers won't fit when some arrangement holds
-   them.
+   them and keeps my restrictions.
 5. No valid layout has a smaller gap between its heaviest and lightest phases than the one I get.
 6. Each phase's total is the sum of the loads that are on it.
 7. However soon I stop the search, I can't get a smaller gap by moving one new breaker or by swapping
    two.
+8. No breaker is ever in a blocked slot, or has a pole outside the places that I restricted it to. A
+   layout is only valid if it keeps this rule, as well as rules 1 to 3.
 
 ## Other rules
 - Two singles are never combined into a tandem unasked. A single always takes a slot of its own.
 - A multipole breaker's poles keep their order, and run down the column as they were given.
-- An installed breaker that breaks a rule refuses the job, and is named.
+- An installed breaker that breaks a rule refuses the job, and is named. If it breaks several, any of
+  them may be given as the reason.
+- If the breakers won't fit, the first new one that has no place even by itself is named.
 - There's no default limit on steps.
 - No job is refused for its number of slots or breakers.
 - A phase with no load, or with no slots, counts as the lightest, at 0.
@@ -31,3 +35,4 @@ None.
 - A job whose loads add up to more than 10^18 is refused, so that no total can overflow.
 - A breaker with more poles than the panel has phases is reported as not fitting.
 - The command refuses a JSON field that it doesn't know, since it may be a misspelling.
+- The command refuses `null` for `blocked`, `only` or one of its lists, as it does for other fields.

@@ -1,7 +1,7 @@
 import random
 import ./src/jobs
 import ./src/model
-import ./src/samples { at, multipole, panel_of, single, tandem }
+import ./src/samples { at, multipole, panel_of, single, tandem, with_blocked }
 
 fn rows(allocation: Allocation) -> List<Int> { allocation.placements.map(placed => placed.row) }
 
@@ -314,4 +314,20 @@ test "names never affect where a breaker goes" (seed: u64, name: Text) {
     expect outcome(alike, max_steps) == outcome(job, max_steps)
     expect outcome(mixed, max_steps) == outcome(job, max_steps)
   }
+}
+
+test "a blocked slot is left empty, and keeps its row number" {
+  new: List<Breaker> = [multipole([500, 300]), single(100)]
+  allocation = allocate(Job { panel: with_blocked(panel_of(2, "ABAB"), 1, [2]), new })
+  expect rows(allocation) == [3, 1] and loads(allocation) == [600, 300]
+}
+
+test "a multipole doesn't skip over a blocked slot" {
+  job = Job { panel: with_blocked(panel_of(2, "AAB"), 1, [2]), new: [multipole([500, 300])] }
+  expect allocate(job) fails :no_place_for(0, "multipole")
+}
+
+test "agrees with the model when slots are blocked" (seed: u64) {
+  job = jobs.any_blocked_job(seed, 20, 7)
+  expect_answer(job, model.smallest_gap_by_slots(job))
 }

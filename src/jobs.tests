@@ -7,7 +7,7 @@ import ./layout { Layout }
 import ./model
 import ./packing { Packer, Shape }
 import ./panel { Breaker, Load, Panel, Phase, Placement, Slot }
-import ./samples { at, multipole, panel_of, single, tandem }
+import ./samples { at, multipole, panel_of, single, tandem, with_blocked }
 import ./space { Space }
 import ./tally { Tally }
 
@@ -41,6 +41,18 @@ pub fn any_job(seed: u64, max_slots: Int, max_new: Int) -> Job {
   }
 
   job.new = List.filled_by(rng.between(max_new / 2, max_new), _ => any_breaker(edit rng, style))
+  job
+}
+
+// The same, with some of the slots blocked that no installed breaker is in.
+pub fn any_blocked_job(seed: u64, max_slots: Int, max_new: Int) -> Job {
+  var rng = random.new(seed +% 1), job = any_job(seed, max_slots, max_new)
+  for _ in 0..rng.below(4) {
+    column = rng.between(1, job.panel.columns.size)
+    panel = with_blocked(job.panel, column, [rng.between(1, job.panel.columns[column - 1].size)])
+    if model.totals_if_valid(panel, job.installed) is not none { job.panel = panel }
+  }
+
   job
 }
 

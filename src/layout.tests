@@ -1,4 +1,4 @@
-import ./samples { at, multipole, panel_of, single, tandem }
+import ./samples { at, multipole, panel_of, single, tandem, with_blocked }
 
 test "a breaker has to be inside the panel" {
   var layout = Layout.new(panel_of(3, "ABC AB"))
@@ -34,4 +34,17 @@ test "each of a breaker's slots is taken, and no others" {
   layout.place(at(1, 1, single(1)))
   layout.place(at(1, 5, single(1)))
   layout.place(at(2, 2, single(1)))
+}
+
+test "no breaker, and no pole of one, goes in a blocked slot" {
+  var layout = Layout.new(with_blocked(panel_of(3, "AbC"), 1, [2]))
+  placed = each(
+    at(1, 2, single(1)),
+    at(1, 2, tandem(1, 1)),
+    at(1, 1, multipole([1, 1])),
+    at(1, 2, multipole([1, 1])),
+    at(1, 1, multipole([1, 1, 1])),
+  )
+
+  expect layout.place(placed) fails :slot_blocked
 }

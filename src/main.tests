@@ -89,3 +89,20 @@ test "exits with 2 for a file that's missing" with scenarios {
     expect run_command("x") == failure(2, `"x": no such file or folder`)
   })
 }
+
+test "exits with 2 for an installed breaker with a pole in a blocked slot" with scenarios {
+  input = `
+    {
+      "panel": {"phase_count": 2, "columns": [[{"phase": "A"}, {"phase": "B", "blocked": true}]]},
+      "installed": [
+        {"breaker": {"name": "Oven", "loads": {"multipole": [500, 500]}}, "column": 1, "row": 1}
+      ],
+      "new": []
+    }
+    `
+  with_tool(() => {
+    expect run_command("-", input: input)
+      == failure(2, `installed[0] ("Oven") can't be there: it's in a blocked slot`)
+    expect run_command("-", input: input.replace("true", "false")).exit_code == 0
+  })
+}

@@ -11,7 +11,8 @@ pub type Load = Int where 0 <= it, "a load can't be negative"
 pub type PhaseCount = Int where 2 <= it <= 3
 pub type Phase = a | b | c
 
-pub data Slot { phase: Phase, accepts_tandem: Bool = false }
+// No breaker, and no pole of one, may be in a slot that's blocked.
+pub data Slot { phase: Phase, accepts_tandem: Bool = false, blocked: Bool = false }
 
 // Each column lists its slots from the top. Columns may differ in length.
 pub data Panel { phase_count: PhaseCount, columns: List<List<Slot>> }
@@ -45,6 +46,7 @@ pub table Misfit | message: Str {
   no_tandem      | "that slot doesn't accept a tandem"
   repeated_phase | "two of its poles are on the same phase"
   slot_taken     | "it shares a slot with another breaker"
+  slot_blocked   | "it's in a blocked slot"
 }
 
 // Returns how many slots the breaker takes.
@@ -89,6 +91,7 @@ pub fn Panel.misfit(self, loads: Loads, column: Int, row: Int) -> Misfit? {
   if loads is :tandem(_, _) and not slots[row - 1].accepts_tandem { return :no_tandem }
 
   covered = slots[row - 1..row - 1 + loads.span()]
+  if covered.any(slot => slot.blocked) { return :slot_blocked }
   for i in 0..covered.size {
     if covered[..i].any(above => above.phase == covered[i].phase) { return :repeated_phase }
   }
@@ -101,10 +104,10 @@ pub spec fn Panel.can_hold(self, loads: Loads, column: Int, row: Int) -> Bool {
   if not (1 <= column <= @columns.size and 1 <= row <= @columns[column - 1].size) { return false }
   from_top = @columns[column - 1][row - 1..]
   match loads {
-    :single(_) => true
-    :tandem(_, _) => from_top[0].accepts_tandem
+    :single(_) => not from_top[0].blocked
+    :tandem(_, _) => not from_top[0].blocked and from_top[0].accepts_tandem
     :multipole(poles) => poles.size <= from_top.size and every j in 0..poles.size {
-      every k in 0..j { from_top[j].phase != from_top[k].phase }
+      not from_top[j].blocked and every k in 0..j { from_top[j].phase != from_top[k].phase }
     }
   }
 }
@@ -117,6 +120,7 @@ pub spec fn Panel.has_misfit(self, reason: Misfit, loads: Loads, column: Int, ro
   match reason {
     :outside_panel | :slot_taken => false
     :no_tandem => loads is :tandem(_, _) and not from_top[0].accepts_tandem
+    :slot_blocked => any j in 0..loads.pole_count() { from_top[j].blocked }
     :repeated_phase => any j in 0..loads.pole_count() {
       any k in 0..j { from_top[j].phase == from_top[k].phase }
     }
@@ -125,6 +129,10 @@ pub spec fn Panel.has_misfit(self, reason: Misfit, loads: Loads, column: Int, ro
 
 spec fn Panel.has_slot(self, column: Int, row: Int) -> Bool {
   1 <= column <= @columns.size and 1 <= row <= @columns[column - 1].size
+}
+
+pub spec fn Panel.is_blocked(self, column: Int, row: Int) -> Bool {
+  @has_slot(column, row) and @columns[column - 1][row - 1].blocked
 }
 
 pub spec fn Loads.exact_total(self) -> Int {

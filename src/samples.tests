@@ -7,6 +7,13 @@ pub fn panel_of(phase_count: PhaseCount, columns: Str) -> Panel {
   Panel { phase_count, columns: columns.words().map(word => word.bytes.map(slot_of)) }
 }
 
+// Blocks these rows of one column.
+pub fn with_blocked(take panel: Panel, column: Int, rows: [Int]) -> Panel {
+  var columns = copy panel.columns
+  for row in rows { columns[column - 1][row - 1].blocked = true }
+  Panel { ..panel, columns }
+}
+
 fn slot_of(letter: u8) -> Slot {
   Slot {
     phase: match letter.lower_ascii() {

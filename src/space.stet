@@ -1,4 +1,5 @@
-// The free slots of a panel, laid out in one row, column after column, for the packer.
+// The free slots of a panel, laid out in one row, column after column, for the packer. A slot
+// is free unless it's blocked, or an installed breaker is in it.
 part proofs/space
 
 import ./layout { Layout, covers }
@@ -23,7 +24,9 @@ pub fn Space.new(installed: Layout) -> Space {
       and every slot in slots { slot.is_in(installed.panel) and slot.column <= i }
     invariant every slot in slots { not is_covered(installed.placements, slot.column, slot.row) }
     invariant every c in 0..i {
-      every r in 0..is_taken[c].size { is_taken[c][r] or lists(slots, c + 1, r + 1) }
+      every r in 0..is_taken[c].size {
+        is_taken[c][r] or installed.panel.is_blocked(c + 1, r + 1) or lists(slots, c + 1, r + 1)
+      }
     }
 
     for j, slot in column {
@@ -34,10 +37,12 @@ pub fn Space.new(installed: Layout) -> Space {
 
       invariant every free in slots { not is_covered(installed.placements, free.column, free.row) }
       invariant every c in 0..i {
-        every r in 0..is_taken[c].size { is_taken[c][r] or lists(slots, c + 1, r + 1) }
+        every r in 0..is_taken[c].size {
+          is_taken[c][r] or installed.panel.is_blocked(c + 1, r + 1) or lists(slots, c + 1, r + 1)
+        }
       }
 
-      if not is_taken[i][j] {
+      if not is_taken[i][j] and not slot.blocked {
         slots.push(FreeSlot { column: i + 1, row: j + 1, phase: slot.phase })
       }
     }
@@ -182,11 +187,13 @@ pub spec fn Space.is_shape_for(self, loads: Loads, shape: Shape) -> Bool {
     and every start in 0..@slots.size { shape.starts[start] == @holds(loads, start) }
 }
 
-// Each of the panel's slots is in the row, unless one of these breakers is in it.
+// Each of the panel's slots is in the row, unless it's blocked or one of these breakers is in it.
 pub spec fn Space.has_all_but(self, installed: [Placement]) -> Bool {
   every i, column in @panel.columns {
     every j in 0..column.size {
-      is_covered(installed, i + 1, j + 1) or lists(@slots, i + 1, j + 1)
+      @panel.is_blocked(i + 1, j + 1)
+        or is_covered(installed, i + 1, j + 1)
+        or lists(@slots, i + 1, j + 1)
     }
   }
 }

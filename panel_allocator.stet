@@ -12,7 +12,7 @@ import ./src/moves { gap_of }
 import ./src/packing { Packer, Row, Shape, are_shapes }
 import ./src/panel
 import ./src/plans { Plan }
-import ./src/space { FreeSlot, Space, Spots, singles_go_anywhere }
+import ./src/space { FreeSlot, Space, Spots, loose_go_anywhere }
 import ./src/spots { Spot }
 import ./src/tally { Tally }
 import ./src/totals
@@ -28,6 +28,10 @@ pub type Slot = panel.Slot
 pub type Phase = panel.Phase
 pub type Breaker = panel.Breaker
 pub type Loads = panel.Loads
+pub type Only = panel.Only
+pub type Phases = panel.Phases
+pub type Position = panel.Position
+pub type Positions = panel.Positions
 pub type Placement = panel.Placement
 pub type Misfit = panel.Misfit
 pub type PhaseTotal = totals.PhaseTotal
@@ -82,6 +86,11 @@ pub fn allocate(job: Job, max_steps: StepCount? = none) -> Allocation fails Prob
     }
   }
 
+  // No pole is in a blocked slot, or outside the places that its breaker is restricted to.
+  claim if succeeds {
+    every placed in result.placements { is_where_permitted(placed, job.panel) }
+  }
+
   // However soon the search stops, one move or one swap can't give a smaller gap.
   claim if succeeds { is_settled(result, job) }
 
@@ -114,9 +123,10 @@ pub fn allocate(job: Job, max_steps: StepCount? = none) -> Allocation fails Prob
   // Whether the breakers fit is decided first, and without regard to loads.
   var packer = Packer.new(space.slots.size, shapes)
   anywhere = items.map(item => item.shape)
+  is_loose = items.map(item => item.is_loose)
   proof layouts_are_arrangements(job, space, items, packer.shapes)
   proof choices_are_places(job, space, items, packer.shapes)
-  any_fit = space.arrange(edit packer, job.new, anywhere) else fail :no_room
+  any_fit = space.arrange(edit packer, is_loose, anywhere) else fail :no_room
   var best = settled(job, build(job, installed, any_fit))
 
   start = Tally.new(installed, space)
@@ -130,7 +140,7 @@ pub fn allocate(job: Job, max_steps: StepCount? = none) -> Allocation fails Prob
 
     match balancer.beat(best.gap, edit packer) {
       :found(answer) => {
-        tops = space.arrange(edit packer, job.new, answer.shapes) else panic("its shapes fit")
+        tops = space.arrange(edit packer, is_loose, answer.shapes) else panic("its shapes fit")
         spec gap_before = best.gap
         built = build(job, installed, tops)
         proof setup.answer_is_built(answer, tops, built)
@@ -221,6 +231,27 @@ pub spec fn is_layout(all: [Placement], job: Job) -> Bool {
     and keeps_rules(job.panel, all)
 }
 
+// This goes by the slots that the breaker covers, and doesn't rely on `keeps_rules`.
+pub spec fn is_where_permitted(placed: Placement, panel: Panel) -> Bool {
+  opaque
+
+  only = placed.breaker.only else Only {}
+  every i, column in panel.columns {
+    every j, slot in column {
+      if layout.covers(placed, i + 1, j + 1) {
+        not slot.blocked
+          and (if only.phases is some(phases) { phases.has(slot.phase) })
+          and (if only.columns is some(columns) {
+            any each in columns { each == i + 1 }
+          })
+          and if only.rows is some(rows) {
+            any each in rows { each == j + 1 }
+          }
+      }
+    }
+  }
+}
+
 // No valid layout that's one move or one swap away has a smaller gap.
 pub spec fn is_settled(allocation: Allocation, job: Job) -> Bool {
   every other: Allocation {
@@ -272,7 +303,7 @@ pub spec fn each_fits_alone(job: Job) -> Bool {
 }
 
 spec fn can_join(job: Job, placed: Placement) -> Bool {
-  job.panel.can_hold(placed.breaker.loads, placed.column, placed.row)
+  job.panel.allows(placed.breaker, placed.column, placed.row)
     and every other in job.installed { not share_a_slot(placed, other) }
 }
 

@@ -1,7 +1,7 @@
 import random
 import ./src/jobs
 import ./src/model
-import ./src/samples { at, multipole, panel_of, single, tandem, with_blocked }
+import ./src/samples { at, multipole, panel_of, restricted, single, tandem, with_blocked }
 
 fn rows(allocation: Allocation) -> List<Int> { allocation.placements.map(placed => placed.row) }
 
@@ -330,4 +330,91 @@ test "a multipole doesn't skip over a blocked slot" {
 test "agrees with the model when slots are blocked" (seed: u64) {
   job = jobs.any_blocked_job(seed, 20, 7)
   expect_answer(job, model.smallest_gap_by_slots(job))
+}
+
+test "singles stay off a high leg, and can be given back as installed" {
+  new = [1000, 900, 800].map(load => restricted(single(Load(load)), Only { phases: [:a, :c] }))
+  job = Job { panel: panel_of(3, "ABC ABC"), new }
+  allocation = allocate(job)
+  expect loads(allocation) == [1000, 0, 1700] or loads(allocation) == [1700, 0, 1000]
+  expect allocation.gap == 1700 and allocation.is_optimal
+  expect allocate(Job { ..job, installed: allocation.placements, new: [] }) == allocation
+}
+
+fn one_multipole(only: Only) -> Job {
+  Job { panel: panel_of(3, "ABCABC"), new: [restricted(multipole([700, 400]), only)] }
+}
+
+test "every pole keeps to its breaker's restriction" {
+  on_phases = allocate(one_multipole(Only { phases: [:a, :c] }))
+  expect rows(on_phases) == [3] and loads(on_phases) == [400, 0, 700]
+
+  job = one_multipole(Only { rows: [6, 5, 5, 9] })
+  expect allocate(job).placements == [at(1, 5, job.new[0])]
+  expect allocate(one_multipole(Only { rows: [2] })) fails :no_place_for(0, "multipole")
+}
+
+test "a single gives way to those that have fewer places" {
+  var job = Job {
+    panel: panel_of(2, "aB aB"),
+    new: [
+      single(100),
+      restricted(single(200), Only { phases: [:a] }),
+      restricted(tandem(300, 400), Only { columns: [2] }),
+      restricted(single(800), Only { columns: [1] }),
+    ],
+  }
+
+  max_steps: StepCount? = if each(true, false) { 0 } else { none }
+  allocation = allocate(job, max_steps)
+  expect places(allocation) == [(2, 2), (1, 1), (2, 1), (1, 2)] and allocation.gap == 0
+
+  _ = job.new.remove(0)
+  job.new[2].only = Only { columns: [1], rows: [1] }
+  expect allocate(job, max_steps) fails :no_room
+}
+
+test "a restriction isn't given up for a smaller gap" {
+  new: List<Breaker> = [
+    restricted(single(900), Only { rows: [1, 2] }),
+    restricted(single(800), Only { phases: [:a] }),
+    single(200),
+    single(100),
+  ]
+
+  max_steps: StepCount? = if each(true, false) { 0 } else { none }
+  allocation = allocate(Job { panel: panel_of(2, "AABB"), new }, max_steps)
+  expect loads(allocation) == [1700, 300] and allocation.gap == 1400
+}
+
+test "a phase, column or row that the panel doesn't have matches no slot" {
+  only = each(Only { phases: [:c] }, Only { columns: [2] }, Only { rows: [3, Int.max_value()] })
+  new: List<Breaker> = [single(1), restricted(single(1), only), tandem(1, 1)]
+  expect allocate(Job { panel: panel_of(2, "AB"), new }) fails :no_place_for(1, "single")
+}
+
+test "a restriction that allows every slot changes nothing" (seed: u64) {
+  (job, _) = jobs.job_that_fits(seed, 18)
+  for only in [Only {}, Only { phases: [:c, :b, :a], columns: [1, 2, 3] }] {
+    var same = copy job
+    for edit breaker in same.new { breaker.only = only }
+    expect outcome(same, none) == outcome(job, none) and outcome(same, 15) == outcome(job, 15)
+  }
+}
+
+test "agrees with the models when breakers are restricted" (seed: u64) {
+  small = jobs.any_restricted_job(seed, 10, 4)
+  expect_answer(small, model.smallest_gap(small))
+  for job in [jobs.any_restricted_job(seed, 20, 7), jobs.restricted_job_that_fits(seed, 10).0] {
+    expect_answer(job, model.smallest_gap_by_slots(job))
+  }
+}
+
+test "restricted breakers that fit are placed at any limit, with no better move or swap" (
+  seed: u64,
+) {
+  var rng = random.new(seed)
+  var job = jobs.restricted_job_that_fits(seed, rng.between(4, 24)).0
+  for _ in 0..rng.below(4) { _ = job.new.pop() }
+  expect_no_better_by_hand(job, [0, 10, 40, 160, 2001, 5000])
 }

@@ -7,7 +7,7 @@ spec fn is_space_for(space: Space, job: Job) -> Bool {
 
 proof fn nowhere_in_the_row(job: Job, space: Space, index: Int) {
   require is_space_for(space, job), 0 <= index < job.new.size
-  require every start in 0..space.slots.size { not space.holds(job.new[index].loads, start) }
+  require every start in 0..space.slots.size { not space.holds(job.new[index], start) }
   claim has_no_place(job, index, job.new[index].name)
   claim every all: List<Placement> { not is_layout(all, job) }
 
@@ -57,7 +57,7 @@ spec fn spot_of(placed: Placement, space: Space, item: Item) -> Spot {
 }
 
 spec fn is_placed_at(placed: Placement, space: Space, start: Int) -> Bool {
-  space.holds(placed.breaker.loads, start) and space.slots[start].is_at(placed.column, placed.row)
+  space.holds(placed.breaker, start) and space.slots[start].is_at(placed.column, placed.row)
 }
 
 proof fn layout_is_an_arrangement(
@@ -85,7 +85,7 @@ proof fn layouts_are_arrangements(job: Job, space: Space, items: [Item], shapes:
   require is_space_for(space, job), are_items_for(items, job.new, space, shapes)
 
   spec anywhere = items.map(item => item.shape)
-  claim singles_go_anywhere(job.new, anywhere, shapes)
+  claim loose_go_anywhere(items.map(item => item.is_loose), anywhere, shapes)
   claim every all: List<Placement> {
     if is_layout(all, job) {
       any rival: Spots { rival.arranges(anywhere, shapes, space.slots.size) }

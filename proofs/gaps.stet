@@ -28,7 +28,7 @@ proof fn effect_is_its_load(placed: Placement, effect: Effect, space: Space, pha
   claim effect.loads[Int(phase)] == totals.load_on(phase, space.panel, placed)
 
   (start, loads) = (space.start_of(placed), placed.breaker.loads)
-  choices.three_poles_at_most(space, loads, start)
+  choices.three_poles_at_most(space, placed.breaker, start)
   unfold effect.is_at(start, loads, space)
   slots = space.panel.columns[placed.column - 1][placed.row - 1..]
   prove every pole in 0..loads.pole_count() {
@@ -101,7 +101,7 @@ proof fn effect_is_its_slots(
     == spot_of(placed, space, item).share_of(slots_before(space, phase))
 
   (start, loads) = (space.start_of(placed), placed.breaker.loads)
-  choices.three_poles_at_most(space, loads, start)
+  choices.three_poles_at_most(space, placed.breaker, start)
   before = slots_before(space, phase)
   prove every pole in 0..loads.pole_count() {
     before[start + pole + 1]
@@ -134,7 +134,7 @@ spec fn choice_at(item: Item, start: Int, row: Row) -> Choice {
 proof fn choice_is_there(item: Item, placed: Placement, space: Space, row: Row) {
   spec start = space.start_of(placed)
 
-  require item.is_for(placed.breaker.loads, space, row.shapes), is_placed_at(placed, space, start)
+  require item.is_for(placed.breaker, space, row.shapes), is_placed_at(placed, space, start)
 
   spec choice = choice_at(item, start, row)
   claim item.choices.has(choice) and has_effect(placed, choice.effect, space)
@@ -231,7 +231,7 @@ proof fn top_has_its_effect(
   space: Space,
   row: Row,
 ) {
-  require item.is_for(placed.breaker.loads, space, row.shapes), item.choices.has(choice)
+  require item.is_for(placed.breaker, space, row.shapes), item.choices.has(choice)
   require space.is_top_for(top, choice.shape, row.shapes), top.is_at(placed.column, placed.row)
   claim has_effect(placed, choice.effect, space)
 }

@@ -41,7 +41,7 @@ fn Budget.spend(edit self) {
 type Search {
   start: Tally,
   items: List<Item>,  // In the order that they're decided.
-  singles_from: Int,  // The depth from which only singles are left.
+  loose_from: Int,    // The depth from which only loose items are left.
   bound: Bound,
   finished: Set<State>,  // Nothing that follows from these can beat the best answer.
   max_remembered: MemoryLimit,
@@ -51,7 +51,7 @@ type Search {
     and @bound.start == @start
     and @bound.expects(0, @start)
     and are_distinct(@items)
-  claim 0 <= @singles_from and every depth in @singles_from..@items.size { @items[depth].is_single }
+  claim 0 <= @loose_from and every depth in @loose_from..@items.size { @items[depth].is_loose }
 
   // However long it runs, its memory stays within the limit.
   claim @finished.size <= @max_remembered
@@ -59,7 +59,7 @@ type Search {
 // The choices on the way to where a search is, and how much further it may go.
 type Turn {
   shapes: List<Int>,  // For each breaker, its chosen shape, or its item's if it's undecided.
-  demand: List<Int>,  // How many tandems and multipoles have each shape.
+  demand: List<Int>,  // How many items have each shape, apart from the loose ones.
   budget: Budget,
 }
 
@@ -129,7 +129,7 @@ fn Search.new(start: Tally, items: [Item], order: Order, tuning: Tuning) -> Sear
   sorted = order.sort(items)
   Search {
     start,
-    singles_from: (sorted.find_last_where(item => not item.is_single) else -1) + 1,
+    loose_from: (sorted.find_last_where(item => not item.is_loose) else -1) + 1,
     bound: Bound.new(start, sorted),
     items: sorted,
     finished: Set(),
@@ -205,7 +205,7 @@ fn Search.decide(
     if next.room.all(room => room >= 0) and @bound.allows(depth + 1, next, gap - 1) {
       turn.set_shape(item, choice.shape)
       proof leads_on((old turn).shapes, @items, depth, @start, tally, choice, next)
-      if item.is_single or packer.fits(turn.demand, () => turn.budget.spend()) {
+      if item.is_loose or packer.fits(turn.demand, () => turn.budget.spend()) {
         if @decide(depth + 1, next, gap, edit turn, edit packer) is some(answer) { return answer }
       }
 
@@ -243,7 +243,7 @@ fn Search.state(self, depth: Int, tally: Tally, demand: [Int]) -> State {
     depth,
     loads: tally.loads,
     room,
-    demand: if depth < @singles_from { copy demand } else { [] },
+    demand: if depth < @loose_from { copy demand } else { [] },
   }
 }
 
@@ -255,7 +255,7 @@ fn Turn.new(items: [Item], shape_count: Int, steps: Int) -> Turn {
   var shapes = List.filled(items.size, 0), demand = List.filled(shape_count, 0)
   for item in items {
     shapes[item.index] = item.shape
-    if not item.is_single { demand[item.shape] += 1 }
+    if not item.is_loose { demand[item.shape] += 1 }
   }
 
   Turn { shapes, demand, budget: Budget { steps_left: steps } }
@@ -266,7 +266,7 @@ fn Turn.set_shape(edit self, item: Item, shape: Int) {
     and @shapes == (old @shapes).with_item_at(item.index, shape)
   claim @demand == moved(old @demand, item, (old @shapes)[item.index], shape)
 
-  if not item.is_single {
+  if not item.is_loose {
     @demand[@shapes[item.index]] -= 1
     @demand[shape] += 1
   }

@@ -17,9 +17,9 @@ pub data Effect { loads: ByPhase, slots: ByPhase }
 pub data Choice { effect: Effect, shape: Int }
 
 pub data Item {
-  index: Int,  // Its position among the new breakers.
-  is_single: Bool,
-  shape: Int,  // Every place that any of its choices allows.
+  index: Int,      // Its position among the new breakers.
+  is_loose: Bool,  // It's a single that any free slot will do for, so the packer isn't told of it.
+  shape: Int,      // Every place that any of its choices allows.
   choices: List<Choice>,
 }
 
@@ -54,9 +54,9 @@ pub fn items_for(breakers: [Breaker], space: Space, edit shapes: List<Shape>) ->
   var items = List<Item>()
   for index, breaker in breakers {
     spec fewer = shapes
-    item = item_for(index, breaker.loads, space, edit shapes)
-    prove every i, each in items { each.is_for(breakers[i].loads, space, shapes) } by {
-      each.is_still_for(breakers[i].loads, space, fewer, shapes)
+    item = item_for(index, breaker, space, edit shapes)
+    prove every i, each in items { each.is_for(breakers[i], space, shapes) } by {
+      each.is_still_for(breakers[i], space, fewer, shapes)
     }
 
     items.push(item)
@@ -65,17 +65,17 @@ pub fn items_for(breakers: [Breaker], space: Space, edit shapes: List<Shape>) ->
   items
 }
 
-fn item_for(index: Int, loads: Loads, space: Space, edit shapes: List<Shape>) -> Item {
+fn item_for(index: Int, breaker: Breaker, space: Space, edit shapes: List<Shape>) -> Item {
   proved require are_shapes(shapes, space.slots.size)
   claim are_shapes(shapes, space.slots.size) and (old shapes).is_prefix_of(shapes)
-  claim result.index == index and result.is_for(loads, space, shapes)
+  claim result.index == index and result.is_for(breaker, space, shapes)
   claim result.is_sound(space.panel.phase_count)
 
-  anywhere = space.shape_for(loads)
-  by_effect = starts_by_effect(anywhere, loads, space)
+  anywhere = space.shape_for(breaker)
+  by_effect = starts_by_effect(anywhere, breaker, space)
   var choices = List<Choice>()
   for effect, starts in by_effect {
-    invariant every choice in choices { choice.is_for(loads, space, shapes) }
+    invariant every choice in choices { choice.is_for(breaker, space, shapes) }
     invariant every done, its_starts in by_effect {
       _rest.has(done) or any choice in choices { shapes[choice.shape].starts == its_starts }
     }
@@ -88,19 +88,19 @@ fn item_for(index: Int, loads: Loads, space: Space, edit shapes: List<Shape>) ->
 
   item = Item {
     index,
-    is_single: loads is :single(_),
+    is_loose: breaker.loads is :single(_) and anywhere.starts.all(can_start => can_start),
     shape: intern(edit shapes, anywhere),
     choices,
   }
 
-  proof choices_are_sound(item, loads, space, shapes)
+  proof choices_are_sound(item, breaker, space, shapes)
   item
 }
 
 // Sorts the places where a breaker could go by the effect that it would have there.
-fn starts_by_effect(anywhere: Shape, loads: Loads, space: Space) -> Map<Effect, List<Bool>> {
-  proved require space.is_shape_for(loads, anywhere)
-  claim every effect, starts in result { are_starts_for(starts, effect, loads, space) }
+fn starts_by_effect(anywhere: Shape, breaker: Breaker, space: Space) -> Map<Effect, List<Bool>> {
+  proved require space.is_shape_for(breaker, anywhere)
+  claim every effect, starts in result { are_starts_for(starts, effect, breaker, space) }
   claim every start, can_start in anywhere.starts {
     if can_start {
       any _, starts in result { starts[start] }
@@ -109,7 +109,7 @@ fn starts_by_effect(anywhere: Shape, loads: Loads, space: Space) -> Map<Effect, 
 
   var by_effect = Map<Effect, List<Bool>>()
   for start, can_start in anywhere.starts {
-    invariant every effect, starts in by_effect { are_starts_for(starts, effect, loads, space) }
+    invariant every effect, starts in by_effect { are_starts_for(starts, effect, breaker, space) }
     invariant every done in 0..start {
       if anywhere.starts[done] {
         any _, starts in by_effect { starts[done] }
@@ -118,7 +118,7 @@ fn starts_by_effect(anywhere: Shape, loads: Loads, space: Space) -> Map<Effect, 
 
     if not can_start { continue }
     edit starts = by_effect.get_or_insert_by(
-      effect_at(start, loads, space),
+      effect_at(start, breaker, space),
       () => List.filled(space.slots.size, false),
     )
     starts[start] = true
@@ -127,12 +127,12 @@ fn starts_by_effect(anywhere: Shape, loads: Loads, space: Space) -> Map<Effect, 
   by_effect
 }
 
-fn effect_at(start: Int, loads: Loads, space: Space) -> Effect {
-  proved require space.holds(loads, start)
-  claim result.is_at(start, loads, space)
+fn effect_at(start: Int, breaker: Breaker, space: Space) -> Effect {
+  proved require space.holds(breaker, start)
+  claim result.is_at(start, breaker.loads, space)
 
   var effect = Effect { loads: [0; 3], slots: [0; 3] }
-  for pole, load in loads.by_slot() {
+  for pole, load in breaker.loads.by_slot() {
     phase = Int(space.slots[start + pole].phase)
     effect.loads[phase] = Int(load)
     effect.slots[phase] = 1
@@ -173,18 +173,19 @@ pub spec fn are_items_for(
   space: Space,
   shapes: [Shape],
 ) -> Bool {
-  items.size == breakers.size and every i, item in items {
-    item.index == i and item.is_for(breakers[i].loads, space, shapes)
-  }
+  items.size == breakers.size
+    and every i, item in items { item.index == i and item.is_for(breakers[i], space, shapes) }
 }
 
-pub spec fn Item.is_for(self, loads: Loads, space: Space, shapes: [Shape]) -> Bool {
-  @is_single == (loads is :single(_))
-    and 0 <= @shape < shapes.size
-    and space.is_shape_for(loads, shapes[@shape])
-    and (every choice in @choices { choice.is_for(loads, space, shapes) })
+pub spec fn Item.is_for(self, breaker: Breaker, space: Space, shapes: [Shape]) -> Bool {
+  0 <= @shape < shapes.size
+    and (if @is_loose {
+      every can_start in shapes[@shape].starts { can_start }
+    })
+    and space.is_shape_for(breaker, shapes[@shape])
+    and (every choice in @choices { choice.is_for(breaker, space, shapes) })
     and every start in 0..space.slots.size {
-      if space.holds(loads, start) {
+      if space.holds(breaker, start) {
         any choice in @choices { shapes[choice.shape].starts[start] }
       }
     }

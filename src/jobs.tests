@@ -6,7 +6,7 @@ import ./choices { Item }
 import ./layout { Layout }
 import ./model
 import ./packing { Packer, Shape }
-import ./panel { Breaker, Load, Panel, Phase, Placement, Slot }
+import ./panel { Breaker, Load, Only, Panel, Phase, Placement, Position, Slot }
 import ./samples { at, multipole, panel_of, single, tandem, with_blocked }
 import ./space { Space }
 import ./tally { Tally }
@@ -56,6 +56,38 @@ pub fn any_blocked_job(seed: u64, max_slots: Int, max_new: Int) -> Job {
   job
 }
 
+// The same again, with restrictions on many of the new breakers.
+pub fn any_restricted_job(seed: u64, max_slots: Int, max_new: Int) -> Job {
+  var rng = random.new(seed +% 2), job = any_blocked_job(seed, max_slots, max_new)
+  chance = rng.float()
+  for edit breaker in job.new {
+    column = rng.between(1, job.panel.columns.size)
+    row = rng.between(1, job.panel.columns[column - 1].size)
+    if rng.chance(chance) {
+      breaker.only = only_around(edit rng, job.panel, at(column, row, breaker))
+    }
+  }
+
+  job
+}
+
+// A restriction that lists the placement's slots, and others, some of which the panel doesn't have.
+fn only_around(edit rng: random.Rng, panel: Panel, placed: Placement) -> Only {
+  slots = panel.columns[placed.column - 1]
+  var phases: List<Phase> = [Phase.all[rng.below(3)]]
+  var rows = List.filled_by(rng.below(slots.size), _ => Position(rng.between(1, slots.size + 1)))
+  for row in placed.row..placed.row + placed.breaker.loads.span() {
+    rows.push(row)
+    if slots.get(row - 1) is some(slot) { phases.push(slot.phase) }
+  }
+
+  var only = Only {}
+  if rng.chance(0.4) { only.phases = phases }
+  if rng.chance(0.4) { only.columns = [rng.between(1, 4), placed.column] }
+  if rng.chance(0.4) { only.rows = rows }
+  only
+}
+
 // Fills a panel to its last slot, and then takes out many of the breakers to be the new ones.
 // Returns that job, and the full layout, which shows that they fit.
 pub fn job_that_fits(seed: u64, slot_count: Int) -> (Job, List<Placement>) {
@@ -74,6 +106,33 @@ pub fn job_that_fits(seed: u64, slot_count: Int) -> (Job, List<Placement>) {
   stay_chance = rng.float() / 2.0
   for placed in full {
     if rng.chance(stay_chance) { job.installed.push(placed) } else { job.new.push(placed.breaker) }
+  }
+
+  rng.shuffle(edit job.new)
+  (job, full)
+}
+
+// The same, with restrictions that the full layout keeps, and some of its singles' slots blocked.
+pub fn restricted_job_that_fits(seed: u64, slot_count: Int) -> (Job, List<Placement>) {
+  (plain, plain_full) = job_that_fits(seed, slot_count)
+  var rng = random.new(seed +% 1)
+  var job = Job { panel: plain.panel, new: [] }
+  var full = List<Placement>()
+  chance = rng.float()
+  for each in plain_full {
+    if each.breaker.loads is :single(_) and rng.chance(0.1) {
+      job.panel = with_blocked(job.panel, each.column, [each.row])
+      continue
+    }
+
+    var placed = copy each
+    if rng.chance(chance) { placed.breaker.only = only_around(edit rng, job.panel, each) }
+    full.push(placed)
+    if plain.installed.has(each) {
+      job.installed.push(placed)
+    } else {
+      job.new.push(placed.breaker)
+    }
   }
 
   rng.shuffle(edit job.new)

@@ -2,9 +2,7 @@
 import ./panel { Misfit, Panel, Placement }
 
 pub type Layout { pub readonly panel: Panel, pub readonly placements: List<Placement> }
-  claim every placed in @placements {
-    @panel.can_hold(placed.breaker.loads, placed.column, placed.row)
-  }
+  claim every placed in @placements { @panel.allows(placed.breaker, placed.column, placed.row) }
 
   // No slot holds two breakers.
   claim every i in 0..@placements.size {
@@ -23,11 +21,11 @@ pub fn Layout.place(edit self, take placement: Placement) fails Misfit {
   claim @panel == old @panel
   claim @placements == if succeeds { old @placements + [wanted] } else { old @placements }
   claim succeeds
-    == (@panel.can_hold(wanted.breaker.loads, wanted.column, wanted.row)
+    == (@panel.allows(wanted.breaker, wanted.column, wanted.row)
       and every other in old @placements { not share_a_slot(wanted, other) })
   claim if fails Misfit(reason) { is_true_of(reason, wanted, @panel, @placements) }
 
-  misfit = @panel.misfit(placement.breaker.loads, placement.column, placement.row)
+  misfit = placement.breaker.misfit(@panel, placement.column, placement.row)
   if misfit is some(reason) { fail reason }
   if @placements.any(other => overlap(placement, other)) { fail Misfit.slot_taken }
   @placements.push(placement)
@@ -55,9 +53,7 @@ fn overlap(one: Placement, other: Placement) -> Bool {
 
 // Each breaker is somewhere that can hold it, and no slot holds two.
 pub spec fn keeps_rules(panel: Panel, all: [Placement]) -> Bool {
-  (every placed in all {
-    panel.can_hold(placed.breaker.loads, placed.column, placed.row)
-  })
+  (every placed in all { panel.allows(placed.breaker, placed.column, placed.row) })
     and every i in 0..all.size {
       every j in 0..i { not share_a_slot(all[i], all[j]) }
     }
@@ -82,7 +78,7 @@ pub spec fn is_true_of(
   if reason == :slot_taken {
     any other in others { share_a_slot(placed, other) }
   } else {
-    panel.has_misfit(reason, placed.breaker.loads, placed.column, placed.row)
+    placed.breaker.has_misfit(reason, panel, placed.column, placed.row)
   }
 }
 

@@ -106,3 +106,49 @@ test "exits with 2 for an installed breaker with a pole in a blocked slot" with 
     expect run_command("-", input: input.replace("true", "false")).exit_code == 0
   })
 }
+
+// Runs the command on `job`, with a restriction on the breaker that has this name.
+fn run_restricted(name: Str, only: Str) -> CommandResult {
+  run_changed("\"{name}\",", "\"{name}\", \"only\": {only},")
+}
+
+test "a breaker comes back with its restriction as it was given" with scenarios {
+  only = each(`{}`, `{"rows":[9,2,1,1]}`, `{"phases":["C","B","A","B"],"columns":[7,1]}`)
+  with_tool(() => {
+    plain =
+      json.encode(json.decode<panel_allocator.Allocation>(run_command("-", input: job).stdout))
+    expected = plain.replace("2400]}", `2400]},"only":` + only)
+    expect run_restricted("Dryer", only) == CommandResult { stdout: json.pretty(expected) + "\n" }
+  })
+}
+
+test "exits with 2 for an installed breaker that breaks its own restriction" with scenarios {
+  reason = "it's outside the places that it's restricted to"
+  with_tool(() => {
+    expect run_restricted("Hall", `{"phases": ["B"]}`)
+      == failure(2, `installed[0] ("Hall") can't be there: ` + reason)
+  })
+}
+
+test "exits with 1 if the breakers would only fit without their restrictions" with scenarios {
+  with_tool(() => {
+    expect run_restricted("Dryer", `{"rows": [1]}`)
+      == failure(1, `new[0] ("Dryer") fits in no free slot`)
+  })
+}
+
+test "exits with 2 for a restriction that's wrong, and says where" with scenarios {
+  (only, message) = each(
+    (`{"phases": []}`, `"new[0].only.phases": an empty list would allow no slot`),
+    (`{"columns": []}`, `"new[0].only.columns": an empty list would allow no slot`),
+    (`{"rows": []}`, `"new[0].only.rows": an empty list would allow no slot`),
+    (`{"rows": [0]}`, `"new[0].only.rows[0]": columns and rows count from 1`),
+    (`{"columns": [1, -1]}`, `"new[0].only.columns[1]": columns and rows count from 1`),
+    (`{"phases": ["D"]}`, `"new[0].only.phases[0]": must be A, B or C`),
+    (`{"row": [1]}`, `"new[0].only": line 11: row isn't allowed here. Did you mean rows?`),
+    (`{"rows": null}`, `"new[0].only.rows": is null`),
+    (`null`, `"new[0].only": is null`),
+  )
+
+  with_tool(() => { expect run_restricted("Dryer", only) == failure(2, message) })
+}

@@ -100,6 +100,15 @@ pub fn totals_if_valid(panel: Panel, placements: [Placement]) -> List<Int>? {
     for pole, load in poles {
       slot = try (try panel.columns.get(placed.column - 1)).get(placed.row - 1 + pole)
       if slot.blocked { return none }
+      if placed.breaker.only is some(only) {
+        if only.phases is some(list) and list.all(phase => phase != slot.phase) { return none }
+        if only.columns is some(list) and list.all(column => column != placed.column) {
+          return none
+        }
+
+        if only.rows is some(list) and list.all(row => row != placed.row + pole) { return none }
+      }
+
       if placed.breaker.loads is :tandem(_, _) and not slot.accepts_tandem { return none }
       if used.has((placed.column, placed.row + pole)) or phases.has(Int(slot.phase)) { return none }
       used.push((placed.column, placed.row + pole))

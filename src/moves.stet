@@ -112,7 +112,7 @@ fn Survey.has_room(self, layout: Layout, move: Move, other: Move) -> Bool {
   claim result == has_room(layout, move, other)
 
   (own, others) = (layout.placements[move.index], layout.placements[other.index])
-  if layout.panel.misfit(own.breaker.loads, move.column, move.row) is not none { return false }
+  if own.breaker.misfit(layout.panel, move.column, move.row) is not none { return false }
   for row in move.row..move.row + own.breaker.loads.span() {
     is_left = is_in(own, move.column, row) or is_in(others, move.column, row)
     if @is_taken[move.column - 1][row - 1] and not is_left { return false }

@@ -7,7 +7,7 @@ pub type Order = hardest_first | least_round_first
 pub fn Order.sort(self, items: [Item]) -> List<Item> {
   claim is_permutation(result, items)
 
-  hardest_first = items.sorted_by(item => (item.is_single, -item.load()))
+  hardest_first = items.sorted_by(item => (item.is_loose, -item.load()))
   match self {
     // Small singles come last, where they can even out whatever the others left.
     :hardest_first => hardest_first

@@ -8,7 +8,7 @@ fn item_of(load: Int) -> Item {
     shape: 0,
   })
 
-  Item { index: 0, is_single: true, shape: 0, choices }
+  Item { index: 0, is_loose: true, shape: 0, choices }
 }
 
 fn range(low: Int, high: Int) -> Range { Range { low, high } }

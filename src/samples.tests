@@ -1,5 +1,5 @@
 // Short ways to write panels and breakers in tests.
-import ./panel { Breaker, Load, Panel, PhaseCount, Placement, Slot }
+import ./panel { Breaker, Load, Only, Panel, PhaseCount, Placement, Slot }
 
 // Builds a panel from a word for each column, such as "ABc ABc". Each letter is a slot's phase,
 // and it's in lower case if the slot accepts a tandem.
@@ -34,6 +34,8 @@ pub fn tandem(first: Load, second: Load) -> Breaker {
 pub fn multipole(loads: [Load]) -> Breaker {
   Breaker { name: "multipole", loads: :multipole(copy loads) }
 }
+
+pub fn restricted(take breaker: Breaker, take only: Only) -> Breaker { Breaker { ..breaker, only } }
 
 pub fn at(column: Int, row: Int, take breaker: Breaker) -> Placement {
   Placement { breaker, column, row }

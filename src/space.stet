@@ -4,7 +4,7 @@ part proofs/space
 
 import ./layout { Layout, covers }
 import ./packing { Packer, Shape, are_shapes, can_pack }
-import ./panel { Breaker, Loads, Panel, Phase, Placement }
+import ./panel { Breaker, Panel, Phase, Placement }
 import ./spots { Spot, is_arrangement }
 
 pub data FreeSlot { column: Int, row: Int, phase: Phase }
@@ -70,36 +70,36 @@ pub fn taken_slots(installed: Layout) -> List<List<Bool>> {
 }
 
 // Returns every place where the breaker could go, if it were the only new one.
-pub fn Space.shape_for(self, loads: Loads) -> Shape {
-  claim result.is_within(@slots.size) and @is_shape_for(loads, result)
+pub fn Space.shape_for(self, breaker: Breaker) -> Shape {
+  claim result.is_within(@slots.size) and @is_shape_for(breaker, result)
 
   Shape {
-    span: loads.span(),
-    starts: List.filled_by(@slots.size, start => @can_start(loads, start)),
+    span: breaker.loads.span(),
+    starts: List.filled_by(@slots.size, start => @can_start(breaker, start)),
   }
 }
 
-fn Space.can_start(self, loads: Loads, start: Int) -> Bool {
-  claim result == @holds(loads, start)
+fn Space.can_start(self, breaker: Breaker, start: Int) -> Bool {
+  claim result == @holds(breaker, start)
 
   top = @slots[start]
-  bottom = @slots.get(start + loads.span() - 1) else return false
-  all_are_free = bottom.column == top.column and bottom.row == top.row + loads.span() - 1
-  all_are_free and @panel.misfit(loads, top.column, top.row) is none
+  bottom = @slots.get(start + breaker.loads.span() - 1) else return false
+  all_are_free = bottom.column == top.column and bottom.row == top.row + breaker.loads.span() - 1
+  all_are_free and breaker.misfit(@panel, top.column, top.row) is none
 }
 
 // Finds a top slot for each breaker, within the packer's shape that `shapes` gives it. Returns none
 // if they don't all fit.
 //
-// Singles would only slow the packer down, so they take what it leaves. That's exact if they may go
-// anywhere, or if every breaker's shape fixes which phases it's on.
+// Loose singles would only slow the packer down, so they take what it leaves. That's exact if they
+// may go anywhere, or if every breaker's shape fixes which phases it's on.
 pub fn Space.arrange(
   self,
   edit packer: Packer,
-  breakers: [Breaker],
+  is_loose: [Bool],
   shapes: [Int],
 ) -> List<FreeSlot>? {
-  require shapes.size == breakers.size
+  require shapes.size == is_loose.size
   proved require packer.slot_count == @slots.size
   spec all_shapes = (old packer).shapes
   claim packer.shapes == all_shapes and packer.slot_count == @slots.size
@@ -107,19 +107,19 @@ pub fn Space.arrange(
     tops.size == shapes.size and every i, top in tops { @is_top_for(top, shapes[i], all_shapes) }
   }
 
-  claim if result is none and singles_go_anywhere(breakers, shapes, all_shapes) {
+  claim if result is none and loose_go_anywhere(is_loose, shapes, all_shapes) {
     every rival: Spots { not rival.arranges(shapes, all_shapes, @slots.size) }
   }
 
   // The most slots that each breaker can take.
   spec spans = shapes.map(shape => span_of(shape, all_shapes))
   var waiting = packer.shapes.map(_ => List<Int>())
-  for index, breaker in reverse breakers {
+  for index in reverse 0..shapes.size {
     invariant waiting.size == all_shapes.size and are_waiting(waiting, shapes)
     invariant every shape, indexes in waiting { indexes.size <= shapes[index..].count_of(shape) }
-    invariant waiting_span(waiting, spans) == packed_span(breakers, spans, index)
+    invariant waiting_span(waiting, spans) == packed_span(is_loose, spans, index)
 
-    if breaker.loads is not :single(_) { waiting[shapes[index]].push(index) }
+    if not is_loose[index] { waiting[shapes[index]].push(index) }
   }
 
   counts = waiting.map(indexes => Int(indexes.size))
@@ -131,23 +131,23 @@ pub fn Space.arrange(
     rival.passes_both_tests(shapes, all_shapes, @slots.size, counts)
   }
 
-  var tops = List<FreeSlot?>.filled(breakers.size, none), is_taken = List.filled(@slots.size, false)
+  var tops = List<FreeSlot?>.filled(is_loose.size, none), is_taken = List.filled(@slots.size, false)
   for piece in try packer.pack(counts) {
     invariant is_taken.size == @slots.size and are_waiting(waiting, shapes)
     invariant @are_tops_for(tops, shapes, all_shapes)
     invariant is_taken.count_of(true) + waiting_span(waiting, spans)
-      <= packed_span(breakers, spans, 0)
+      <= packed_span(is_loose, spans, 0)
 
     index = waiting[piece.shape].pop() else panic("each piece is for a breaker")
     tops[index] = @slots[piece.start]
     take_slots(edit is_taken, piece.start, packer.shapes[piece.shape].span)
   }
 
-  for index, breaker in breakers {
+  for index in 0..shapes.size {
     invariant is_taken.size == @slots.size and @are_tops_for(tops, shapes, all_shapes)
-    invariant is_taken.count_of(true) <= spans[..index].sum() + packed_span(breakers, spans, index)
+    invariant is_taken.count_of(true) <= spans[..index].sum() + packed_span(is_loose, spans, index)
 
-    if breaker.loads is not :single(_) { continue }
+    if not is_loose[index] { continue }
     prove is_taken.count_of(true) < spans.sum()
     start = try first_open(packer.shapes[shapes[index]], is_taken)
     tops[index] = @slots[start]
@@ -173,18 +173,18 @@ fn first_open(shape: Shape, is_taken: [Bool]) -> Int? {
 }
 
 // The breaker could have its top at `start`: its other slots follow in the row, and suit it.
-pub spec fn Space.holds(self, loads: Loads, start: Int) -> Bool {
-  0 <= start <= @slots.size - loads.pole_count()
-    and @panel.can_hold(loads, @slots[start].column, @slots[start].row)
-    and every at in start..start + loads.pole_count() {
+pub spec fn Space.holds(self, breaker: Breaker, start: Int) -> Bool {
+  0 <= start <= @slots.size - breaker.loads.pole_count()
+    and @panel.allows(breaker, @slots[start].column, @slots[start].row)
+    and every at in start..start + breaker.loads.pole_count() {
       @slots[at].is_at(@slots[start].column, @slots[start].row + at - start)
     }
 }
 
-pub spec fn Space.is_shape_for(self, loads: Loads, shape: Shape) -> Bool {
-  shape.span == loads.pole_count()
+pub spec fn Space.is_shape_for(self, breaker: Breaker, shape: Shape) -> Bool {
+  shape.span == breaker.loads.pole_count()
     and shape.starts.size == @slots.size
-    and every start in 0..@slots.size { shape.starts[start] == @holds(loads, start) }
+    and every start in 0..@slots.size { shape.starts[start] == @holds(breaker, start) }
 }
 
 // Each of the panel's slots is in the row, unless it's blocked or one of these breakers is in it.
@@ -231,9 +231,9 @@ pub spec fn Spots.arranges(self, shapes: [Int], all_shapes: [Shape], slot_count:
     and every i, shape in shapes { shape >= 0 and @all[i].shape == shape }
 }
 
-pub spec fn singles_go_anywhere(breakers: [Breaker], shapes: [Int], all_shapes: [Shape]) -> Bool {
-  shapes.size == breakers.size and every i, shape in shapes {
-    if breakers[i].loads is :single(_) {
+pub spec fn loose_go_anywhere(is_loose: [Bool], shapes: [Int], all_shapes: [Shape]) -> Bool {
+  shapes.size == is_loose.size and every i, shape in shapes {
+    if is_loose[i] {
       0 <= shape < all_shapes.size and every can_start in all_shapes[shape].starts { can_start }
     }
   }

@@ -1,18 +1,18 @@
 // Why a search that has finished has skipped no plan that beats its answer.
 part of balance
 
-// How many tandems and multipoles are still to be given a choice, of those that have this shape.
+// How many of the packer's items are still to be given a choice, of those that have this shape.
 spec fn undecided(items: [Item], shape: Int) -> Int {
-  items.count(item => not item.is_single and item.shape == shape)
+  items.count(item => not item.is_loose and item.shape == shape)
 }
 
 spec fn is_first_demand(demand: [Int], items: [Item], shape_count: Int) -> Bool {
   demand.size == shape_count and every shape, count in demand { count == undecided(items, shape) }
 }
 
-// The demand after a tandem or a multipole has moved from one shape to another.
+// The demand after an item has moved from one shape to another.
 spec fn moved(demand: [Int], item: Item, from: Int, to: Int) -> [Int] {
-  if item.is_single or not (0 <= from < demand.size and 0 <= to < demand.size) { return demand }
+  if item.is_loose or not (0 <= from < demand.size and 0 <= to < demand.size) { return demand }
   fewer = demand.with_item_at(from, demand[from] - 1)
   fewer.with_item_at(to, fewer[to] + 1)
 }
@@ -25,7 +25,7 @@ spec fn stays_packable(plan: Plan, items: [Item], depth: Int, demand: [Int], row
   if depth >= items.size { return true }
   item = items[depth]
   next = moved(demand, item, item.shape, plan.choice(item).shape)
-  (item.is_single or can_pack(row.shapes, row.slot_count, 0, next))
+  (item.is_loose or can_pack(row.shapes, row.slot_count, 0, next))
     and stays_packable(plan, items, depth + 1, next, row)
 }
 
@@ -80,12 +80,14 @@ pub proof fn Balancer.remembers_for_less(self, gap: Int, less: Int, row: Row) {
   claim @remembers_rightly(less, row)
 }
 
-proof fn singles_stay_packable(plan: Plan, items: [Item], depth: Int, demand: [Int], row: Row) {
-  require 0 <= depth, every later in depth..items.size { items[later].is_single }
+proof fn loose_items_stay_packable(plan: Plan, items: [Item], depth: Int, demand: [Int], row: Row) {
+  require 0 <= depth, every later in depth..items.size { items[later].is_loose }
   decreases max(items.size - depth, 0)
   claim stays_packable(plan, items, depth, demand, row)
 
-  if depth < items.size { singles_stay_packable(plan, items, depth + 1, demand, row) }
+  if depth < items.size {
+    loose_items_stay_packable(plan, items, depth + 1, demand, row)
+  }
 }
 
 proof fn a_slot_each_at_most(plan: Plan, items: [Item], depth: Int, phase: Int) {
@@ -102,7 +104,7 @@ spec fn State.stands_for(self, items: [Item], depth: Int, tally: Tally, demand: 
     and 0 <= depth <= items.size
     and @loads == tally.loads
     and (every phase in 0..3 { @room[phase] == min(tally.room[phase], items.size - depth) })
-    and (@demand == demand or every later in depth..items.size { items[later].is_single })
+    and (@demand == demand or every later in depth..items.size { items[later].is_loose })
 }
 
 // What a state leaves out makes no difference to the rest of the search.
@@ -125,14 +127,14 @@ proof fn State.loses_nothing(
         == is_open(plan, items, depth, kept, @demand, row)
       and plan.gap(items, depth, tally) == plan.gap(items, depth, kept)
   } by {
-    // No phase can use more slots than there are items left, and singles don't need the packer.
+    // No phase can use more slots than there are items left, and loose ones skip the packer.
     if plan.decides(items) {
       a_slot_each_at_most(plan, items, depth, 0)
       a_slot_each_at_most(plan, items, depth, 1)
       a_slot_each_at_most(plan, items, depth, 2)
     }
 
-    if @demand != demand { singles_stay_packable(plan, items, depth, demand, row) }
+    if @demand != demand { loose_items_stay_packable(plan, items, depth, demand, row) }
   }
 }
 
@@ -176,7 +178,7 @@ proof fn rules_out(
     or (every plan: Plan {
       if plan.finishes(items, depth + 1, next) { plan.gap(items, depth + 1, next) >= gap }
     })
-    or (not items[depth].is_single and not can_pack(row.shapes, row.slot_count, 0, next_demand))
+    or (not items[depth].is_loose and not can_pack(row.shapes, row.slot_count, 0, next_demand))
     or cannot_beat(gap, items, depth + 1, next, next_demand, row)
 
   claim is_ruled_out(choice, gap, items, depth, tally, demand, row)
@@ -242,7 +244,7 @@ proof fn arrangements_stay_packable(
   if depth == items.size { return }
   item = items[depth]
 
-  if item.is_single {
+  if item.is_loose {
     arrangements_stay_packable(plan, items, depth + 1, demand, row, now)
     return
   }

@@ -2,24 +2,24 @@
 part of choices
 
 // The starts are some of the places where a breaker has this effect.
-spec fn are_starts_for(starts: [Bool], effect: Effect, loads: Loads, space: Space) -> Bool {
+spec fn are_starts_for(starts: [Bool], effect: Effect, breaker: Breaker, space: Space) -> Bool {
   starts.size == space.slots.size and starts.has(true) and every start, can_start in starts {
     if can_start {
-      space.holds(loads, start) and effect.is_at(start, loads, space)
+      space.holds(breaker, start) and effect.is_at(start, breaker.loads, space)
     }
   }
 }
 
-spec fn Choice.is_for(self, loads: Loads, space: Space, shapes: [Shape]) -> Bool {
+spec fn Choice.is_for(self, breaker: Breaker, space: Space, shapes: [Shape]) -> Bool {
   0 <= @shape < shapes.size
-    and shapes[@shape].span == loads.pole_count()
-    and are_starts_for(shapes[@shape].starts, @effect, loads, space)
+    and shapes[@shape].span == breaker.loads.pole_count()
+    and are_starts_for(shapes[@shape].starts, @effect, breaker, space)
 }
 
-pub proof fn three_poles_at_most(space: Space, loads: Loads, start: Int) {
-  require space.holds(loads, start)
-  claim 1 <= loads.pole_count() <= 3
-  claim every pole in 0..loads.pole_count() {
+pub proof fn three_poles_at_most(space: Space, breaker: Breaker, start: Int) {
+  require space.holds(breaker, start)
+  claim 1 <= breaker.loads.pole_count() <= 3
+  claim every pole in 0..breaker.loads.pole_count() {
     every above in 0..pole {
       space.phase_at(start + above) != space.phase_at(start + pole)
     }
@@ -40,31 +40,33 @@ spec fn Effect.carries(self, loads: Loads, phase_count: Int) -> Bool {
     }
 }
 
-proof fn effects_carry_the_loads(effect: Effect, start: Int, loads: Loads, space: Space) {
-  require space.holds(loads, start), effect.is_at(start, loads, space)
-  claim effect.carries(loads, space.panel.phase_count)
+proof fn effects_carry_the_loads(effect: Effect, start: Int, breaker: Breaker, space: Space) {
+  require space.holds(breaker, start), effect.is_at(start, breaker.loads, space)
+  claim effect.carries(breaker.loads, space.panel.phase_count)
 
-  three_poles_at_most(space, loads, start)
+  three_poles_at_most(space, breaker, start)
 }
 
 proof fn one_effect_for_each_place(
   one: Effect,
   other: Effect,
   start: Int,
-  loads: Loads,
+  breaker: Breaker,
   space: Space,
 ) {
-  require one.is_at(start, loads, space), other.is_at(start, loads, space)
+  require one.is_at(start, breaker.loads, space), other.is_at(start, breaker.loads, space)
   claim one == other
 }
 
-proof fn choices_are_sound(item: Item, loads: Loads, space: Space, shapes: [Shape]) {
-  require every choice in item.choices { choice.is_for(loads, space, shapes) }
+proof fn choices_are_sound(item: Item, breaker: Breaker, space: Space, shapes: [Shape]) {
+  require every choice in item.choices { choice.is_for(breaker, space, shapes) }
   claim item.is_sound(space.panel.phase_count)
 
-  prove every choice in item.choices { choice.effect.carries(loads, space.panel.phase_count) } by {
+  prove every choice in item.choices {
+    choice.effect.carries(breaker.loads, space.panel.phase_count)
+  } by {
     if shapes[choice.shape].starts.find(true) is some(start) {
-      effects_carry_the_loads(choice.effect, start, loads, space)
+      effects_carry_the_loads(choice.effect, start, breaker, space)
     }
   }
 
@@ -72,12 +74,12 @@ proof fn choices_are_sound(item: Item, loads: Loads, space: Space, shapes: [Shap
     every other in item.choices { other.shape != choice.shape or other == choice }
   } by {
     if shapes[choice.shape].starts.find(true) is some(start) {
-      one_effect_for_each_place(choice.effect, other.effect, start, loads, space)
+      one_effect_for_each_place(choice.effect, other.effect, start, breaker, space)
     }
   }
 }
 
-proof fn Item.is_still_for(self, loads: Loads, space: Space, shapes: [Shape], more: [Shape]) {
-  require @is_for(loads, space, shapes), shapes.is_prefix_of(more)
-  claim @is_for(loads, space, more)
+proof fn Item.is_still_for(self, breaker: Breaker, space: Space, shapes: [Shape], more: [Shape]) {
+  require @is_for(breaker, space, shapes), shapes.is_prefix_of(more)
+  claim @is_for(breaker, space, more)
 }

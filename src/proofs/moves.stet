@@ -59,7 +59,7 @@ spec fn moved(layout: Layout, move: Move) -> Placement {
 
 spec fn can_hold(layout: Layout, move: Move) -> Bool {
   0 <= move.index < layout.placements.size
-    and layout.panel.can_hold(layout.placements[move.index].breaker.loads, move.column, move.row)
+    and layout.panel.allows(layout.placements[move.index].breaker, move.column, move.row)
 }
 
 // The panel can hold the breaker there, and it meets none of those that stay.

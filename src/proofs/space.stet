@@ -42,15 +42,15 @@ pub spec fn marks_all(is_taken: [List<Bool>], installed: [Placement]) -> Bool {
 }
 
 pub proof fn Space.starts_are_free(self, installed: [Placement], placed: Placement, start: Int) {
-  require @has_none_of(installed), @holds(placed.breaker.loads, start)
+  require @has_none_of(installed), @holds(placed.breaker, start)
   require @slots[start].is_at(placed.column, placed.row)
   claim every other in installed { not layout.share_a_slot(placed, other) }
 }
 
 pub proof fn Space.has_a_start(self, installed: [Placement], placed: Placement) {
-  require @has_all_but(installed), @panel.can_hold(placed.breaker.loads, placed.column, placed.row)
+  require @has_all_but(installed), @panel.allows(placed.breaker, placed.column, placed.row)
   require every other in installed { not layout.share_a_slot(placed, other) }
-  claim @holds(placed.breaker.loads, @start_of(placed))
+  claim @holds(placed.breaker, @start_of(placed))
   claim @slots[@start_of(placed)].is_at(placed.column, placed.row)
 }
 
@@ -76,15 +76,14 @@ spec fn waiting_span(waiting: [List<Int>], spans: [Int]) -> Int {
   waiting.sum(indexes => indexes.sum(index => max(spans.get(index) else 0, 0)))
 }
 
-// How many slots the tandems and multipoles take, of the breakers from the index `from` on.
-spec fn packed_span(breakers: [Breaker], spans: [Int], from: Int) -> Int {
-  require 0 <= from <= breakers.size == spans.size, every span in spans { span >= 1 }
-  decreases breakers.size - from
+// How many slots the breakers from the index `from` on take, apart from the loose ones.
+spec fn packed_span(is_loose: [Bool], spans: [Int], from: Int) -> Int {
+  require 0 <= from <= is_loose.size == spans.size, every span in spans { span >= 1 }
+  decreases is_loose.size - from
   claim result <= spans[from..].sum()
 
-  if from == breakers.size { return 0 }
-  packed_span(breakers, spans, from + 1)
-    + if breakers[from].loads is :single(_) { 0 } else { spans[from] }
+  if from == is_loose.size { return 0 }
+  packed_span(is_loose, spans, from + 1) + if is_loose[from] { 0 } else { spans[from] }
 }
 
 // If there's an arrangement, the packer can place its share, and there are slots for everything.

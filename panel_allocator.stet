@@ -121,7 +121,8 @@ pub fn allocate(job: Job, max_steps: StepCount? = none) -> Allocation fails Prob
   }
 
   // Whether the breakers fit is decided first, and without regard to loads.
-  var packer = Packer.new(space.slots.size, shapes)
+  is_restricted = items.any(item => item.is_restricted)
+  var packer = Packer.new(space.slots.size, shapes, looks_for_crowding: is_restricted)
   anywhere = items.map(item => item.shape)
   is_loose = items.map(item => item.is_loose)
   proof layouts_are_arrangements(job, space, items, packer.shapes)

@@ -418,3 +418,15 @@ test "restricted breakers that fit are placed at any limit, with no better move 
   for _ in 0..rng.below(4) { _ = job.new.pop() }
   expect_no_better_by_hand(job, [0, 10, 40, 160, 2001, 5000])
 }
+
+test "singles that each have their own rows don't make a full panel slow" {
+  var rng = random.new(each(1, 2, 3, 4))
+  new = List.filled_by(42, i => {
+    rows =
+      List.filled_by(5, pick => Position(if pick == 0 { i / 2 + 1 } else { rng.between(1, 21) }))
+    restricted(single(rng.between(100, 3000)), Only { rows })
+  })
+
+  job = Job { panel: panel_of(3, "{"ABC".repeat(7)} ".repeat(2)), new }
+  expect allocate(job, 200_000).is_optimal
+}

@@ -21,6 +21,7 @@ pub data Item {
   is_loose: Bool,  // It's a single that any free slot will do for, so the packer isn't told of it.
   shape: Int,      // Every place that any of its choices allows.
   choices: List<Choice>,
+  is_restricted: Bool = false,  // Its `only` rules out a place that it would otherwise have.
 }
 
 // These are the same for all of an item's choices. It has to have one.
@@ -91,6 +92,8 @@ fn item_for(index: Int, breaker: Breaker, space: Space, edit shapes: List<Shape>
     is_loose: breaker.loads is :single(_) and anywhere.starts.all(can_start => can_start),
     shape: intern(edit shapes, anywhere),
     choices,
+    is_restricted: breaker.only is not none
+      and anywhere != space.shape_for(Breaker { ..breaker, only: none }),
   }
 
   proof choices_are_sound(item, breaker, space, shapes)

@@ -160,7 +160,9 @@ pub fn prepare(job: Job) -> (Tally, List<Item>, Packer) {
   for placed in job.installed { installed.place(placed) }
   space = Space.new(installed)
   items = choices.items_for(job.new, space, edit shapes)
-  (Tally.new(installed, space), items, Packer.new(space.slots.size, shapes))
+  is_restricted = items.any(item => item.is_restricted)
+  packer = Packer.new(space.slots.size, shapes, looks_for_crowding: is_restricted)
+  (Tally.new(installed, space), items, packer)
 }
 
 // Has the balancer beat its own answers for as long as it can, with no moves or swaps to help it.

@@ -2,6 +2,9 @@
 // exact: it only gives up when no arrangement exists.
 part proofs/packing
 
+import ./prices { Pieces, Price, Prices }
+import ./seating { Seating }
+
 // Something that takes `span` consecutive slots. `starts` says, for each slot of the row, whether
 // it may begin there, and is false wherever it would run off the end.
 pub data Shape { span: Int, starts: List<Bool> }
@@ -16,6 +19,7 @@ pub type Packer {
   pub readonly shapes: List<Shape>,
   pub readonly slot_count: Int,
   outlooks: List<Outlook>,  // One for each shape.
+  seating: Seating?,        // It has one if it looks for crowding.
 
   // For some counts of each shape, the first slot from which they're known not to fit. It stays
   // true from one call to the next. Until it fills up, the time is polynomial for a given set of
@@ -43,16 +47,28 @@ data Outlook {
 }
 
 // `max_remembered` only trades memory for speed. An entry takes about 200 bytes.
+//
+// Looking for crowding makes each step slower, and only pays if breakers are restricted.
 pub fn Packer.new(
   slot_count: Int,
   take shapes: List<Shape>,
   max_remembered: MemoryLimit = 2_000_000,
+  looks_for_crowding: Bool = false,
 ) -> Packer {
   proved require are_shapes(shapes, slot_count)
   claim result.shapes == old shapes and result.slot_count == slot_count
 
   outlooks = shapes.map(shape => outlook_for(shape, shapes))
-  Packer { shapes, slot_count, outlooks, dead_ends: Map(), known_to_fit: Set(), max_remembered }
+  seating: Seating? = if looks_for_crowding { Seating.new(shapes, slot_count) } else { none }
+  Packer {
+    shapes,
+    slot_count,
+    outlooks,
+    seating,
+    dead_ends: Map(),
+    known_to_fit: Set(),
+    max_remembered,
+  }
 }
 
 fn outlook_for(shape: Shape, shapes: [Shape]) -> Outlook {
@@ -140,6 +156,15 @@ fn Packer.pack_from<E>(
   if @dead_ends.get(left) is some(dead_end) and dead_end <= from { return false }
   on_step()
 
+  match @try_seating(from, left) {
+    :crowded => return false
+    :seated(rest) => {
+      pieces.extend(rest)
+      return true
+    }
+    :unsure => {}
+  }
+
   firsts = @first_pieces(from, left)
   for tried, piece in firsts {
     invariant left == old left and @shapes == old @shapes and @slot_count == old @slot_count
@@ -190,6 +215,41 @@ fn Packer.may_fit(self, from: Int, left: [Int]) -> Bool {
 
   slots_needed <= @slot_count - from
     and @outlooks.all(outlook => outlook.rivals.sum(rival => left[rival]) <= outlook.capacity[from])
+}
+
+type Verdict = crowded | seated(List<Piece>) | unsure
+
+// Looks for some slots that are too few for the pieces that need them. Unlike `may_fit`, it finds
+// them even if they're no one shape's places. That settles it if each piece takes one slot.
+fn Packer.try_seating(edit self, from: Int, left: [Int]) -> Verdict {
+  proved require left.size == @shapes.size and 0 <= from <= @slot_count
+  claim identical(self, Packer { ..old self, seating: @seating })
+  claim if result is :crowded { not can_pack(@shapes, @slot_count, from, left) }
+  claim if result is :seated(pieces) { are_allowed(pieces, @shapes) }
+
+  edit seating = @seating else return :unsure
+  if seating.seat_all(from, left) is some(full) {
+    return if @are_too_few(full, from, left) { :crowded } else { :unsure }
+  }
+
+  pieces = seating.pieces() else return :unsure
+  if pieces.all(piece => @shapes[piece.shape].starts[piece.start]) {
+    :seated(pieces)
+  } else {
+    :unsure
+  }
+}
+
+fn Packer.are_too_few(self, slots: [Int], from: Int, left: [Int]) -> Bool {
+  proved require left.size == @shapes.size and 0 <= from <= @slot_count
+  claim if result {
+    not (Pieces { counts: left }).fit(@shapes, @slot_count, from)
+  }
+
+  var by_slot = List<Price>.filled(@slot_count, 0)
+  for slot in slots { by_slot[slot] = 1 }
+  prices = Prices.new(by_slot, @shapes, from)
+  prices.cost(left) > prices.total
 }
 
 // Returns the pieces that are worth trying first. Any arrangement still works with its first piece

@@ -13,6 +13,15 @@ test "a piece gives way to one that has nowhere else to go" {
   expect packer.pack([2, 1]) is none
 }
 
+test "crowding at the end of the row is found in one step" {
+  // Between them, the last three shapes have three slots.
+  shapes =
+    ["xx.x...", "x.xx...", "....xx.", ".....xx", "....x.x"].map(starts => shape_of(1, starts))
+  var packer = Packer.new(7, shapes, looks_for_crowding: true), steps = 0
+  expect not packer.fits([1, 1, 2, 1, 1], () => steps += 1)
+  expect steps == 1 and packer.pack([1, 1, 1, 1, 1]) is not none
+}
+
 // Tries every piece, and no piece, at every slot.
 fn fits_somehow(shapes: [Shape], from: Int, counts: [Int]) -> Bool {
   if counts.all(count => count == 0) { return true }
@@ -38,7 +47,12 @@ test "packs whatever can be packed, whatever it was asked before or has forgotte
     }
   })
 
-  var packer = Packer.new(slot_count, shapes, max_remembered: each(1, 3, 1000))
+  var packer = Packer.new(
+    slot_count,
+    shapes,
+    max_remembered: each(1, 3, 1000),
+    looks_for_crowding: each(false, true),
+  )
   for _ in 0..20 {
     counts = shapes.map(_ => rng.below(4))
     packed = packer.pack(counts)

@@ -57,7 +57,7 @@ spec fn can_follow(shapes: [Shape], slot_count: Int, piece: Piece, left: [Int]) 
 }
 
 // Returns the first piece of some arrangement.
-spec fn first_of(shapes: [Shape], slot_count: Int, from: Int, left: [Int]) -> Piece {
+pub spec fn first_of(shapes: [Shape], slot_count: Int, from: Int, left: [Int]) -> Piece {
   opaque
 
   require are_shapes(shapes, slot_count), left.size == shapes.size

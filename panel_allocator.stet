@@ -131,7 +131,7 @@ pub fn allocate(job: Job, max_steps: StepCount? = none) -> Allocation fails Prob
   var best = settled(job, build(job, installed, any_fit))
 
   start = Tally.new(installed, space)
-  var balancer = Balancer.new(start, items, max_steps)
+  var balancer = Balancer.new(start, items, space.phases(), max_steps)
   spec setup = Setup { job, space, items, row: packer.row(), start }
 
   // Each answer is settled as it's found. If only the last were, more steps could end worse.

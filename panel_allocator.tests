@@ -430,3 +430,18 @@ test "singles that each have their own rows don't make a full panel slow" {
   job = Job { panel: panel_of(3, "{"ABC".repeat(7)} ".repeat(2)), new }
   expect allocate(job, 200_000).is_optimal
 }
+
+test "nearly equal singles that each keep to a column don't make a full-size panel slow" {
+  rows = each(21, 42)
+  spare = each(1, 2, 4, 5)
+  var rng = random.new(1)
+
+  // The second column's are heavier, so a phase can't just take the heaviest or the lightest.
+  new = List.filled_by(2 * rows - spare, i => {
+    load = rng.between(2800, 3000) + 100 * (i % 2)
+    restricted(single(load), Only { columns: [1 + i % 2] })
+  })
+
+  job = Job { panel: panel_of(3, "{"ABC".repeat(rows / 3)} ".repeat(2)), new }
+  expect allocate(job, 200_000).is_optimal
+}

@@ -3,17 +3,24 @@
 // shown that nothing beats it.
 part proofs/balance
 
+import ./auction { Auction }
 import ./bound { Bound }
+import ./caps { Cap, Limit, Side, are_kept }
 import ./choices { ByPhase, Choice, Item, are_numbered, are_sound, no_choice }
 import ./orders { Order }
 import ./packing { MemoryLimit, Packer, Row, are_shapes, can_pack }
-import ./panel { PhaseCount }
+import ./panel { Phase, PhaseCount }
 import ./plans { Plan }
+import ./prices { Pieces, Prices, cost_of }
 import ./spots { Spot }
 import ./tally { Tally, gap_between }
 
 // These only affect speed and memory. Tests shrink them, so that a small job runs like a long one.
-pub data Tuning { first_turn_steps: Int = 2000, max_remembered: MemoryLimit = 1_000_000 }
+pub data Tuning {
+  first_turn_steps: Int = 2000,
+  max_remembered: MemoryLimit = 1_000_000,
+  patience: Int = 200,  // How many steps a search spends below a point before it makes caps there.
+}
 
 // A shape for each new breaker, and the gap that they give.
 pub data Answer { gap: Int, shapes: List<Int> }
@@ -43,6 +50,9 @@ type Search {
   items: List<Item>,  // In the order that they're decided.
   loose_from: Int,    // The depth from which only loose items are left.
   bound: Bound,
+  phases: List<Phase>,
+  caps: List<Cap> = [],  // The latest that were made.
+  patience: Int?,        // It has none if no breaker is restricted, and then it makes no caps.
   finished: Set<State>,  // Nothing that follows from these can beat the best answer.
   max_remembered: MemoryLimit,
   steps_used: Int = 0,
@@ -66,10 +76,12 @@ type Turn {
 // All that the rest of a search depends on.
 data State { depth: Int, loads: ByPhase, room: ByPhase, demand: List<Int> }
 
-// `max_steps` is for all the calls of `beat` together.
+// `phases` has the phase of each slot in the packer's row. `max_steps` is for all the calls of
+// `beat` together.
 pub fn Balancer.new(
   start: Tally,
   items: [Item],
+  phases: [Phase],
   max_steps: Int?,
   tuning: Tuning = Tuning {},
 ) -> Balancer {
@@ -80,7 +92,7 @@ pub fn Balancer.new(
   }
 
   Balancer {
-    searches: Order.all.map(order => Search.new(start, items, order, tuning)),
+    searches: Order.all.map(order => Search.new(start, items, phases, order, tuning)),
     max_steps,
     first_turn_steps: tuning.first_turn_steps,
     items: proof_only(items),
@@ -122,15 +134,23 @@ pub fn Balancer.beat(edit self, gap: Int, edit packer: Packer) -> Outcome {
   }
 }
 
-fn Search.new(start: Tally, items: [Item], order: Order, tuning: Tuning) -> Search {
+fn Search.new(
+  start: Tally,
+  items: [Item],
+  phases: [Phase],
+  order: Order,
+  tuning: Tuning,
+) -> Search {
   proved require are_numbered(items) and start.is_start_for(items)
-  claim result.is_for(items, start) and result.finished.is_empty()
+  claim result.is_for(items, start) and result.finished.is_empty() and result.caps.is_empty()
 
   sorted = order.sort(items)
   Search {
     start,
     loose_from: (sorted.find_last_where(item => not item.is_loose) else -1) + 1,
     bound: Bound.new(start, sorted),
+    phases: copy phases,
+    patience: if items.any(item => item.is_restricted) { tuning.patience } else { none },
     items: sorted,
     finished: Set(),
     max_remembered: tuning.max_remembered,
@@ -171,7 +191,8 @@ fn Search.decide(
   proved require @bound.expects(depth, tally) and are_undecided(turn.shapes, @items, depth)
   proved require leads_to(turn.shapes, @items[..depth], @start, tally)
   proved require @remembers_rightly(gap, packer.row())
-  claim identical(self, Search { ..old self, finished: @finished }) and packer.row() == row
+  claim identical(self, Search { ..old self, finished: @finished, caps: @caps })
+    and packer.row() == row
   claim @remembers_rightly(gap, row)
   claim if succeeds and result is some(answer) {
     answer.gap < gap and answer.is_reached(@items, @start)
@@ -192,6 +213,7 @@ fn Search.decide(
   if @finished.has(state) { return none }
   turn.budget.spend()
 
+  steps_at_first = turn.budget.steps_left
   item = copy @items[depth]
   evenest_first = item.choices.sorted_by(choice => tally.with_effect(choice.effect).unevenness())
   for tried, choice in evenest_first {
@@ -200,18 +222,22 @@ fn Search.decide(
       is_ruled_out(each, gap, @items, depth, tally, demand, row)
     }
 
+    if @patience is some(patience) and steps_at_first - turn.budget.steps_left >= patience {
+      @caps = @caps_at(depth, tally, turn.shapes, packer)
+    }
+
     next = tally.with_effect(choice.effect)
     proof @bound.expects_next(depth, tally, choice, next)
-    if next.room.all(room => room >= 0) and @bound.allows(depth + 1, next, gap - 1) {
-      turn.set_shape(item, choice.shape)
+    turn.set_shape(item, choice.shape)
+    if next.room.all(room => room >= 0)
+        and @may_beat(gap, depth + 1, next, turn.demand, proof_only(row)) {
       proof leads_on((old turn).shapes, @items, depth, @start, tally, choice, next)
       if item.is_loose or packer.fits(turn.demand, () => turn.budget.spend()) {
         if @decide(depth + 1, next, gap, edit turn, edit packer) is some(answer) { return answer }
       }
-
-      turn.set_shape(item, item.shape)
     }
 
+    turn.set_shape(item, item.shape)
     proof rules_out(choice, gap, @items, depth, tally, next, demand, row)
   }
 
@@ -219,6 +245,42 @@ fn Search.decide(
   if @finished.size == @max_remembered { forget_deeper_half(edit @finished) }
   @finished.add(state)
   none
+}
+
+fn Search.may_beat(
+  self,
+  gap: Int,
+  depth: Int,
+  tally: Tally,
+  demand: [Int],
+  row: ProofOnly<Row>,
+) -> Bool {
+  proved require @bound.expects(depth, tally) and are_caps(@caps, @items, row)
+  claim result or cannot_beat(gap, @items, depth, tally, demand, row)
+
+  limits = @caps.map(cap => cap.limit(depth, demand))
+  proof open_plans_keep_limits(@caps, limits, @items, depth, demand, row)
+  @bound.allows(depth, tally, gap - 1, limits)
+}
+
+// Makes a cap for each side of each phase. That takes as long as many steps, so it's only done
+// where the search has been slow.
+fn Search.caps_at(self, depth: Int, tally: Tally, chosen: [Int], packer: Packer) -> List<Cap> {
+  claim are_caps(result, @items, packer.row())
+
+  var made = List<Cap>()
+  if depth >= @loose_from { return made }
+
+  sale = Auction.new(@phases, packer.shapes, @items, depth, chosen)
+  for phase in Phase.all[..tally.phase_count] {
+    short_of_mean = @bound.final_load / tally.phase_count - tally.loads[Int(phase)]
+    for side in Side.all {
+      (gauge, by_slot) = sale.hold(phase, side, short_of_mean)
+      made.push(Cap.new(gauge, packer.prices(by_slot, 0), @items))
+    }
+  }
+
+  made
 }
 
 // Keeps the states that are nearest the top. They took the longest to finish, and the next turn

@@ -1,6 +1,7 @@
 // Decides whether a partly finished layout could still end with a small gap.
 part proofs/bound
 
+import ./caps { Limit, are_kept }
 import ./choices { Choice, Item, are_sound }
 import ./multiples { common_unit, is_multiple }
 import ./plans { Plan }
@@ -16,7 +17,7 @@ const ranges_per_list = 512
 const max_rounds = 4
 
 pub type Bound {
-  final_load: Int,  // The sum of all the phases' loads, once every item is placed.
+  pub readonly final_load: Int,  // The sum of all the phases' loads, once every item is placed.
   spare_slots: Int,  // How many slots will be left then.
   units: List<Int>,  // For each depth, what divides all the undecided loads, or 0 if they're all 0.
   reaches: List<Reach>,  // One for each phase.
@@ -69,16 +70,19 @@ fn units_for(items: [Item], phase_count: ProofOnly<Int>) -> List<Int> {
   units
 }
 
-// Returns false only if no choices for the items from `depth` on end with a gap of at most `gap`.
+// Returns false only if no choices for the items from `depth` on keep the limits, and end with a
+// gap of at most `gap`.
 //
 // For each phase, it keeps a range for its final load, and one for how many more of its slots are
 // taken. It narrows each by the others and by what the items can add, until one is empty or none
 // changes. The slots matter when loads are nearly equal: each phase may be able to reach the mean,
 // but only with more than its share of the breakers.
-pub fn Bound.allows(self, depth: Int, tally: Tally, gap: Int) -> Bool {
+pub fn Bound.allows(self, depth: Int, tally: Tally, gap: Int, limits: [Limit]) -> Bool {
   claim if @expects(depth, tally) and not result {
     every plan: Plan {
-      if plan.finishes(@items, depth, tally) { plan.gap(@items, depth, tally) > gap }
+      if plan.finishes(@items, depth, tally) and are_kept(limits, plan, @items, depth) {
+        plan.gap(@items, depth, tally) > gap
+      }
     }
   }
 
@@ -95,7 +99,7 @@ pub fn Bound.allows(self, depth: Int, tally: Tally, gap: Int) -> Bool {
   phase_count = tally.phase_count
   var finals = [Range { low: 0, high: 0 }; 3]
   for phase in 0..phase_count {
-    invariant @are_finals(finals, phase, depth, tally, gap)
+    invariant @are_finals(finals, phase, depth, tally, gap, limits)
 
     finals[phase] = @near_mean(depth, tally, phase, gap)
   }
@@ -103,17 +107,19 @@ pub fn Bound.allows(self, depth: Int, tally: Tally, gap: Int) -> Bool {
   slots_needed = tally.room.sum() - @spare_slots
   var taken = [@slots_for(tally, 0), @slots_for(tally, 1), @slots_for(tally, 2)]
   for round in 0..max_rounds {
-    invariant @are_finals(finals, phase_count, depth, tally, gap)
-    invariant @are_taken(taken, depth, tally, gap)
+    invariant @are_finals(finals, phase_count, depth, tally, gap, limits)
+    invariant @are_taken(taken, depth, tally, gap, limits)
 
     var has_changed = false
     for phase in 0..phase_count {
-      invariant @are_finals(finals, phase_count, depth, tally, gap)
-      invariant @are_taken(taken, depth, tally, gap)
+      invariant @are_finals(finals, phase_count, depth, tally, gap, limits)
+      invariant @are_taken(taken, depth, tally, gap, limits)
 
       wanted = @left_by_others(finals[..phase_count], phase, gap)
       prove every plan: Plan {
-        if @wants(plan, depth, tally, gap) { wanted.has(plan.final(@items, depth, tally, phase)) }
+        if @wants_within(plan, depth, tally, gap, limits) {
+          wanted.has(plan.final(@items, depth, tally, phase))
+        }
       } by {
         // The plan's own loads are among those that the ranges allow.
         ending = ending_of(plan, @items, depth, tally)
@@ -124,18 +130,23 @@ pub fn Bound.allows(self, depth: Int, tally: Tally, gap: Int) -> Bool {
 
       // The plan's slots on the three phases add up to those that are needed.
       prove every plan: Plan {
-        if @wants(plan, depth, tally, gap) { slots.has(plan.slots(@items, depth, phase)) }
+        if @wants_within(plan, depth, tally, gap, limits) {
+          slots.has(plan.slots(@items, depth, phase))
+        }
       }
 
       if round > 0 and wanted == finals[phase] and slots == taken[phase] { continue }
 
       load = tally.loads[phase]
-      taken[phase] = @reaches[phase].narrow_slots(depth, slots, wanted.shifted(-load))
-      added = @reaches[phase].narrow(depth, taken[phase], wanted.shifted(-load)) else return false
+      reached = @reaches[phase].narrow_slots(depth, slots, wanted.shifted(-load))
+      (counts, loads) =
+        within_limits(limits, phase, reached, wanted.shifted(-load)) else return false
+      taken[phase] = counts
+      added = @reaches[phase].narrow(depth, taken[phase], loads) else return false
 
       // The items can add what the plan adds, so narrowing loses neither.
       prove every plan: Plan {
-        if @wants(plan, depth, tally, gap) {
+        if @wants_within(plan, depth, tally, gap, limits) {
           taken[phase].has(plan.slots(@items, depth, phase))
             and added.has(plan.load(@items, depth, phase))
         }
@@ -149,6 +160,20 @@ pub fn Bound.allows(self, depth: Int, tally: Tally, gap: Int) -> Bool {
   }
 
   true
+}
+
+// Narrows a number of slots, and the load that's added in them, by each of the phase's limits.
+fn within_limits(limits: [Limit], phase: Int, slots: Range, loads: Range) -> (Range, Range)? {
+  claim loses_nothing(result, limits, phase, slots, loads)
+
+  var ranges = (slots, loads)
+  for limit in limits {
+    invariant loses_nothing(ranges, limits, phase, slots, loads)
+
+    if Int(limit.gauge.phase) == phase { ranges = try limit.narrow(ranges.0, ranges.1) }
+  }
+
+  ranges
 }
 
 // Returns a phase's range, given how far it can end above or below each other phase. That's `gap`

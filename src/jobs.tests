@@ -155,14 +155,14 @@ pub fn hard_to_pack() -> Job {
 }
 
 // Returns what `allocate` gives the search.
-pub fn prepare(job: Job) -> (Tally, List<Item>, Packer) {
+pub fn prepare(job: Job) -> (Tally, List<Item>, List<Phase>, Packer) {
   var installed = Layout.new(job.panel), shapes = List<Shape>()
   for placed in job.installed { installed.place(placed) }
   space = Space.new(installed)
   items = choices.items_for(job.new, space, edit shapes)
   is_restricted = items.any(item => item.is_restricted)
   packer = Packer.new(space.slots.size, shapes, looks_for_crowding: is_restricted)
-  (Tally.new(installed, space), items, packer)
+  (Tally.new(installed, space), items, space.phases(), packer)
 }
 
 // Has the balancer beat its own answers for as long as it can, with no moves or swaps to help it.

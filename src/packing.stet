@@ -248,8 +248,15 @@ fn Packer.are_too_few(self, slots: [Int], from: Int, left: [Int]) -> Bool {
 
   var by_slot = List<Price>.filled(@slot_count, 0)
   for slot in slots { by_slot[slot] = 1 }
-  prices = Prices.new(by_slot, @shapes, from)
+  prices = @prices(by_slot, from)
   prices.cost(left) > prices.total
+}
+
+pub fn Packer.prices(self, by_slot: [Price], from: Int) -> Prices {
+  require by_slot.size == @slot_count and 0 <= from <= @slot_count
+  claim result.are_for(@shapes, @slot_count, from)
+
+  Prices.new(by_slot, @shapes, from)
 }
 
 // Returns the pieces that are worth trying first. Any arrangement still works with its first piece

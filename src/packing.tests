@@ -70,16 +70,16 @@ test "packs whatever can be packed, whatever it was asked before or has forgotte
 }
 
 test "a long search doesn't keep adding to the packer's memory" {
-  (start, items, roomy) = jobs.prepare(jobs.hard_to_pack())
+  (start, items, phases, roomy) = jobs.prepare(jobs.hard_to_pack())
   var packer = Packer.new(roomy.slot_count, roomy.shapes, max_remembered: 2000)
-  (_, is_optimal) = jobs.search(Balancer.new(start, items, 100_000), edit packer)
+  (_, is_optimal) = jobs.search(Balancer.new(start, items, phases, 100_000), edit packer)
   expect not is_optimal
   expect packer.dead_ends.size <= 2000
 }
 
 test "each dead end that the packer finds costs one of the search's steps" {
-  (start, items, new_packer) = jobs.prepare(jobs.hard_to_pack())
+  (start, items, phases, new_packer) = jobs.prepare(jobs.hard_to_pack())
   var packer = copy new_packer
-  _ = jobs.search(Balancer.new(start, items, 20_000), edit packer)
+  _ = jobs.search(Balancer.new(start, items, phases, 20_000), edit packer)
   expect 0 < packer.dead_ends.size <= 20_000
 }

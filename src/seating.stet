@@ -31,17 +31,13 @@ pub fn Seating.seat_all(edit self, from: Int, counts: [Int]) -> List<Int>? {
   for slot, edit holder in @holders {
     pole = holder else continue
     edit count = seated[pole.shape * most_poles + pole.offset]
-    if slot - pole.offset >= from and count < counts[pole.shape] {
-      count += 1
-    } else {
-      holder = none
-    }
+    if slot >= from and count < counts[pole.shape] { count += 1 } else { holder = none }
   }
 
   for shape, count in counts {
     for offset in 0..@spans[shape] {
       for _ in seated[shape * most_poles + offset]..count {
-        if @seat(Pole { shape, offset }, start => start >= from) is some(full) { return full }
+        if @seat(Pole { shape, offset }, slot => slot >= from) is some(full) { return full }
       }
     }
   }
@@ -61,7 +57,7 @@ pub fn Seating.pieces(self) -> List<Piece>? {
   pieces
 }
 
-// Seats one more pole, using only the starts that are open. If it can't, it changes nothing, and
+// Seats one more pole, using only the slots that are open. If it can't, it changes nothing, and
 // returns the slots that it tried: their poles have nowhere else to go.
 pub fn Seating.seat(edit self, pole: Pole, is_open: fn(Int) -> Bool) -> List<Int>? {
   var tried = Set<Pole>(), full = List<Int>()
@@ -78,7 +74,7 @@ fn Seating.make_room(
 ) -> Bool {
   if tried.has(pole) { return false }
   empty = @starts[pole.shape].find_last_where(
-    start => @holders[start + pole.offset] is none and is_open(start)
+    start => @holders[start + pole.offset] is none and is_open(start + pole.offset)
   )
   if empty is some(at) {
     @holders[@starts[pole.shape][at] + pole.offset] = pole
@@ -87,9 +83,8 @@ fn Seating.make_room(
 
   tried.add(pole)
   for at in 0..@starts[pole.shape].size {
-    start = @starts[pole.shape][at]
-    if not is_open(start) { continue }
-    slot = start + pole.offset
+    slot = @starts[pole.shape][at] + pole.offset
+    if not is_open(slot) { continue }
     if @holders[slot] is some(holder) and not @make_room(holder, is_open, edit tried, edit full) {
       full.push(slot)
       continue

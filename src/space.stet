@@ -69,6 +69,8 @@ pub fn taken_slots(installed: Layout) -> List<List<Bool>> {
   is_taken
 }
 
+pub fn Space.phases(self) -> List<Phase> { @slots.map(slot => slot.phase) }
+
 // Returns every place where the breaker could go, if it were the only new one.
 pub fn Space.shape_for(self, breaker: Breaker) -> Shape {
   claim result.is_within(@slots.size) and @is_shape_for(breaker, result)

@@ -68,7 +68,8 @@ spec fn State.cannot_beat(
 }
 
 spec fn Search.remembers_rightly(self, gap: Int, row: Row) -> Bool {
-  every state in @finished { state.cannot_beat(gap, @items, @start.phase_count, row) }
+  are_caps(@caps, @items, row)
+    and every state in @finished { state.cannot_beat(gap, @items, @start.phase_count, row) }
 }
 
 pub spec fn Balancer.remembers_rightly(self, gap: Int, row: Row) -> Bool {
@@ -157,7 +158,7 @@ spec fn is_ruled_out(
   }
 }
 
-// A choice is ruled out by a lack of slots, by the bound, by the packer, or by trying it.
+// A choice is ruled out by a lack of slots, by the packer, or because nothing after it beats `gap`.
 proof fn rules_out(
   choice: Choice,
   gap: Int,
@@ -175,9 +176,6 @@ proof fn rules_out(
   spec next_demand = moved(demand, items[depth], items[depth].shape, choice.shape)
 
   require (any room in next.room { room < 0 })
-    or (every plan: Plan {
-      if plan.finishes(items, depth + 1, next) { plan.gap(items, depth + 1, next) >= gap }
-    })
     or (not items[depth].is_loose and not can_pack(row.shapes, row.slot_count, 0, next_demand))
     or cannot_beat(gap, items, depth + 1, next, next_demand, row)
 
@@ -328,4 +326,78 @@ proof fn leads_on(
   prove every item in items[..depth] { item.choice_in(after) == item.choice_in(shapes) }
 
   prove items[depth].choice_in(after) == choice
+}
+
+spec fn are_caps(all: [Cap], items: [Item], row: Row) -> Bool {
+  every cap in all { cap.is_for(items, row) }
+}
+
+// A plan that stays packable can't spend more than is left, so its excess is within the cap.
+proof fn packable_plans_keep_cap(
+  cap: Cap,
+  plan: Plan,
+  items: [Item],
+  depth: Int,
+  demand: [Int],
+  row: Row,
+) {
+  require cap.prices.are_for(row.shapes, row.slot_count, 0),
+    caps.are_gains(cap.gains, cap.gauge, cap.prices, items, 0)
+  require 0 <= depth <= items.size, demand.size == row.shapes.size
+  require plan.decides(items), stays_packable(plan, items, depth, demand, row)
+  decreases items.size - depth
+
+  spec phase = Int(cap.gauge.phase)
+  claim cap.gauge.exact_excess(plan.load(items, depth, phase), plan.slots(items, depth, phase))
+    <= cap.most(depth, demand)
+
+  if depth == items.size { return }
+  (item, choice) = (items[depth], plan.choice(items[depth]))
+  next = moved(demand, item, item.shape, choice.shape)
+  packable_plans_keep_cap(cap, plan, items, depth + 1, next, row)
+  prove caps.gains_at_most(
+    cap.gains[depth] - cap.gains[depth + 1],
+    item,
+    choice,
+    cap.gauge,
+    cap.prices,
+  )
+  prove cap.gauge.exact_excess(plan.load(items, depth, phase), plan.slots(items, depth, phase))
+    == cap.gauge.exact_excess(
+      plan.load(items, depth + 1, phase),
+      plan.slots(items, depth + 1, phase),
+    ) + cap.gauge.exact_excess(choice.effect.loads[phase], choice.effect.slots[phase])
+  if item.is_loose { return }
+
+  prove (Pieces { counts: next }).fit(row.shapes, row.slot_count, 0)
+  prices.cost_changes_by_price(demand, cap.prices.by_shape, item.shape, -1, demand.size)
+  prices.cost_changes_by_price(
+    packing.less_one(demand, item.shape),
+    cap.prices.by_shape,
+    choice.shape,
+    1,
+    demand.size,
+  )
+}
+
+proof fn open_plans_keep_limits(
+  all: [Cap],
+  limits: [Limit],
+  items: [Item],
+  depth: Int,
+  demand: [Int],
+  row: Row,
+) {
+  require are_caps(all, items, row), 0 <= depth <= items.size, limits.size == all.size
+  require every i, cap in all { cap.has_limit(limits[i], depth, demand) }
+  claim every plan: Plan {
+    if plan.decides(items) and stays_packable(plan, items, depth, demand, row) {
+      are_kept(limits, plan, items, depth)
+    }
+  } by {
+    prove every i, limit in limits { limit.is_kept_by(plan, items, depth) } by {
+      unfold all[i].is_for(items, row)
+      packable_plans_keep_cap(all[i], plan, items, depth, demand, row)
+    }
+  }
 }

@@ -102,6 +102,38 @@ spec fn Bound.wants(self, plan: Plan, depth: Int, tally: Tally, gap: Int) -> Boo
     and plan.gap(@items, depth, tally) <= gap
 }
 
+spec fn Bound.wants_within(
+  self,
+  plan: Plan,
+  depth: Int,
+  tally: Tally,
+  gap: Int,
+  limits: [Limit],
+) -> Bool {
+  @wants(plan, depth, tally, gap) and are_kept(limits, plan, @items, depth)
+}
+
+spec fn all_allow(limits: [Limit], phase: Int, load: Int, count: Int) -> Bool {
+  every limit in limits { Int(limit.gauge.phase) != phase or limit.allows(load, count) }
+}
+
+// The narrowed ranges still have each count and load that the phase's limits allow.
+spec fn loses_nothing(
+  narrowed: (Range, Range)?,
+  limits: [Limit],
+  phase: Int,
+  slots: Range,
+  loads: Range,
+) -> Bool {
+  every count in slots.low..=slots.high {
+    every load in loads.low..=loads.high {
+      if all_allow(limits, phase, load, count) {
+        narrowed is some(ranges) and ranges.0.has(count) and ranges.1.has(load)
+      }
+    }
+  }
+}
+
 // Each of the first `count` ranges has its phase's final load, in every plan that's wanted.
 spec fn Bound.are_finals(
   self,
@@ -110,20 +142,28 @@ spec fn Bound.are_finals(
   depth: Int,
   tally: Tally,
   gap: Int,
+  limits: [Limit],
 ) -> Bool {
   require 0 <= count <= 3, count <= finals.size
 
   every plan: Plan {
-    if @wants(plan, depth, tally, gap) {
+    if @wants_within(plan, depth, tally, gap, limits) {
       every phase in 0..count { finals[phase].has(plan.final(@items, depth, tally, phase)) }
     }
   }
 }
 
 // Each range has the number of its phase's slots that are still to be taken, in every such plan.
-spec fn Bound.are_taken(self, taken: [Range; 3], depth: Int, tally: Tally, gap: Int) -> Bool {
+spec fn Bound.are_taken(
+  self,
+  taken: [Range; 3],
+  depth: Int,
+  tally: Tally,
+  gap: Int,
+  limits: [Limit],
+) -> Bool {
   every plan: Plan {
-    if @wants(plan, depth, tally, gap) {
+    if @wants_within(plan, depth, tally, gap, limits) {
       every phase in 0..3 { taken[phase].has(plan.slots(@items, depth, phase)) }
     }
   }

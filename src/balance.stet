@@ -242,7 +242,10 @@ fn Search.decide(
   }
 
   proof all_are_ruled_out(gap, @items, depth, tally, demand, row)
-  if @finished.size == @max_remembered { forget_deeper_half(edit @finished) }
+  if @finished.size >= packing.limit_for(packer.shapes.size, @max_remembered) {
+    forget_deeper_half(edit @finished)
+  }
+
   @finished.add(state)
   none
 }

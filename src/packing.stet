@@ -15,6 +15,17 @@ pub data Piece { shape: Int, start: Int }
 // The most entries that one of a search's memories may hold.
 pub type MemoryLimit = Int where 1 <= it
 
+// An entry has a count for each shape. A job has fewer than this many, unless it has restrictions.
+const usual_shape_count = 40
+
+// Lowers a limit where entries are longer than usual, so that they take no more memory in all.
+pub fn limit_for(shape_count: Int, usual: MemoryLimit) -> MemoryLimit {
+  claim result <= usual
+
+  if shape_count <= usual_shape_count { return usual }
+  max(usual / shape_count.ceil_div(usual_shape_count), 1)
+}
+
 pub type Packer {
   pub readonly shapes: List<Shape>,
   pub readonly slot_count: Int,
@@ -61,13 +72,13 @@ pub fn Packer.new(
   outlooks = shapes.map(shape => outlook_for(shape, shapes))
   seating: Seating? = if looks_for_crowding { Seating.new(shapes, slot_count) } else { none }
   Packer {
+    max_remembered: limit_for(shapes.size, max_remembered),
     shapes,
     slot_count,
     outlooks,
     seating,
     dead_ends: Map(),
     known_to_fit: Set(),
-    max_remembered,
   }
 }
 

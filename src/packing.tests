@@ -83,3 +83,9 @@ test "each dead end that the packer finds costs one of the search's steps" {
   _ = jobs.search(Balancer.new(start, items, phases, 20_000), edit packer)
   expect 0 < packer.dead_ends.size <= 20_000
 }
+
+test "a packer with many shapes remembers fewer entries, since each is longer" {
+  (shape_count, expected) = each((40, 1000), (400, 100))
+  shapes = List.filled(shape_count, shape_of(1, "x"))
+  expect Packer.new(1, shapes, max_remembered: 1000).max_remembered == expected
+}

@@ -139,6 +139,7 @@ pub fn allocate(job: Job, max_steps: StepCount? = none) -> Allocation fails Prob
     // Wherever the limit stops it, the best layout so far is fit to return.
     invariant is_valid(best, job) and is_settled(best, job)
 
+    proof valid_is_permitted(best, job)
     match balancer.beat(best.gap, edit packer) {
       :found(answer) => {
         tops = space.arrange(edit packer, is_loose, answer.shapes) else panic("its shapes fit")

@@ -1,4 +1,5 @@
-// Why every valid layout is among the arrangements that the packer considers.
+// Why every valid layout is among the arrangements that the packer considers, and keeps its
+// restrictions.
 part of panel_allocator
 
 spec fn is_space_for(space: Space, job: Job) -> Bool {
@@ -92,5 +93,26 @@ proof fn layouts_are_arrangements(job: Job, space: Space, items: [Item], shapes:
     }
   } by {
     layout_is_an_arrangement(all, job, space, items, shapes)
+  }
+}
+
+proof fn allowed_is_permitted(placed: Placement, panel: Panel) {
+  require panel.allows(placed.breaker, placed.column, placed.row)
+  claim is_where_permitted(placed, panel)
+
+  unfold placed.breaker.keeps_its_only(panel, placed.column, placed.row)
+  if placed.breaker.only is some(only) {
+    prove every i, column in panel.columns {
+      every j in 0..column.size {
+        if layout.covers(placed, i + 1, j + 1) { only.lists(panel, i + 1, j + 1) }
+      }
+    }
+  }
+}
+
+proof fn valid_is_permitted(allocation: Allocation, job: Job) {
+  require is_valid(allocation, job)
+  claim every placed in allocation.placements { is_where_permitted(placed, job.panel) } by {
+    allowed_is_permitted(placed, job.panel)
   }
 }

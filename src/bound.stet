@@ -137,22 +137,9 @@ pub fn Bound.allows(self, depth: Int, tally: Tally, gap: Int, limits: [Limit]) -
 
       if round > 0 and wanted == finals[phase] and slots == taken[phase] { continue }
 
-      load = tally.loads[phase]
-      reached = @reaches[phase].narrow_slots(depth, slots, wanted.shifted(-load))
-      (counts, loads) =
-        within_limits(limits, phase, reached, wanted.shifted(-load)) else return false
+      (counts, ends) = @narrow(depth, tally, phase, slots, wanted, limits) else return false
       taken[phase] = counts
-      added = @reaches[phase].narrow(depth, taken[phase], loads) else return false
-
-      // The items can add what the plan adds, so narrowing loses neither.
-      prove every plan: Plan {
-        if @wants_within(plan, depth, tally, gap, limits) {
-          taken[phase].has(plan.slots(@items, depth, phase))
-            and added.has(plan.load(@items, depth, phase))
-        }
-      }
-
-      finals[phase] = added.shifted(load)
+      finals[phase] = ends
       has_changed = true
     }
 
@@ -160,6 +147,70 @@ pub fn Bound.allows(self, depth: Int, tally: Tally, gap: Int, limits: [Limit]) -
   }
 
   true
+}
+
+// Narrows a phase's slots and its final load to what the items can add within the limits.
+fn Bound.narrow(
+  self,
+  depth: Int,
+  tally: Tally,
+  phase: Int,
+  slots: Range,
+  wanted: Range,
+  limits: [Limit],
+) -> (Range, Range)? {
+  proved require 0 <= phase < tally.phase_count
+  claim every plan: Plan {
+    if 0 <= depth <= @items.size
+        and @foresees(plan, depth, tally)
+        and are_kept(limits, plan, @items, depth)
+        and slots.has(plan.slots(@items, depth, phase))
+        and wanted.has(plan.final(@items, depth, tally, phase)) {
+      result is some(ranges)
+        and ranges.0.has(plan.slots(@items, depth, phase))
+        and ranges.1.has(plan.final(@items, depth, tally, phase))
+    }
+  }
+
+  to_add = wanted.shifted(-tally.loads[phase])
+  reached = @reaches[phase].narrow_slots(depth, slots, to_add)
+  limited = within_limits(limits, phase, reached, to_add)
+  prove every plan: Plan {
+    if 0 <= depth <= @items.size
+        and are_kept(limits, plan, @items, depth)
+        and reached.has(plan.slots(@items, depth, phase))
+        and to_add.has(plan.load(@items, depth, phase)) {
+      limited is some(ranges)
+        and ranges.0.has(plan.slots(@items, depth, phase))
+        and ranges.1.has(plan.load(@items, depth, phase))
+    }
+  } by {
+    prove all_allow(
+      limits,
+      phase,
+      plan.load(@items, depth, phase),
+      plan.slots(@items, depth, phase),
+    )
+  }
+
+  (counts, loads) = try limited
+  added = @reaches[phase].narrow(depth, counts, loads)
+
+  // The items can add what the plan adds, so narrowing doesn't lose it.
+  prove every plan: Plan {
+    if 0 <= depth <= @items.size
+        and @reaches[phase].has(
+          depth,
+          plan.slots(@items, depth, phase),
+          plan.load(@items, depth, phase),
+        )
+        and counts.has(plan.slots(@items, depth, phase))
+        and loads.has(plan.load(@items, depth, phase)) {
+      added is some(range) and range.has(plan.load(@items, depth, phase))
+    }
+  }
+
+  (counts, (try added).shifted(tally.loads[phase]))
 }
 
 // Narrows a number of slots, and the load that's added in them, by each of the phase's limits.

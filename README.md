@@ -44,25 +44,57 @@ It prints JSON with these fields:
 | `placements` | Every breaker, installed and then new, in the same form as `installed` |
 | `totals` | Each phase's load: here 3,660 on A, 2,800 on B and 2,400 on C |
 | `gap` | The heaviest total less the lightest: here 1,260 |
-| `is_optimal` | True if no layout has a smaller gap. False if `--max-steps` ran out before that was settled |
+| `is_optimal` | True if no valid layout has a smaller gap. False if `--max-steps` ran out before that was settled |
 
 It exits with 1 if the breakers won't fit, 2 if the job can't be read or is wrong, and 3 if the
 output can't be written, as on a full disk or a closed pipe.
+
+## Blocked slots and restricted breakers
+
+[examples/high_leg.json](examples/high_leg.json) keeps its singles off phase B, and leaves a damaged
+slot empty:
+
+```json
+{
+  "panel": {
+    "phase_count": 3,
+    "columns": [
+      [{"phase": "A"}, {"phase": "B"}, {"phase": "C"}, {"phase": "A"}],
+      [{"phase": "A", "blocked": true}, {"phase": "B"}, {"phase": "C"}, {"phase": "A"}]
+    ]
+  },
+  "new": [
+    {"name": "Saw", "loads": {"multipole": [1800, 1800]}, "only": {"columns": [2]}},
+    {"name": "Outlets", "loads": {"single": 900}, "only": {"phases": ["A", "C"], "rows": [1, 2]}},
+    {"name": "Lights", "loads": {"single": 700}, "only": {"phases": ["A", "C"]}}
+  ]
+}
+```
+
+- No breaker, and no pole of one, goes in a slot that's `blocked`, and a multipole can't skip over it.
+  The slot keeps its row number.
+- Any breaker may have `only`, with lists of `phases`, `columns` and `rows`. Every slot that it takes
+  has to be in every list that's given, so a two-pole breaker needs both of its rows listed.
+- Order and repeats in a list mean nothing. A phase, column or row that the panel doesn't have matches
+  no slot. An empty list, or a column or row below 1, makes the job wrong.
+- A layout is only valid if it keeps these restrictions. They're never given up for a smaller gap, or
+  to make breakers fit. An installed breaker that breaks one makes the job wrong.
+- Each breaker comes back with its `only` as it was given.
 
 ## The library
 
 Add this folder to your program with `stet add PATH local/panel_allocator`.
 
 ```stet
-import local/panel_allocator { Breaker, Job, Panel, Slot, allocate }
+import local/panel_allocator { Breaker, Job, Only, Panel, Slot, allocate }
 
 fn main() {
   column: List<Slot> = [Slot { phase: :a }, Slot { phase: :b, accepts_tandem: true }]
   allocation = allocate(Job {
-    panel: Panel { phase_count: 2, columns: [column, column] },
+    panel: Panel { phase_count: 2, columns: [column, column, [Slot { phase: :a, blocked: true }]] },
     new: [
       Breaker { name: "Dryer", loads: :multipole([2600, 2400]) },
-      Breaker { name: "Bedrooms", loads: :tandem(300, 200) },
+      Breaker { name: "Bedrooms", loads: :tandem(300, 200), only: Only { columns: [1] } },
     ],
   })
 
@@ -93,17 +125,38 @@ found by then. A higher limit never gives a larger gap. Whatever the limit, even
 - You can't get a smaller gap by moving one new breaker to any other place, or by giving two new
   breakers each other's column and row. The limit doesn't count that work, which took at most 0.02 s
   on 84 slots, and up to 2 s for 2,000 breakers.
-- Breakers that fit are always placed. The limit doesn't count fitting them in either, which has only
-  been slow on panels with thousands of slots.
+- Breakers that fit are always placed. The limit doesn't count fitting them in either. Without
+  restrictions, that has only been slow on panels with thousands of slots.
 
 A long search forgets some of what it has learned, to save memory. The most seen on 84 slots, in
 runs of up to five minutes, was 730 MB. No job is refused for its size, but memory grows with the
 square of the number of new breakers, whatever the limit on steps: 600 to 900 MB for 2,000, and 2.3
 to 3.6 GB for 4,000.
 
+### With restrictions
+
+A blocked slot costs no more than an installed breaker does. Most restricted jobs on ordinary panels
+of 42 and 84 slots take under a tenth of a second. Of 9,600 generated ones, with breakers kept off a
+high leg, in one column or in its top rows, 25 took over three seconds. These kinds can be slow:
+- **Without a limit:** a panel that's nine tenths full or more, where many breakers have different
+  lists of `rows`, above all if some are multipoles. That can run for minutes or more. It's rare if
+  the lists are a column's top rows. Where they were a few rows anywhere in the panel, up to one
+  generated job in four took over two seconds.
+- **Without a limit:** now and then, nearly equal singles that almost fill a panel and are each kept to
+  a column. Those were 5 of the 25.
+- **With any limit, even 0:** a nearly full panel where multipoles and other breakers have their own
+  scattered `rows`, since the limit doesn't count finding out whether they fit. Singles and tandems
+  by themselves don't have this trouble.
+- **With any limit, even 0:** hundreds of breakers whose restrictions all differ. Fitting 2,000 took
+  13 s, and with 500, a step took a millisecond. 2,000 that shared one or two restrictions were done
+  in about a second.
+
+Restrictions also make steps dearer. On 84 slots, a million took up to 13 s and 1.3 GB.
+
 ## What's checked
 
-**Proved,** for any job, by the claims on `allocate` in [panel_allocator.stet](panel_allocator.stet):
+**Proved,** for any job, by the claims on `allocate` in [panel_allocator.stet](panel_allocator.stet).
+A valid layout is one that also keeps out of blocked slots, and keeps every breaker's `only`.
 - The installed breakers are unchanged, and each new breaker is placed once.
 - Each phase's total is the sum of the loads on it, and the gap is the largest difference between
   two totals.
@@ -132,6 +185,7 @@ that return or refuse, and don't show that a call ends, or that it never panics.
 cause a panic and never a bad layout:
 - No slot holds two breakers, and a tandem is in a slot that accepts one.
 - Linked poles are in adjacent slots of one column, each on a different phase.
+- No breaker has a pole in a blocked slot, or outside the places that it's restricted to.
 
 **Only tested:**
 - That a job gets an answer, with no panic. Answers are compared with exhaustive models on small
@@ -139,7 +193,8 @@ cause a panic and never a bad layout:
   smallest gap is known.
 - That `max_steps` ends a search, with the best layout found so far, that a higher limit never gives
   a larger gap, and that a search which finishes within it says that it's optimal.
-- That jobs of nearly equal singles are quick.
+- That jobs of nearly equal singles are quick, and so are some restricted jobs on 42 and 84 slots.
+- That a restriction which allows every slot changes nothing.
 - That names never affect where a breaker goes.
 - The command: its JSON, messages and exit codes.
 

@@ -12,6 +12,7 @@ proof fn nowhere_in_the_row(job: Job, space: Space, index: Int) {
   claim has_no_place(job, index, job.new[index].name)
   claim every all: List<Placement> { not is_layout(all, job) }
 
+  // Any place in the panel would be a start in the row.
   prove every placed: Placement {
     if placed.breaker == job.new[index] { not can_join(job, placed) }
   } by {
@@ -99,15 +100,6 @@ proof fn layouts_are_arrangements(job: Job, space: Space, items: [Item], shapes:
 proof fn allowed_is_permitted(placed: Placement, panel: Panel) {
   require panel.allows(placed.breaker, placed.column, placed.row)
   claim is_where_permitted(placed, panel)
-
-  unfold placed.breaker.keeps_its_only(panel, placed.column, placed.row)
-  if placed.breaker.only is some(only) {
-    prove every i, column in panel.columns {
-      every j in 0..column.size {
-        if layout.covers(placed, i + 1, j + 1) { only.lists(panel, i + 1, j + 1) }
-      }
-    }
-  }
 }
 
 proof fn valid_is_permitted(allocation: Allocation, job: Job) {

@@ -204,6 +204,8 @@ proof fn Setup.answer_is_built(self, answer: Answer, tops: [FreeSlot], built: La
   }
 
   prove every item in @items { item.choice_in(shapes) == plan.choice(item) }
+
+  // Each breaker was put where it has the effect that the search chose for it.
   prove every i, item in @items {
     has_effect(built.placements[@job.installed.size + i], plan.choice(item).effect, @space)
   } by {

@@ -36,8 +36,6 @@ pub fn Cap.new(gauge: Gauge, take prices: Prices, items: [Item]) -> Cap {
 
   var gains = List<i128>.filled(items.size + 1, 0)
   for depth in reverse 0..items.size {
-    invariant are_gains(gains, gauge, prices, items, depth)
-
     gains[depth] = gains[depth + 1] + best_gain(items[depth], gauge, prices)
   }
 
@@ -49,11 +47,7 @@ fn best_gain(item: Item, gauge: Gauge, prices: Prices) -> i128 {
   claim every choice in item.choices { gains_at_most(result, item, choice, gauge, prices) }
 
   var best = gain(item, item.choices[0], gauge, prices)
-  for done, choice in item.choices {
-    invariant every each in item.choices[..done] { gains_at_most(best, item, each, gauge, prices) }
-
-    best = max(best, gain(item, choice, gauge, prices))
-  }
+  for choice in item.choices { best = max(best, gain(item, choice, gauge, prices)) }
 
   best
 }

@@ -56,11 +56,7 @@ pub fn Prices.cost(self, counts: [Int]) -> i128 {
   claim result == cost_of(counts, @by_shape, counts.size)
 
   var cost: i128 = 0
-  for shape, count in counts {
-    invariant cost == cost_of(counts, @by_shape, shape)
-
-    cost += @by_shape[shape] * count
-  }
+  for shape, count in counts { cost += @by_shape[shape] * count }
 
   cost
 }

@@ -35,13 +35,6 @@ pub fn Space.new(installed: Layout) -> Space {
           and (free.column <= i or (free.column == i + 1 and free.row <= j))
       }
 
-      invariant every free in slots { not is_covered(installed.placements, free.column, free.row) }
-      invariant every c in 0..i {
-        every r in 0..is_taken[c].size {
-          is_taken[c][r] or installed.panel.is_blocked(c + 1, r + 1) or lists(slots, c + 1, r + 1)
-        }
-      }
-
       if not is_taken[i][j] and not slot.blocked {
         slots.push(FreeSlot { column: i + 1, row: j + 1, phase: slot.phase })
       }

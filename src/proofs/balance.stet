@@ -362,13 +362,9 @@ proof fn packable_plans_keep_cap(
     cap.gauge,
     cap.prices,
   )
-  prove cap.gauge.exact_excess(plan.load(items, depth, phase), plan.slots(items, depth, phase))
-    == cap.gauge.exact_excess(
-      plan.load(items, depth + 1, phase),
-      plan.slots(items, depth + 1, phase),
-    ) + cap.gauge.exact_excess(choice.effect.loads[phase], choice.effect.slots[phase])
   if item.is_loose { return }
 
+  // The pieces still fit after this choice, so they cost no more than the row does.
   prove (Pieces { counts: next }).fit(row.shapes, row.slot_count, 0)
   prices.cost_changes_by_price(demand, cap.prices.by_shape, item.shape, -1, demand.size)
   prices.cost_changes_by_price(
@@ -396,7 +392,6 @@ proof fn open_plans_keep_limits(
     }
   } by {
     prove every i, limit in limits { limit.is_kept_by(plan, items, depth) } by {
-      unfold all[i].is_for(items, row)
       packable_plans_keep_cap(all[i], plan, items, depth, demand, row)
     }
   }

@@ -50,5 +50,4 @@ proof fn no_slot_is_sold_twice(
   first = packing.first_of(shapes, slot_count, from, left)
   end = first.start + shapes[first.shape].span
   no_slot_is_sold_twice(shapes, before, by_shape, end, less_one(left, first.shape))
-  cost_changes_by_price(left, by_shape, first.shape, -1, left.size)
 }

@@ -15,6 +15,8 @@ None.
    two.
 8. No breaker is ever in a blocked slot, or has a pole outside the places that I restricted it to. A
    layout is only valid if it keeps this rule, as well as rules 1 to 3.
+9. In every answer that I get, no new breaker can be lifted. A breaker can be lifted if it could go to
+   a smaller row number, in any column, while every other breaker and every phase's total stays as it is.
 
 ## Other rules
 - Two singles are never combined into a tandem unasked. A single always takes a slot of its own.
@@ -26,12 +28,14 @@ None.
 - No job is refused for its number of slots or breakers.
 - A phase with no load, or with no slots, counts as the lightest, at 0.
 - Names are only labels. They may repeat, and they never affect where a breaker goes.
-- When layouts tie, any of them may be chosen, but the same job always gets the same one.
+- When layouts tie, any that keeps rule 9 may be chosen, but the same job always gets the same one.
 - Rule 5 is only relaxed if the caller limits the search's steps, and the answer then says so.
 - A higher limit on steps never gives a larger gap.
 - A move takes one new breaker to any other place, even one that overlaps the slots that it leaves. A
   swap gives each of two new breakers, of any kinds, the other's column and row. Either counts only
   if it leads to a valid layout.
+- A lift is a move, so it too counts only if it leads to a valid layout. A higher slot stays empty if
+  it's blocked, is outside the breaker's `only`, or doesn't accept it as a tandem.
 - A job whose loads add up to more than 10^18 is refused, so that no total can overflow.
 - A breaker with more poles than the panel has phases is reported as not fitting.
 - The command refuses a JSON field that it doesn't know, since it may be a misspelling.

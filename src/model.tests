@@ -80,6 +80,24 @@ pub fn smallest_gap_by_hand(job: Job, placements: [Placement]) -> Int? {
   gaps.filter_map(gap => gap).min()
 }
 
+// Says whether a new breaker could go to a smaller row number, in any column, while the other
+// breakers and the totals stay as they are.
+pub fn can_lift_any(job: Job, placements: [Placement]) -> Bool {
+  totals = totals_if_valid(job.panel, placements) else panic("the layout is valid")
+  for index in job.installed.size..placements.size {
+    one = placements[index]
+    var changed = copy placements
+    for column in 1..=job.panel.columns.size {
+      for row in 1..one.row {
+        changed[index] = at(column, row, one.breaker)
+        if totals_if_valid(job.panel, changed) == totals { return true }
+      }
+    }
+  }
+
+  false
+}
+
 pub fn gap_if_valid(panel: Panel, placements: [Placement]) -> Int? {
   spread(try totals_if_valid(panel, placements))
 }

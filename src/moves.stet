@@ -40,6 +40,27 @@ pub fn settle(edit layout: Layout, from: Int) {
   }
 }
 
+// Lifts the breakers from the index `from` on, until none can be lifted. Says whether any moved.
+fn lift_all(edit layout: Layout, from: Int) -> Bool {
+  var survey = Survey.new(layout), has_lifted = false
+  loop {
+    // Going from the top, a run of breakers closes up in one pass, and not in one pass for each.
+    var order = List.filled_by(layout.placements.size - from, i => from + i)
+    order.sort_by(index => layout.placements[index].row)
+
+    var has_changed = false
+    for index in order {
+      lift = survey.highest_lift(layout, index) else continue
+      layout.make_moves(lift, lift)
+      survey = Survey.new(layout)
+      has_changed = true
+    }
+
+    if not has_changed { return has_lifted }
+    has_lifted = true
+  }
+}
+
 fn Survey.new(layout: Layout) -> Survey {
   claim result.describes(layout)
 
@@ -96,6 +117,24 @@ fn Survey.better_of(self, best: Change, layout: Layout, one: Move, other: Move) 
   if not @allows(layout, one, other) { return best }
   gap = @gap_after(layout, one, other)
   if gap < best.gap { Change { one, other, gap } } else { best }
+}
+
+// Returns the move that takes this breaker highest and leaves every phase's total as it is, or none
+// if it can't be lifted.
+fn Survey.highest_lift(self, layout: Layout, index: Int) -> Move? {
+  placed = layout.placements[index]
+  var best = Move { index, column: placed.column, row: placed.row }
+  for i, column in layout.panel.columns {
+    for j in 0..min(column.size, best.row - 1) {
+      move = Move { index, column: i + 1, row: j + 1 }
+      if @allows(layout, move, move) and loads_after(@loads, layout, move) == @loads {
+        best = move
+        break
+      }
+    }
+  }
+
+  if best.row < placed.row { best } else { none }
 }
 
 fn Survey.allows(self, layout: Layout, one: Move, other: Move) -> Bool {

@@ -4,9 +4,14 @@ import ./jobs
 import ./model
 import ./samples { at, multipole, panel_of, single }
 
-fn settled(panel: Panel, placements: [Placement], from: Int) -> List<Placement> {
+fn layout_of(panel: Panel, placements: [Placement]) -> Layout {
   var layout = Layout.new(panel)
   for placed in placements { layout.place(placed) }
+  layout
+}
+
+fn settled(panel: Panel, placements: [Placement], from: Int) -> List<Placement> {
+  var layout = layout_of(panel, placements)
   settle(edit layout, from)
   layout.placements
 }
@@ -49,4 +54,38 @@ test "leaves a layout no worse than it was, and with no better move or swap" (se
   expect model.gap_if_valid(job.panel, before) is some(gap_before) and gap <= gap_before
   expect after.starts_with(installed)
   expect model.smallest_gap_by_hand(Job { ..job, installed }, after) == gap
+}
+
+fn lifted(panel: Panel, placements: [Placement], from: Int) -> List<Placement> {
+  var layout = layout_of(panel, placements)
+  has_lifted = lift_all(edit layout, from)
+  expect has_lifted == (layout.placements != placements)
+  layout.placements
+}
+
+test "a multipole slides up over its own slots, if the totals stay" {
+  (last_load, row) = each((20, 2), (21, 3))
+  placements: List<Placement> = [at(1, 1, single(5)), at(1, 3, multipole([20, 20, last_load]))]
+  expect lifted(panel_of(3, "ABCAB"), placements, 1)[1].row == row
+}
+
+test "a multipole is lifted into the room that a lower breaker leaves" {
+  three_pole = multipole([20, 20, 20])
+  expect lifted(panel_of(3, "AABC ABC C"), [at(1, 2, three_pole), at(2, 3, single(5))], 0)
+    == [at(2, 1, three_pole), at(3, 1, single(5))]
+}
+
+test "lifting keeps the totals, and leaves no breaker that can be lifted" (seed: u64) {
+  var rng = random.new(seed)
+  size = rng.between(4, 30)
+  for (job, full) in [jobs.job_that_fits(seed, size), jobs.restricted_job_that_fits(seed, size)] {
+    var before = full.filter(_ => rng.chance(0.6))
+    rng.shuffle(edit before)
+    installed = copy before[..rng.between(0, before.size / 2)]
+    after = lifted(job.panel, before, installed.size)
+
+    expect model.totals_if_valid(job.panel, after) == model.totals_if_valid(job.panel, before)
+    expect after.starts_with(installed)
+    expect not model.can_lift_any(Job { ..job, installed }, after)
+  }
 }

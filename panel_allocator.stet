@@ -72,7 +72,8 @@ pub Problem is Shown {
   }
 }
 
-// Places all of the job's new breakers, with the smallest gap that any valid layout has.
+// Places all of the job's new breakers, with the smallest gap that any valid layout has. None of
+// them could go to a higher row by itself and leave every phase's total as it is.
 //
 // That usually takes milliseconds, but the problem is NP-hard, and a rare job takes far longer.
 // With `max_steps`, the search for a smaller gap stops there. It never affects whether the breakers
@@ -201,7 +202,7 @@ fn build(job: Job, take layout: Layout, tops: [FreeSlot]) -> Layout {
   layout
 }
 
-// Makes whatever moves and swaps help, and adds up the totals.
+// Makes whatever moves, swaps and lifts help, and adds up the totals.
 fn settled(job: Job, take layout: Layout) -> Allocation {
   proved require layout.panel == job.panel and is_layout(layout.placements, job)
   claim is_valid(result, job) and is_settled(result, job) and not result.is_optimal

@@ -127,6 +127,7 @@ fn expect_answer(job: Job, smallest_gap: Int?) {
 
   expect allocation.gap == smallest_gap and allocation.is_optimal
   expect model.totals_if_valid(job.panel, allocation.placements) == loads(allocation)
+  expect not model.can_lift_any(job, allocation.placements)
 }
 
 test "agrees with trying every breaker in every slot" (seed: u64) {
@@ -242,6 +243,7 @@ fn expect_no_better_by_hand(job: Job, limits: [StepCount]) {
     allocation = allocate(job, max_steps)
     expect model.totals_if_valid(job.panel, allocation.placements) == loads(allocation)
     expect model.smallest_gap_by_hand(job, allocation.placements) == allocation.gap
+    expect not model.can_lift_any(job, allocation.placements)
     expect allocation.gap <= gap_before
     gap_before = allocation.gap
   }
@@ -444,4 +446,87 @@ test "nearly equal singles that each keep to a column don't make a full-size pan
 
   job = Job { panel: panel_of(3, "{"ABC".repeat(rows / 3)} ".repeat(2)), new }
   expect allocate(job, 200_000).is_optimal
+}
+
+fn top_of_both_columns(row_count: Int) -> List<(Int, Int)> {
+  [1, 2].flat_map(column => List.filled_by(row_count, j => (column, j + 1)))
+}
+
+test "singles fill both columns from the top" {
+  allocation = allocate(Job { panel: panel_of(2, "ABAB ABAB"), new: List.filled(4, single(500)) })
+  expect places(allocation).sorted() == top_of_both_columns(2) and allocation.gap == 0
+}
+
+test "eighteen equal singles take the top nine rows of a 42-slot panel" {
+  panel = panel_of(3, "{"ABC".repeat(7)} ".repeat(2))
+  allocation = allocate(Job { panel, new: List.filled(18, single(1200)) })
+  expect places(allocation).sorted() == top_of_both_columns(9)
+  expect loads(allocation) == [7200, 7200, 7200] and allocation.is_optimal
+}
+
+test "a multipole goes beside an installed one, and not below it" {
+  allocation = allocate(Job {
+    panel: panel_of(3, "ABCABC ABCABC"),
+    installed: [at(1, 1, multipole([900, 900, 900]))],
+    new: [multipole([2000, 2000, 2000])],
+  })
+
+  expect places(allocation) == [(1, 1), (2, 1)] and loads(allocation) == [2900, 2900, 2900]
+}
+
+test "equal poles change phases to go higher" {
+  allocation = allocate(Job {
+    panel: panel_of(3, "ABCABC ABCABC"),
+    installed: [at(1, 1, multipole([400, 400])), at(2, 1, single(300))],
+    new: [multipole([1000, 1000, 1000])],
+  })
+
+  expect places(allocation)[2] == (2, 2) and loads(allocation) == [1700, 1400, 1000]
+}
+
+test "a breaker with no load changes phase to go higher" {
+  installed: List<Placement> = [at(1, 1, single(600))]
+  allocation = allocate(Job { panel: panel_of(2, "ABAB BA"), installed, new: [single(0)] })
+  expect places(allocation) == [(1, 1), (2, 1)]
+}
+
+test "unequal poles keep their phases, and an installed breaker isn't lifted" {
+  allocation = allocate(Job {
+    panel: panel_of(2, "ABAB ABAB"),
+    installed: [at(1, 1, multipole([800, 200])), at(1, 4, single(50))],
+    new: [multipole([900, 300])],
+  })
+
+  expect places(allocation) == [(1, 1), (1, 4), (2, 2)] and loads(allocation) == [1100, 1150]
+}
+
+test "higher slots stay empty if they're on the wrong phase" {
+  allocation = allocate(Job {
+    panel: panel_of(2, "ABAB ABAB"),
+    installed: [at(1, 1, single(900)), at(1, 2, single(100)), at(2, 2, single(100))],
+    new: [single(700)],
+  })
+
+  expect rows(allocation) == [1, 2, 2, 4] and allocation.gap == 0
+}
+
+test "a breaker is only lifted to a slot that it may use" {
+  (breaker, place) = each(
+    (single(0), (2, 2)),
+    (tandem(0, 0), (2, 3)),
+    (restricted(single(0), Only { rows: [4, 5] }), (2, 4)),
+    (restricted(single(0), Only { columns: [1] }), (1, 5)),
+  )
+
+  panel = with_blocked(with_blocked(panel_of(2, "ababa aBaBa"), 1, [1, 2, 3, 4]), 2, [1])
+  expect places(allocate(Job { panel, new: [breaker] })) == [place]
+}
+
+test "in a half-empty panel, no limit leaves a lift, or a better move or swap" (seed: u64) {
+  var rng = random.new(seed)
+  size = rng.between(4, 30)
+  for (full, _) in [jobs.job_that_fits(seed, size), jobs.restricted_job_that_fits(seed, size)] {
+    job = Job { ..full, new: full.new.filter(_ => rng.chance(0.5)) }
+    expect_no_better_by_hand(job, [0, 5, 10, 40, 160, 2001])
+  }
 }

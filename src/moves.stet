@@ -1,5 +1,5 @@
 // Betters a layout as an electrician would by hand: it moves one breaker, or swaps two, for as long
-// as that gives a smaller gap.
+// as that gives a smaller gap, and lifts breakers to close up the space above them.
 part proofs/moves
 
 import ./choices { ByPhase }
@@ -17,6 +17,20 @@ data Survey { loads: ByPhase, is_taken: List<List<Bool>> }
 
 // The breakers before the index `from` stay where they are.
 pub fn settle(edit layout: Layout, from: Int) {
+  proved require 0 <= from <= layout.placements.size
+  claim is_no_worse(layout, old layout, from)
+  claim every index in from..layout.placements.size { is_best_placed(layout, index) }
+
+  // A lift can make way for a move or a swap, and those for more lifts. This ends, since a move or
+  // a swap makes the gap smaller, and a lift keeps the gap and makes a row number smaller.
+  loop {
+    even_out(edit layout, from)
+    if not lift_all(edit layout, from) { return }
+  }
+}
+
+// Moves and swaps the breakers from the index `from` on, until that gives no smaller gap.
+fn even_out(edit layout: Layout, from: Int) {
   proved require 0 <= from <= layout.placements.size
   claim is_no_worse(layout, old layout, from)
   claim every index in from..layout.placements.size { is_best_placed(layout, index) }

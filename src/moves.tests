@@ -1,8 +1,8 @@
 import random
-import /panel_allocator { Job }
+import /panel_allocator { Job, Only }
 import ./jobs
 import ./model
-import ./samples { at, multipole, panel_of, single }
+import ./samples { at, multipole, panel_of, restricted, single }
 
 fn layout_of(panel: Panel, placements: [Placement]) -> Layout {
   var layout = Layout.new(panel)
@@ -54,6 +54,7 @@ test "leaves a layout no worse than it was, and with no better move or swap" (se
   expect model.gap_if_valid(job.panel, before) is some(gap_before) and gap <= gap_before
   expect after.starts_with(installed)
   expect model.smallest_gap_by_hand(Job { ..job, installed }, after) == gap
+  expect not model.can_lift_any(Job { ..job, installed }, after)
 }
 
 fn lifted(panel: Panel, placements: [Placement], from: Int) -> List<Placement> {
@@ -88,4 +89,17 @@ test "lifting keeps the totals, and leaves no breaker that can be lifted" (seed:
     expect after.starts_with(installed)
     expect not model.can_lift_any(Job { ..job, installed }, after)
   }
+}
+
+test "a lift makes way for a move, and that for another lift" {
+  // The 40 can only reach B once the 2 is lifted, and then the 1 can have its slot.
+  placements: List<Placement> = [
+    at(3, 1, single(50)),
+    at(1, 1, restricted(single(40), Only { columns: [1] })),
+    at(1, 2, restricted(single(2), Only { phases: [:b] })),
+    at(1, 3, restricted(single(1), Only { phases: [:a] })),
+  ]
+
+  after = settled(panel_of(2, "ABA B A"), placements, 1)
+  expect after.map(placed => (placed.column, placed.row)) == [(3, 1), (1, 2), (2, 1), (1, 1)]
 }

@@ -140,6 +140,8 @@ fn Survey.highest_lift(self, layout: Layout, index: Int) -> Move? {
   var best = Move { index, column: placed.column, row: placed.row }
   for i, column in layout.panel.columns {
     for j in 0..min(column.size, best.row - 1) {
+      // Most higher slots are taken, and this is the quickest way to rule them out.
+      if @is_taken[i][j] { continue }
       move = Move { index, column: i + 1, row: j + 1 }
       if @allows(layout, move, move) and loads_after(@loads, layout, move) == @loads {
         best = move

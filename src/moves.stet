@@ -20,10 +20,13 @@ pub fn settle(edit layout: Layout, from: Int) {
   proved require 0 <= from <= layout.placements.size
   claim is_no_worse(layout, old layout, from)
   claim every index in from..layout.placements.size { is_best_placed(layout, index) }
+  claim every index in from..layout.placements.size { is_highest(layout, index) }
 
   // A lift can make way for a move or a swap, and those for more lifts. This ends, since a move or
   // a swap makes the gap smaller, and a lift keeps the gap and makes a row number smaller.
   loop {
+    invariant is_no_worse(layout, old layout, from)
+
     even_out(edit layout, from)
     if not lift_all(edit layout, from) { return }
   }
@@ -56,14 +59,28 @@ fn even_out(edit layout: Layout, from: Int) {
 
 // Lifts the breakers from the index `from` on, until none can be lifted. Says whether any moved.
 fn lift_all(edit layout: Layout, from: Int) -> Bool {
+  proved require 0 <= from <= layout.placements.size
+  claim is_as_loaded(layout, old layout, from)
+  claim result or layout == old layout
+  claim every index in from..layout.placements.size { is_highest(layout, index) }
+
   var survey = Survey.new(layout), has_lifted = false
   loop {
+    invariant survey.describes(layout) and is_as_loaded(layout, old layout, from)
+    invariant has_lifted or layout == old layout
+
     // Going from the top, a run of breakers closes up in one pass, and not in one pass for each.
     var order = List.filled_by(layout.placements.size - from, i => from + i)
+    prove every index in from..layout.placements.size { order[index - from] == index }
     order.sort_by(index => layout.placements[index].row)
+    prove every index in from..layout.placements.size { order.has(index) }
 
     var has_changed = false
-    for index in order {
+    for at, index in order {
+      invariant survey.describes(layout) and is_as_loaded(layout, old layout, from)
+      invariant has_lifted or has_changed or layout == old layout
+      invariant has_changed or every done in order[..at] { is_highest(layout, done) }
+
       lift = survey.highest_lift(layout, index) else continue
       layout.make_moves(lift, lift)
       survey = Survey.new(layout)
@@ -136,14 +153,23 @@ fn Survey.better_of(self, best: Change, layout: Layout, one: Move, other: Move) 
 // Returns the move that takes this breaker highest and leaves every phase's total as it is, or none
 // if it can't be lifted.
 fn Survey.highest_lift(self, layout: Layout, index: Int) -> Move? {
+  proved require @describes(layout) and 0 <= index < layout.placements.size
+  claim if result is none { is_highest(layout, index) }
+  claim if result is some(lift) { lift.index == index and is_lift(layout, lift) }
+
   placed = layout.placements[index]
   var best = Move { index, column: placed.column, row: placed.row }
   for i, column in layout.panel.columns {
+    invariant best.row == placed.row or (best.index == index and is_lift(layout, best))
+    invariant best.row < placed.row or no_lift_before(layout, index, i + 1, 1)
+
     for j in 0..min(column.size, best.row - 1) {
+      invariant best.row < placed.row or no_lift_before(layout, index, i + 1, j + 1)
+
       // Most higher slots are taken, and this is the quickest way to rule them out.
       if @is_taken[i][j] { continue }
       move = Move { index, column: i + 1, row: j + 1 }
-      if @allows(layout, move, move) and loads_after(@loads, layout, move) == @loads {
+      if @allows(layout, move, move) and @keeps_totals(layout, move) {
         best = move
         break
       }
@@ -203,6 +229,17 @@ fn Survey.gap_after(self, layout: Layout, one: Move, other: Move) -> Int {
   var loads = loads_after(@loads, layout, one)
   if other != one { loads = loads_after(loads, layout, other) }
   gap_among(layout.panel.phase_count, loads)
+}
+
+fn Survey.keeps_totals(self, layout: Layout, move: Move) -> Bool {
+  proved require can_hold(layout, move)
+  claim result
+    == have_same_totals(layout.panel, after_moves(layout.placements, move, move), layout.placements)
+
+  proof gains_add_up(:a, layout, move, move)
+  proof gains_add_up(:b, layout, move, move)
+  proof gains_add_up(:c, layout, move, move)
+  loads_after(@loads, layout, move) == @loads
 }
 
 fn loads_after(loads: ByPhase, layout: Layout, move: Move) -> ByPhase {

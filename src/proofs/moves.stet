@@ -134,3 +134,45 @@ pub spec fn is_best_placed(layout: Layout, index: Int) -> Bool {
     and no_move_beats(gap, layout, index, layout.panel.columns.size + 1, 1)
     and no_swap_beats(gap, layout, index, layout.placements.size)
 }
+
+pub spec fn have_same_totals(panel: Panel, all: [Placement], others: [Placement]) -> Bool {
+  total_of(:a, panel, all) == total_of(:a, panel, others)
+    and total_of(:b, panel, all) == total_of(:b, panel, others)
+    and total_of(:c, panel, all) == total_of(:c, panel, others)
+}
+
+// Breakers from the index `from` on may have moved, but each phase carries what it did.
+spec fn is_as_loaded(layout: Layout, before: Layout, from: Int) -> Bool {
+  layout.panel == before.panel
+    and are_rearranged(layout.placements, before.placements, from)
+    and have_same_totals(layout.panel, layout.placements, before.placements)
+}
+
+// The move takes its breaker to a smaller row number, and leads to a valid layout with the same
+// totals.
+spec fn is_lift(layout: Layout, move: Move) -> Bool {
+  after = after_moves(layout.placements, move, move)
+  0 <= move.index < layout.placements.size
+    and move.row < layout.placements[move.index].row
+    and keeps_rules(layout.panel, after)
+    and have_same_totals(layout.panel, after, layout.placements)
+}
+
+// This breaker can't be lifted to a place before this column and row.
+spec fn no_lift_before(layout: Layout, index: Int, column: Int, row: Int) -> Bool {
+  every move: Move {
+    if move.index == index
+        and (move.column < column or (move.column == column and move.row < row)) {
+      not is_lift(layout, move)
+    }
+  }
+}
+
+// This breaker can't be lifted.
+pub spec fn is_highest(layout: Layout, index: Int) -> Bool {
+  opaque
+
+  every move: Move {
+    if move.index == index { not is_lift(layout, move) }
+  }
+}

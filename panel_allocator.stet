@@ -95,6 +95,9 @@ pub fn allocate(job: Job, max_steps: StepCount? = none) -> Allocation fails Prob
   // However soon the search stops, one move or one swap can't give a smaller gap.
   claim if succeeds { is_settled(result, job) }
 
+  // However soon the search stops, no new breaker can be lifted.
+  claim if succeeds { is_closed_up(result, job) }
+
   claim (fails :too_much_load) == (load_of(job) > max_total_load)
   claim if fails :bad_installed(index, name, reason) {
     is_first_misplaced(job, index, name, reason)
@@ -138,7 +141,7 @@ pub fn allocate(job: Job, max_steps: StepCount? = none) -> Allocation fails Prob
   // Each answer is settled as it's found. If only the last were, more steps could end worse.
   loop {
     // Wherever the limit stops it, the best layout so far is fit to return.
-    invariant is_valid(best, job) and is_settled(best, job)
+    invariant is_valid(best, job) and is_settled(best, job) and is_closed_up(best, job)
 
     proof valid_is_permitted(best, job)
     match balancer.beat(best.gap, edit packer) {
@@ -206,11 +209,13 @@ fn build(job: Job, take layout: Layout, tops: [FreeSlot]) -> Layout {
 fn settled(job: Job, take layout: Layout) -> Allocation {
   proved require layout.panel == job.panel and is_layout(layout.placements, job)
   claim is_valid(result, job) and is_settled(result, job) and not result.is_optimal
+  claim is_closed_up(result, job)
   claim result.gap <= gap_of(job.panel, (old layout).placements)
 
   moves.settle(edit layout, job.installed.size)
   proof nothing_near_is_better(layout, job)
   by_phase = totals.of(layout)
+  proof nothing_can_be_lifted(layout, job, by_phase)
   Allocation {
     placements: layout.placements,
     totals: by_phase,
@@ -280,6 +285,22 @@ spec fn is_change_at(i: Int, j: Int, before: [Placement], after: [Placement]) ->
 
 spec fn is_in_place_of(one: Placement, other: Placement) -> Bool {
   one.column == other.column and one.row == other.row
+}
+
+// No valid layout with the same totals is this one with a breaker raised.
+pub spec fn is_closed_up(allocation: Allocation, job: Job) -> Bool {
+  every other: Allocation {
+    if is_valid(other, job) and other.totals == allocation.totals {
+      not has_one_raised(allocation.placements, other.placements)
+    }
+  }
+}
+
+// One breaker has gone to a smaller row number, in any column. The rest have stayed.
+pub spec fn has_one_raised(before: [Placement], after: [Placement]) -> Bool {
+  after.size == before.size and any i in 0..before.size {
+    after[i].row < before[i].row and every k in 0..before.size { k == i or after[k] == before[k] }
+  }
 }
 
 // The installed breakers keep the rules up to this one, which breaks them for this reason.

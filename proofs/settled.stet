@@ -1,4 +1,4 @@
-// Why a layout that `settle` has finished with is settled, in the terms of `allocate`'s claim.
+// Why a layout that `settle` has finished with is settled and closed up, as `allocate` claims.
 part of panel_allocator
 
 proof fn nothing_near_is_better(layout: Layout, job: Job) {
@@ -44,4 +44,58 @@ proof fn change_is_no_better(layout: Layout, job: Job, after: [Placement], i: In
   other = Move { index: j, column: after[j].column, row: after[j].row }
   prove after == after_moves(before, one, other)
   unfold moves.is_best_placed(layout, i)
+}
+
+proof fn nothing_can_be_lifted(layout: Layout, job: Job, by_phase: [PhaseTotal]) {
+  spec before = layout.placements
+
+  require layout.panel == job.panel, is_layout(before, job)
+  require totals.are_totals(by_phase, job.panel, before)
+  require every index in job.installed.size..before.size { moves.is_highest(layout, index) }
+
+  claim every other: Allocation {
+    if is_valid(other, job) and other.totals == by_phase {
+      not has_one_raised(before, other.placements)
+    }
+  } by {
+    totals_match(job.panel, by_phase, other.placements, before)
+    prove every i in 0..before.size {
+      if is_change_at(i, i, before, other.placements) { other.placements[i].row >= before[i].row }
+    } by {
+      move_is_no_higher(layout, job, other.placements, i)
+    }
+  }
+}
+
+proof fn totals_match(panel: Panel, by_phase: [PhaseTotal], all: [Placement], others: [Placement]) {
+  require totals.are_totals(by_phase, panel, all), totals.are_totals(by_phase, panel, others)
+  claim moves.have_same_totals(panel, all, others)
+
+  prove by_phase[0].phase == :a and by_phase[1].phase == :b
+
+  if panel.phase_count == 3 {
+    prove by_phase[2].phase == :c
+    return
+  }
+
+  // A panel with two phases has no slot on C.
+  prove every placed: Placement { totals.load_on(:c, panel, placed) == 0 }
+}
+
+proof fn move_is_no_higher(layout: Layout, job: Job, after: [Placement], i: Int) {
+  spec before = layout.placements
+
+  require layout.panel == job.panel, is_layout(before, job), is_layout(after, job)
+  require every index in job.installed.size..before.size { moves.is_highest(layout, index) }
+  require 0 <= i < before.size, is_change_at(i, i, before, after)
+  require moves.have_same_totals(job.panel, after, before)
+
+  claim after[i].row >= before[i].row
+
+  // Both layouts have an installed breaker in the same place.
+  if i < job.installed.size { return }
+
+  move = Move { index: i, column: after[i].column, row: after[i].row }
+  prove after == after_moves(before, move, move)
+  unfold moves.is_highest(layout, i)
 }

@@ -474,6 +474,16 @@ test "a multipole goes beside an installed one, and not below it" {
   expect places(allocation) == [(1, 1), (2, 1)] and loads(allocation) == [2900, 2900, 2900]
 }
 
+test "a single takes the highest free slot on the phase that needs it" {
+  allocation = allocate(Job {
+    panel: panel_of(2, "ABAB ABAB"),
+    installed: [at(1, 1, single(800)), at(1, 2, single(100))],
+    new: [single(700)],
+  })
+
+  expect places(allocation) == [(1, 1), (1, 2), (2, 2)] and allocation.gap == 0
+}
+
 test "equal poles change phases to go higher" {
   allocation = allocate(Job {
     panel: panel_of(3, "ABCABC ABCABC"),

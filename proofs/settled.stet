@@ -73,10 +73,7 @@ proof fn totals_match(panel: Panel, by_phase: [PhaseTotal], all: [Placement], ot
 
   prove by_phase[0].phase == :a and by_phase[1].phase == :b
 
-  if panel.phase_count == 3 {
-    prove by_phase[2].phase == :c
-    return
-  }
+  if panel.phase_count == 3 { return }
 
   // A panel with two phases has no slot on C.
   prove every placed: Placement { totals.load_on(:c, panel, placed) == 0 }

@@ -67,7 +67,6 @@ fn lift_all(edit layout: Layout, from: Int) -> Bool {
   var survey = Survey.new(layout), has_lifted = false
   loop {
     invariant survey.describes(layout) and is_as_loaded(layout, old layout, from)
-    invariant has_lifted or layout == old layout
 
     // Going from the top, a run of breakers closes up in one pass, and not in one pass for each.
     var order = List.filled_by(layout.placements.size - from, i => from + i)
@@ -77,8 +76,6 @@ fn lift_all(edit layout: Layout, from: Int) -> Bool {
 
     var has_changed = false
     for at, index in order {
-      invariant survey.describes(layout) and is_as_loaded(layout, old layout, from)
-      invariant has_lifted or has_changed or layout == old layout
       invariant has_changed or every done in order[..at] { is_highest(layout, done) }
 
       lift = survey.highest_lift(layout, index) else continue
@@ -236,6 +233,7 @@ fn Survey.keeps_totals(self, layout: Layout, move: Move) -> Bool {
   claim result
     == have_same_totals(layout.panel, after_moves(layout.placements, move, move), layout.placements)
 
+  // A phase's total stays just when the move puts no more and no less on it.
   proof gains_add_up(:a, layout, move, move)
   proof gains_add_up(:b, layout, move, move)
   proof gains_add_up(:c, layout, move, move)

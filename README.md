@@ -2,7 +2,7 @@
 
 A Stet library, with a small command, that places new circuit breakers in an electrical panel. It
 leaves installed breakers where they are, and finds the layout with the smallest gap between the
-heaviest and lightest phases. It doesn't check electrical codes.
+heaviest and lightest phases. It fills the panel from the top. It doesn't check electrical codes.
 
 ## The command
 
@@ -48,6 +48,22 @@ It prints JSON with these fields:
 
 It exits with 1 if the breakers won't fit, 2 if the job can't be read or is wrong, and 3 if the
 output can't be written, as on a full disk or a closed pipe.
+
+## Filling from the top
+
+In every answer, from the command or the library, no new breaker can be lifted. A breaker **can be
+lifted** if it could go to a place with a smaller row number, in its own column or in any other, while
+every other breaker stays where it is and every phase's total stays as it is. So 18 equal singles in
+an empty 42-slot panel take rows 1 to 9 of both columns.
+
+- A multipole's row is that of its top pole. The higher place may overlap the slots that it leaves.
+- Only the totals have to stay, and not the phase of each pole. So a three-pole breaker with equal
+  loads can slide up by one row, and a breaker with no load can change phase.
+- A place in the same row of another column isn't higher.
+- The higher place has to be one that the breaker may use. A slot stays empty if it's blocked, is
+  outside the breaker's `only`, or doesn't accept it as a tandem.
+- This isn't always the tightest packing. A hole may stay if closing it would take two breakers moving
+  at once.
 
 ## Blocked slots and restricted breakers
 
@@ -108,7 +124,7 @@ fn main() {
 
 `allocate` fails with a `Problem` that says why. [panel_allocator.stet](panel_allocator.stet) has the
 whole interface, [src/balance.stet](src/balance.stet) has the search, and
-[src/moves.stet](src/moves.stet) has the moves and swaps.
+[src/moves.stet](src/moves.stet) has the moves, swaps and lifts.
 
 ## Speed
 
@@ -125,6 +141,8 @@ found by then. A higher limit never gives a larger gap. Whatever the limit, even
 - You can't get a smaller gap by moving one new breaker to any other place, or by giving two new
   breakers each other's column and row. The limit doesn't count that work, which took at most 0.02 s
   on 84 slots, and up to 2 s for 2,000 breakers.
+- No new breaker can be lifted. The limit doesn't count lifting either. It typically added a
+  millisecond or less on 84 slots, and from 0.2 to 2 s for 2,000 breakers.
 - Breakers that fit are always placed. The limit doesn't count fitting them in either. Without
   restrictions, that has only been slow on panels with thousands of slots.
 
@@ -163,6 +181,7 @@ A valid layout is one that also keeps out of blocked slots, and keeps every brea
 - If an allocation says that it's optimal, no valid layout has a smaller gap. Without `max_steps`,
   it always says so.
 - With or without `max_steps`, no valid layout that's one move or one swap away has a smaller gap.
+- With or without `max_steps`, no new breaker can be lifted.
 - A job is refused for its load just when that passes the limit. Otherwise it's never refused if it
   has a valid layout, with or without `max_steps`, so "won't fit" is never wrong.
 - An installed breaker that's named as wrong is the first to break a rule, and the reason that's
@@ -176,6 +195,7 @@ that return or refuse, and don't show that a call ends, or that it never panics.
 
 **Also proved:**
 - No load goes missing from the totals of a valid layout ([src/totals.stet](src/totals.stet)).
+- Lifting breakers never changes a phase's total ([src/moves.stet](src/moves.stet)).
 - What a search remembers stays within a fixed number of entries, however long it runs
   ([src/balance.stet](src/balance.stet), [src/packing.stet](src/packing.stet)). The bytes that they
   take are only measured.

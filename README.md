@@ -141,8 +141,8 @@ found by then. A higher limit never gives a larger gap. Whatever the limit, even
 - You can't get a smaller gap by moving one new breaker to any other place, or by giving two new
   breakers each other's column and row. The limit doesn't count that work, which took at most 0.02 s
   on 84 slots, and up to 2 s for 2,000 breakers.
-- No new breaker can be lifted. The limit doesn't count lifting either. It typically added a
-  millisecond or less on 84 slots, and from 0.2 to 2 s for 2,000 breakers.
+- No new breaker can be lifted. The limit doesn't count lifting either. It typically added about
+  a millisecond on 84 slots, and from 0.2 to 2 s for 2,000 breakers.
 - Breakers that fit are always placed. The limit doesn't count fitting them in either. Without
   restrictions, that has only been slow on panels with thousands of slots.
 

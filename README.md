@@ -174,7 +174,8 @@ Restrictions also make steps dearer. On 84 slots, a million took up to 13 s and 
 ## What's checked
 
 **Proved,** for any job, by the claims on `allocate` in [panel_allocator.stet](panel_allocator.stet).
-A valid layout is one that also keeps out of blocked slots, and keeps every breaker's `only`.
+A layout is valid if it leaves the installed breakers where they are, places every new one, and keeps
+the three rules under "Checked on every call".
 - The installed breakers are unchanged, and each new breaker is placed once.
 - Each phase's total is the sum of the loads on it, and the gap is the largest difference between
   two totals.
@@ -182,8 +183,9 @@ A valid layout is one that also keeps out of blocked slots, and keeps every brea
   it always says so.
 - With or without `max_steps`, no valid layout that's one move or one swap away has a smaller gap.
 - With or without `max_steps`, no new breaker can be lifted.
-- A job is refused for its load just when that passes the limit. Otherwise it's never refused if it
-  has a valid layout, with or without `max_steps`, so "won't fit" is never wrong.
+- A job is refused for too much load exactly when its loads add up to more than 10^18.
+- No other job that has a valid layout is refused, with or without `max_steps`, so "won't fit" is
+  never wrong.
 - An installed breaker that's named as wrong is the first to break a rule, and the reason that's
   given is true of it.
 - A new breaker that's named as having no place wouldn't fit even by itself. "No arrangement holds
@@ -191,14 +193,15 @@ A valid layout is one that also keeps out of blocked slots, and keeps every brea
   by itself.
 
 These proofs cover the library's real search, with all of its shortcuts. They're about the calls
-that return or refuse, and don't show that a call ends, or that it never panics.
+that return or refuse. They don't show that a call ends, even with `max_steps`, or that it never
+panics.
 
 **Also proved:**
 - No load goes missing from the totals of a valid layout ([src/totals.stet](src/totals.stet)).
 - Lifting breakers never changes a phase's total ([src/moves.stet](src/moves.stet)).
-- What a search remembers stays within a fixed number of entries, however long it runs
-  ([src/balance.stet](src/balance.stet), [src/packing.stet](src/packing.stet)). The bytes that they
-  take are only measured.
+- However long a search runs, its records of what it has tried stay within the number of entries
+  that it allows itself ([src/balance.stet](src/balance.stet), [src/packing.stet](src/packing.stet)).
+  That isn't a limit on a call's memory, which is only measured, and grows with the job.
 - The methods of a panel and of a breaker's loads never panic ([src/panel.stet](src/panel.stet)).
 
 **Checked on every call,** by a check that's proved to match the rules, so a bug in the search would

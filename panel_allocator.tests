@@ -112,6 +112,20 @@ test "nearly equal singles don't make a full-size panel slow, however many there
   expect allocate(job, 200_000).is_optimal
 }
 
+test "multiples of any one figure, with a few other loads, don't make a panel slow" (seed: u64) {
+  var rng = random.new(seed)
+  phase_count: PhaseCount = if rng.chance(0.25) { 2 } else { 3 }
+  rows = [21, 30, 42][rng.below(3)]
+  column = "ABC"[..phase_count].repeat(rows)[..rows]
+  figure = rng.between(2, 1200)
+  var new = List.filled_by(rng.between(1, 6), _ => single(rng.between(100, 2000)))
+  for _ in new.size..2 * rows - rng.below(12) { new.push(single(figure * rng.between(2, 24))) }
+  rng.shuffle(edit new)
+
+  job = Job { panel: panel_of(phase_count, "{column} {column}"), new }
+  expect allocate(job, 200_000).is_optimal
+}
+
 // Names the first breaker that the model can't place by itself, if there is one.
 fn why_it_wont_fit(job: Job) -> Problem {
   index = job.new.find_where(breaker => model.smallest_gap(Job { ..job, new: [breaker] }) is none)

@@ -15,9 +15,9 @@ pub fn Order.sort(self, items: [Item]) -> List<Item> {
   }
 }
 
-// Real loads are mostly multiples of a figure such as 100 or 180, with a few exceptions. Once those
-// are decided, each phase can only change by such multiples, which often rules out a smaller gap at
-// once. So this keeps moving forward the fewest items that make the rest rounder.
+// Real loads are mostly multiples of a figure such as 100, 180 or 277, with a few exceptions. Once
+// those are decided, each phase can only change by such multiples, which often rules out a smaller
+// gap at once. So this keeps moving forward the fewest items that make the rest rounder.
 fn by_roundness(take rest: List<Item>) -> List<Item> {
   claim is_permutation(result, old rest)
 
@@ -29,9 +29,35 @@ fn by_roundness(take rest: List<Item>) -> List<Item> {
     for item in rest { unit = unit.gcd(item.unit()) }
     if unit == 0 { return ordered + rest }
 
-    factor = [2, 3, 5].max_by(each => rest.count(item => item.unit() % (unit * each) == 0))
-      else panic("there are three factors")
+    factor = commonest_factor(rest.map(item => item.unit() / unit)) else return ordered + rest
     ordered.append(rest.filter(item => item.unit() % (unit * factor) != 0))
     rest.retain(item => item.unit() % (unit * factor) == 0)
   }
+}
+
+// Returns the factor that the most of these numbers have, or none if they're all 0 or 1.
+fn commonest_factor(numbers: [Int]) -> Int? {
+  var counts = Map<Int, Int>()
+  for number in numbers {
+    for factor in factors_of(number) { counts.increment(factor) }
+  }
+
+  counts.entry_list().min_by(entry => (-entry.value, entry.key))?.key
+}
+
+// Trying every divisor of an 18-digit load would take seconds.
+const largest_tried_divisor = 1000
+
+// Returns the number's small prime factors, once each, and whatever is left without them. That's a
+// prime too, unless it's over a million.
+fn factors_of(number: Int) -> List<Int> {
+  var factors = List<Int>(), left = number
+  for divisor in 2..=largest_tried_divisor {
+    if divisor * divisor > left { break }
+    if left % divisor == 0 { factors.push(divisor) }
+    while left % divisor == 0 { left /= divisor }
+  }
+
+  if left > 1 { factors.push(left) }
+  factors
 }

@@ -126,6 +126,19 @@ test "multiples of any one figure, with a few other loads, don't make a panel sl
   expect allocate(job, 200_000).is_optimal
 }
 
+test "light and heavy singles don't make a full or nearly full panel slow" (seed: u64) {
+  var rng = random.new(seed)
+  rows = [21, 30, 42][rng.below(3)]
+  lightest = [rng.between(20, 300), rng.between(1000, 3000)]
+  spread = rng.between(100, 300)
+  new = List.filled_by(2 * rows - rng.below(3), _ => {
+    single(lightest[rng.below(2)] + rng.below(spread))
+  })
+
+  job = Job { panel: panel_of(3, "{"ABC".repeat(rows / 3)} ".repeat(2)), new }
+  expect allocate(job, 200_000).is_optimal
+}
+
 // Names the first breaker that the model can't place by itself, if there is one.
 fn why_it_wont_fit(job: Job) -> Problem {
   index = job.new.find_where(breaker => model.smallest_gap(Job { ..job, new: [breaker] }) is none)

@@ -6,6 +6,7 @@ import ./choices { Choice, Item, are_sound }
 import ./multiples { common_unit, is_multiple }
 import ./plans { Plan }
 import ./reach { Range, Reach }
+import ./split { Split }
 import ./tally { Tally }
 
 // Roughly how many ranges a Reach may hold, and how many are useful in one of its lists. These only
@@ -21,6 +22,7 @@ pub type Bound {
   spare_slots: Int,  // How many slots will be left then.
   units: List<Int>,  // For each depth, what divides all the undecided loads, or 0 if they're all 0.
   reaches: List<Reach>,  // One for each phase.
+  split: Split?,
   pub readonly items: ProofOnly<List<Item>>,
   pub readonly start: ProofOnly<Tally>,
 }
@@ -28,6 +30,9 @@ pub type Bound {
   claim @units.size == @items.size + 1 and @reaches.size == @start.phase_count
   claim if are_sound(@items, @start.phase_count) {
     every phase, reach in @reaches { reach.has_plans(@items, phase, @start.room[phase]) }
+  }
+  claim if @split is some(split) {
+    split.items == @items and split.start == @start and @start.phase_count == 3
   }
 
 // The items are in the order that they'll be decided, and each has a choice.
@@ -46,6 +51,7 @@ pub fn Bound.new(start: Tally, items: [Item]) -> Bound {
       start.phase_count,
       phase => Reach.new(items, phase, start.room[phase], max_ranges),
     ),
+    split: Split.of(start, items),
     items: proof_only(items),
     start: proof_only(start),
   }
@@ -76,7 +82,7 @@ fn units_for(items: [Item], phase_count: ProofOnly<Int>) -> List<Int> {
 // For each phase, it keeps a range for its final load, and one for how many more of its slots are
 // taken. It narrows each by the others and by what the items can add, until one is empty or none
 // changes. The slots matter when loads are nearly equal: each phase may be able to reach the mean,
-// but only with more than its share of the breakers.
+// but only with more than its share of the breakers. A split asks the same of the heavy ones.
 pub fn Bound.allows(self, depth: Int, tally: Tally, gap: Int, limits: [Limit]) -> Bool {
   claim if @expects(depth, tally) and not result {
     every plan: Plan {
@@ -146,7 +152,8 @@ pub fn Bound.allows(self, depth: Int, tally: Tally, gap: Int, limits: [Limit]) -
     if not has_changed { break }
   }
 
-  true
+  split = @split else return true
+  split.allows(depth, tally, taken, finals)
 }
 
 // Narrows a phase's slots and its final load to what the items can add within the limits.

@@ -16,6 +16,11 @@ pub fn Range.within(self, other: Range) -> Range {
   Range { low: max(@low, other.low), high: min(@high, other.high) }
 }
 
+// Returns what could be left of a load in this range, after taking away one in `other`.
+pub fn Range.less(self, other: Range) -> Range {
+  Range { low: @low - other.high, high: @high - other.low }
+}
+
 pub type Reach { tails: List<Tail> }  // One for each number of items that have been decided.
 
 type Tail {
@@ -210,6 +215,30 @@ pub fn Reach.narrow_slots(self, depth: Int, slots: Range, wanted: Range) -> Rang
   while low <= high and not meets(lists[low], wanted) { low += 1 }
   while low < high and not meets(lists[high], wanted) { high -= 1 }
   Range { low, high }
+}
+
+// Returns the least and the most that the items from `depth` on could add, in a number of slots
+// that's within `slots`. Returns none if they can't take such a number.
+pub fn Reach.extremes(self, depth: Int, slots: Range) -> Range? {
+  claim every count in slots.low..=slots.high {
+    every load: Int {
+      if @has(depth, count, load) { result is some(range) and range.has(load) }
+    }
+  }
+
+  lists = @tails[depth].by_slot_count
+  var found = Range { low: Int.max_value(), high: Int.min_value() }
+  for count in max(slots.low, 0)..min(slots.high + 1, lists.size) {
+    invariant every done in max(slots.low, 0)..min(count, lists.size) {
+      every range in lists[done] { found.low <= range.low and range.high <= found.high }
+    }
+
+    for range in lists[count] {
+      found = Range { low: min(found.low, range.low), high: max(found.high, range.high) }
+    }
+  }
+
+  if found.low <= found.high { found } else { none }
 }
 
 fn meets(ranges: [Range], wanted: Range) -> Bool {

@@ -15,6 +15,10 @@ def breaker(*poles):
     return {"name": "", "loads": loads}
 
 
+def in_top(rows, *poles):
+    return {**breaker(*poles), "only": {"rows": list(range(1, min(rows, 42) + 1))}}
+
+
 def poles_of(placed):
     loads = placed["breaker"]["loads"]
     return loads.get("multipole") or [loads["single"]]
@@ -35,9 +39,11 @@ def allocate(panel, new, *options):
     totals, used = dict.fromkeys("ABC"[:panel["phase_count"]], 0), set()
     for placed in allocation["placements"]:
         for row, load in enumerate(poles_of(placed), placed["row"]):
-            assert (placed["column"], row) not in used, placed
+            slot = panel["columns"][placed["column"] - 1][row - 1]
+            assert not slot.get("blocked") and (placed["column"], row) not in used, placed
+            assert row in placed["breaker"].get("only", {"rows": [row]})["rows"], placed
             used.add((placed["column"], row))
-            totals[panel["columns"][placed["column"] - 1][row - 1]["phase"]] += load
+            totals[slot["phase"]] += load
     assert {total["phase"]: total["load"] for total in allocation["totals"]} == totals, totals
     assert allocation["gap"] == max(totals.values()) - min(totals.values()), totals
     return allocation
@@ -71,3 +77,18 @@ check_singles(21, [
     1424, 1449, 1450, 1464, 1467, 1485, 1492, 1504, 1505, 1508, 1513, 1525, 1537, 1538, 1541, 1544,
     1556, 1569, 1574, 1575, 1579, 1586, 1586,
 ], 0)
+
+# Breakers that are kept to the top rows. They need every slot, but two-pole breakers can't fill the
+# three below the blocked one, and the single may not go there.
+panel = panel_of(2, 42)
+panel["columns"][0][38]["blocked"] = True
+new = [in_top(rows, 1000, 1000) for rows in range(7, 48)] + [in_top(10, 500)]
+for options in [["--max-steps", "0"], []]:
+    done = run(panel, new, *options)
+    assert done.returncode == 1 and "no arrangement holds all the new breakers" in done.stderr, done
+
+# These fit, if the single goes in the first column.
+panel = panel_of(2, 42)
+panel["columns"][0][37]["blocked"] = True
+new = [in_top(rows, 1000, 1000) for rows in range(8, 49)] + [in_top(17, 500)]
+assert allocate(panel, new, "--max-steps", "0")["gap"] == 500

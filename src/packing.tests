@@ -1,6 +1,9 @@
 import random
+import /panel_allocator { Job }
 import ./balance { Balancer }
 import ./jobs
+import ./panel { Breaker, Only, PhaseCount, Position }
+import ./samples { multipole, panel_of, restricted, single, with_blocked }
 
 fn shape_of(span: Int, starts: Str) -> Shape {
   Shape { span, starts: starts.bytes.map(c => c == 'x') }
@@ -67,6 +70,37 @@ test "packs whatever can be packed, whatever it was asked before or has forgotte
       first_free = piece.start + shapes[piece.shape].span
     }
   }
+}
+
+fn in_top(rows: Int, take breaker: Breaker) -> Breaker {
+  restricted(breaker, Only { rows: List.filled_by(rows, row => Position(row + 1)) })
+}
+
+// No limit covers these steps, so they have to be few whether or not the breakers fit.
+test "breakers that are kept to the top rows of a full panel take few steps" (seed: u64) {
+  var rng = random.new(seed)
+  phase_count: PhaseCount = if rng.chance(0.5) { 2 } else { 3 }
+  column = "ABC"[..phase_count].repeat(42 / phase_count)
+  var panel = panel_of(phase_count, "{column} {column}")
+  blocked = rng.below(4)
+  for _ in 0..blocked {
+    panel = with_blocked(panel, rng.between(1, 2), [rng.between(3, 42)])
+  }
+
+  var new = List.filled_by(rng.below(7), _ => in_top(rng.between(1, 42), single(500)))
+  slack = rng.between(2, 12)
+  for index in 0..(84 - blocked - new.size - rng.below(2)) / 2 {
+    new.push(in_top(index + slack + rng.below(3), multipole([1000, 1000])))
+  }
+
+  rng.shuffle(edit new)
+  (_, items, _, new_packer) = jobs.prepare(Job { panel, new })
+  var packer = copy new_packer, steps = 0
+  counts = List.filled_by(packer.shapes.size, shape => items.count(item => item.shape == shape))
+  _ = packer.fits(counts, () => {
+    steps += 1
+    expect steps <= 50_000
+  })
 }
 
 test "a long search doesn't keep adding to the packer's memory" {

@@ -293,10 +293,60 @@ fn Packer.first_pieces(self, from: Int, left: [Int]) -> List<Piece> {
 
   proof an_earliest_piece_will_do(@shapes, @slot_count, pieces, from, left, earliest_end)
   pieces.retain(piece => piece.start < earliest_end)
+  pieces = @without_those_that_give_way(pieces, proof_only(from), proof_only(left))
 
   // The order only affects speed. Waste no slot, and serve the shape with the least room to spare.
   pieces.sort_by(piece => (piece.start, @outlooks[piece.shape].capacity[from] - left[piece.shape]))
   pieces
+}
+
+// Leaves out each piece that gives way to another. Without this, breakers that are each kept to a
+// different number of top rows would be tried in every order.
+fn Packer.without_those_that_give_way(
+  self,
+  pieces: [Piece],
+  from: ProofOnly<Int>,
+  left: ProofOnly<List<Int>>,
+) -> List<Piece> {
+  proved require every piece in pieces { is_open(@shapes, piece, from, left) }
+  claim every piece in result { is_open(@shapes, piece, from, left) }
+  claim if has_a_first(pieces, @shapes, @slot_count, left) {
+    has_a_first(result, @shapes, @slot_count, left)
+  }
+
+  var kept = List<Piece>()
+  for done, piece in pieces {
+    invariant every each in kept { is_open(@shapes, each, from, left) }
+    invariant if has_a_first(pieces[..done], @shapes, @slot_count, left) {
+      has_a_first(kept, @shapes, @slot_count, left)
+    }
+
+    prove every other in kept {
+      (if @gives_way(piece, other) and can_follow(@shapes, @slot_count, piece, left) {
+        can_follow(@shapes, @slot_count, other, left)
+      })
+        and if @gives_way(other, piece) and can_follow(@shapes, @slot_count, other, left) {
+          can_follow(@shapes, @slot_count, piece, left)
+        }
+    } by {
+      @giving_way_loses_nothing(piece, other, from, left)
+      @giving_way_loses_nothing(other, piece, from, left)
+    }
+
+    if kept.any(other => @gives_way(piece, other)) { continue }
+    kept.retain(other => not @gives_way(other, piece))
+    kept.push(piece)
+  }
+
+  kept
+}
+
+// A piece gives way to one that wants the same slots, if it could go wherever else that one could.
+// In any arrangement where it has those slots, the two can change places.
+fn Packer.gives_way(self, piece: Piece, other: Piece) -> Bool {
+  piece.start == other.start
+    and @shapes[piece.shape].span == @shapes[other.shape].span
+    and @outlooks[piece.shape].rivals.has(other.shape)
 }
 
 // Whether the pieces that are `left` have an arrangement from the slot `from` on, which it finds by

@@ -16,6 +16,13 @@ test "a piece gives way to one that has nowhere else to go" {
   expect packer.pack([2, 1]) is none
 }
 
+test "a piece isn't tried where one with only some of its places could go instead" {
+  packer =
+    Packer.new(6, ["xxxxx.", "xx....", "x..x..", "xxx..."].map(starts => shape_of(2, starts)))
+  expect packer.first_pieces(0, [1, 1, 1, 1]).map(piece => piece.shape) == [1, 2]
+  expect packer.first_pieces(0, [1, 0, 0, 1]).map(piece => piece.shape) == [3]
+}
+
 test "crowding at the end of the row is found in one step" {
   // Between them, the last three shapes have three slots.
   shapes =

@@ -155,6 +155,61 @@ proof fn an_earliest_piece_will_do(
   }
 }
 
+// Some arrangement of the pieces that are left begins with one of these.
+spec fn has_a_first(pieces: [Piece], shapes: [Shape], slot_count: Int, left: [Int]) -> Bool {
+  any piece in pieces { can_follow(shapes, slot_count, piece, left) }
+}
+
+spec fn Shape.is_narrower_than(self, wide: Shape) -> Bool {
+  @span == wide.span and every start in 0..@starts.size {
+    if @allows(start) { wide.allows(start) }
+  }
+}
+
+// If the others fit without a wide piece, they fit without a narrow one, whose place it can take.
+proof fn packs_with_wider(
+  shapes: [Shape],
+  slot_count: Int,
+  from: Int,
+  left: [Int],
+  wide: Int,
+  narrow: Int,
+) {
+  require are_shapes(shapes, slot_count), left.size == shapes.size
+  require 0 <= wide < left.size, 0 <= narrow < left.size, left[wide] > 0, left[narrow] > 0
+  require shapes[narrow].is_narrower_than(shapes[wide])
+  require can_pack(shapes, slot_count, from, less_one(left, wide))
+  decreases max(slot_count - from, 0)
+  claim can_pack(shapes, slot_count, from, less_one(left, narrow))
+
+  if wide == narrow { return }
+  prove less_one(left, wide)[narrow] > 0
+  first = first_of(shapes, slot_count, from, less_one(left, wide))
+  if first.shape == narrow {
+    prove less_one(less_one(left, wide), narrow) == less_one(less_one(left, narrow), wide)
+    packs_after(shapes, slot_count, Piece { ..first, shape: wide }, from, less_one(left, narrow))
+  } else {
+    rest = less_one(left, first.shape)
+    prove less_one(less_one(left, wide), first.shape) == less_one(rest, wide)
+    packs_with_wider(shapes, slot_count, end_of(shapes, first), rest, wide, narrow)
+    prove less_one(rest, narrow) == less_one(less_one(left, narrow), first.shape)
+    packs_after(shapes, slot_count, first, from, less_one(left, narrow))
+  }
+}
+
+proof fn Packer.giving_way_loses_nothing(self, piece: Piece, other: Piece, from: Int, left: [Int]) {
+  require is_open(@shapes, piece, from, left), is_open(@shapes, other, from, left)
+  claim if @gives_way(piece, other) and can_follow(@shapes, @slot_count, piece, left) {
+    can_follow(@shapes, @slot_count, other, left)
+  }
+
+  if @gives_way(piece, other) and can_follow(@shapes, @slot_count, piece, left) {
+    prove @shapes[other.shape].covers(@shapes[piece.shape])
+    prove @shapes[other.shape].is_narrower_than(@shapes[piece.shape])
+    packs_with_wider(@shapes, @slot_count, end_of(@shapes, piece), left, piece.shape, other.shape)
+  }
+}
+
 // How many slots the pieces of the first `count` shapes take.
 spec fn slots_for(shapes: [Shape], left: [Int], count: Int) -> Int {
   require 0 <= count <= shapes.size == left.size

@@ -49,6 +49,40 @@ def allocate(panel, new, *options):
     return allocation
 
 
+def check_settled(panel, allocation):
+    """Checks that no move or swap gives a smaller gap, and that no breaker can be lifted, in a
+    nearly full panel whose columns run A, B, A and so on."""
+    placed = [(poles_of(each), each["column"], each["row"]) for each in allocation["placements"]]
+
+    def slots(poles, column, row):
+        return {(column, row + pole) for pole in range(len(poles))}
+
+    def lead(poles, row):
+        """Returns how much more the breaker puts on A than on B."""
+        return (poles[0] - sum(poles[1:])) * (1 if row % 2 else -1)
+
+    free = {(column, row + 1) for column in (1, 2) for row in range(len(panel["columns"][0]))}
+    for each in placed:
+        free -= slots(*each)
+    total = sum(lead(poles, row) for poles, _, row in placed)
+    leads = [(lead(poles, 0), lead(poles, 1)) for poles, _, _ in placed]
+
+    for index, (poles, column, row) in enumerate(placed):
+        room = free | slots(poles, column, row)
+        rest = total - lead(poles, row)
+        for place in room:
+            if slots(poles, *place) <= room:
+                after = rest + lead(poles, place[1])
+                assert abs(after) >= abs(total), ("move", index, place)
+                assert place[1] >= row or after != total, ("lift", index, place)
+
+        for other, (its_poles, its_column, its_row) in enumerate(placed[:index]):
+            gain = leads[other][row % 2] - leads[other][its_row % 2]
+            if abs(rest + leads[index][its_row % 2] + gain) < abs(total):
+                one, two = slots(poles, its_column, its_row), slots(its_poles, column, row)
+                assert one & two or not one | two <= room | slots(*placed[other]), ("swap", index)
+
+
 def check_singles(rows, loads, smallest_gap):
     allocation = allocate(panel_of(3, rows), [breaker(load) for load in loads])
     assert allocation["gap"] == smallest_gap and allocation["is_optimal"], allocation["gap"]
@@ -92,3 +126,8 @@ panel = panel_of(2, 42)
 panel["columns"][0][37]["blocked"] = True
 new = [in_top(rows, 1000, 1000) for rows in range(8, 49)] + [in_top(17, 500)]
 assert allocate(panel, new, "--max-steps", "0")["gap"] == 500
+
+# Two-pole breakers that nearly fill two columns of 2,000 slots.
+panel = panel_of(2, 2000)
+new = [breaker(500, 500 + i % 7) for i in range(1998)] + [breaker(4)]
+check_settled(panel, allocate(panel, new, "--max-steps", "0"))

@@ -32,7 +32,8 @@ pub fn settle(edit layout: Layout, from: Int) {
   }
 }
 
-// Moves and swaps the breakers from the index `from` on, until that gives no smaller gap.
+// Moves and swaps the breakers from the index `from` on, until that gives no smaller gap. It may
+// lift some on the way.
 fn even_out(edit layout: Layout, from: Int) {
   proved require 0 <= from <= layout.placements.size
   claim is_no_worse(layout, old layout, from)
@@ -48,13 +49,67 @@ fn even_out(edit layout: Layout, from: Int) {
       invariant has_changed or every done in from..index { is_best_placed(layout, done) }
 
       change = survey.best_change(layout, index) else continue
-      layout.make_moves(change.one, change.other)
+      make_and_follow_up(edit layout, from, change)
       survey = Survey.new(layout)
       has_changed = true
     }
 
     if not has_changed { return }
   }
+}
+
+// Makes a change, and then any move, swap or lift of a breaker that's beside a slot which it has
+// emptied, and so on. In a nearly full column, each breaker can only slide once its neighbor has.
+// Without this, a run of them could take a whole pass over the layout for each one.
+fn make_and_follow_up(edit layout: Layout, from: Int, first: Change) {
+  proved require 0 <= from and first.is_fit_to_make(layout, from)
+  claim is_no_worse(layout, old layout, from)
+
+  var change = first, waiting = List<Int>()
+  loop {
+    invariant change.is_fit_to_make(layout, from) and is_no_worse(layout, old layout, from)
+    invariant every index in waiting { from <= index < layout.placements.size }
+
+    left = [layout.placements[change.one.index], layout.placements[change.other.index]]
+    layout.make_moves(change.one, change.other)
+    survey = Survey.new(layout)
+    for index in from..layout.placements.size {
+      if left.any(place => survey.has_freed_beside(layout.placements[index], place)) {
+        waiting.push_unique(index)
+      }
+    }
+
+    change = survey.next_change(layout, edit waiting, proof_only(from)) else return
+  }
+}
+
+// Says whether the slot above or below this breaker is free, and is one that `left` was in.
+fn Survey.has_freed_beside(self, placed: Placement, left: Placement) -> Bool {
+  [placed.row - 1, placed.row + placed.breaker.loads.span()].any(
+    row => is_in(left, placed.column, row) and not @is_taken[placed.column - 1][row - 1]
+  )
+}
+
+// Takes breakers off the list until one has a move, a swap or a lift, and returns that.
+fn Survey.next_change(
+  self,
+  layout: Layout,
+  edit waiting: List<Int>,
+  from: ProofOnly<Int>,
+) -> Change? {
+  proved require @describes(layout) and 0 <= from
+  proved require every index in waiting { from <= index < layout.placements.size }
+  claim every index in waiting { from <= index < layout.placements.size }
+  claim if result is some(change) { change.is_fit_to_make(layout, from) }
+
+  while waiting.pop() is some(index) {
+    if @best_change(layout, index) is some(change) { return change }
+    if @highest_lift(layout, index) is some(lift) {
+      return Change { one: lift, other: lift, gap: gap_among(layout.panel.phase_count, @loads) }
+    }
+  }
+
+  none
 }
 
 // Lifts the breakers from the index `from` on, until none can be lifted. Says whether any moved.

@@ -103,3 +103,12 @@ test "a lift makes way for a move, and that for another lift" {
   after = settled(panel_of(2, "ABA B A"), placements, 1)
   expect after.map(placed => (placed.column, placed.row)) == [(3, 1), (1, 2), (2, 1), (1, 1)]
 }
+
+test "a run of multipoles slides down behind the last one, without another pass" {
+  panel = panel_of(2, "ABABABA B")
+  run = [1, 3, 5].map(row => at(1, row, multipole([10, 11])))
+  var layout = layout_of(panel, [at(2, 1, single(50))] + run)
+  last = Survey.new(layout).best_change(layout, 3) else panic("the last one can slide")
+  make_and_follow_up(edit layout, 1, last)
+  expect layout.placements.map(placed => placed.row) == [1, 2, 4, 6]
+}

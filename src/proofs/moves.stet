@@ -97,6 +97,13 @@ spec fn Change.betters(self, layout: Layout, index: Int) -> Bool {
     and @gap < gap_of(layout.panel, layout.placements)
 }
 
+// It only moves breakers from the index `from` on, and leads to a valid layout that's no worse.
+spec fn Change.is_fit_to_make(self, layout: Layout, from: Int) -> Bool {
+  from <= @one.index <= @other.index
+    and @is_right_for(layout)
+    and @gap <= gap_of(layout.panel, layout.placements)
+}
+
 // That's so of each move of this breaker to a place before this column and row.
 spec fn no_move_beats(gap: Int, layout: Layout, index: Int, column: Int, row: Int) -> Bool {
   every move: Move {

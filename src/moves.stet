@@ -170,6 +170,8 @@ fn Survey.best_change(self, layout: Layout, index: Int) -> Change? {
       invariant best.gap == gap or best.betters(layout, index)
       invariant no_move_beats(best.gap, layout, index, i + 1, j + 1)
 
+      // In a nearly full panel, this is the quickest way to rule out most moves.
+      if @is_taken[i][j] and not is_in(placed, i + 1, j + 1) { continue }
       move = Move { index, column: i + 1, row: j + 1 }
       best = @better_of(best, layout, move, move)
     }

@@ -1,7 +1,7 @@
 import random
 import ./src/jobs
 import ./src/model
-import ./src/samples { at, multipole, panel_of, restricted, single, tandem, with_blocked }
+import ./src/samples { at, in_top, multipole, panel_of, restricted, single, tandem, with_blocked }
 
 fn rows(allocation: Allocation) -> List<Int> { allocation.placements.map(placed => placed.row) }
 
@@ -457,6 +457,18 @@ test "singles that each have their own rows don't make a full panel slow" {
   })
 
   job = Job { panel: panel_of(3, "{"ABC".repeat(7)} ".repeat(2)), new }
+  expect allocate(job, 200_000).is_optimal
+}
+
+// Most jobs of this kind take more steps than these do, as README.md says.
+test "two-pole breakers that each keep to their own top rows are balanced in a full panel" {
+  var rng = random.new(each(5, 7, 11))
+  var new = List.filled_by(4, _ => in_top(rng.between(1, 42), single(rng.between(100, 3000))))
+  for rows in 6..46 {
+    new.push(in_top(rows, multipole(List<Load>.filled(2, rng.between(100, 3000)))))
+  }
+
+  job = Job { panel: panel_of(3, "{"ABC".repeat(14)} ".repeat(2)), new }
   expect allocate(job, 200_000).is_optimal
 }
 

@@ -1,6 +1,6 @@
 // Finds choices with a smaller gap than the best so far, by depth-first searches that skip only
-// what can't beat it. There's a search for each Order. They take turns, and the first to finish has
-// shown that nothing beats it.
+// what can't beat it. There's a search for each Order that suits the job. They take turns, and the
+// first to finish has shown that nothing beats it.
 part proofs/balance
 
 import ./auction { Auction }
@@ -92,7 +92,8 @@ pub fn Balancer.new(
   }
 
   Balancer {
-    searches: Order.all.map(order => Search.new(start, items, phases, order, tuning)),
+    searches: orders.worth_trying(items)
+      .map(order => Search.new(start, items, phases, order, tuning)),
     max_steps,
     first_turn_steps: tuning.first_turn_steps,
     items: proof_only(items),

@@ -22,6 +22,7 @@ pub data Item {
   shape: Int,      // Every place that any of its choices allows.
   choices: List<Choice>,
   is_restricted: Bool = false,  // Its `only` rules out a place that it would otherwise have.
+  place_count: Int = 0,         // How many places its shape has.
 }
 
 // These are the same for all of an item's choices. It has to have one.
@@ -94,6 +95,7 @@ fn item_for(index: Int, breaker: Breaker, space: Space, edit shapes: List<Shape>
     choices,
     is_restricted: breaker.only is not none
       and anywhere != space.shape_for(Breaker { ..breaker, only: none }),
+    place_count: anywhere.starts.count(can_start => can_start),
   }
 
   proof choices_are_sound(item, breaker, space, shapes)

@@ -2,7 +2,16 @@
 // given job one of them may take milliseconds and another hours.
 import ./choices { Item }
 
-pub type Order = hardest_first | least_round_first
+pub type Order = hardest_first | least_round_first | fewest_places_first
+
+// Breakers that are kept to a column or off a high leg have fewer different numbers of places.
+const varied_place_counts = 10
+
+// Each search slows the others, so going by places is only for jobs where those vary widely.
+pub fn worth_trying(items: [Item]) -> List<Order> {
+  counts = Set.of(items.filter(item => item.is_restricted).map(item => item.place_count))
+  Order.all.filter(order => order != :fewest_places_first or counts.size >= varied_place_counts)
+}
 
 pub fn Order.sort(self, items: [Item]) -> List<Item> {
   claim is_permutation(result, items)
@@ -12,6 +21,8 @@ pub fn Order.sort(self, items: [Item]) -> List<Item> {
     // Small singles come last, where they can even out whatever the others left.
     :hardest_first => hardest_first
     :least_round_first => by_roundness(hardest_first)
+    // Breakers that are kept to the top rows are decided from the top, as the packer places them.
+    :fewest_places_first => hardest_first.sorted_by(item => (item.is_loose, item.place_count))
   }
 }
 

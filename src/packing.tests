@@ -2,8 +2,8 @@ import random
 import /panel_allocator { Job }
 import ./balance { Balancer }
 import ./jobs
-import ./panel { Breaker, Only, PhaseCount, Position }
-import ./samples { multipole, panel_of, restricted, single, with_blocked }
+import ./panel { PhaseCount }
+import ./samples { in_top, multipole, panel_of, single, with_blocked }
 
 fn shape_of(span: Int, starts: Str) -> Shape {
   Shape { span, starts: starts.bytes.map(c => c == 'x') }
@@ -77,10 +77,6 @@ test "packs whatever can be packed, whatever it was asked before or has forgotte
       first_free = piece.start + shapes[piece.shape].span
     }
   }
-}
-
-fn in_top(rows: Int, take breaker: Breaker) -> Breaker {
-  restricted(breaker, Only { rows: List.filled_by(rows, row => Position(row + 1)) })
 }
 
 // No limit covers these steps, so they have to be few whether or not the breakers fit.

@@ -1,5 +1,5 @@
 // Short ways to write panels and breakers in tests.
-import ./panel { Breaker, Load, Only, Panel, PhaseCount, Placement, Slot }
+import ./panel { Breaker, Load, Only, Panel, PhaseCount, Placement, Position, Slot }
 
 // Builds a panel from a word for each column, such as "ABc ABc". Each letter is a slot's phase,
 // and it's in lower case if the slot accepts a tandem.
@@ -36,6 +36,10 @@ pub fn multipole(loads: [Load]) -> Breaker {
 }
 
 pub fn restricted(take breaker: Breaker, take only: Only) -> Breaker { Breaker { ..breaker, only } }
+
+pub fn in_top(rows: Int, take breaker: Breaker) -> Breaker {
+  restricted(breaker, Only { rows: List.filled_by(rows, row => Position(row + 1)) })
+}
 
 pub fn at(column: Int, row: Int, take breaker: Breaker) -> Placement {
   Placement { breaker, column, row }

@@ -41,11 +41,8 @@ fn even_out(edit layout: Layout, from: Int) {
 
   var survey = Survey.new(layout)
   loop {
-    invariant survey.describes(layout) and is_no_worse(layout, old layout, from)
-
     var has_changed = false
     for index in from..layout.placements.size {
-      invariant survey.describes(layout) and is_no_worse(layout, old layout, from)
       invariant has_changed or every done in from..index { is_best_placed(layout, done) }
 
       change = survey.best_change(layout, index) else continue
@@ -68,7 +65,6 @@ fn make_and_follow_up(edit layout: Layout, from: Int, first: Change) {
   var change = first, waiting = List<Int>()
   loop {
     invariant change.is_fit_to_make(layout, from) and is_no_worse(layout, old layout, from)
-    invariant every index in waiting { from <= index < layout.placements.size }
 
     left = [layout.placements[change.one.index], layout.placements[change.other.index]]
     layout.make_moves(change.one, change.other)

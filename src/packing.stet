@@ -321,6 +321,7 @@ fn Packer.without_those_that_give_way(
       has_a_first(kept, @shapes, @slot_count, left)
     }
 
+    // Whichever of two pieces is left out, the other will do in its place.
     prove every other in kept {
       (if @gives_way(piece, other) and can_follow(@shapes, @slot_count, piece, left) {
         can_follow(@shapes, @slot_count, other, left)

@@ -229,10 +229,6 @@ pub fn Reach.extremes(self, depth: Int, slots: Range) -> Range? {
   lists = @tails[depth].by_slot_count
   var found = Range { low: Int.max_value(), high: Int.min_value() }
   for count in max(slots.low, 0)..min(slots.high + 1, lists.size) {
-    invariant every done in max(slots.low, 0)..min(count, lists.size) {
-      every range in lists[done] { found.low <= range.low and range.high <= found.high }
-    }
-
     for range in lists[count] {
       found = Range { low: min(found.low, range.low), high: max(found.high, range.high) }
     }

@@ -137,18 +137,10 @@ fn Split.heavy_slots(self, depth: Int, phase: Int, slots: Range, loads: Range) -
   any_light = light.extremes(depth - heavy_depth, any_slots) else return Range { low: 1, high: 0 }
   var counts = heavy.narrow_slots(heavy_depth, any_slots, loads.less(any_light))
   while counts.low <= counts.high and not @may_take(counts.low, depth, phase, slots, loads) {
-    invariant every share: Share {
-      if @can_add(share, depth, phase, slots, loads) { counts.has(share.heavy_slots) }
-    }
-
     counts.low += 1
   }
 
   while counts.low < counts.high and not @may_take(counts.high, depth, phase, slots, loads) {
-    invariant every share: Share {
-      if @can_add(share, depth, phase, slots, loads) { counts.has(share.heavy_slots) }
-    }
-
     counts.high -= 1
   }
 

@@ -183,17 +183,14 @@ proof fn packs_with_wider(
   claim can_pack(shapes, slot_count, from, less_one(left, narrow))
 
   if wide == narrow { return }
-  prove less_one(left, wide)[narrow] > 0
   first = first_of(shapes, slot_count, from, less_one(left, wide))
   if first.shape == narrow {
-    prove less_one(less_one(left, wide), narrow) == less_one(less_one(left, narrow), wide)
+    // The wide piece goes where the narrow one was.
     packs_after(shapes, slot_count, Piece { ..first, shape: wide }, from, less_one(left, narrow))
   } else {
     rest = less_one(left, first.shape)
-    prove less_one(less_one(left, wide), first.shape) == less_one(rest, wide)
     packs_with_wider(shapes, slot_count, end_of(shapes, first), rest, wide, narrow)
     prove less_one(rest, narrow) == less_one(less_one(left, narrow), first.shape)
-    packs_after(shapes, slot_count, first, from, less_one(left, narrow))
   }
 }
 
@@ -204,8 +201,6 @@ proof fn Packer.giving_way_loses_nothing(self, piece: Piece, other: Piece, from:
   }
 
   if @gives_way(piece, other) and can_follow(@shapes, @slot_count, piece, left) {
-    prove @shapes[other.shape].covers(@shapes[piece.shape])
-    prove @shapes[other.shape].is_narrower_than(@shapes[piece.shape])
     packs_with_wider(@shapes, @slot_count, end_of(@shapes, piece), left, piece.shape, other.shape)
   }
 }

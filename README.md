@@ -130,17 +130,32 @@ whole interface, [src/balance.stet](src/balance.stet) has the search, and
 
 Finding the smallest gap is NP-hard, so a rare job takes very long. Of 3,600 generated jobs on
 ordinary panels of 42 and 84 slots, most of them with nearly equal loads, the slowest took a quarter
-of a second. But these kinds of job can still run for minutes or more, and the first can be slow even
-on an ordinary 42-slot panel:
+of a second. These kinds are quick too, on panels of up to 84 slots:
+- Whole amps at one voltage, or counts of one fixture, with up to six other loads. Of 4,200, the
+  slowest took 0.12 s.
+- A full or nearly full panel of light and heavy singles. Of 4,800, the slowest took 0.31 s.
+
+But these kinds of job can still run for minutes or more, and the first can be slow even on an
+ordinary 42-slot panel:
 - Many loads in very fine units, so that each has six or more digits that matter. Round them.
 - A large, irregular panel that's nearly filled with tandems and multipoles.
+- Multiples of two different figures in one job, such as amps at both 120 and 277 volts, or fixtures
+  of both 47 and 59 watts. On 84 slots, 16 of 200 took over 10 s. Of 1,000 on 30 to 84 slots that
+  mixed two or three usual kinds of load, 20 took over a second.
+- Amps at one voltage with a dozen or so other loads. Of 200 with 7 to 14 others, 2 took 4 to 9 s.
+- A full or nearly full panel of light, middling and heavy singles, in three narrow groups. On 42
+  and 60 slots, 6 of 200 took over 10 s.
+- Light and heavy singles with one to three loads that are in neither group. 2 of 200 took over 10 s.
 
 A search never stops by itself. If someone is waiting for the answer, pass `--max-steps 1000000`, or
-`max_steps` to `allocate`. A million steps take one to three seconds, and you get the best layout
-found by then. A higher limit never gives a larger gap. Whatever the limit, even 0:
+`max_steps` to `allocate`. On up to 84 slots, a million steps take one to five seconds without
+restrictions, and you get the best layout found by then. A higher limit never gives a larger gap.
+Whatever the limit, even 0:
 - You can't get a smaller gap by moving one new breaker to any other place, or by giving two new
   breakers each other's column and row. The limit doesn't count that work, which took at most 0.02 s
-  on 84 slots, and up to 2 s for 2,000 breakers.
+  on 84 slots. For 2,000 breakers, the whole job usually takes 1 to 3 s, and none of 600 that were
+  nearly all two-pole breakers took longer. But **2,000 three-pole breakers with unequal poles** in a
+  nearly full panel can: 3 of 100 took over 10 s, and the most seen was 27 s.
 - No new breaker can be lifted. The limit doesn't count lifting either. It typically added about
   a millisecond on 84 slots, and from 0.2 to 2 s for 2,000 breakers.
 - Breakers that fit are always placed. The limit doesn't count fitting them in either. Without
@@ -157,16 +172,28 @@ A blocked slot costs no more than an installed breaker does. Most restricted job
 of 42 and 84 slots take under a tenth of a second. Of 9,600 generated ones, with breakers kept off a
 high leg, in one column or in its top rows, 25 took over three seconds. These kinds can be slow:
 - **Without a limit:** a panel that's nine tenths full or more, where many breakers have different
-  lists of `rows`, above all if some are multipoles. That can run for minutes or more. It's rare if
-  the lists are a column's top rows. Where they were a few rows anywhere in the panel, up to one
-  generated job in four took over two seconds.
+  lists of `rows`, above all if some are multipoles. That can run for minutes or more. Where they
+  were a few rows anywhere in the panel, and many breakers were multipoles, 35 of 60 generated jobs
+  took over three seconds.
+- **Without a limit:** that includes a full or nearly full 84-slot panel of two-pole breakers that are
+  each kept to their own number of top rows. On two phases, with equal poles and up to six singles,
+  none of 2,000 took over 0.2 s. But these took over 10 s:
+  - 8 of 60 on three phases, or 2 of 200 if the two-pole breakers were all alike
+  - 4 of 60 on two phases with unequal poles
+  - 3 of 200 on two phases with 7 to 30 singles
+- **With any limit, even 0:** rarely, such a panel with more in it. With just two-pole breakers, up to
+  six singles and up to three blocked slots, each of 6,000 jobs was fitted or refused within 0.2 s.
+  But of 2,000 jobs each, these took over 10 s:
+  - 1 with 7 to 30 singles
+  - 3 with three-pole breakers too
+  - 5 where some breakers were also kept to a column
 - **Without a limit:** now and then, nearly equal singles that almost fill a panel and are each kept to
   a column. Those were 5 of the 25.
 - **With any limit, even 0:** a nearly full panel where multipoles and other breakers have their own
   scattered `rows`, since the limit doesn't count finding out whether they fit. Singles and tandems
   by themselves don't have this trouble.
 - **With any limit, even 0:** hundreds of breakers whose restrictions all differ. Fitting 2,000 took
-  13 s, and with 500, a step took a millisecond. 2,000 that shared one or two restrictions were done
+  13 to 17 s, and with 500, a step took a millisecond. 2,000 that shared one or two restrictions were done
   in about a second.
 
 Restrictions also make steps dearer. On 84 slots, a million took up to 13 s and 1.3 GB.
@@ -216,7 +243,9 @@ cause a panic and never a bad layout:
   smallest gap is known.
 - That `max_steps` ends a search, with the best layout found so far, that a higher limit never gives
   a larger gap, and that a search which finishes within it says that it's optimal.
-- That jobs of nearly equal singles are quick, and so are some restricted jobs on 42 and 84 slots.
+- That these are quick: nearly equal singles, multiples of one figure with a few other loads, light
+  and heavy singles, fitting two-pole breakers that are kept to the top rows, some other restricted
+  jobs on 42 and 84 slots, and settling 1,000 to 2,000 multipoles.
 - That a restriction which allows every slot changes nothing.
 - That names never affect where a breaker goes.
 - The command: its JSON, messages and exit codes.

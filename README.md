@@ -193,8 +193,8 @@ high leg, in one column or in its top rows, 25 took over three seconds. These ki
   scattered `rows`, since the limit doesn't count finding out whether they fit. Singles and tandems
   by themselves don't have this trouble.
 - **With any limit, even 0:** hundreds of breakers whose restrictions all differ. Fitting 2,000 took
-  13 to 17 s, and with 500, a step took a millisecond. 2,000 that shared one or two restrictions were done
-  in about a second.
+  13 to 17 s, and with 500, a step took a millisecond. 2,000 that shared one or two restrictions
+  were done in about a second.
 
 Restrictions also make steps dearer. On 84 slots, a million took up to 13 s and 1.3 GB.
 

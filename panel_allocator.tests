@@ -31,6 +31,19 @@ test "breakers that fit one at a time may not fit together" {
   expect allocate(Job { panel: panel_of(2, "AbA"), new }) fails :no_room
 }
 
+test "two singles aren't combined into a tandem" {
+  panel = panel_of(2, "a")
+  expect allocate(Job { panel, new: [single(300), single(200)] }) fails :no_room
+  expect loads(allocate(Job { panel, new: [tandem(300, 200)] })) == [500, 0]
+}
+
+test "a column with no slots keeps its number" {
+  panel = Panel { phase_count: 3, columns: [List<Slot>()] + panel_of(3, "AB C").columns }
+  allocation = allocate(Job { panel, new: [single(700), multipole([500, 400])] })
+  expect places(allocation) == [(3, 1), (2, 1)]
+  expect loads(allocation) == [500, 400, 700] and allocation.gap == 300
+}
+
 test "an installed breaker that breaks a rule is named" {
   installed: List<Placement> = [at(1, 1, multipole([1, 1])), at(1, 2, single(1))]
   expect allocate(Job { panel: panel_of(2, "ABA"), installed, new: [] }) fails :bad_installed(
@@ -78,6 +91,17 @@ test "a multipole breaker's loads stay in their order" {
   }
 
   expect rows(allocate(job)) == [1, 2] and loads(allocate(job)) == [700, 700]
+}
+
+test "singles, a tandem and a multipole are balanced together" {
+  allocation = allocate(Job {
+    panel: panel_of(3, "ABC abc"),
+    installed: [at(1, 1, single(200))],
+    new: [multipole([1500, 1400]), tandem(800, 750), single(1450), single(100)],
+  })
+
+  expect loads(allocation) == [1700, 2850, 1650]
+  expect allocation.gap == 1200 and allocation.is_optimal
 }
 
 test "one odd load among round ones doesn't make a full-size panel slow" {

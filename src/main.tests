@@ -69,6 +69,19 @@ test "exits with 1 if the breakers won't fit" with scenarios {
   })
 }
 
+test "a breaker's name is quoted as JSON in a message" with scenarios {
+  input = `
+    {
+      "panel": {"phase_count": 2, "columns": [[{"phase": "A"}, {"phase": "B"}]]},
+      "new": [{"name": "Café \"east\"", "loads": {"tandem": [1, 1]}}]
+    }
+    `
+  with_tool(() => {
+    expect run_command("-", input: input)
+      == failure(1, `new[0] ("Café \"east\"") fits in no free slot`)
+  })
+}
+
 test "exits with 2 for a job that's wrong, and says where" with scenarios {
   (from, to, message) = each(
     (`"row": 1`, `"row": 3`, `installed[0] ("Hall") can't be there: it runs outside the panel`),
@@ -82,6 +95,31 @@ test "exits with 2 for a job that's wrong, and says where" with scenarios {
   )
 
   with_tool(() => { expect run_changed(from, to) == failure(2, message) })
+}
+
+test "too much load is reported first, and then a misplaced installed breaker" with scenarios {
+  input = `
+    {
+      "panel": {"phase_count": 2, "columns": [[{"phase": "A"}, {"phase": "B"}]]},
+      "installed": [
+        {"breaker": {"name": "Hall", "loads": {"tandem": [100, 100]}}, "column": 1, "row": 1}
+      ],
+      "new": [{"name": "Has no place", "loads": {"multipole": [1, 1, 1]}}]
+    }
+    `
+  with_tool(() => {
+    expect run_command("-", input: input.replace("1, 1, 1", "1, 1, 1000000000000000000"))
+      == failure(2, "the loads add up to more than 1,000,000,000,000,000,000")
+    expect run_command("-", input: input)
+      == failure(2, `installed[0] ("Hall") can't be there: that slot doesn't accept a tandem`)
+  })
+}
+
+test "exits with 2 if a slot has null for blocked" with scenarios {
+  input = `{"panel": {"phase_count": 2, "columns": [[{"phase": "A", "blocked": null}]]}, "new": []}`
+  with_tool(() => {
+    expect run_command("-", input: input) == failure(2, `"panel.columns[0][0].blocked": is null`)
+  })
 }
 
 test "exits with 2 for a file that's missing" with scenarios {

@@ -1,10 +1,9 @@
 #!/usr/bin/env python3
 # The built command leaves no breaker that can be lifted in a half-empty panel, with or without a
 # limit on steps. The panels have 42, 84 and 3,000 slots.
-import json
-import os
 import random
-import subprocess
+
+from support import allocate, breaker, free_slots, poles_of, regular_panel, slots_of
 
 
 def half_a_panel(rng, rows):
@@ -25,31 +24,14 @@ def shares(poles, row):
     return loads
 
 
-def slots_of(poles, column, row):
-    return {(column, row + pole) for pole in range(len(poles))}
+def check(rows, seed, max_steps):
+    panel = regular_panel(3, rows)
+    new = [breaker(*poles) for poles in half_a_panel(random.Random(seed), rows)]
+    placements = allocate(panel, new, max_steps, seconds=60)["placements"]
 
-
-def check(rows, seed, options):
-    breakers = half_a_panel(random.Random(seed), rows)
-    slots = [{"phase": "ABC"[row % 3]} for row in range(rows)]
-    job = {
-        "panel": {"phase_count": 3, "columns": [slots, slots]},
-        "new": [
-            {"name": "", "loads": {"multipole": poles} if poles[1:] else {"single": poles[0]}}
-            for poles in breakers
-        ],
-    }
-    done = subprocess.run(
-        [os.environ["PROGRAM"], "-", *options],
-        input=json.dumps(job), text=True, capture_output=True, check=True, timeout=60,
-    )
-    places = [(each["column"], each["row"]) for each in json.loads(done.stdout)["placements"]]
-    assert len(places) == len(breakers), (rows, seed)
-
-    free = {(column, row) for column in (1, 2) for row in range(1, rows + 1)}
-    for poles, place in zip(breakers, places):
-        free -= slots_of(poles, *place)
-    for poles, (column, row) in zip(breakers, places):
+    free = free_slots(panel, placements)
+    for placed in placements:
+        poles, column, row = poles_of(placed), placed["column"], placed["row"]
         room = free | slots_of(poles, column, row)
         for top in room:
             if top[1] < row and slots_of(poles, *top) <= room:
@@ -58,7 +40,7 @@ def check(rows, seed, options):
 
 for seed in range(20):
     for rows in (21, 42):
-        check(rows, seed, [])
-        check(rows, seed, ["--max-steps", "0"])
+        check(rows, seed, max_steps=None)
+        check(rows, seed, max_steps=0)
 
-check(1500, 0, ["--max-steps", "1000"])
+check(1500, 0, max_steps=1000)

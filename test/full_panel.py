@@ -1,10 +1,9 @@
 #!/usr/bin/env python3
 # Fills an empty 84-slot panel to its last slot with the built command. Each job is made from a
 # layout whose phases are exactly equal, so the breakers have to fit, and the gap has to be 0.
-import json
-import os
 import random
-import subprocess
+
+from support import breaker, check_best, regular_panel, run
 
 ROWS = 42
 
@@ -31,22 +30,14 @@ def balanced_breakers(rng):
     return [{"name": str(i), "loads": loads} for i, loads in enumerate(breakers)]
 
 
-def run(job):
-    command = [os.environ["PROGRAM"], "-"]
-    return subprocess.run(command, input=json.dumps(job), text=True, capture_output=True, timeout=60)
+panel = regular_panel(3, ROWS)
+for column in panel["columns"]:
+    for slot in column:
+        slot["accepts_tandem"] = slot["phase"] == "A"
 
-
-column = [{"phase": "ABC"[row % 3], "accepts_tandem": row % 3 == 0} for row in range(ROWS)]
 for seed in range(20):
     new = balanced_breakers(random.Random(seed))
-    job = {"panel": {"phase_count": 3, "columns": [column, column]}, "new": new}
-    allocation = json.loads(run(job).stdout)
-    assert allocation["gap"] == 0 and allocation["is_optimal"], (seed, allocation["gap"])
-    assert [placed["breaker"] for placed in allocation["placements"]] == new, seed
+    check_best(panel, new, 0, seconds=60)
 
-    # The output can be given back as the installed breakers.
-    again = run({**job, "installed": allocation["placements"], "new": []})
-    assert json.loads(again.stdout) == allocation, seed
-
-    one_too_many = run({**job, "new": new + [{"name": "extra", "loads": {"single": 1}}]})
+    one_too_many = run(panel, new + [breaker(1)], seconds=60)
     assert one_too_many.returncode == 1, seed

@@ -1,36 +1,22 @@
 #!/usr/bin/env python3
 # With no limit on steps, the built command answers ordinary lighting jobs within 10 seconds. Their
 # singles are nearly equal, but the phases can't have equally many of them.
-import json
-import os
-import subprocess
+from support import breaker, check_best, check_singles, regular_panel
 
-
-def check(rows, loads, smallest_gap):
-    column = [{"phase": "ABC"[row % 3]} for row in range(rows)]
-    job = {
-        "panel": {"phase_count": 3, "columns": [column, column]},
-        "new": [{"name": "", "loads": {"single": load}} for load in loads],
-    }
-    done = subprocess.run(
-        [os.environ["PROGRAM"], "-"],
-        input=json.dumps(job), text=True, capture_output=True, check=True, timeout=10,
-    )
-    allocation = json.loads(done.stdout)
-    totals = [0, 0, 0]
-    for placed in allocation["placements"]:
-        totals[(placed["row"] - 1) % 3] += placed["breaker"]["loads"]["single"]
-    assert max(totals) - min(totals) == smallest_gap, totals
-    assert allocation["gap"] == smallest_gap and allocation["is_optimal"], allocation["gap"]
-
-
-check(21, [
+loads = [
     2857, 3169, 3485, 3057, 3421, 3497, 3241, 3321, 3357, 3314, 2836, 3172, 3126, 3233, 3338, 2981,
     2824, 2977, 3322, 3326, 2986, 3256, 3337, 3172, 3162, 3256, 3209, 3272, 3055, 3310, 3162, 3265,
     3272, 3370, 3298, 3132, 2970, 3431,
-], 106)
+]
+check_singles(21, loads, 106)
 
-check(42, [
+# The same singles, with the first 19 kept to one column and the rest to the other.
+check_best(regular_panel(3, 21), [
+    *(breaker(load, columns=[1]) for load in loads[:19]),
+    *(breaker(load, columns=[2]) for load in loads[19:]),
+], 112)
+
+check_singles(42, [
     2943, 3048, 2824, 3427, 3257, 2988, 2923, 3467, 3153, 2881, 3037, 3075, 2850, 3127, 3415, 2983,
     3365, 3240, 2849, 3390, 2821, 3403, 3070, 3118, 3231, 2994, 2984, 2914, 3396, 3343, 3379, 2862,
     3134, 3427, 3142, 3064, 2988, 3202, 3119, 3466, 3327, 2945, 3086, 3077, 3483, 2989, 3242, 2850,

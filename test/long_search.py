@@ -2,20 +2,7 @@
 # Checks the gap that the built command ends a long search with. These singles are nearly equal,
 # and in very fine units. The best layout has the heaviest third on one phase, and the rest split
 # exactly in half, which is possible only because one load was chosen to make it so.
-import json
-import os
-import subprocess
-
-
-def allocate(loads, *options):
-    column = [{"phase": "ABC"[row % 3]} for row in range(42)]
-    job = {
-        "panel": {"phase_count": 3, "columns": [column, column]},
-        "new": [{"name": "", "loads": {"single": load}} for load in loads],
-    }
-    command = [os.environ["PROGRAM"], "-", *options]
-    done = subprocess.run(command, input=json.dumps(job), text=True, capture_output=True, check=True)
-    return json.loads(done.stdout)
+from support import allocate, breaker, check_best, regular_panel
 
 
 def floor_for(loads):
@@ -27,15 +14,11 @@ def floor_for(loads):
 def check(loads, smallest_gap):
     assert floor_for(loads) == smallest_gap
 
-    allocation = allocate(loads)
-    totals = [0, 0, 0]
-    for placed in allocation["placements"]:
-        totals[(placed["row"] - 1) % 3] += placed["breaker"]["loads"]["single"]
-    assert max(totals) - min(totals) == smallest_gap, totals
-    assert allocation["gap"] == smallest_gap and allocation["is_optimal"], allocation["gap"]
+    panel, new = regular_panel(3, 42), [breaker(load) for load in loads]
+    check_best(panel, new, smallest_gap, seconds=None)
 
     # If a faster search fails this, the job no longer tests a long one, so find a harder job.
-    cut_short = allocate(loads, "--max-steps", "500000")
+    cut_short = allocate(panel, new, max_steps=500_000, seconds=None)
     assert cut_short["gap"] > smallest_gap and not cut_short["is_optimal"], cut_short["gap"]
 
 

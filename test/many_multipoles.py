@@ -2,29 +2,18 @@
 # With --max-steps 0, the built command takes about as long for any 1,000 multipoles that nearly
 # fill a panel, whatever their loads and order. Each job is timed against one of the same shape with
 # no loads, where no move can help, so the machine's speed doesn't matter.
-import json
-import os
 import random
 import resource
-import subprocess
+
+from support import allocate, breaker, regular_panel
 
 COUNT = 1000
 
 
 def seconds_for(phase_count, rows, breakers):
-    column = [{"phase": "ABC"[row % phase_count]} for row in range(rows)]
-    job = {
-        "panel": {"phase_count": phase_count, "columns": [column, column]},
-        "new": [
-            {"name": "", "loads": {"multipole": poles} if poles[1:] else {"single": poles[0]}}
-            for poles in breakers
-        ],
-    }
+    panel, new = regular_panel(phase_count, rows), [breaker(*poles) for poles in breakers]
     before = resource.getrusage(resource.RUSAGE_CHILDREN).ru_utime
-    subprocess.run(
-        [os.environ["PROGRAM"], "-", "--max-steps", "0"],
-        input=json.dumps(job), text=True, capture_output=True, check=True, timeout=120,
-    )
+    allocate(panel, new, max_steps=0, seconds=120)
     return resource.getrusage(resource.RUSAGE_CHILDREN).ru_utime - before
 
 

@@ -1,5 +1,5 @@
 #!/usr/bin/env python3
-# The built command gives each job in examples/ its known answer, and prints the same bytes each time.
+# The built command gives each job in examples/ its known answer, and the same bytes each time.
 import json
 import os
 import pathlib

@@ -1,7 +1,9 @@
 import random
 import ./src/jobs
 import ./src/model
-import ./src/samples { at, in_top, multipole, panel_of, restricted, single, tandem, with_blocked }
+import ./src/samples {
+  at, in_top, multipole, panel_of, regular_panel, restricted, single, tandem, with_blocked,
+}
 
 fn rows(allocation: Allocation) -> List<Int> { allocation.placements.map(placed => placed.row) }
 
@@ -66,11 +68,16 @@ test "loads work up to the limit, and are refused past it" {
   expect allocate(job) fails :too_much_load
 }
 
+// This many steps take about a second at most. Unlike a time, it's the same on every machine.
+const quick_steps = 200_000
+
+fn expect_quick(job: Job) { expect allocate(job, quick_steps).is_optimal }
+
 fn loads(allocation: Allocation) -> List<Int> { allocation.totals.map(total => total.load) }
 
 test "finds the balance that putting each breaker on the lightest phase would miss" {
   new = [300, 300, 200, 200, 200].map(load => single(Load(load)))
-  expect loads(allocate(Job { panel: panel_of(2, "ABAB ABAB"), new })) == [600, 600]
+  expect loads(allocate(Job { panel: regular_panel(2, 4), new })) == [600, 600]
 }
 
 test "new breakers make up for the installed ones" {
@@ -109,7 +116,7 @@ test "one odd load among round ones doesn't make a full-size panel slow" {
   new.push(single(7))
 
   // The round loads are 210 times 180, which three phases can share equally.
-  expect allocate(Job { panel: panel_of(3, "{"ABC".repeat(7)} ".repeat(2)), new }).gap == 7
+  expect allocate(Job { panel: regular_panel(3, 21), new }).gap == 7
 }
 
 test "round loads that can't be shared equally don't make a full-size panel slow" {
@@ -119,35 +126,30 @@ test "round loads that can't be shared equally don't make a full-size panel slow
 
   // Two phases are left with whole hundreds, and can't be equal to each other and near the third.
   expect total % 300 == 140
-  expect allocate(Job { panel: panel_of(3, "{"ABC".repeat(7)} ".repeat(2)), new }).gap == 100
+  expect allocate(Job { panel: regular_panel(3, 21), new }).gap == 100
 }
 
 test "nearly equal singles don't make a full-size panel slow, however many there are" (seed: u64) {
   var rng = random.new(seed)
   phase_count: PhaseCount = if rng.chance(0.25) { 2 } else { 3 }
   rows = if rng.chance(0.5) { 21 } else { 42 }
-  column = "ABC"[..phase_count].repeat(rows)[..rows]
   lightest = rng.between(500, 3000)
   heaviest = lightest + rng.below(lightest / 4)
   new = List.filled_by(rng.between(rows, 2 * rows), _ => single(rng.between(lightest, heaviest)))
 
-  // That many steps take under a second.
-  job = Job { panel: panel_of(phase_count, "{column} {column}"), new }
-  expect allocate(job, 200_000).is_optimal
+  expect_quick(Job { panel: regular_panel(phase_count, rows), new })
 }
 
 test "multiples of any one figure, with a few other loads, don't make a panel slow" (seed: u64) {
   var rng = random.new(seed)
   phase_count: PhaseCount = if rng.chance(0.25) { 2 } else { 3 }
   rows = [21, 30, 42][rng.below(3)]
-  column = "ABC"[..phase_count].repeat(rows)[..rows]
   figure = rng.between(2, 1200)
   var new = List.filled_by(rng.between(1, 6), _ => single(rng.between(100, 2000)))
   for _ in new.size..2 * rows - rng.below(12) { new.push(single(figure * rng.between(2, 24))) }
   rng.shuffle(edit new)
 
-  job = Job { panel: panel_of(phase_count, "{column} {column}"), new }
-  expect allocate(job, 200_000).is_optimal
+  expect_quick(Job { panel: regular_panel(phase_count, rows), new })
 }
 
 test "light and heavy singles don't make a full or nearly full panel slow" (seed: u64) {
@@ -159,8 +161,7 @@ test "light and heavy singles don't make a full or nearly full panel slow" (seed
     single(lightest[rng.below(2)] + rng.below(spread))
   })
 
-  job = Job { panel: panel_of(3, "{"ABC".repeat(rows / 3)} ".repeat(2)), new }
-  expect allocate(job, 200_000).is_optimal
+  expect_quick(Job { panel: regular_panel(3, rows), new })
 }
 
 // Names the first breaker that the model can't place by itself, if there is one.
@@ -333,7 +334,7 @@ test "a limit on steps ends a long search, with the best layout so far" {
   new.append(
     List.filled_by(11, _ => tandem(rng.below(1_000_000_000_000), rng.below(1_000_000_000_000)))
   )
-  job = Job { panel: panel_of(3, "{"abc".repeat(14)} ".repeat(2)), new }
+  job = Job { panel: regular_panel(3, 42, accepts_tandems: true), new }
   allocation = allocate(job, 10_000)
   expect not allocation.is_optimal and allocation.placements.size == 84
   expect allocation.gap < allocate(job, 0).gap
@@ -387,7 +388,7 @@ test "agrees with the model when slots are blocked" (seed: u64) {
 
 test "singles stay off a high leg, and can be given back as installed" {
   new = [1000, 900, 800].map(load => restricted(single(Load(load)), Only { phases: [:a, :c] }))
-  job = Job { panel: panel_of(3, "ABC ABC"), new }
+  job = Job { panel: regular_panel(3, 3), new }
   allocation = allocate(job)
   expect loads(allocation) == [1000, 0, 1700] or loads(allocation) == [1700, 0, 1000]
   expect allocation.gap == 1700 and allocation.is_optimal
@@ -480,11 +481,10 @@ test "singles that each have their own rows don't make a full panel slow" {
     restricted(single(rng.between(100, 3000)), Only { rows })
   })
 
-  job = Job { panel: panel_of(3, "{"ABC".repeat(7)} ".repeat(2)), new }
-  expect allocate(job, 200_000).is_optimal
+  expect_quick(Job { panel: regular_panel(3, 21), new })
 }
 
-// Most jobs of this kind take more steps than these do, as README.md says.
+// These three jobs are quick, but not all of their kind are. README.md says how often one is slow.
 test "two-pole breakers that each keep to their own top rows are balanced in a full panel" {
   var rng = random.new(each(5, 7, 11))
   var new = List.filled_by(4, _ => in_top(rng.between(1, 42), single(rng.between(100, 3000))))
@@ -492,8 +492,7 @@ test "two-pole breakers that each keep to their own top rows are balanced in a f
     new.push(in_top(rows, multipole(List<Load>.filled(2, rng.between(100, 3000)))))
   }
 
-  job = Job { panel: panel_of(3, "{"ABC".repeat(14)} ".repeat(2)), new }
-  expect allocate(job, 200_000).is_optimal
+  expect_quick(Job { panel: regular_panel(3, 42), new })
 }
 
 test "nearly equal singles that each keep to a column don't make a full-size panel slow" {
@@ -507,8 +506,7 @@ test "nearly equal singles that each keep to a column don't make a full-size pan
     restricted(single(load), Only { columns: [1 + i % 2] })
   })
 
-  job = Job { panel: panel_of(3, "{"ABC".repeat(rows / 3)} ".repeat(2)), new }
-  expect allocate(job, 200_000).is_optimal
+  expect_quick(Job { panel: regular_panel(3, rows), new })
 }
 
 fn top_of_both_columns(row_count: Int) -> List<(Int, Int)> {
@@ -516,12 +514,12 @@ fn top_of_both_columns(row_count: Int) -> List<(Int, Int)> {
 }
 
 test "singles fill both columns from the top" {
-  allocation = allocate(Job { panel: panel_of(2, "ABAB ABAB"), new: List.filled(4, single(500)) })
+  allocation = allocate(Job { panel: regular_panel(2, 4), new: List.filled(4, single(500)) })
   expect places(allocation).sorted() == top_of_both_columns(2) and allocation.gap == 0
 }
 
 test "eighteen equal singles take the top nine rows of a 42-slot panel" {
-  panel = panel_of(3, "{"ABC".repeat(7)} ".repeat(2))
+  panel = regular_panel(3, 21)
   allocation = allocate(Job { panel, new: List.filled(18, single(1200)) })
   expect places(allocation).sorted() == top_of_both_columns(9)
   expect loads(allocation) == [7200, 7200, 7200] and allocation.is_optimal
@@ -529,7 +527,7 @@ test "eighteen equal singles take the top nine rows of a 42-slot panel" {
 
 test "a multipole goes beside an installed one, and not below it" {
   allocation = allocate(Job {
-    panel: panel_of(3, "ABCABC ABCABC"),
+    panel: regular_panel(3, 6),
     installed: [at(1, 1, multipole([900, 900, 900]))],
     new: [multipole([2000, 2000, 2000])],
   })
@@ -539,7 +537,7 @@ test "a multipole goes beside an installed one, and not below it" {
 
 test "a single takes the highest free slot on the phase that needs it" {
   allocation = allocate(Job {
-    panel: panel_of(2, "ABAB ABAB"),
+    panel: regular_panel(2, 4),
     installed: [at(1, 1, single(800)), at(1, 2, single(100))],
     new: [single(700)],
   })
@@ -549,7 +547,7 @@ test "a single takes the highest free slot on the phase that needs it" {
 
 test "equal poles change phases to go higher" {
   allocation = allocate(Job {
-    panel: panel_of(3, "ABCABC ABCABC"),
+    panel: regular_panel(3, 6),
     installed: [at(1, 1, multipole([400, 400])), at(2, 1, single(300))],
     new: [multipole([1000, 1000, 1000])],
   })
@@ -565,7 +563,7 @@ test "a breaker with no load changes phase to go higher" {
 
 test "unequal poles keep their phases, and an installed breaker isn't lifted" {
   allocation = allocate(Job {
-    panel: panel_of(2, "ABAB ABAB"),
+    panel: regular_panel(2, 4),
     installed: [at(1, 1, multipole([800, 200])), at(1, 4, single(50))],
     new: [multipole([900, 300])],
   })
@@ -575,7 +573,7 @@ test "unequal poles keep their phases, and an installed breaker isn't lifted" {
 
 test "higher slots stay empty if they're on the wrong phase" {
   allocation = allocate(Job {
-    panel: panel_of(2, "ABAB ABAB"),
+    panel: regular_panel(2, 4),
     installed: [at(1, 1, single(900)), at(1, 2, single(100)), at(2, 2, single(100))],
     new: [single(700)],
   })

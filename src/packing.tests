@@ -3,7 +3,7 @@ import /panel_allocator { Job }
 import ./balance { Balancer }
 import ./jobs
 import ./panel { PhaseCount }
-import ./samples { in_top, multipole, panel_of, single, with_blocked }
+import ./samples { in_top, multipole, regular_panel, single, with_blocked }
 
 fn shape_of(span: Int, starts: Str) -> Shape {
   Shape { span, starts: starts.bytes.map(c => c == 'x') }
@@ -83,8 +83,7 @@ test "packs whatever can be packed, whatever it was asked before or has forgotte
 test "breakers that are kept to the top rows of a full panel take few steps" (seed: u64) {
   var rng = random.new(seed)
   phase_count: PhaseCount = if rng.chance(0.5) { 2 } else { 3 }
-  column = "ABC"[..phase_count].repeat(42 / phase_count)
-  var panel = panel_of(phase_count, "{column} {column}")
+  var panel = regular_panel(phase_count, 42)
   blocked = rng.below(4)
   for _ in 0..blocked {
     panel = with_blocked(panel, rng.between(1, 2), [rng.between(3, 42)])

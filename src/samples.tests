@@ -1,10 +1,20 @@
 // Short ways to write panels and breakers in tests.
-import ./panel { Breaker, Load, Only, Panel, PhaseCount, Placement, Position, Slot }
+import ./panel { Breaker, Load, Only, Panel, Phase, PhaseCount, Placement, Position, Slot }
 
 // Builds a panel from a word for each column, such as "ABc ABc". Each letter is a slot's phase,
 // and it's in lower case if the slot accepts a tandem.
 pub fn panel_of(phase_count: PhaseCount, columns: Str) -> Panel {
   Panel { phase_count, columns: columns.words().map(word => word.bytes.map(slot_of)) }
+}
+
+// Builds a panel of two columns, whose phases repeat in order from A.
+pub fn regular_panel(phase_count: PhaseCount, rows: Int, accepts_tandems: Bool = false) -> Panel {
+  column = List.filled_by(rows, row => Slot {
+    phase: Phase.all[row % phase_count],
+    accepts_tandem: accepts_tandems,
+  })
+
+  Panel { phase_count, columns: [column, column] }
 }
 
 // Blocks these rows of one column.

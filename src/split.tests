@@ -1,7 +1,7 @@
 import /panel_allocator { Job }
 import ./jobs
 import ./panel { Load }
-import ./samples { panel_of, single }
+import ./samples { regular_panel, single }
 
 test "loads are split at a clear jump, and not at a stray load" {
   expect lightest_heavy([1500, 100, 1400, 300, 1600, 200]) == 1400
@@ -12,7 +12,7 @@ test "loads are split at a clear jump, and not at a stray load" {
 
 test "phases that can each take one heavy single can't take four between them" {
   new = [1400, 1450, 1500, 1550, 100, 200].map(load => single(Load(load)))
-  (start, items, _, _) = jobs.prepare(Job { panel: panel_of(3, "ABC ABC"), new })
+  (start, items, _, _) = jobs.prepare(Job { panel: regular_panel(3, 3), new })
   split = Split.of(start, items) else panic("there's a clear jump")
 
   // The two lightest heavy ones come to 2,850.

@@ -9,7 +9,7 @@ import ./src/balance { Answer, Balancer }
 import ./src/choices { Choice, Effect, Item, are_items_for }
 import ./src/layout { Layout, Move, after_moves, is_true_of, keeps_rules, share_a_slot }
 import ./src/moves { gap_of }
-import ./src/packing { Packer, Row, Shape, are_shapes }
+import ./src/packing { Packer, Strip, Shape, are_shapes }
 import ./src/panel
 import ./src/plans { Plan }
 import ./src/space { FreeSlot, Space, Spots, loose_go_anywhere }
@@ -120,7 +120,7 @@ pub fn allocate(job: Job, max_steps: StepCount? = none) -> Allocation fails Prob
   var shapes = List<Shape>()
   items = choices.items_for(job.new, space, edit shapes)
   if items.find_where(item => item.choices.is_empty()) is some(index) {
-    proof nowhere_in_the_row(job, space, index)
+    proof nowhere_in_the_strip(job, space, index)
     fail :no_place_for(index, job.new[index].name)
   }
 
@@ -136,7 +136,7 @@ pub fn allocate(job: Job, max_steps: StepCount? = none) -> Allocation fails Prob
 
   start = Tally.new(installed, space)
   var balancer = Balancer.new(start, items, space.phases(), max_steps)
-  spec setup = Setup { job, space, items, row: packer.row(), start }
+  spec setup = Setup { job, space, items, strip: packer.strip(), start }
 
   // Each answer is settled as it's found. If only the last were, more steps could end worse.
   loop {
@@ -151,7 +151,7 @@ pub fn allocate(job: Job, max_steps: StepCount? = none) -> Allocation fails Prob
         built = build(job, installed, tops)
         proof setup.answer_is_built(answer, tops, built)
         best = settled(job, built)
-        proof balancer.remembers_for_less(gap_before, best.gap, setup.row)
+        proof balancer.remembers_for_less(gap_before, best.gap, setup.strip)
       }
       :none_is_smaller => {
         proof setup.no_layout_is_below(best.gap)

@@ -6,13 +6,13 @@ spec fn is_space_for(space: Space, job: Job) -> Bool {
   space.panel == job.panel and space.has_all_but(job.installed)
 }
 
-proof fn nowhere_in_the_row(job: Job, space: Space, index: Int) {
+proof fn nowhere_in_the_strip(job: Job, space: Space, index: Int) {
   require is_space_for(space, job), 0 <= index < job.new.size
   require every start in 0..space.slots.size { not space.holds(job.new[index], start) }
   claim has_no_place(job, index, job.new[index].name)
   claim every all: List<Placement> { not is_layout(all, job) }
 
-  // Any place in the panel would be a start in the row.
+  // Any place in the panel would be a start in the strip.
   prove every placed: Placement {
     if placed.breaker == job.new[index] { not can_join(job, placed) }
   } by {

@@ -2,12 +2,12 @@
 part of panel_allocator
 
 // What `allocate` gives the search.
-spec data Setup { job: Job, space: Space, items: List<Item>, row: Row, start: Tally }
+spec data Setup { job: Job, space: Space, items: List<Item>, strip: Strip, start: Tally }
 
 spec fn Setup.is_ready(self) -> Bool {
   is_space_for(@space, @job)
-    and are_items_for(@items, @job.new, @space, @row.shapes)
-    and @row.slot_count == @space.slots.size
+    and are_items_for(@items, @job.new, @space, @strip.shapes)
+    and @strip.slot_count == @space.slots.size
     and @start.counts(@job.panel, @job.installed, @space)
 }
 
@@ -77,7 +77,7 @@ proof fn gap_is_its_layouts(allocation: Allocation, job: Job) {
   prove loads.size == 2 or loads[2].load == moves.total_of(:c, job.panel, all)
 }
 
-// For each place in the row, how many of the phase's slots come before it.
+// For each place in the strip, how many of the phase's slots come before it.
 spec fn slots_before(space: Space, phase: Phase) -> [Int] {
   opaque
 
@@ -125,21 +125,21 @@ proof fn Setup.has_room_for(self, all: [Placement], plan: Plan, phase: Phase) {
 }
 
 // Returns the item's choice that has a place at `start`.
-spec fn choice_at(item: Item, start: Int, row: Row) -> Choice {
+spec fn choice_at(item: Item, start: Int, strip: Strip) -> Choice {
   item.choices.first_where(
-    choice => 0 <= choice.shape < row.shapes.size and row.shapes[choice.shape].allows(start)
+    choice => 0 <= choice.shape < strip.shapes.size and strip.shapes[choice.shape].allows(start)
   ) else choices.no_choice()
 }
 
-proof fn choice_is_there(item: Item, placed: Placement, space: Space, row: Row) {
+proof fn choice_is_there(item: Item, placed: Placement, space: Space, strip: Strip) {
   spec start = space.start_of(placed)
 
-  require item.is_for(placed.breaker, space, row.shapes), is_placed_at(placed, space, start)
+  require item.is_for(placed.breaker, space, strip.shapes), is_placed_at(placed, space, start)
 
-  spec choice = choice_at(item, start, row)
+  spec choice = choice_at(item, start, strip)
   claim item.choices.has(choice) and has_effect(placed, choice.effect, space)
-  claim 0 <= choice.shape < row.shapes.size
-    and spot_of(placed, space, item).suits(row.shapes[choice.shape])
+  claim 0 <= choice.shape < strip.shapes.size
+    and spot_of(placed, space, item).suits(strip.shapes[choice.shape])
 }
 
 spec fn Setup.plan_in(self, all: [Placement]) -> Plan {
@@ -147,7 +147,7 @@ spec fn Setup.plan_in(self, all: [Placement]) -> Plan {
 
   Plan {
     choices: range_list(0, @items.size)
-      .map(i => choice_at(@items[i], @space.start_of(all[@job.installed.size + i]), @row)),
+      .map(i => choice_at(@items[i], @space.start_of(all[@job.installed.size + i]), @strip)),
     spots: spots_in(all, @job, @space, @items).all,
   }
 }
@@ -156,15 +156,15 @@ proof fn Setup.layout_is_a_plan(self, all: [Placement]) {
   require @is_ready(), is_layout(all, @job)
 
   spec plan = @plan_in(all)
-  claim @is_built_by(all, plan) and plan.is_possible(@items, @start, @row)
+  claim @is_built_by(all, plan) and plan.is_possible(@items, @start, @strip)
 
-  layout_is_an_arrangement(all, @job, @space, @items, @row.shapes)
+  layout_is_an_arrangement(all, @job, @space, @items, @strip.shapes)
   prove every i, item in @items {
     item.choices.has(plan.choice(item))
       and has_effect(all[@job.installed.size + i], plan.choice(item).effect, @space)
-      and plan.suits(item, plan.spots, @row)
+      and plan.suits(item, plan.spots, @strip)
   } by {
-    choice_is_there(item, all[@job.installed.size + i], @space, @row)
+    choice_is_there(item, all[@job.installed.size + i], @space, @strip)
   }
 
   @has_room_for(all, plan, :a)
@@ -175,7 +175,7 @@ proof fn Setup.layout_is_a_plan(self, all: [Placement]) {
 proof fn Setup.no_layout_is_below(self, gap: Int) {
   require @is_ready()
   require every plan: Plan {
-    if plan.is_possible(@items, @start, @row) { plan.gap(@items, 0, @start) >= gap }
+    if plan.is_possible(@items, @start, @strip) { plan.gap(@items, 0, @start) >= gap }
   }
 
   claim every other: Allocation {
@@ -194,7 +194,7 @@ proof fn Setup.answer_is_built(self, answer: Answer, tops: [FreeSlot], built: La
   require is_layout(built.placements, @job),
     are_at(built.placements, @job, tops),
     tops.size == shapes.size
-  require every i, top in tops { @space.is_top_for(top, shapes[i], @row.shapes) }
+  require every i, top in tops { @space.is_top_for(top, shapes[i], @strip.shapes) }
 
   claim gap_of(@job.panel, built.placements) == answer.gap
 
@@ -215,7 +215,7 @@ proof fn Setup.answer_is_built(self, answer: Answer, tops: [FreeSlot], built: La
       built.placements[@job.installed.size + i],
       tops[i],
       @space,
-      @row,
+      @strip,
     )
   }
 
@@ -231,10 +231,10 @@ proof fn top_has_its_effect(
   placed: Placement,
   top: FreeSlot,
   space: Space,
-  row: Row,
+  strip: Strip,
 ) {
-  require item.is_for(placed.breaker, space, row.shapes), item.choices.has(choice)
-  require space.is_top_for(top, choice.shape, row.shapes), top.is_at(placed.column, placed.row)
+  require item.is_for(placed.breaker, space, strip.shapes), item.choices.has(choice)
+  require space.is_top_for(top, choice.shape, strip.shapes), top.is_at(placed.column, placed.row)
   claim has_effect(placed, choice.effect, space)
 }
 

@@ -11,7 +11,7 @@ import ./prices { Price }
 import ./seating { Pole, Seating }
 
 pub type Auction {
-  phases: List<Phase>,  // One for each slot of the packer's row.
+  phases: List<Phase>,  // One for each slot of the packer's strip.
   decided: Seating,
   bidders: List<Bidder>,  // The undecided items, lightest first.
 }

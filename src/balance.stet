@@ -8,7 +8,7 @@ import ./bound { Bound }
 import ./caps { Cap, Limit, Side, are_kept }
 import ./choices { ByPhase, Choice, Item, are_numbered, are_sound, no_choice }
 import ./orders { Order }
-import ./packing { MemoryLimit, Packer, Row, are_shapes, can_pack }
+import ./packing { MemoryLimit, Packer, Strip, are_shapes, can_pack }
 import ./panel { Phase, PhaseCount }
 import ./plans { Plan }
 import ./prices { Pieces, Prices, cost_of }
@@ -76,7 +76,7 @@ type Turn {
 // All that the rest of a search depends on.
 data State { depth: Int, loads: ByPhase, room: ByPhase, demand: List<Int> }
 
-// `phases` has the phase of each slot in the packer's row. `max_steps` is for all the calls of
+// `phases` has the phase of each slot in the packer's strip. `max_steps` is for all the calls of
 // `beat` together.
 pub fn Balancer.new(
   start: Tally,
@@ -88,7 +88,7 @@ pub fn Balancer.new(
   proved require are_numbered(items) and start.is_start_for(items)
   claim result.items == items and result.start == start and result.max_steps == max_steps
   claim every gap: Int {
-    every row: Row { result.remembers_rightly(gap, row) }
+    every strip: Strip { result.remembers_rightly(gap, strip) }
   }
 
   Balancer {
@@ -104,20 +104,20 @@ pub fn Balancer.new(
 // Looks for any answer below `gap`, which is no larger than in the last call. The limit only
 // decides where the searches stop, so a higher one gives the same answers first.
 pub fn Balancer.beat(edit self, gap: Int, edit packer: Packer) -> Outcome {
-  spec row = (old packer).row()
-  proved require @remembers_rightly(gap, packer.row())
-  claim identical(self, Balancer { ..old self, searches: @searches }) and packer.row() == row
-  claim @remembers_rightly(gap, row)
+  spec strip = (old packer).strip()
+  proved require @remembers_rightly(gap, packer.strip())
+  claim identical(self, Balancer { ..old self, searches: @searches }) and packer.strip() == strip
+  claim @remembers_rightly(gap, strip)
   claim if result is :found(answer) { answer.gap < gap and answer.is_reached(@items, @start) }
   claim if result is :out_of_steps { @max_steps is not none }
   claim if result is :none_is_smaller {
     every plan: Plan {
-      if plan.is_possible(@items, @start, row) { plan.gap(@items, 0, @start) >= gap }
+      if plan.is_possible(@items, @start, strip) { plan.gap(@items, 0, @start) >= gap }
     }
   }
 
   loop {
-    invariant packer.row() == row and @remembers_rightly(gap, row)
+    invariant packer.strip() == strip and @remembers_rightly(gap, strip)
     invariant every search in @searches { search.is_for(@items, @start) }
 
     steps_used = @searches.sum(search => search.steps_used)
@@ -128,7 +128,7 @@ pub fn Balancer.beat(edit self, gap: Int, edit packer: Packer) -> Outcome {
     steps = min(turn_steps, @max_steps.map(limit => limit - steps_used) else turn_steps)
     outcome = @searches[at].take_turn(steps, gap, edit packer)
     proof if outcome is :none_is_smaller {
-      none_is_below(gap, @items, @searches[at].items, @start, row)
+      none_is_below(gap, @items, @searches[at].items, @start, strip)
     }
 
     if outcome is not :out_of_steps or steps_used + steps == @max_steps { return outcome }
@@ -160,12 +160,12 @@ fn Search.new(
 
 // Each turn starts from the top, and skips what's finished.
 fn Search.take_turn(edit self, steps: Int, gap: Int, edit packer: Packer) -> Outcome {
-  spec row = (old packer).row()
-  proved require @remembers_rightly(gap, packer.row())
-  claim @items == old @items and @start == old @start and packer.row() == row
-  claim @remembers_rightly(gap, row)
+  spec strip = (old packer).strip()
+  proved require @remembers_rightly(gap, packer.strip())
+  claim @items == old @items and @start == old @start and packer.strip() == strip
+  claim @remembers_rightly(gap, strip)
   claim if result is :found(answer) { answer.gap < gap and answer.is_reached(@items, @start) }
-  claim if result is :none_is_smaller { has_none_below(gap, @items, @start, row) }
+  claim if result is :none_is_smaller { has_none_below(gap, @items, @start, strip) }
 
   var turn = Turn.new(@items, packer.shapes.size, steps)
   found = @decide(0, @start, gap, edit turn, edit packer) catch OutOfSteps {} {
@@ -187,14 +187,14 @@ fn Search.decide(
   edit turn: Turn,
   edit packer: Packer,
 ) -> Answer? fails OutOfSteps {
-  spec row = (old packer).row()
+  spec strip = (old packer).strip()
   spec demand = (old turn).demand
   proved require @bound.expects(depth, tally) and are_undecided(turn.shapes, @items, depth)
   proved require leads_to(turn.shapes, @items[..depth], @start, tally)
-  proved require @remembers_rightly(gap, packer.row())
+  proved require @remembers_rightly(gap, packer.strip())
   claim identical(self, Search { ..old self, finished: @finished, caps: @caps })
-    and packer.row() == row
-  claim @remembers_rightly(gap, row)
+    and packer.strip() == strip
+  claim @remembers_rightly(gap, strip)
   claim if succeeds and result is some(answer) {
     answer.gap < gap and answer.is_reached(@items, @start)
   }
@@ -202,7 +202,7 @@ fn Search.decide(
   claim if succeeds and result is none {
     turn.shapes == (old turn).shapes
       and turn.demand == demand
-      and cannot_beat(gap, @items, depth, tally, demand, row)
+      and cannot_beat(gap, @items, depth, tally, demand, strip)
   }
 
   if depth == @items.size {
@@ -210,7 +210,7 @@ fn Search.decide(
   }
 
   state = @state(depth, tally, turn.demand)
-  proof state.loses_nothing(gap, @items, depth, tally, demand, row)
+  proof state.loses_nothing(gap, @items, depth, tally, demand, strip)
   if @finished.has(state) { return none }
   turn.budget.spend()
 
@@ -220,7 +220,7 @@ fn Search.decide(
   for tried, choice in evenest_first {
     invariant turn.shapes == (old turn).shapes and turn.demand == demand
     invariant every each in evenest_first[..tried] {
-      is_ruled_out(each, gap, @items, depth, tally, demand, row)
+      is_ruled_out(each, gap, @items, depth, tally, demand, strip)
     }
 
     if @patience is some(patience) and steps_at_first - turn.budget.steps_left >= patience {
@@ -231,7 +231,7 @@ fn Search.decide(
     proof @bound.expects_next(depth, tally, choice, next)
     turn.set_shape(item, choice.shape)
     if next.room.all(room => room >= 0)
-        and @may_beat(gap, depth + 1, next, turn.demand, proof_only(row)) {
+        and @may_beat(gap, depth + 1, next, turn.demand, proof_only(strip)) {
       proof leads_on((old turn).shapes, @items, depth, @start, tally, choice, next)
       if item.is_loose or packer.fits(turn.demand, () => turn.budget.spend()) {
         if @decide(depth + 1, next, gap, edit turn, edit packer) is some(answer) { return answer }
@@ -239,10 +239,10 @@ fn Search.decide(
     }
 
     turn.set_shape(item, item.shape)
-    proof rules_out(choice, gap, @items, depth, tally, next, demand, row)
+    proof rules_out(choice, gap, @items, depth, tally, next, demand, strip)
   }
 
-  proof all_are_ruled_out(gap, @items, depth, tally, demand, row)
+  proof all_are_ruled_out(gap, @items, depth, tally, demand, strip)
   if @finished.size >= packing.limit_for(packer.shapes.size, @max_remembered) {
     forget_deeper_half(edit @finished)
   }
@@ -257,20 +257,20 @@ fn Search.may_beat(
   depth: Int,
   tally: Tally,
   demand: [Int],
-  row: ProofOnly<Row>,
+  strip: ProofOnly<Strip>,
 ) -> Bool {
-  proved require @bound.expects(depth, tally) and are_caps(@caps, @items, row)
-  claim result or cannot_beat(gap, @items, depth, tally, demand, row)
+  proved require @bound.expects(depth, tally) and are_caps(@caps, @items, strip)
+  claim result or cannot_beat(gap, @items, depth, tally, demand, strip)
 
   limits = @caps.map(cap => cap.limit(depth, demand))
-  proof open_plans_keep_limits(@caps, limits, @items, depth, demand, row)
+  proof open_plans_keep_limits(@caps, limits, @items, depth, demand, strip)
   @bound.allows(depth, tally, gap - 1, limits)
 }
 
 // Makes a cap for each side of each phase. That takes as long as many steps, so it's only done
 // where the search has been slow.
 fn Search.caps_at(self, depth: Int, tally: Tally, chosen: [Int], packer: Packer) -> List<Cap> {
-  claim are_caps(result, @items, packer.row())
+  claim are_caps(result, @items, packer.strip())
 
   var made = List<Cap>()
   if depth >= @loose_from { return made }

@@ -5,7 +5,7 @@
 // A cap puts a price on the slots that are short, and lets each item have whichever choice is best
 // after paying. It's true whatever the prices are, and anywhere in the search.
 import ./choices { Choice, Item }
-import ./packing { Row }
+import ./packing { Strip }
 import ./panel { Load, Phase }
 import ./plans { Plan }
 import ./prices { Prices }
@@ -157,10 +157,11 @@ pub spec fn are_gains(
   }
 }
 
-pub spec fn Cap.is_for(self, items: [Item], row: Row) -> Bool {
+pub spec fn Cap.is_for(self, items: [Item], strip: Strip) -> Bool {
   opaque
 
-  @prices.are_for(row.shapes, row.slot_count, 0) and are_gains(@gains, @gauge, @prices, items, 0)
+  @prices.are_for(strip.shapes, strip.slot_count, 0)
+    and are_gains(@gains, @gauge, @prices, items, 0)
 }
 
 pub spec fn Cap.most(self, depth: Int, demand: [Int]) -> Int {

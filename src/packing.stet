@@ -1,11 +1,12 @@
-// Fits shapes into a row of slots without overlap. It knows nothing of loads or phases, and it's
-// exact: it only gives up when no arrangement exists.
+// Fits shapes into a strip of slots without overlap. The strip is all of a panel's free slots, laid
+// end to end. The packer knows nothing of loads, phases or rows, and it's exact: it only gives up
+// when no arrangement exists.
 part proofs/packing
 
 import ./prices { Pieces, Price, Prices }
 import ./seating { Seating }
 
-// Something that takes `span` consecutive slots. `starts` says, for each slot of the row, whether
+// Something that takes `span` consecutive slots. `starts` says, for each slot of the strip, whether
 // it may begin there, and is false wherever it would run off the end.
 pub data Shape { span: Int, starts: List<Bool> }
 
@@ -48,8 +49,8 @@ pub type Packer {
   // However long it's used, its memory stays within the limit.
   claim @dead_ends.size <= @max_remembered and @known_to_fit.size <= @max_remembered
 
-// What the rest of the row offers one shape. The first two lists are indexed by slot, and have an
-// entry for the row's end too.
+// What the rest of the strip offers one shape. The first two lists are indexed by slot, and have an
+// entry for the strip's end too.
 data Outlook {
   next_start: List<Int?>,
   capacity: List<Int>,  // How many fit from that slot on, if nothing else is placed.
@@ -90,7 +91,7 @@ fn outlook_for(shape: Shape, shapes: [Shape]) -> Outlook {
   var next_start = List<Int?>.filled(slot_count + 1, none)
   var capacity = List.filled(slot_count + 1, 0)
   for slot in reverse 0..slot_count {
-    // The capacity never rises along the row, and falls by one at most within a span.
+    // The capacity never rises along the strip, and falls by one at most within a span.
     invariant capacity[slot_count] == 0 and every i in slot..=slot_count {
       every j in i..=slot_count {
         capacity[j] <= capacity[i] and (j > i + shape.span or capacity[i] <= capacity[j] + 1)
@@ -197,7 +198,7 @@ fn Packer.pack_from<E>(
   false
 }
 
-// Keeps the dead ends that are earliest in the row, since they took the longest to find.
+// Keeps the dead ends that are earliest in the strip, since they took the longest to find.
 fn forget_later_half(edit dead_ends: Map<List<Int>, Int>) {
   proved require dead_ends.size > 0
   claim dead_ends.size < (old dead_ends).size
@@ -396,7 +397,7 @@ pub spec fn are_shapes(shapes: [Shape], slot_count: Int) -> Bool {
     and every shape in shapes { shape.is_within(slot_count) }
 }
 
-// The part of a packer that never changes.
-pub spec data Row { shapes: List<Shape>, slot_count: Int }
+// The part of a packer that never changes: its strip's length, and the shapes that go in it.
+pub spec data Strip { shapes: List<Shape>, slot_count: Int }
 
-pub spec fn Packer.row(self) -> Row { Row { shapes: @shapes, slot_count: @slot_count } }
+pub spec fn Packer.strip(self) -> Strip { Strip { shapes: @shapes, slot_count: @slot_count } }

@@ -23,7 +23,7 @@ test "a piece isn't tried where one with only some of its places could go instea
   expect packer.first_pieces(0, [1, 0, 0, 1]).map(piece => piece.shape) == [3]
 }
 
-test "crowding at the end of the row is found in one step" {
+test "crowding at the end of the strip is found in one step" {
   // Between them, the last three shapes have three slots.
   shapes =
     ["xx.x...", "x.xx...", "....xx.", ".....xx", "....x.x"].map(starts => shape_of(1, starts))

@@ -1,7 +1,7 @@
 // Describes one complete way to decide the items, for proofs alone. The search is proved never to
 // skip a plan that would beat its answer.
 import ./choices { Choice, Item, no_choice }
-import ./packing { Row }
+import ./packing { Strip }
 import ./spots { Spot, is_arrangement }
 import ./tally { Tally, gap_between }
 
@@ -61,17 +61,17 @@ pub spec fn Plan.gap(self, items: [Item], depth: Int, tally: Tally) -> Int {
 }
 
 // The item's spot is one that its own shape allows, and so does the shape of its choice.
-pub spec fn Plan.suits(self, item: Item, spots: [Spot], row: Row) -> Bool {
+pub spec fn Plan.suits(self, item: Item, spots: [Spot], strip: Strip) -> Bool {
   0 <= item.index < spots.size
     and 0 <= item.shape == spots[item.index].shape
-    and 0 <= @choice(item).shape < row.shapes.size
-    and spots[item.index].suits(row.shapes[@choice(item).shape])
+    and 0 <= @choice(item).shape < strip.shapes.size
+    and spots[item.index].suits(strip.shapes[@choice(item).shape])
 }
 
 // The plan could be built in the panel.
-pub spec fn Plan.is_possible(self, items: [Item], start: Tally, row: Row) -> Bool {
+pub spec fn Plan.is_possible(self, items: [Item], start: Tally, strip: Strip) -> Bool {
   @finishes(items, 0, start)
     and @spots.size == items.size
-    and is_arrangement(@spots, row.shapes, row.slot_count)
-    and every item in items { @suits(item, @spots, row) }
+    and is_arrangement(@spots, strip.shapes, strip.slot_count)
+    and every item in items { @suits(item, @spots, strip) }
 }

@@ -1,8 +1,8 @@
-// Puts a price on each slot of the packer's row. Whatever the prices are, pieces that fit can't
+// Puts a price on each slot of the packer's strip. Whatever the prices are, pieces that fit can't
 // cost more than all the slots do together. So code that isn't proved may choose them.
 part proofs/prices
 
-import ./packing { Row, Shape, are_shapes, can_pack, less_one }
+import ./packing { Strip, Shape, are_shapes, can_pack, less_one }
 
 pub type Price = Int where 0 <= it
 

@@ -1,5 +1,5 @@
-// The free slots of a panel, laid out in one row, column after column, for the packer. A slot
-// is free unless it's blocked, or an installed breaker is in it.
+// The free slots of a panel, laid end to end, column after column. That's the packer's strip. A
+// slot is free unless it's blocked, or an installed breaker is in it.
 part proofs/space
 
 import ./layout { Layout, covers }
@@ -167,7 +167,7 @@ fn first_open(shape: Shape, is_taken: [Bool]) -> Int? {
   none
 }
 
-// The breaker could have its top at `start`: its other slots follow in the row, and suit it.
+// The breaker could have its top at `start`: its other slots follow in the strip, and suit it.
 pub spec fn Space.holds(self, breaker: Breaker, start: Int) -> Bool {
   0 <= start <= @slots.size - breaker.loads.pole_count()
     and @panel.allows(breaker, @slots[start].column, @slots[start].row)
@@ -182,7 +182,7 @@ pub spec fn Space.is_shape_for(self, breaker: Breaker, shape: Shape) -> Bool {
     and every start in 0..@slots.size { shape.starts[start] == @holds(breaker, start) }
 }
 
-// Each of the panel's slots is in the row, unless it's blocked or one of these breakers is in it.
+// Each of the panel's slots is in the strip, unless it's blocked or one of these breakers is in it.
 pub spec fn Space.has_all_but(self, installed: [Placement]) -> Bool {
   every i, column in @panel.columns {
     every j in 0..column.size {
@@ -193,7 +193,7 @@ pub spec fn Space.has_all_but(self, installed: [Placement]) -> Bool {
   }
 }
 
-// None of these breakers' slots is in the row.
+// None of these breakers' slots is in the strip.
 pub spec fn Space.has_none_of(self, installed: [Placement]) -> Bool {
   every slot in @slots { not is_covered(installed, slot.column, slot.row) }
 }
@@ -212,7 +212,7 @@ pub spec fn Space.phase_at(self, slot: Int) -> Int {
   if 0 <= slot < @slots.size { Int(@slots[slot].phase) } else { 0 }
 }
 
-// Returns where a placed breaker's top slot is in the row.
+// Returns where a placed breaker's top slot is in the strip.
 pub spec fn Space.start_of(self, placed: Placement) -> Int {
   @slots.find_where(slot => slot.is_at(placed.column, placed.row)) else 0
 }

@@ -1,4 +1,4 @@
-// Describes an arrangement by where each breaker is in the packer's row, for proofs alone.
+// Describes an arrangement by where each breaker is in the packer's strip, for proofs alone.
 import ./packing { Shape, are_shapes, can_pack, less_one }
 
 // The slots from `start` up to `end`. Its shape is an index, or -1 if the packer isn't told of it.
@@ -69,7 +69,7 @@ pub spec fn Spot.share_of(self, before: [Int]) -> Int {
   (before.get(@end) else 0) - (before.get(@start) else 0)
 }
 
-// Spots that are apart use no more of anything than the row has.
+// Spots that are apart use no more of anything than the strip has.
 pub proof fn nothing_is_used_twice(spots: [Spot], before: [Int], from: Int) {
   require 0 <= from < before.size, are_apart(spots, before.size - 1)
   require every i in 1..before.size { before[i - 1] <= before[i] }

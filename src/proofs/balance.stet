@@ -18,15 +18,15 @@ spec fn moved(demand: [Int], item: Item, from: Int, to: Int) -> [Int] {
 }
 
 // The packer has an arrangement after each of the plan's choices, from `depth` on.
-spec fn stays_packable(plan: Plan, items: [Item], depth: Int, demand: [Int], row: Row) -> Bool {
+spec fn stays_packable(plan: Plan, items: [Item], depth: Int, demand: [Int], strip: Strip) -> Bool {
   require 0 <= depth
   decreases max(items.size - depth, 0)
 
   if depth >= items.size { return true }
   item = items[depth]
   next = moved(demand, item, item.shape, plan.choice(item).shape)
-  (item.is_loose or can_pack(row.shapes, row.slot_count, 0, next))
-    and stays_packable(plan, items, depth + 1, next, row)
+  (item.is_loose or can_pack(strip.shapes, strip.slot_count, 0, next))
+    and stays_packable(plan, items, depth + 1, next, strip)
 }
 
 // The search could go on from here by this plan.
@@ -36,9 +36,9 @@ spec fn is_open(
   depth: Int,
   tally: Tally,
   demand: [Int],
-  row: Row,
+  strip: Strip,
 ) -> Bool {
-  plan.finishes(items, depth, tally) and stays_packable(plan, items, depth, demand, row)
+  plan.finishes(items, depth, tally) and stays_packable(plan, items, depth, demand, strip)
 }
 
 // No way to go on from here ends with less than `gap`.
@@ -48,12 +48,12 @@ spec fn cannot_beat(
   depth: Int,
   tally: Tally,
   demand: [Int],
-  row: Row,
+  strip: Strip,
 ) -> Bool {
   opaque
 
   every plan: Plan {
-    if is_open(plan, items, depth, tally, demand, row) { plan.gap(items, depth, tally) >= gap }
+    if is_open(plan, items, depth, tally, demand, strip) { plan.gap(items, depth, tally) >= gap }
   }
 }
 
@@ -62,32 +62,38 @@ spec fn State.cannot_beat(
   gap: Int,
   items: [Item],
   phase_count: PhaseCount,
-  row: Row,
+  strip: Strip,
 ) -> Bool {
-  cannot_beat(gap, items, @depth, Tally { phase_count, loads: @loads, room: @room }, @demand, row)
+  cannot_beat(gap, items, @depth, Tally { phase_count, loads: @loads, room: @room }, @demand, strip)
 }
 
-spec fn Search.remembers_rightly(self, gap: Int, row: Row) -> Bool {
-  are_caps(@caps, @items, row)
-    and every state in @finished { state.cannot_beat(gap, @items, @start.phase_count, row) }
+spec fn Search.remembers_rightly(self, gap: Int, strip: Strip) -> Bool {
+  are_caps(@caps, @items, strip)
+    and every state in @finished { state.cannot_beat(gap, @items, @start.phase_count, strip) }
 }
 
-pub spec fn Balancer.remembers_rightly(self, gap: Int, row: Row) -> Bool {
-  every search in @searches { search.remembers_rightly(gap, row) }
+pub spec fn Balancer.remembers_rightly(self, gap: Int, strip: Strip) -> Bool {
+  every search in @searches { search.remembers_rightly(gap, strip) }
 }
 
-pub proof fn Balancer.remembers_for_less(self, gap: Int, less: Int, row: Row) {
-  require @remembers_rightly(gap, row), less <= gap
-  claim @remembers_rightly(less, row)
+pub proof fn Balancer.remembers_for_less(self, gap: Int, less: Int, strip: Strip) {
+  require @remembers_rightly(gap, strip), less <= gap
+  claim @remembers_rightly(less, strip)
 }
 
-proof fn loose_items_stay_packable(plan: Plan, items: [Item], depth: Int, demand: [Int], row: Row) {
+proof fn loose_items_stay_packable(
+  plan: Plan,
+  items: [Item],
+  depth: Int,
+  demand: [Int],
+  strip: Strip,
+) {
   require 0 <= depth, every later in depth..items.size { items[later].is_loose }
   decreases max(items.size - depth, 0)
-  claim stays_packable(plan, items, depth, demand, row)
+  claim stays_packable(plan, items, depth, demand, strip)
 
   if depth < items.size {
-    loose_items_stay_packable(plan, items, depth + 1, demand, row)
+    loose_items_stay_packable(plan, items, depth + 1, demand, strip)
   }
 }
 
@@ -116,16 +122,16 @@ proof fn State.loses_nothing(
   depth: Int,
   tally: Tally,
   demand: [Int],
-  row: Row,
+  strip: Strip,
 ) {
   require @stands_for(items, depth, tally, demand), are_sound(items, tally.phase_count)
-  claim @cannot_beat(gap, items, tally.phase_count, row)
-    == cannot_beat(gap, items, depth, tally, demand, row)
+  claim @cannot_beat(gap, items, tally.phase_count, strip)
+    == cannot_beat(gap, items, depth, tally, demand, strip)
 
   kept = Tally { phase_count: tally.phase_count, loads: @loads, room: @room }
   prove every plan: Plan {
-    is_open(plan, items, depth, tally, demand, row)
-        == is_open(plan, items, depth, kept, @demand, row)
+    is_open(plan, items, depth, tally, demand, strip)
+        == is_open(plan, items, depth, kept, @demand, strip)
       and plan.gap(items, depth, tally) == plan.gap(items, depth, kept)
   } by {
     // No phase can use more slots than there are items left, and loose ones skip the packer.
@@ -135,7 +141,7 @@ proof fn State.loses_nothing(
       a_slot_each_at_most(plan, items, depth, 2)
     }
 
-    if @demand != demand { loose_items_stay_packable(plan, items, depth, demand, row) }
+    if @demand != demand { loose_items_stay_packable(plan, items, depth, demand, strip) }
   }
 }
 
@@ -147,12 +153,12 @@ spec fn is_ruled_out(
   depth: Int,
   tally: Tally,
   demand: [Int],
-  row: Row,
+  strip: Strip,
 ) -> Bool {
   require 0 <= depth < items.size
 
   every plan: Plan {
-    if plan.choice(items[depth]) == choice and is_open(plan, items, depth, tally, demand, row) {
+    if plan.choice(items[depth]) == choice and is_open(plan, items, depth, tally, demand, strip) {
       plan.gap(items, depth, tally) >= gap
     }
   }
@@ -167,7 +173,7 @@ proof fn rules_out(
   tally: Tally,
   next: Tally,
   demand: [Int],
-  row: Row,
+  strip: Strip,
 ) {
   require 0 <= depth < items.size,
     are_sound(items, tally.phase_count),
@@ -176,13 +182,13 @@ proof fn rules_out(
   spec next_demand = moved(demand, items[depth], items[depth].shape, choice.shape)
 
   require (any room in next.room { room < 0 })
-    or (not items[depth].is_loose and not can_pack(row.shapes, row.slot_count, 0, next_demand))
-    or cannot_beat(gap, items, depth + 1, next, next_demand, row)
+    or (not items[depth].is_loose and not can_pack(strip.shapes, strip.slot_count, 0, next_demand))
+    or cannot_beat(gap, items, depth + 1, next, next_demand, strip)
 
-  claim is_ruled_out(choice, gap, items, depth, tally, demand, row)
+  claim is_ruled_out(choice, gap, items, depth, tally, demand, strip)
 
   prove every plan: Plan {
-    if plan.choice(items[depth]) == choice and is_open(plan, items, depth, tally, demand, row) {
+    if plan.choice(items[depth]) == choice and is_open(plan, items, depth, tally, demand, strip) {
       plan.gap(items, depth, tally) >= gap
     }
   } by {
@@ -201,14 +207,14 @@ proof fn all_are_ruled_out(
   depth: Int,
   tally: Tally,
   demand: [Int],
-  row: Row,
+  strip: Strip,
 ) {
   require 0 <= depth < items.size
   require every choice in items[depth].choices {
-    is_ruled_out(choice, gap, items, depth, tally, demand, row)
+    is_ruled_out(choice, gap, items, depth, tally, demand, strip)
   }
 
-  claim cannot_beat(gap, items, depth, tally, demand, row)
+  claim cannot_beat(gap, items, depth, tally, demand, strip)
 }
 
 // The items from `depth` on still have their own shapes.
@@ -226,24 +232,25 @@ proof fn arrangements_stay_packable(
   items: [Item],
   depth: Int,
   demand: [Int],
-  row: Row,
+  strip: Strip,
   now: [Spot],
 ) {
-  require 0 <= depth <= items.size, are_distinct(items), are_shapes(row.shapes, row.slot_count)
-  require spots.is_arrangement(now, row.shapes, row.slot_count), demand.size == row.shapes.size
-  require every later in depth..items.size { plan.suits(items[later], now, row) }
+  require 0 <= depth <= items.size, are_distinct(items), are_shapes(strip.shapes, strip.slot_count)
+  require spots.is_arrangement(now, strip.shapes, strip.slot_count),
+    demand.size == strip.shapes.size
+  require every later in depth..items.size { plan.suits(items[later], now, strip) }
   require every shape, count in demand {
     undecided(items[depth..], shape) <= count <= spots.count_from(now, shape, 0)
   }
 
   decreases items.size - depth
-  claim stays_packable(plan, items, depth, demand, row)
+  claim stays_packable(plan, items, depth, demand, strip)
 
   if depth == items.size { return }
   item = items[depth]
 
   if item.is_loose {
-    arrangements_stay_packable(plan, items, depth + 1, demand, row, now)
+    arrangements_stay_packable(plan, items, depth + 1, demand, strip, now)
     return
   }
 
@@ -251,8 +258,8 @@ proof fn arrangements_stay_packable(
   after = now.with_item_at(item.index, chosen)
   next = moved(demand, item, item.shape, chosen.shape)
 
-  spots.packs_if_apart(after, row.shapes, row.slot_count, 0, next)
-  arrangements_stay_packable(plan, items, depth + 1, next, row, after)
+  spots.packs_if_apart(after, strip.shapes, strip.slot_count, 0, next)
+  arrangements_stay_packable(plan, items, depth + 1, next, strip, after)
 }
 
 // The order of the items doesn't change which plans are possible, or their gaps.
@@ -262,40 +269,44 @@ proof fn possible_plans_are_open(
   sorted: [Item],
   start: Tally,
   demand: [Int],
-  row: Row,
+  strip: Strip,
 ) {
-  require are_numbered(items), is_permutation(sorted, items), are_shapes(row.shapes, row.slot_count)
-  require plan.is_possible(items, start, row), is_first_demand(demand, sorted, row.shapes.size)
-  claim is_open(plan, sorted, 0, start, demand, row)
+  require are_numbered(items),
+    is_permutation(sorted, items),
+    are_shapes(strip.shapes, strip.slot_count)
+  require plan.is_possible(items, start, strip), is_first_demand(demand, sorted, strip.shapes.size)
+  claim is_open(plan, sorted, 0, start, demand, strip)
   claim plan.gap(sorted, 0, start) == plan.gap(items, 0, start)
 
-  arrangements_stay_packable(plan, sorted, 0, demand, row, plan.spots)
+  arrangements_stay_packable(plan, sorted, 0, demand, strip, plan.spots)
 }
 
 spec fn Search.is_for(self, items: [Item], start: Tally) -> Bool {
   @start == start and is_permutation(@items, items)
 }
 
-spec fn has_none_below(gap: Int, sorted: [Item], start: Tally, row: Row) -> Bool {
+spec fn has_none_below(gap: Int, sorted: [Item], start: Tally, strip: Strip) -> Bool {
   any demand: List<Int> {
-    is_first_demand(demand, sorted, row.shapes.size)
-      and cannot_beat(gap, sorted, 0, start, demand, row)
+    is_first_demand(demand, sorted, strip.shapes.size)
+      and cannot_beat(gap, sorted, 0, start, demand, strip)
   }
 }
 
-proof fn none_is_below(gap: Int, items: [Item], sorted: [Item], start: Tally, row: Row) {
-  require are_numbered(items), is_permutation(sorted, items), are_shapes(row.shapes, row.slot_count)
-  require has_none_below(gap, sorted, start, row)
+proof fn none_is_below(gap: Int, items: [Item], sorted: [Item], start: Tally, strip: Strip) {
+  require are_numbered(items),
+    is_permutation(sorted, items),
+    are_shapes(strip.shapes, strip.slot_count)
+  require has_none_below(gap, sorted, start, strip)
   claim every plan: Plan {
-    if plan.is_possible(items, start, row) { plan.gap(items, 0, start) >= gap }
+    if plan.is_possible(items, start, strip) { plan.gap(items, 0, start) >= gap }
   } by {
     prove every demand: List<Int> {
-      if is_first_demand(demand, sorted, row.shapes.size)
-          and cannot_beat(gap, sorted, 0, start, demand, row) {
+      if is_first_demand(demand, sorted, strip.shapes.size)
+          and cannot_beat(gap, sorted, 0, start, demand, strip) {
         plan.gap(items, 0, start) >= gap
       }
     } by {
-      possible_plans_are_open(plan, items, sorted, start, demand, row)
+      possible_plans_are_open(plan, items, sorted, start, demand, strip)
     }
   }
 }
@@ -328,8 +339,8 @@ proof fn leads_on(
   prove items[depth].choice_in(after) == choice
 }
 
-spec fn are_caps(all: [Cap], items: [Item], row: Row) -> Bool {
-  every cap in all { cap.is_for(items, row) }
+spec fn are_caps(all: [Cap], items: [Item], strip: Strip) -> Bool {
+  every cap in all { cap.is_for(items, strip) }
 }
 
 // A plan that stays packable can't spend more than is left, so its excess is within the cap.
@@ -339,12 +350,12 @@ proof fn packable_plans_keep_cap(
   items: [Item],
   depth: Int,
   demand: [Int],
-  row: Row,
+  strip: Strip,
 ) {
-  require cap.prices.are_for(row.shapes, row.slot_count, 0),
+  require cap.prices.are_for(strip.shapes, strip.slot_count, 0),
     caps.are_gains(cap.gains, cap.gauge, cap.prices, items, 0)
-  require 0 <= depth <= items.size, demand.size == row.shapes.size
-  require plan.decides(items), stays_packable(plan, items, depth, demand, row)
+  require 0 <= depth <= items.size, demand.size == strip.shapes.size
+  require plan.decides(items), stays_packable(plan, items, depth, demand, strip)
   decreases items.size - depth
 
   spec phase = Int(cap.gauge.phase)
@@ -354,7 +365,7 @@ proof fn packable_plans_keep_cap(
   if depth == items.size { return }
   (item, choice) = (items[depth], plan.choice(items[depth]))
   next = moved(demand, item, item.shape, choice.shape)
-  packable_plans_keep_cap(cap, plan, items, depth + 1, next, row)
+  packable_plans_keep_cap(cap, plan, items, depth + 1, next, strip)
   prove caps.gains_at_most(
     cap.gains[depth] - cap.gains[depth + 1],
     item,
@@ -364,8 +375,8 @@ proof fn packable_plans_keep_cap(
   )
   if item.is_loose { return }
 
-  // The pieces still fit after this choice, so they cost no more than the row does.
-  prove (Pieces { counts: next }).fit(row.shapes, row.slot_count, 0)
+  // The pieces still fit after this choice, so they cost no more than the strip does.
+  prove (Pieces { counts: next }).fit(strip.shapes, strip.slot_count, 0)
   prices.cost_changes_by_price(demand, cap.prices.by_shape, item.shape, -1, demand.size)
   prices.cost_changes_by_price(
     packing.less_one(demand, item.shape),
@@ -382,17 +393,17 @@ proof fn open_plans_keep_limits(
   items: [Item],
   depth: Int,
   demand: [Int],
-  row: Row,
+  strip: Strip,
 ) {
-  require are_caps(all, items, row), 0 <= depth <= items.size, limits.size == all.size
+  require are_caps(all, items, strip), 0 <= depth <= items.size, limits.size == all.size
   require every i, cap in all { cap.has_limit(limits[i], depth, demand) }
   claim every plan: Plan {
-    if plan.decides(items) and stays_packable(plan, items, depth, demand, row) {
+    if plan.decides(items) and stays_packable(plan, items, depth, demand, strip) {
       are_kept(limits, plan, items, depth)
     }
   } by {
     prove every i, limit in limits { limit.is_kept_by(plan, items, depth) } by {
-      packable_plans_keep_cap(all[i], plan, items, depth, demand, row)
+      packable_plans_keep_cap(all[i], plan, items, depth, demand, strip)
     }
   }
 }

@@ -15,7 +15,7 @@ spec fn Shape.is_next_start(self, from: Int, next: Int?) -> Bool {
     and every slot in from..(next else @starts.size) { not @allows(slot) }
 }
 
-// The capacity never rises along the row, and it falls across each place for the shape.
+// The capacity never rises along the strip, and it falls across each place for the shape.
 spec fn Shape.has_capacity(self, capacity: [Int], slot_count: Int) -> Bool {
   @is_within(slot_count)
     and capacity.size == slot_count + 1

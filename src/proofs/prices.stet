@@ -1,4 +1,4 @@
-// Why pieces that fit cost no more than the row does.
+// Why pieces that fit cost no more than the strip does.
 part of prices
 
 spec fn never_falls(before: [i128]) -> Bool {

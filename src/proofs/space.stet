@@ -1,4 +1,4 @@
-// Why every valid place for a new breaker is a run of slots in the row.
+// Why every valid place for a new breaker is a run of slots in the strip.
 part of space
 
 spec fn FreeSlot.is_in(self, panel: Panel) -> Bool {

@@ -146,7 +146,8 @@ pub fn allocate(job: Job, max_steps: StepCount? = none) -> Allocation fails Prob
     proof valid_is_permitted(best, job)
     match balancer.beat(best.gap, edit packer) {
       :found(answer) => {
-        tops = space.arrange(edit packer, is_loose, answer.shapes) else panic("its shapes fit")
+        tops =
+          space.arrange(edit packer, is_loose, answer.shape_indexes) else panic("its shapes fit")
         spec gap_before = best.gap
         built = build(job, installed, tops)
         proof setup.answer_is_built(answer, tops, built)

@@ -188,22 +188,22 @@ proof fn Setup.no_layout_is_below(self, gap: Int) {
 }
 
 proof fn Setup.answer_is_built(self, answer: Answer, tops: [FreeSlot], built: Layout) {
-  spec shapes = answer.shapes
+  spec shape_indexes = answer.shape_indexes
 
   require @is_ready(), answer.is_reached(@items, @start)
   require is_layout(built.placements, @job),
     are_at(built.placements, @job, tops),
-    tops.size == shapes.size
-  require every i, top in tops { @space.is_top_for(top, shapes[i], @strip.shapes) }
+    tops.size == shape_indexes.size
+  require every i, top in tops { @space.is_top_for(top, shape_indexes[i], @strip.shapes) }
 
   claim gap_of(@job.panel, built.placements) == answer.gap
 
   plan = Plan {
-    choices: @items.map(item => item.choice_in(shapes) else choices.no_choice()),
+    choices: @items.map(item => item.choice_in(shape_indexes) else choices.no_choice()),
     spots: [],
   }
 
-  prove every item in @items { item.choice_in(shapes) == plan.choice(item) }
+  prove every item in @items { item.choice_in(shape_indexes) == plan.choice(item) }
 
   // Each breaker was put where it has the effect that the search chose for it.
   prove every i, item in @items {
@@ -221,7 +221,7 @@ proof fn Setup.answer_is_built(self, answer: Answer, tops: [FreeSlot], built: La
 
   @gaps_agree(built.placements, plan)
   prove every phase in 0..3 {
-    plan.final(@items, 0, @start, phase) == balance.load_after(shapes, @items, @start, phase)
+    plan.final(@items, 0, @start, phase) == balance.load_after(shape_indexes, @items, @start, phase)
   }
 }
 

@@ -23,17 +23,17 @@ data Bidder {
   can_avoid: [Bool; 3],
 }
 
-// The items before `depth` are decided, and `chosen` has the shape of each breaker.
+// The items before `depth` are decided, and `shape_indexes` has the shape of each breaker.
 pub fn Auction.new(
   phases: [Phase],
   shapes: [Shape],
   items: [Item],
   depth: Int,
-  chosen: [Int],
+  shape_indexes: [Int],
 ) -> Auction {
   var counts = List.filled(shapes.size, 0), decided = Seating.new(shapes, phases.size)
   for item in items[..depth] {
-    if not item.is_loose { counts[chosen[item.index]] += 1 }
+    if not item.is_loose { counts[shape_indexes[item.index]] += 1 }
   }
 
   _ = decided.seat_all(0, counts)

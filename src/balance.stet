@@ -22,8 +22,8 @@ pub data Tuning {
   patience: Int = 200,  // How many steps a search spends below a point before it makes caps there.
 }
 
-// A shape for each new breaker, and the gap that they give.
-pub data Answer { gap: Int, shapes: List<Int> }
+// The index of a shape for each new breaker, and the gap that they give.
+pub data Answer { gap: Int, shape_indexes: List<Int> }
 
 pub type Outcome = found(Answer) | none_is_smaller | out_of_steps
 
@@ -68,8 +68,8 @@ type Search {
 
 // The choices on the way to where a search is, and how much further it may go.
 type Turn {
-  shapes: List<Int>,  // For each breaker, its chosen shape, or its item's if it's undecided.
-  demand: List<Int>,  // How many items have each shape, apart from the loose ones.
+  shape_indexes: List<Int>,  // For each breaker, its choice's shape, or its item's until then.
+  demand: List<Int>,         // How many items have each shape, apart from the loose ones.
   budget: Budget,
 }
 
@@ -189,8 +189,8 @@ fn Search.decide(
 ) -> Answer? fails OutOfSteps {
   spec strip = (old packer).strip()
   spec demand = (old turn).demand
-  proved require @bound.expects(depth, tally) and are_undecided(turn.shapes, @items, depth)
-  proved require leads_to(turn.shapes, @items[..depth], @start, tally)
+  proved require @bound.expects(depth, tally) and are_undecided(turn.shape_indexes, @items, depth)
+  proved require leads_to(turn.shape_indexes, @items[..depth], @start, tally)
   proved require @remembers_rightly(gap, packer.strip())
   claim identical(self, Search { ..old self, finished: @finished, caps: @caps })
     and packer.strip() == strip
@@ -200,13 +200,17 @@ fn Search.decide(
   }
 
   claim if succeeds and result is none {
-    turn.shapes == (old turn).shapes
+    turn.shape_indexes == (old turn).shape_indexes
       and turn.demand == demand
       and cannot_beat(gap, @items, depth, tally, demand, strip)
   }
 
   if depth == @items.size {
-    return if tally.gap() < gap { Answer { gap: tally.gap(), shapes: turn.shapes } } else { none }
+    return if tally.gap() < gap {
+      Answer { gap: tally.gap(), shape_indexes: turn.shape_indexes }
+    } else {
+      none
+    }
   }
 
   state = @state(depth, tally, turn.demand)
@@ -218,13 +222,13 @@ fn Search.decide(
   item = copy @items[depth]
   evenest_first = item.choices.sorted_by(choice => tally.with_effect(choice.effect).unevenness())
   for tried, choice in evenest_first {
-    invariant turn.shapes == (old turn).shapes and turn.demand == demand
+    invariant turn.shape_indexes == (old turn).shape_indexes and turn.demand == demand
     invariant every each in evenest_first[..tried] {
       is_ruled_out(each, gap, @items, depth, tally, demand, strip)
     }
 
     if @patience is some(patience) and steps_at_first - turn.budget.steps_left >= patience {
-      @caps = @caps_at(depth, tally, turn.shapes, packer)
+      @caps = @caps_at(depth, tally, turn.shape_indexes, packer)
     }
 
     next = tally.with_effect(choice.effect)
@@ -232,7 +236,7 @@ fn Search.decide(
     turn.set_shape(item, choice.shape)
     if next.room.all(room => room >= 0)
         and @may_beat(gap, depth + 1, next, turn.demand, proof_only(strip)) {
-      proof leads_on((old turn).shapes, @items, depth, @start, tally, choice, next)
+      proof leads_on((old turn).shape_indexes, @items, depth, @start, tally, choice, next)
       if item.is_loose or packer.fits(turn.demand, () => turn.budget.spend()) {
         if @decide(depth + 1, next, gap, edit turn, edit packer) is some(answer) { return answer }
       }
@@ -269,13 +273,19 @@ fn Search.may_beat(
 
 // Makes a cap for each side of each phase. That takes as long as many steps, so it's only done
 // where the search has been slow.
-fn Search.caps_at(self, depth: Int, tally: Tally, chosen: [Int], packer: Packer) -> List<Cap> {
+fn Search.caps_at(
+  self,
+  depth: Int,
+  tally: Tally,
+  shape_indexes: [Int],
+  packer: Packer,
+) -> List<Cap> {
   claim are_caps(result, @items, packer.strip())
 
   var made = List<Cap>()
   if depth >= @loose_from { return made }
 
-  sale = Auction.new(@phases, packer.shapes, @items, depth, chosen)
+  sale = Auction.new(@phases, packer.shapes, @items, depth, shape_indexes)
   for phase in Phase.all[..tally.phase_count] {
     short_of_mean = @bound.final_load / tally.phase_count - tally.loads[Int(phase)]
     for side in Side.all {
@@ -315,47 +325,47 @@ fn Search.state(self, depth: Int, tally: Tally, demand: [Int]) -> State {
 
 fn Turn.new(items: [Item], shape_count: Int, steps: Int) -> Turn {
   proved require are_distinct(items)
-  claim are_undecided(result.shapes, items, 0)
+  claim are_undecided(result.shape_indexes, items, 0)
     and is_first_demand(result.demand, items, shape_count)
 
-  var shapes = List.filled(items.size, 0), demand = List.filled(shape_count, 0)
+  var shape_indexes = List.filled(items.size, 0), demand = List.filled(shape_count, 0)
   for item in items {
-    shapes[item.index] = item.shape
+    shape_indexes[item.index] = item.shape
     if not item.is_loose { demand[item.shape] += 1 }
   }
 
-  Turn { shapes, demand, budget: Budget { steps_left: steps } }
+  Turn { shape_indexes, demand, budget: Budget { steps_left: steps } }
 }
 
 fn Turn.set_shape(edit self, item: Item, shape: Int) {
-  claim 0 <= item.index < (old @shapes).size
-    and @shapes == (old @shapes).with_item_at(item.index, shape)
-  claim @demand == moved(old @demand, item, (old @shapes)[item.index], shape)
+  claim 0 <= item.index < (old @shape_indexes).size
+    and @shape_indexes == (old @shape_indexes).with_item_at(item.index, shape)
+  claim @demand == moved(old @demand, item, (old @shape_indexes)[item.index], shape)
 
   if not item.is_loose {
-    @demand[@shapes[item.index]] -= 1
+    @demand[@shape_indexes[item.index]] -= 1
     @demand[shape] += 1
   }
 
-  @shapes[item.index] = shape
+  @shape_indexes[item.index] = shape
 }
 
 // The answer's shapes make a choice for each item, and its gap is the one that they end with.
 pub spec fn Answer.is_reached(self, items: [Item], start: Tally) -> Bool {
   opaque
 
-  (every item in items { item.choice_in(@shapes) is not none })
+  (every item in items { item.choice_in(@shape_indexes) is not none })
     and @gap == gap_between(
       start.phase_count,
-      load_after(@shapes, items, start, 0),
-      load_after(@shapes, items, start, 1),
-      load_after(@shapes, items, start, 2),
+      load_after(@shape_indexes, items, start, 0),
+      load_after(@shape_indexes, items, start, 1),
+      load_after(@shape_indexes, items, start, 2),
     )
 }
 
-pub spec fn load_after(shapes: [Int], items: [Item], start: Tally, phase: Int) -> Int {
+pub spec fn load_after(shape_indexes: [Int], items: [Item], start: Tally, phase: Int) -> Int {
   require 0 <= phase < 3
 
   start.loads[phase]
-    + items.sum(item => (item.choice_in(shapes) else no_choice()).effect.loads[phase])
+    + items.sum(item => (item.choice_in(shape_indexes) else no_choice()).effect.loads[phase])
 }

@@ -237,7 +237,7 @@ pub spec fn are_numbered(items: [Item]) -> Bool {
   every i, item in items { item.index == i }
 }
 
-// Returns the item's choice that has the shape which `shapes` gives its breaker.
-pub spec fn Item.choice_in(self, shapes: [Int]) -> Choice? {
-  @choices.first_where(choice => shapes.get(@index) == choice.shape)
+// Returns the item's choice that has the shape which `shape_indexes` gives its breaker.
+pub spec fn Item.choice_in(self, shape_indexes: [Int]) -> Choice? {
+  @choices.first_where(choice => shape_indexes.get(@index) == choice.shape)
 }

@@ -83,8 +83,8 @@ fn Space.can_start(self, breaker: Breaker, start: Int) -> Bool {
   all_are_free and breaker.misfit(@panel, top.column, top.row) is none
 }
 
-// Finds a top slot for each breaker, within the packer's shape that `shapes` gives it. Returns none
-// if they don't all fit.
+// Finds a top slot for each breaker, within the packer's shape that `shape_indexes` gives it.
+// Returns none if they don't all fit.
 //
 // Loose singles would only slow the packer down, so they take what it leaves. That's exact if they
 // may go anywhere, or if every breaker's shape fixes which phases it's on.
@@ -92,44 +92,48 @@ pub fn Space.arrange(
   self,
   edit packer: Packer,
   is_loose: [Bool],
-  shapes: [Int],
+  shape_indexes: [Int],
 ) -> List<FreeSlot>? {
-  require shapes.size == is_loose.size
+  require shape_indexes.size == is_loose.size
   proved require packer.slot_count == @slots.size
-  spec all_shapes = (old packer).shapes
-  claim packer.shapes == all_shapes and packer.slot_count == @slots.size
+  spec shapes = (old packer).shapes
+  claim packer.shapes == shapes and packer.slot_count == @slots.size
   claim if result is some(tops) {
-    tops.size == shapes.size and every i, top in tops { @is_top_for(top, shapes[i], all_shapes) }
+    tops.size == shape_indexes.size
+      and every i, top in tops { @is_top_for(top, shape_indexes[i], shapes) }
   }
 
-  claim if result is none and loose_go_anywhere(is_loose, shapes, all_shapes) {
-    every rival: Spots { not rival.arranges(shapes, all_shapes, @slots.size) }
+  claim if result is none and loose_go_anywhere(is_loose, shape_indexes, shapes) {
+    every rival: Spots { not rival.arranges(shape_indexes, shapes, @slots.size) }
   }
 
   // The most slots that each breaker can take.
-  spec spans = shapes.map(shape => span_of(shape, all_shapes))
+  spec spans = shape_indexes.map(shape => span_of(shape, shapes))
   var waiting = packer.shapes.map(_ => List<Int>())
-  for index in reverse 0..shapes.size {
-    invariant waiting.size == all_shapes.size and are_waiting(waiting, shapes)
-    invariant every shape, indexes in waiting { indexes.size <= shapes[index..].count_of(shape) }
+  for index in reverse 0..shape_indexes.size {
+    invariant waiting.size == shapes.size and are_waiting(waiting, shape_indexes)
+    invariant every shape, indexes in waiting {
+      indexes.size <= shape_indexes[index..].count_of(shape)
+    }
+
     invariant waiting_span(waiting, spans) == packed_span(is_loose, spans, index)
 
-    if not is_loose[index] { waiting[shapes[index]].push(index) }
+    if not is_loose[index] { waiting[shape_indexes[index]].push(index) }
   }
 
   counts = waiting.map(indexes => Int(indexes.size))
   prove every rival: Spots {
-    if rival.arranges(shapes, all_shapes, @slots.size) {
-      can_pack(all_shapes, @slots.size, 0, counts) and spans.sum() <= @slots.size
+    if rival.arranges(shape_indexes, shapes, @slots.size) {
+      can_pack(shapes, @slots.size, 0, counts) and spans.sum() <= @slots.size
     }
   } by {
-    rival.passes_both_tests(shapes, all_shapes, @slots.size, counts)
+    rival.passes_both_tests(shape_indexes, shapes, @slots.size, counts)
   }
 
   var tops = List<FreeSlot?>.filled(is_loose.size, none), is_taken = List.filled(@slots.size, false)
   for piece in try packer.pack(counts) {
-    invariant is_taken.size == @slots.size and are_waiting(waiting, shapes)
-    invariant @are_tops_for(tops, shapes, all_shapes)
+    invariant is_taken.size == @slots.size and are_waiting(waiting, shape_indexes)
+    invariant @are_tops_for(tops, shape_indexes, shapes)
     invariant is_taken.count_of(true) + waiting_span(waiting, spans)
       <= packed_span(is_loose, spans, 0)
 
@@ -138,13 +142,13 @@ pub fn Space.arrange(
     take_slots(edit is_taken, piece.start, packer.shapes[piece.shape].span)
   }
 
-  for index in 0..shapes.size {
-    invariant is_taken.size == @slots.size and @are_tops_for(tops, shapes, all_shapes)
+  for index in 0..shape_indexes.size {
+    invariant is_taken.size == @slots.size and @are_tops_for(tops, shape_indexes, shapes)
     invariant is_taken.count_of(true) <= spans[..index].sum() + packed_span(is_loose, spans, index)
 
     if not is_loose[index] { continue }
     prove is_taken.count_of(true) < spans.sum()
-    start = try first_open(packer.shapes[shapes[index]], is_taken)
+    start = try first_open(packer.shapes[shape_indexes[index]], is_taken)
     tops[index] = @slots[start]
     is_taken[start] = true
   }
@@ -203,9 +207,9 @@ pub spec fn FreeSlot.is_at(self, column: Int, row: Int) -> Bool {
 }
 
 // The slot is one where the shape at this index may begin.
-pub spec fn Space.is_top_for(self, top: FreeSlot, shape: Int, all_shapes: [Shape]) -> Bool {
-  0 <= shape < all_shapes.size
-    and any start, slot in @slots { slot == top and all_shapes[shape].allows(start) }
+pub spec fn Space.is_top_for(self, top: FreeSlot, shape: Int, shapes: [Shape]) -> Bool {
+  0 <= shape < shapes.size
+    and any start, slot in @slots { slot == top and shapes[shape].allows(start) }
 }
 
 pub spec fn Space.phase_at(self, slot: Int) -> Int {
@@ -220,16 +224,16 @@ pub spec fn Space.start_of(self, placed: Placement) -> Int {
 // A spot for each new breaker.
 pub spec data Spots { all: List<Spot> }
 
-pub spec fn Spots.arranges(self, shapes: [Int], all_shapes: [Shape], slot_count: Int) -> Bool {
-  is_arrangement(@all, all_shapes, slot_count)
-    and @all.size == shapes.size
-    and every i, shape in shapes { shape >= 0 and @all[i].shape == shape }
+pub spec fn Spots.arranges(self, shape_indexes: [Int], shapes: [Shape], slot_count: Int) -> Bool {
+  is_arrangement(@all, shapes, slot_count)
+    and @all.size == shape_indexes.size
+    and every i, shape in shape_indexes { shape >= 0 and @all[i].shape == shape }
 }
 
-pub spec fn loose_go_anywhere(is_loose: [Bool], shapes: [Int], all_shapes: [Shape]) -> Bool {
-  shapes.size == is_loose.size and every i, shape in shapes {
+pub spec fn loose_go_anywhere(is_loose: [Bool], shape_indexes: [Int], shapes: [Shape]) -> Bool {
+  shape_indexes.size == is_loose.size and every i, shape in shape_indexes {
     if is_loose[i] {
-      0 <= shape < all_shapes.size and every can_start in all_shapes[shape].starts { can_start }
+      0 <= shape < shapes.size and every can_start in shapes[shape].starts { can_start }
     }
   }
 }

@@ -218,10 +218,10 @@ proof fn all_are_ruled_out(
 }
 
 // The items from `depth` on still have their own shapes.
-spec fn are_undecided(shapes: [Int], items: [Item], depth: Int) -> Bool {
+spec fn are_undecided(shape_indexes: [Int], items: [Item], depth: Int) -> Bool {
   require 0 <= depth
 
-  every later in depth..items.size { shapes.get(items[later].index) == items[later].shape }
+  every later in depth..items.size { shape_indexes.get(items[later].index) == items[later].shape }
 }
 
 spec fn are_distinct(items: [Item]) -> Bool { items.all_distinct(item => item.index) }
@@ -312,14 +312,14 @@ proof fn none_is_below(gap: Int, items: [Item], sorted: [Item], start: Tally, st
 }
 
 // The shapes make a choice for each of these items, and the tally has the loads that they add.
-spec fn leads_to(shapes: [Int], decided: [Item], start: Tally, tally: Tally) -> Bool {
-  (every item in decided { item.choice_in(shapes) is not none }) and every phase in 0..3 {
-    tally.loads[phase] == load_after(shapes, decided, start, phase)
+spec fn leads_to(shape_indexes: [Int], decided: [Item], start: Tally, tally: Tally) -> Bool {
+  (every item in decided { item.choice_in(shape_indexes) is not none }) and every phase in 0..3 {
+    tally.loads[phase] == load_after(shape_indexes, decided, start, phase)
   }
 }
 
 proof fn leads_on(
-  shapes: [Int],
+  shape_indexes: [Int],
   items: [Item],
   depth: Int,
   start: Tally,
@@ -328,13 +328,13 @@ proof fn leads_on(
   next: Tally,
 ) {
   require 0 <= depth < items.size, are_distinct(items), are_sound(items, start.phase_count)
-  require leads_to(shapes, items[..depth], start, tally), next.follows(tally, choice.effect)
-  require items[depth].choices.has(choice), 0 <= items[depth].index < shapes.size
+  require leads_to(shape_indexes, items[..depth], start, tally), next.follows(tally, choice.effect)
+  require items[depth].choices.has(choice), 0 <= items[depth].index < shape_indexes.size
 
-  spec after = shapes.with_item_at(items[depth].index, choice.shape)
+  spec after = shape_indexes.with_item_at(items[depth].index, choice.shape)
   claim leads_to(after, items[..depth + 1], start, next)
 
-  prove every item in items[..depth] { item.choice_in(after) == item.choice_in(shapes) }
+  prove every item in items[..depth] { item.choice_in(after) == item.choice_in(shape_indexes) }
 
   prove items[depth].choice_in(after) == choice
 }

@@ -54,19 +54,21 @@ pub proof fn Space.has_a_start(self, installed: [Placement], placed: Placement) 
   claim @slots[@start_of(placed)].is_at(placed.column, placed.row)
 }
 
-spec fn Space.are_tops_for(self, tops: [FreeSlot?], shapes: [Int], all_shapes: [Shape]) -> Bool {
-  tops.size == shapes.size and every i, found in tops {
-    if found is some(top) { @is_top_for(top, shapes[i], all_shapes) }
+spec fn Space.are_tops_for(self, tops: [FreeSlot?], shape_indexes: [Int], shapes: [Shape]) -> Bool {
+  tops.size == shape_indexes.size and every i, found in tops {
+    if found is some(top) { @is_top_for(top, shape_indexes[i], shapes) }
   }
 }
 
-spec fn span_of(shape: Int, all_shapes: [Shape]) -> Int {
-  if 0 <= shape < all_shapes.size { max(all_shapes[shape].span, 1) } else { 1 }
+spec fn span_of(shape: Int, shapes: [Shape]) -> Int {
+  if 0 <= shape < shapes.size { max(shapes[shape].span, 1) } else { 1 }
 }
 
-spec fn are_waiting(waiting: [List<Int>], shapes: [Int]) -> Bool {
+spec fn are_waiting(waiting: [List<Int>], shape_indexes: [Int]) -> Bool {
   every shape, indexes in waiting {
-    every index in indexes { 0 <= index < shapes.size and shapes[index] == shape }
+    every index in indexes {
+      0 <= index < shape_indexes.size and shape_indexes[index] == shape
+    }
   }
 }
 
@@ -89,17 +91,17 @@ spec fn packed_span(is_loose: [Bool], spans: [Int], from: Int) -> Int {
 // If there's an arrangement, the packer can place its share, and there are slots for everything.
 proof fn Spots.passes_both_tests(
   self,
-  shapes: [Int],
-  all_shapes: [Shape],
+  shape_indexes: [Int],
+  shapes: [Shape],
   slot_count: Int,
   counts: [Int],
 ) {
-  require are_shapes(all_shapes, slot_count), @arranges(shapes, all_shapes, slot_count)
-  require counts.size == all_shapes.size
-  require every shape, count in counts { 0 <= count <= shapes.count_of(shape) }
-  claim can_pack(all_shapes, slot_count, 0, counts)
-  claim shapes.map(shape => span_of(shape, all_shapes)).sum() <= slot_count
+  require are_shapes(shapes, slot_count), @arranges(shape_indexes, shapes, slot_count)
+  require counts.size == shapes.size
+  require every shape, count in counts { 0 <= count <= shape_indexes.count_of(shape) }
+  claim can_pack(shapes, slot_count, 0, counts)
+  claim shape_indexes.map(shape => span_of(shape, shapes)).sum() <= slot_count
 
-  spots.packs_if_apart(@all, all_shapes, slot_count, 0, counts)
+  spots.packs_if_apart(@all, shapes, slot_count, 0, counts)
   spots.spans_fit(@all, slot_count)
 }

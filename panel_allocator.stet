@@ -12,8 +12,8 @@ import ./src/moves { gap_of }
 import ./src/packing { Packer, Strip, Shape, are_shapes }
 import ./src/panel
 import ./src/plans { Plan }
-import ./src/space { FreeSlot, Space, Spots, loose_go_anywhere }
-import ./src/spots { Spot }
+import ./src/space { FreeSlot, Space, loose_go_anywhere }
+import ./src/spots { Spot, Spots }
 import ./src/tally { Tally }
 import ./src/totals
 

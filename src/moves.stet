@@ -66,11 +66,11 @@ fn make_and_follow_up(edit layout: Layout, from: Int, first: Change) {
   loop {
     invariant change.is_fit_to_make(layout, from) and is_no_worse(layout, old layout, from)
 
-    left = [layout.placements[change.one.index], layout.placements[change.other.index]]
+    vacated = [layout.placements[change.one.index], layout.placements[change.other.index]]
     layout.make_moves(change.one, change.other)
     survey = Survey.new(layout)
     for index in from..layout.placements.size {
-      if left.any(place => survey.has_freed_beside(layout.placements[index], place)) {
+      if vacated.any(place => survey.has_freed_beside(layout.placements[index], place)) {
         waiting.push_unique(index)
       }
     }
@@ -79,10 +79,10 @@ fn make_and_follow_up(edit layout: Layout, from: Int, first: Change) {
   }
 }
 
-// Says whether the slot above or below this breaker is free, and is one that `left` was in.
-fn Survey.has_freed_beside(self, placed: Placement, left: Placement) -> Bool {
+// Says whether the slot above or below this breaker is free, and is one that `vacated` was in.
+fn Survey.has_freed_beside(self, placed: Placement, vacated: Placement) -> Bool {
   [placed.row - 1, placed.row + placed.breaker.loads.span()].any(
-    row => is_in(left, placed.column, row) and not @is_taken[placed.column - 1][row - 1]
+    row => is_in(vacated, placed.column, row) and not @is_taken[placed.column - 1][row - 1]
   )
 }
 
@@ -245,8 +245,8 @@ fn Survey.has_room(self, layout: Layout, move: Move, other: Move) -> Bool {
   (own, others) = (layout.placements[move.index], layout.placements[other.index])
   if own.breaker.misfit(layout.panel, move.column, move.row) is not none { return false }
   for row in move.row..move.row + own.breaker.loads.span() {
-    is_left = is_in(own, move.column, row) or is_in(others, move.column, row)
-    if @is_taken[move.column - 1][row - 1] and not is_left { return false }
+    is_vacated = is_in(own, move.column, row) or is_in(others, move.column, row)
+    if @is_taken[move.column - 1][row - 1] and not is_vacated { return false }
   }
 
   true

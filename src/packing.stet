@@ -3,7 +3,7 @@
 // when no arrangement exists.
 part proofs/packing
 
-import ./prices { Pieces, Price, Prices }
+import ./prices { PieceCounts, Price, Prices }
 import ./seating { Seating }
 
 // Something that takes `span` consecutive slots. `starts` says, for each slot of the strip, whether
@@ -255,7 +255,7 @@ fn Packer.try_seating(edit self, from: Int, left: [Int]) -> Verdict {
 fn Packer.are_too_few(self, slots: [Int], from: Int, left: [Int]) -> Bool {
   proved require left.size == @shapes.size and 0 <= from <= @slot_count
   claim if result {
-    not (Pieces { counts: left }).fit(@shapes, @slot_count, from)
+    not (PieceCounts { by_shape: left }).fit(@shapes, @slot_count, from)
   }
 
   var by_slot = List<Price>.filled(@slot_count, 0)

@@ -24,12 +24,12 @@ pub fn Prices.new(by_slot: [Price], shapes: [Shape], from: Int) -> Prices {
   }
 
   by_shape = shapes.map(shape => cheapest(shape, from, before))
-  prove every pieces: Pieces {
-    if pieces.fit(shapes, by_slot.size, from) {
-      cost_of(pieces.counts, by_shape, shapes.size) <= before[by_slot.size] - before[from]
+  prove every counts: PieceCounts {
+    if counts.fit(shapes, by_slot.size, from) {
+      cost_of(counts.by_shape, by_shape, shapes.size) <= before[by_slot.size] - before[from]
     }
   } by {
-    no_slot_is_sold_twice(shapes, before, by_shape, from, pieces.counts)
+    no_slot_is_sold_twice(shapes, before, by_shape, from, counts.by_shape)
   }
 
   Prices { by_shape, total: before[by_slot.size] - before[from] }
@@ -62,17 +62,17 @@ pub fn Prices.cost(self, counts: [Int]) -> i128 {
 }
 
 // How many pieces there are of each shape.
-pub spec data Pieces { counts: List<Int> }
+pub spec data PieceCounts { by_shape: List<Int> }
 
-pub spec fn Pieces.fit(self, shapes: [Shape], slot_count: Int, from: Int) -> Bool {
-  @counts.size == shapes.size and can_pack(shapes, slot_count, from, @counts)
+pub spec fn PieceCounts.fit(self, shapes: [Shape], slot_count: Int, from: Int) -> Bool {
+  @by_shape.size == shapes.size and can_pack(shapes, slot_count, from, @by_shape)
 }
 
 // No pieces that fit cost more than the total.
 pub spec fn Prices.are_for(self, shapes: [Shape], slot_count: Int, from: Int) -> Bool {
-  @by_shape.size == shapes.size and every pieces: Pieces {
-    if pieces.fit(shapes, slot_count, from) {
-      cost_of(pieces.counts, @by_shape, shapes.size) <= @total
+  @by_shape.size == shapes.size and every counts: PieceCounts {
+    if counts.fit(shapes, slot_count, from) {
+      cost_of(counts.by_shape, @by_shape, shapes.size) <= @total
     }
   }
 }

@@ -5,7 +5,7 @@ part proofs/space
 import ./layout { Layout, covers }
 import ./packing { Packer, Shape, are_shapes, can_pack }
 import ./panel { Breaker, Panel, Phase, Placement }
-import ./spots { Spot, is_arrangement }
+import ./spots { Spots }
 
 pub data FreeSlot { column: Int, row: Int, phase: Phase }
 
@@ -127,7 +127,7 @@ pub fn Space.arrange(
       can_pack(shapes, @slots.size, 0, counts) and spans.sum() <= @slots.size
     }
   } by {
-    rival.passes_both_tests(shape_indexes, shapes, @slots.size, counts)
+    passes_both_tests(rival, shape_indexes, shapes, @slots.size, counts)
   }
 
   var tops = List<FreeSlot?>.filled(is_loose.size, none), is_taken = List.filled(@slots.size, false)
@@ -219,15 +219,6 @@ pub spec fn Space.phase_at(self, slot: Int) -> Int {
 // Returns where a placed breaker's top slot is in the strip.
 pub spec fn Space.start_of(self, placed: Placement) -> Int {
   @slots.find_where(slot => slot.is_at(placed.column, placed.row)) else 0
-}
-
-// A spot for each new breaker.
-pub spec data Spots { all: List<Spot> }
-
-pub spec fn Spots.arranges(self, shape_indexes: [Int], shapes: [Shape], slot_count: Int) -> Bool {
-  is_arrangement(@all, shapes, slot_count)
-    and @all.size == shape_indexes.size
-    and every i, shape in shape_indexes { shape >= 0 and @all[i].shape == shape }
 }
 
 pub spec fn loose_go_anywhere(is_loose: [Bool], shape_indexes: [Int], shapes: [Shape]) -> Bool {

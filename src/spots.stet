@@ -22,6 +22,15 @@ pub spec fn is_arrangement(spots: [Spot], shapes: [Shape], slot_count: Int) -> B
   }
 }
 
+// A spot for each new breaker.
+pub spec data Spots { all: List<Spot> }
+
+pub spec fn Spots.arranges(self, shape_indexes: [Int], shapes: [Shape], slot_count: Int) -> Bool {
+  is_arrangement(@all, shapes, slot_count)
+    and @all.size == shape_indexes.size
+    and every i, shape in shape_indexes { shape >= 0 and @all[i].shape == shape }
+}
+
 pub spec fn count_from(spots: [Spot], shape: Int, from: Int) -> Int {
   spots.count(spot => spot.shape == shape and spot.start >= from)
 }

@@ -376,7 +376,7 @@ proof fn packable_plans_keep_cap(
   if item.is_loose { return }
 
   // The pieces still fit after this choice, so they cost no more than the strip does.
-  prove (Pieces { counts: next }).fit(strip.shapes, strip.slot_count, 0)
+  prove (PieceCounts { by_shape: next }).fit(strip.shapes, strip.slot_count, 0)
   prices.cost_changes_by_price(demand, cap.prices.by_shape, item.shape, -1, demand.size)
   prices.cost_changes_by_price(
     packing.less_one(demand, item.shape),

@@ -89,19 +89,19 @@ spec fn packed_span(is_loose: [Bool], spans: [Int], from: Int) -> Int {
 }
 
 // If there's an arrangement, the packer can place its share, and there are slots for everything.
-proof fn Spots.passes_both_tests(
-  self,
+proof fn passes_both_tests(
+  rival: Spots,
   shape_indexes: [Int],
   shapes: [Shape],
   slot_count: Int,
   counts: [Int],
 ) {
-  require are_shapes(shapes, slot_count), @arranges(shape_indexes, shapes, slot_count)
+  require are_shapes(shapes, slot_count), rival.arranges(shape_indexes, shapes, slot_count)
   require counts.size == shapes.size
   require every shape, count in counts { 0 <= count <= shape_indexes.count_of(shape) }
   claim can_pack(shapes, slot_count, 0, counts)
   claim shape_indexes.map(shape => span_of(shape, shapes)).sum() <= slot_count
 
-  spots.packs_if_apart(@all, shapes, slot_count, 0, counts)
-  spots.spans_fit(@all, slot_count)
+  spots.packs_if_apart(rival.all, shapes, slot_count, 0, counts)
+  spots.spans_fit(rival.all, slot_count)
 }

@@ -5,7 +5,8 @@ import ./caps { Limit, are_kept }
 import ./choices { Choice, Item, are_sound }
 import ./multiples { common_unit, is_multiple }
 import ./plans { Plan }
-import ./reach { Range, Reach }
+import ./range { Addition, Range }
+import ./reach { Reach }
 import ./split { Split }
 import ./tally { Tally }
 
@@ -143,9 +144,11 @@ pub fn Bound.allows(self, depth: Int, tally: Tally, gap: Int, limits: [Limit]) -
 
       if round > 0 and wanted == finals[phase] and slots == taken[phase] { continue }
 
-      (counts, ends) = @narrow(depth, tally, phase, slots, wanted, limits) else return false
-      taken[phase] = counts
-      finals[phase] = ends
+      to_add = Addition { slots, loads: wanted.shifted(-tally.loads[phase]) }
+      added = @narrow(depth, phase, to_add, limits)
+      if added.is_empty() { return false }
+      taken[phase] = added.slots
+      finals[phase] = added.loads.shifted(tally.loads[phase])
       has_changed = true
     }
 
@@ -156,82 +159,37 @@ pub fn Bound.allows(self, depth: Int, tally: Tally, gap: Int, limits: [Limit]) -
   split.allows(depth, tally, taken, finals)
 }
 
-// Narrows a phase's slots and its final load to what the items can add within the limits.
-fn Bound.narrow(
-  self,
-  depth: Int,
-  tally: Tally,
-  phase: Int,
-  slots: Range,
-  wanted: Range,
-  limits: [Limit],
-) -> (Range, Range)? {
-  proved require 0 <= phase < tally.phase_count
-  claim every plan: Plan {
-    if 0 <= depth <= @items.size
-        and @foresees(plan, depth, tally)
-        and are_kept(limits, plan, @items, depth)
-        and slots.has(plan.slots(@items, depth, phase))
-        and wanted.has(plan.final(@items, depth, tally, phase)) {
-      result is some(ranges)
-        and ranges.0.has(plan.slots(@items, depth, phase))
-        and ranges.1.has(plan.final(@items, depth, tally, phase))
+// Narrows what's wanted on a phase to what the items can add within the limits.
+fn Bound.narrow(self, depth: Int, phase: Int, wanted: Addition, limits: [Limit]) -> Addition {
+  proved require 0 <= phase < 3
+  claim every count in wanted.slots.low..=wanted.slots.high {
+    every load in wanted.loads.low..=wanted.loads.high {
+      if phase < @reaches.size
+          and @reaches[phase].has(depth, count, load)
+          and all_allow(limits, phase, load, count) {
+        result.has(count, load)
+      }
     }
   }
 
-  to_add = wanted.shifted(-tally.loads[phase])
-  reached = @reaches[phase].narrow_slots(depth, slots, to_add)
-  limited = within_limits(limits, phase, reached, to_add)
-  prove every plan: Plan {
-    if 0 <= depth <= @items.size
-        and are_kept(limits, plan, @items, depth)
-        and reached.has(plan.slots(@items, depth, phase))
-        and to_add.has(plan.load(@items, depth, phase)) {
-      limited is some(ranges)
-        and ranges.0.has(plan.slots(@items, depth, phase))
-        and ranges.1.has(plan.load(@items, depth, phase))
-    }
-  } by {
-    prove all_allow(
-      limits,
-      phase,
-      plan.load(@items, depth, phase),
-      plan.slots(@items, depth, phase),
-    )
-  }
-
-  (counts, loads) = try limited
-  added = @reaches[phase].narrow(depth, counts, loads)
-
-  // The items can add what the plan adds, so narrowing doesn't lose it.
-  prove every plan: Plan {
-    if 0 <= depth <= @items.size
-        and @reaches[phase].has(
-          depth,
-          plan.slots(@items, depth, phase),
-          plan.load(@items, depth, phase),
-        )
-        and counts.has(plan.slots(@items, depth, phase))
-        and loads.has(plan.load(@items, depth, phase)) {
-      added is some(range) and range.has(plan.load(@items, depth, phase))
-    }
-  }
-
-  (counts, (try added).shifted(tally.loads[phase]))
+  reach = @reaches[phase]
+  reached = Addition { ..wanted, slots: reach.narrow_slots(depth, wanted.slots, wanted.loads) }
+  limited = within_limits(limits, phase, reached)
+  Addition { ..limited, loads: reach.narrow(depth, limited.slots, limited.loads) }
 }
 
-// Narrows a number of slots, and the load that's added in them, by each of the phase's limits.
-fn within_limits(limits: [Limit], phase: Int, slots: Range, loads: Range) -> (Range, Range)? {
-  claim loses_nothing(result, limits, phase, slots, loads)
+// Narrows what's wanted on a phase by each of that phase's limits.
+fn within_limits(limits: [Limit], phase: Int, wanted: Addition) -> Addition {
+  claim loses_nothing(result, wanted, limits, phase)
 
-  var ranges = (slots, loads)
+  var narrowed = wanted
   for limit in limits {
-    invariant loses_nothing(ranges, limits, phase, slots, loads)
+    invariant loses_nothing(narrowed, wanted, limits, phase)
 
-    if Int(limit.gauge.phase) == phase { ranges = try limit.narrow(ranges.0, ranges.1) }
+    if Int(limit.gauge.phase) == phase { narrowed = limit.narrow(narrowed) }
   }
 
-  ranges
+  narrowed
 }
 
 // Returns a phase's range, given how far it can end above or below each other phase. That's `gap`
@@ -302,7 +260,7 @@ fn Bound.left_by_others(self, finals: [Range], phase: Int, gap: Int) -> Range {
 
     if index == phase { continue }
     range = range.within(Range { low: other.low - gap, high: other.high + gap })
-    rest = Range { low: rest.low - other.high, high: rest.high - other.low }
+    rest = rest.less(other)
   }
 
   range.within(rest)

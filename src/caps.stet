@@ -9,7 +9,7 @@ import ./packing { Strip }
 import ./panel { Load, Phase }
 import ./plans { Plan }
 import ./prices { Prices }
-import ./reach { Range }
+import ./range { Addition }
 
 pub type Side = above | below
 
@@ -72,40 +72,35 @@ pub fn Cap.limit(self, depth: Int, demand: [Int]) -> Limit {
   Limit { gauge: @gauge, most: @gains[depth] + left_to_spend }
 }
 
-// Narrows a number of slots and the load that's added in them. Returns none if the limit allows
-// nothing that's within both.
-pub fn Limit.narrow(self, slots: Range, loads: Range) -> (Range, Range)? {
-  claim every count in slots.low..=slots.high {
-    every load in loads.low..=loads.high {
-      if @allows(load, count) {
-        result is some(ranges) and ranges.0.has(count) and ranges.1.has(load)
-      }
+// Narrows an addition to what the limit allows of it.
+pub fn Limit.narrow(self, wanted: Addition) -> Addition {
+  claim every count in wanted.slots.low..=wanted.slots.high {
+    every load in wanted.loads.low..=wanted.loads.high {
+      if @allows(load, count) { result.has(count, load) }
     }
   }
 
-  var counts = slots, added = loads
+  var slots = wanted.slots, loads = wanted.loads
   match @gauge.side {
     :above => {
-      while counts.low <= counts.high and @gauge.excess(loads.low, counts.low) > @most {
-        counts.low += 1
-      }
+      while not slots.is_empty() and @gauge.excess(loads.low, slots.low) > @most { slots.low += 1 }
 
-      if counts.low > counts.high { return none }
-      over = @gauge.excess(loads.high, counts.high) - @most
-      if over > 0 { added.high -= Int(over) }
+      if slots.is_empty() { return Addition { slots, loads } }
+      over = @gauge.excess(loads.high, slots.high) - @most
+      if over > 0 { loads.high -= Int(over) }
     }
     :below => {
-      while counts.low <= counts.high and @gauge.excess(loads.high, counts.high) > @most {
-        counts.high -= 1
+      while not slots.is_empty() and @gauge.excess(loads.high, slots.high) > @most {
+        slots.high -= 1
       }
 
-      if counts.low > counts.high { return none }
-      under = @gauge.excess(loads.low, counts.low) - @most
-      if under > 0 { added.low += Int(under) }
+      if slots.is_empty() { return Addition { slots, loads } }
+      under = @gauge.excess(loads.low, slots.low) - @most
+      if under > 0 { loads.low += Int(under) }
     }
   }
 
-  (counts, added)
+  Addition { slots, loads }
 }
 
 pub spec fn Gauge.exact_excess(self, load: Int, slots: Int) -> Int {

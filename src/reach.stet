@@ -5,27 +5,14 @@ part proofs/reach
 import ./choices { Item }
 import ./multiples { common_unit, is_multiple }
 import ./plans { Plan }
-
-// The loads from `low` to `high`, including both. A list of them is sorted, with no overlaps.
-pub data Range { low: Int, high: Int }
-
-pub fn Range.shifted(self, shift: Int) -> Range { Range { low: @low + shift, high: @high + shift } }
-
-// The result has `low` above `high` if they don't meet.
-pub fn Range.within(self, other: Range) -> Range {
-  Range { low: max(@low, other.low), high: min(@high, other.high) }
-}
-
-// Returns what could be left of a load in this range, after taking away one in `other`.
-pub fn Range.less(self, other: Range) -> Range {
-  Range { low: @low - other.high, high: @high - other.low }
-}
+import ./range { Range, empty_range }
 
 pub type Reach { tails: List<Tail> }  // One for each number of items that have been decided.
 
 type Tail {
-  unit: Int,  // Every load that these items can add is a multiple of this, which is 0 if all are 0.
-  by_slot_count: List<List<Range>>,
+  // Every load that these items can add is a multiple of this, which is 0 if all are 0.
+  unit: Int,
+  by_slot_count: List<List<Range>>,  // Each list of loads is sorted, with no overlaps.
 }
   claim @unit >= 0 and every ranges in @by_slot_count { are_sorted(ranges) }
 
@@ -168,19 +155,20 @@ fn append(edit ranges: List<Range>, range: Range, distance: Int) {
 }
 
 // Narrows `wanted` to the least and the most of it that the items from `depth` on could add, in a
-// number of slots that's within `slots`. Returns none if they can add none of it.
-pub fn Reach.narrow(self, depth: Int, slots: Range, wanted: Range) -> Range? {
+// number of slots that's within `slots`.
+pub fn Reach.narrow(self, depth: Int, slots: Range, wanted: Range) -> Range {
   claim every count in slots.low..=slots.high {
     every load in wanted.low..=wanted.high {
-      if @has(depth, count, load) { result is some(range) and range.has(load) }
+      if @has(depth, count, load) { result.has(load) }
     }
   }
 
   tail = @tails[depth]
-  Range { low, high } = wanted.rounded_in(tail.unit)
-  if low > high { return none }
+  rounded = rounded_in(wanted, tail.unit)
+  if rounded.is_empty() { return empty_range }
 
-  var found = Range { low: high + 1, high: low - 1 }
+  Range { low, high } = rounded
+  var found = empty_range
   for count in max(slots.low, 0)..min(slots.high + 1, tail.by_slot_count.size) {
     invariant every done in max(slots.low, 0)..min(count, tail.by_slot_count.size) {
       every load in low..=high {
@@ -193,16 +181,15 @@ pub fn Reach.narrow(self, depth: Int, slots: Range, wanted: Range) -> Range? {
     if first == ranges.size or ranges[first].low > high { continue }
 
     last = ranges.partition_point(range => range.low <= high) - 1
-    found.low = min(found.low, max(ranges[first].low, low))
-    found.high = max(found.high, min(ranges[last].high, high))
-    if found == (Range { low, high }) { break }
+    found = found.joined(Range { low: ranges[first].low, high: ranges[last].high }.within(rounded))
+    if found == rounded { break }
   }
 
-  if found.low <= found.high { found } else { none }
+  found
 }
 
 // Narrows `slots` to the fewest and the most of them in which the items from `depth` on could add a
-// load that's within `wanted`. The result has `low` above `high` if there are none.
+// load that's within `wanted`.
 pub fn Reach.narrow_slots(self, depth: Int, slots: Range, wanted: Range) -> Range {
   claim every count in slots.low..=slots.high {
     every load in wanted.low..=wanted.high {
@@ -211,30 +198,25 @@ pub fn Reach.narrow_slots(self, depth: Int, slots: Range, wanted: Range) -> Rang
   }
 
   lists = @tails[depth].by_slot_count
-  var low = max(slots.low, 0), high = min(slots.high, lists.size - 1)
-  while low <= high and not meets(lists[low], wanted) { low += 1 }
-  while low < high and not meets(lists[high], wanted) { high -= 1 }
-  Range { low, high }
+  slots.within(Range { low: 0, high: lists.size - 1 }).trimmed(count => meets(lists[count], wanted))
 }
 
 // Returns the least and the most that the items from `depth` on could add, in a number of slots
-// that's within `slots`. Returns none if they can't take such a number.
-pub fn Reach.extremes(self, depth: Int, slots: Range) -> Range? {
+// that's within `slots`. It's empty if they can't take such a number.
+pub fn Reach.extremes(self, depth: Int, slots: Range) -> Range {
   claim every count in slots.low..=slots.high {
     every load: Int {
-      if @has(depth, count, load) { result is some(range) and range.has(load) }
+      if @has(depth, count, load) { result.has(load) }
     }
   }
 
   lists = @tails[depth].by_slot_count
-  var found = Range { low: Int.max_value(), high: Int.min_value() }
+  var found = empty_range
   for count in max(slots.low, 0)..min(slots.high + 1, lists.size) {
-    for range in lists[count] {
-      found = Range { low: min(found.low, range.low), high: max(found.high, range.high) }
-    }
+    for range in lists[count] { found = found.joined(range) }
   }
 
-  if found.low <= found.high { found } else { none }
+  found
 }
 
 fn meets(ranges: [Range], wanted: Range) -> Bool {
@@ -248,27 +230,25 @@ fn meets(ranges: [Range], wanted: Range) -> Bool {
 }
 
 // Moves each end inward to a multiple of `unit`, unless that's 0.
-inline fn Range.rounded_in(self, unit: Int) -> Range {
-  claim every load in @low..=@high {
+inline fn rounded_in(range: Range, unit: Int) -> Range {
+  claim every load in range.low..=range.high {
     if is_multiple(load, unit) { result.has(load) }
   }
 
   step = max(unit, 1)
-  (fewest, most) = (@low.ceil_div(step), @high.floor_div(step))
-  prove every load in @low..=@high {
+  (fewest, most) = (range.low.ceil_div(step), range.high.floor_div(step))
+  prove every load in range.low..=range.high {
     if is_multiple(load, unit) { fewest * step <= load <= most * step }
   } by {
     // Rounding the low end up passes no multiple.
-    multiples.rounding_passes_none(load, unit, @low, fewest)
+    multiples.rounding_passes_none(load, unit, range.low, fewest)
 
     // Nor does rounding the high end down.
-    multiples.rounding_passes_none(load, unit, @high, most)
+    multiples.rounding_passes_none(load, unit, range.high, most)
   }
 
   Range { low: fewest * step, high: most * step }
 }
-
-pub spec fn Range.has(self, number: Int) -> Bool { @low <= number <= @high }
 
 // The items from `depth` on may be able to add this load, in this many slots.
 pub spec fn Reach.has(self, depth: Int, count: Int, load: Int) -> Bool {

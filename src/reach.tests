@@ -17,16 +17,14 @@ test "narrows a range to the sums that so many slots can hold" {
   reach = Reach.new([100, 250, 700].map(item_of), 0, 3, 8)
   expect reach.narrow(0, range(0, 3), range(101, 799)) == range(250, 700)
   expect reach.narrow(0, range(2, 2), range(0, 2000)) == range(350, 950)
-  expect reach.narrow(1, range(0, 3), range(1, 249)) is none
+  expect reach.narrow(1, range(0, 3), range(1, 249)).is_empty()
 }
 
 test "narrows a number of slots to those that can hold a wanted sum" {
   reach = Reach.new([100, 250, 700].map(item_of), 0, 3, 8)
   expect reach.narrow_slots(0, range(-1, 9), range(101, 799)) == range(1, 2)
   expect reach.narrow_slots(0, range(0, 2), range(701, 2000)) == range(2, 2)
-
-  impossible = reach.narrow_slots(1, range(0, 3), range(1, 249))
-  expect impossible.low > impossible.high
+  expect reach.narrow_slots(1, range(0, 3), range(1, 249)).is_empty()
 }
 
 test "is exact until it's blurred, and never loses a sum" (seed: u64) {
@@ -50,10 +48,11 @@ test "is exact until it's blurred, and never loses a sum" (seed: u64) {
       if slots.low <= count <= slots.high and wanted.low <= sum <= wanted.high { sums.push(sum) }
     }
 
-    expect exact.narrow(depth, slots, wanted).map(found => found.low) == sums.min()
-    expect exact.narrow(depth, slots, wanted).map(found => found.high) == sums.max()
-    for sum in sums {
-      expect blurred.narrow(depth, slots, wanted) is some(found) and found.low <= sum <= found.high
-    }
+    found = exact.narrow(depth, slots, wanted)
+    expect found.is_empty() == sums.is_empty()
+    expect sums.is_empty() or (found.low == sums.min() and found.high == sums.max())
+
+    loose = blurred.narrow(depth, slots, wanted)
+    for sum in sums { expect loose.low <= sum <= loose.high }
   }
 }

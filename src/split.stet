@@ -5,7 +5,8 @@ part proofs/split
 
 import ./choices { Item, are_sound }
 import ./plans { Plan }
-import ./reach { Range, Reach }
+import ./range { Range, empty_range }
+import ./reach { Reach }
 import ./tally { Tally }
 
 // A split's memory grows with the square of the number of items, so a huge job does without.
@@ -117,14 +118,12 @@ pub fn Split.allows(self, depth: Int, tally: Tally, taken: [Range; 3], finals: [
   }
 
   needed = @slots_before[@slots_before.size - 1] - @slots_before[depth]
-  a.low <= a.high
-    and b.low <= b.high
-    and c.low <= c.high
+  not (a.is_empty() or b.is_empty() or c.is_empty())
     and a.low + b.low + c.low <= needed <= a.high + b.high + c.high
 }
 
 // Returns the fewest and the most of a phase's slots that heavy items can take, if all the items
-// from `depth` on add one of `loads` in one of `slots`. It has `low` above `high` if they can't.
+// from `depth` on add one of `loads` in one of `slots`. It's empty if they can't.
 fn Split.heavy_slots(self, depth: Int, phase: Int, slots: Range, loads: Range) -> Range {
   proved require 0 <= phase < 3
   claim every share: Share {
@@ -134,17 +133,10 @@ fn Split.heavy_slots(self, depth: Int, phase: Int, slots: Range, loads: Range) -
   (heavy, light) = (@heavy.reaches[phase], @light.reaches[phase])
   heavy_depth = @heavy_before[depth]
   any_slots = Range { low: 0, high: slots.high }
-  any_light = light.extremes(depth - heavy_depth, any_slots) else return Range { low: 1, high: 0 }
-  var counts = heavy.narrow_slots(heavy_depth, any_slots, loads.less(any_light))
-  while counts.low <= counts.high and not @may_take(counts.low, depth, phase, slots, loads) {
-    counts.low += 1
-  }
-
-  while counts.low < counts.high and not @may_take(counts.high, depth, phase, slots, loads) {
-    counts.high -= 1
-  }
-
-  counts
+  any_light = light.extremes(depth - heavy_depth, any_slots)
+  if any_light.is_empty() { return empty_range }
+  heavy.narrow_slots(heavy_depth, any_slots, loads.less(any_light))
+    .trimmed(count => @may_take(count, depth, phase, slots, loads))
 }
 
 // Says whether the light items can make up the rest, if heavy ones take `count` of the slots.
@@ -156,9 +148,9 @@ fn Split.may_take(self, count: Int, depth: Int, phase: Int, slots: Range, loads:
 
   (heavy, light) = (@heavy.reaches[phase], @light.reaches[phase])
   heavy_depth = @heavy_before[depth]
-  added = heavy.extremes(heavy_depth, Range { low: count, high: count }) else return false
-  rest = light.narrow_slots(depth - heavy_depth, slots.shifted(-count), loads.less(added))
-  rest.low <= rest.high
+  added = heavy.extremes(heavy_depth, Range { low: count, high: count })
+  if added.is_empty() { return false }
+  not light.narrow_slots(depth - heavy_depth, slots.shifted(-count), loads.less(added)).is_empty()
 }
 
 // The plan is one that `allows` is asked about.

@@ -117,19 +117,11 @@ spec fn all_allow(limits: [Limit], phase: Int, load: Int, count: Int) -> Bool {
   every limit in limits { Int(limit.gauge.phase) != phase or limit.allows(load, count) }
 }
 
-// The narrowed ranges still have each count and load that the phase's limits allow.
-spec fn loses_nothing(
-  narrowed: (Range, Range)?,
-  limits: [Limit],
-  phase: Int,
-  slots: Range,
-  loads: Range,
-) -> Bool {
-  every count in slots.low..=slots.high {
-    every load in loads.low..=loads.high {
-      if all_allow(limits, phase, load, count) {
-        narrowed is some(ranges) and ranges.0.has(count) and ranges.1.has(load)
-      }
+// The narrowed addition still has each count and load that the phase's limits allow.
+spec fn loses_nothing(narrowed: Addition, wanted: Addition, limits: [Limit], phase: Int) -> Bool {
+  every count in wanted.slots.low..=wanted.slots.high {
+    every load in wanted.loads.low..=wanted.loads.high {
+      if all_allow(limits, phase, load, count) { narrowed.has(count, load) }
     }
   }
 }

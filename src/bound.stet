@@ -36,6 +36,12 @@ pub type Bound {
     split.items == @items and split.start == @start and @start.phase_count == 3
   }
 
+// How the phases may end, from A to C.
+data Forecast {
+  taken: [Range; 3],   // How many more of the phase's slots are taken.
+  finals: [Range; 3],  // The load that it ends with.
+}
+
 // The items are in the order that they'll be decided, and each has a choice.
 pub fn Bound.new(start: Tally, items: [Item]) -> Bound {
   claim result.items == items and result.start == start
@@ -79,11 +85,6 @@ fn units_for(items: [Item], phase_count: ProofOnly<Int>) -> List<Int> {
 
 // Returns false only if no choices for the items from `depth` on keep the limits, and end with a
 // gap of at most `gap`.
-//
-// For each phase, it keeps a range for its final load, and one for how many more of its slots are
-// taken. It narrows each by the others and by what the items can add, until one is empty or none
-// changes. The slots matter when loads are nearly equal: each phase may be able to reach the mean,
-// but only with more than its share of the breakers. A split asks the same of the heavy ones.
 pub fn Bound.allows(self, depth: Int, tally: Tally, gap: Int, limits: [Limit]) -> Bool {
   claim if @expects(depth, tally) and not result {
     every plan: Plan {
@@ -102,61 +103,102 @@ pub fn Bound.allows(self, depth: Int, tally: Tally, gap: Int, limits: [Limit]) -
   }
 
   if gap < 0 { return false }
+  forecast = @forecast(depth, tally, gap, limits) else return false
+  split = @split else return true
+  split.allows(depth, tally, forecast.taken, forecast.finals)
+}
 
-  phase_count = tally.phase_count
-  var finals = [Range { low: 0, high: 0 }; 3]
-  for phase in 0..phase_count {
-    invariant @are_finals(finals, phase, depth, tally, gap, limits)
-
-    finals[phase] = @near_mean(depth, tally, phase, gap)
+// Says how the phases may end, with a gap of at most `gap`, or returns none if they can't.
+//
+// It narrows each range by the others and by what the items can add, until one is empty or none
+// changes. The slots matter when loads are nearly equal: each phase may be able to reach the mean,
+// but only with more than its share of the breakers.
+fn Bound.forecast(self, depth: Int, tally: Tally, gap: Int, limits: [Limit]) -> Forecast? {
+  claim every plan: Plan {
+    if @wants_within(plan, depth, tally, gap, limits) {
+      result is some(forecast) and forecast.has(plan, @items, depth, tally)
+    }
   }
 
-  slots_needed = tally.room.sum() - @spare_slots
-  var taken = [@slots_for(tally, 0), @slots_for(tally, 1), @slots_for(tally, 2)]
+  var forecast = @first_forecast(depth, tally, gap)
   for round in 0..max_rounds {
-    invariant @are_finals(finals, phase_count, depth, tally, gap, limits)
-    invariant @are_taken(taken, depth, tally, gap, limits)
+    invariant @has_all_wanted(forecast, depth, tally, gap, limits)
 
     var has_changed = false
-    for phase in 0..phase_count {
-      invariant @are_finals(finals, phase_count, depth, tally, gap, limits)
-      invariant @are_taken(taken, depth, tally, gap, limits)
+    for phase in 0..tally.phase_count {
+      invariant @has_all_wanted(forecast, depth, tally, gap, limits)
 
-      wanted = @left_by_others(finals[..phase_count], phase, gap)
-      prove every plan: Plan {
-        if @wants_within(plan, depth, tally, gap, limits) {
-          wanted.has(plan.final(@items, depth, tally, phase))
-        }
-      } by {
-        // The plan's own loads are among those that the ranges allow.
-        ending = ending_of(plan, @items, depth, tally)
-        prove ending.is_within(finals[..phase_count], @final_load, gap)
-      }
+      wanted = @left_by_others(forecast, tally, phase, gap, proof_only(depth))
+      if round > 0 and wanted == forecast.addition_to(phase, tally) { continue }
 
-      slots = slots_left_by_others(taken, phase, slots_needed)
-
-      // The plan's slots on the three phases add up to those that are needed.
-      prove every plan: Plan {
-        if @wants_within(plan, depth, tally, gap, limits) {
-          slots.has(plan.slots(@items, depth, phase))
-        }
-      }
-
-      if round > 0 and wanted == finals[phase] and slots == taken[phase] { continue }
-
-      to_add = Addition { slots, loads: wanted.shifted(-tally.loads[phase]) }
-      added = @narrow(depth, phase, to_add, limits)
-      if added.is_empty() { return false }
-      taken[phase] = added.slots
-      finals[phase] = added.loads.shifted(tally.loads[phase])
+      added = @narrow(depth, phase, wanted, limits)
+      if added.is_empty() { return none }
+      forecast.taken[phase] = added.slots
+      forecast.finals[phase] = added.loads.shifted(tally.loads[phase])
       has_changed = true
     }
 
     if not has_changed { break }
   }
 
-  split = @split else return true
-  split.allows(depth, tally, taken, finals)
+  forecast
+}
+
+// Looks at each phase by itself.
+fn Bound.first_forecast(self, depth: Int, tally: Tally, gap: Int) -> Forecast {
+  claim every plan: Plan {
+    if @wants(plan, depth, tally, gap) { result.has(plan, @items, depth, tally) }
+  }
+
+  var finals = [Range { low: 0, high: 0 }; 3]
+  for phase in 0..tally.phase_count {
+    invariant every plan: Plan {
+      if @wants(plan, depth, tally, gap) {
+        every done in 0..phase { finals[done].has(plan.final(@items, depth, tally, done)) }
+      }
+    }
+
+    finals[phase] = @near_mean(depth, tally, phase, gap)
+  }
+
+  Forecast { taken: [@slots_for(tally, 0), @slots_for(tally, 1), @slots_for(tally, 2)], finals }
+}
+
+fn Forecast.addition_to(self, phase: Int, tally: Tally) -> Addition {
+  Addition { slots: @taken[phase], loads: @finals[phase].shifted(-tally.loads[phase]) }
+}
+
+// Returns what may be added to one phase, given the forecast for the others.
+fn Bound.left_by_others(
+  self,
+  forecast: Forecast,
+  tally: Tally,
+  phase: Int,
+  gap: Int,
+  depth: ProofOnly<Int>,
+) -> Addition {
+  proved require 0 <= phase < tally.phase_count
+  claim every plan: Plan {
+    if @wants(plan, depth, tally, gap) and forecast.has(plan, @items, depth, tally) {
+      result.has(plan.slots(@items, depth, phase), plan.load(@items, depth, phase))
+    }
+  }
+
+  final = @load_left_by_others(forecast.finals[..tally.phase_count], phase, gap)
+  prove every plan: Plan {
+    if @wants(plan, depth, tally, gap) and forecast.has(plan, @items, depth, tally) {
+      final.has(plan.final(@items, depth, tally, phase))
+    }
+  } by {
+    // The plan's own loads are among those that the ranges allow.
+    ending = ending_of(plan, @items, depth, tally)
+    prove ending.is_within(forecast.finals[..tally.phase_count], @final_load, gap)
+  }
+
+  Addition {
+    slots: slots_left_by_others(forecast.taken, phase, tally.room.sum() - @spare_slots),
+    loads: final.shifted(-tally.loads[phase]),
+  }
 }
 
 // Narrows what's wanted on a phase to what the items can add within the limits.
@@ -244,8 +286,8 @@ inline fn most_lead(lead: Int, unit: Int, gap: Int) -> Int {
   gap - (gap - lead).floor_mod(step)
 }
 
-// Narrows one phase's range: it's within `gap` of each other phase, and takes what they don't.
-fn Bound.left_by_others(self, finals: [Range], phase: Int, gap: Int) -> Range {
+// Narrows one phase's final load: it's within `gap` of each other's, and is what they don't take.
+fn Bound.load_left_by_others(self, finals: [Range], phase: Int, gap: Int) -> Range {
   claim every ending: Ending {
     if ending.is_within(finals, @final_load, gap) { result.has(ending.on(phase)) }
   }

@@ -126,38 +126,26 @@ spec fn loses_nothing(narrowed: Addition, wanted: Addition, limits: [Limit], pha
   }
 }
 
-// Each of the first `count` ranges has its phase's final load, in every plan that's wanted.
-spec fn Bound.are_finals(
-  self,
-  finals: [Range],
-  count: Int,
-  depth: Int,
-  tally: Tally,
-  gap: Int,
-  limits: [Limit],
-) -> Bool {
-  require 0 <= count <= 3, count <= finals.size
+// The forecast has the slots that the plan takes on each phase, and the load that it ends with.
+spec fn Forecast.has(self, plan: Plan, items: [Item], depth: Int, tally: Tally) -> Bool {
+  require 0 <= depth <= items.size
 
-  every plan: Plan {
-    if @wants_within(plan, depth, tally, gap, limits) {
-      every phase in 0..count { finals[phase].has(plan.final(@items, depth, tally, phase)) }
+  (every phase in 0..3 { @taken[phase].has(plan.slots(items, depth, phase)) })
+    and every phase in 0..tally.phase_count {
+      @finals[phase].has(plan.final(items, depth, tally, phase))
     }
-  }
 }
 
-// Each range has the number of its phase's slots that are still to be taken, in every such plan.
-spec fn Bound.are_taken(
+spec fn Bound.has_all_wanted(
   self,
-  taken: [Range; 3],
+  forecast: Forecast,
   depth: Int,
   tally: Tally,
   gap: Int,
   limits: [Limit],
 ) -> Bool {
   every plan: Plan {
-    if @wants_within(plan, depth, tally, gap, limits) {
-      every phase in 0..3 { taken[phase].has(plan.slots(@items, depth, phase)) }
-    }
+    if @wants_within(plan, depth, tally, gap, limits) { forecast.has(plan, @items, depth, tally) }
   }
 }
 

@@ -12,9 +12,9 @@ import ./src/moves { gap_of }
 import ./src/packing { Packer, Strip, Shape, are_shapes }
 import ./src/panel
 import ./src/plans { Plan }
+import ./src/setup { Setup }
 import ./src/space { FreeSlot, Space, loose_go_anywhere }
 import ./src/spots { Spot, Spots }
-import ./src/tally { Tally }
 import ./src/totals
 
 pub type PoleLoads = panel.PoleLoads
@@ -115,28 +115,22 @@ pub fn allocate(job: Job, max_steps: StepCount? = none) -> Allocation fails Prob
 
   if total_load(job) > max_total_load { fail :too_much_load }
   installed = install(job)
-  space = Space.new(installed)
-
-  var shapes = List<Shape>()
-  items = choices.items_for(job.new, space, edit shapes)
-  if items.find_where(item => item.choices.is_empty()) is some(index) {
-    proof nowhere_in_the_strip(job, space, index)
+  setup = Setup.new(installed, job.new)
+  if setup.items.find_where(item => item.choices.is_empty()) is some(index) {
+    proof nowhere_in_the_strip(job, setup.space, index)
     fail :no_place_for(index, job.new[index].name)
   }
 
   // Whether the breakers fit is decided first, and without regard to loads.
-  is_restricted = items.any(item => item.is_restricted)
-  var packer = Packer.new(space.slots.size, shapes, looks_for_crowding: is_restricted)
-  anywhere = items.map(item => item.shape)
-  is_loose = items.map(item => item.is_loose)
-  proof layouts_are_arrangements(job, space, items, packer.shapes)
-  proof choices_are_places(job, space, items, packer.shapes)
-  any_fit = space.arrange(edit packer, is_loose, anywhere) else fail :no_room
-  var best = settled(job, build(job, installed, any_fit))
+  var packer = setup.packer()
+  anywhere = setup.items.map(item => item.shape)
+  is_loose = setup.items.map(item => item.is_loose)
+  proof layouts_are_arrangements(job, setup.space, setup.items, setup.shapes)
+  proof choices_are_places(job, setup.space, setup.items, setup.shapes)
+  any_fit = setup.space.arrange(edit packer, is_loose, anywhere) else fail :no_room
 
-  start = Tally.new(installed, space)
-  var balancer = Balancer.new(start, items, space.phases(), max_steps)
-  spec setup = Setup { job, space, items, strip: packer.strip(), start }
+  var best = settled(job, build(job, installed, any_fit))
+  var balancer = Balancer.new(setup, max_steps)
 
   // Each answer is settled as it's found. If only the last were, more steps could end worse.
   loop {
@@ -146,16 +140,16 @@ pub fn allocate(job: Job, max_steps: StepCount? = none) -> Allocation fails Prob
     proof valid_is_permitted(best, job)
     match balancer.beat(best.gap, edit packer) {
       :found(answer) => {
-        tops =
-          space.arrange(edit packer, is_loose, answer.shape_indexes) else panic("its shapes fit")
+        tops = setup.space.arrange(edit packer, is_loose, answer.shape_indexes)
+          else panic("its shapes fit")
         spec gap_before = best.gap
         built = build(job, installed, tops)
-        proof setup.answer_is_built(answer, tops, built)
+        proof answer_is_built(job, setup, answer, tops, built)
         best = settled(job, built)
-        proof balancer.remembers_for_less(gap_before, best.gap, setup.strip)
+        proof balancer.remembers_for_less(gap_before, best.gap, setup.strip())
       }
       :none_is_smaller => {
-        proof setup.no_layout_is_below(best.gap)
+        proof no_layout_is_below(job, setup, best.gap)
         return Allocation { ..best, is_optimal: true }
       }
       :out_of_steps => return best

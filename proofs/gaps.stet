@@ -1,20 +1,14 @@
 // Why the gaps that the search compares are those of real layouts.
 part of panel_allocator
 
-// What `allocate` gives the search.
-spec data Setup { job: Job, space: Space, items: List<Item>, strip: Strip, start: Tally }
-
-spec fn Setup.is_ready(self) -> Bool {
-  is_space_for(@space, @job)
-    and are_items_for(@items, @job.new, @space, @strip.shapes)
-    and @strip.slot_count == @space.slots.size
-    and @start.counts(@job.panel, @job.installed, @space)
+spec fn is_setup_for(setup: Setup, job: Job) -> Bool {
+  setup.is_for(job.panel, job.installed, job.new)
 }
 
 // The layout has each new breaker where it has the effect that the plan chose for it.
-spec fn Setup.is_built_by(self, all: [Placement], plan: Plan) -> Bool {
-  all.size == @job.installed.size + @items.size and every i, item in @items {
-    has_effect(all[@job.installed.size + i], plan.choice(item).effect, @space)
+spec fn is_built_by(job: Job, setup: Setup, all: [Placement], plan: Plan) -> Bool {
+  all.size == job.installed.size + setup.items.size and every i, item in setup.items {
+    has_effect(all[job.installed.size + i], plan.choice(item).effect, setup.space)
   }
 }
 
@@ -40,31 +34,40 @@ proof fn effect_is_its_load(placed: Placement, effect: Effect, space: Space, pha
   }
 }
 
-proof fn Setup.totals_agree(self, all: [Placement], plan: Plan, phase: Phase, from: Int) {
-  require @is_ready(), @is_built_by(all, plan), 0 <= from <= @items.size
-  decreases @items.size - from
-  claim all[@job.installed.size + from..].sum(placed => totals.load_on(phase, @job.panel, placed))
-    == plan.load(@items, from, Int(phase))
+proof fn totals_agree(
+  job: Job,
+  setup: Setup,
+  all: [Placement],
+  plan: Plan,
+  phase: Phase,
+  from: Int,
+) {
+  require is_setup_for(setup, job),
+    is_built_by(job, setup, all, plan),
+    0 <= from <= setup.items.size
+  decreases setup.items.size - from
+  claim all[job.installed.size + from..].sum(placed => totals.load_on(phase, job.panel, placed))
+    == plan.load(setup.items, from, Int(phase))
 
-  if from == @items.size { return }
-  @totals_agree(all, plan, phase, from + 1)
+  if from == setup.items.size { return }
+  totals_agree(job, setup, all, plan, phase, from + 1)
   effect_is_its_load(
-    all[@job.installed.size + from],
-    plan.choice(@items[from]).effect,
-    @space,
+    all[job.installed.size + from],
+    plan.choice(setup.items[from]).effect,
+    setup.space,
     phase,
   )
 }
 
-proof fn Setup.gaps_agree(self, all: [Placement], plan: Plan) {
-  require @is_ready(), is_layout(all, @job), @is_built_by(all, plan)
-  claim gap_of(@job.panel, all) == plan.gap(@items, 0, @start)
+proof fn gaps_agree(job: Job, setup: Setup, all: [Placement], plan: Plan) {
+  require is_setup_for(setup, job), is_layout(all, job), is_built_by(job, setup, all, plan)
+  claim gap_of(job.panel, all) == plan.gap(setup.items, 0, setup.start)
 
-  prove all == @job.installed + all[@job.installed.size..]
+  prove all == job.installed + all[job.installed.size..]
 
-  @totals_agree(all, plan, :a, 0)
-  @totals_agree(all, plan, :b, 0)
-  @totals_agree(all, plan, :c, 0)
+  totals_agree(job, setup, all, plan, :a, 0)
+  totals_agree(job, setup, all, plan, :b, 0)
+  totals_agree(job, setup, all, plan, :c, 0)
 }
 
 proof fn gap_is_its_layouts(allocation: Allocation, job: Job) {
@@ -109,16 +112,24 @@ proof fn effect_is_its_slots(
   }
 }
 
-proof fn Setup.has_room_for(self, all: [Placement], plan: Plan, phase: Phase) {
-  require @is_ready(), @is_built_by(all, plan), spots.are_apart(plan.spots, @space.slots.size)
-  require plan.spots == spots_in(all, @job, @space, @items).all
-  claim plan.slots(@items, 0, Int(phase)) <= @start.room[Int(phase)]
+proof fn has_room_for(job: Job, setup: Setup, all: [Placement], plan: Plan, phase: Phase) {
+  require is_setup_for(setup, job),
+    is_built_by(job, setup, all, plan),
+    spots.are_apart(plan.spots, setup.space.slots.size)
+  require plan.spots == spots_in(all, job, setup.space, setup.items).all
+  claim plan.slots(setup.items, 0, Int(phase)) <= setup.start.room[Int(phase)]
 
-  before = slots_before(@space, phase)
-  prove every i, item in @items {
+  before = slots_before(setup.space, phase)
+  prove every i, item in setup.items {
     plan.choice(item).effect.slots[Int(phase)] == plan.spots[i].share_of(before)
   } by {
-    effect_is_its_slots(all[@job.installed.size + i], plan.choice(item).effect, @space, item, phase)
+    effect_is_its_slots(
+      all[job.installed.size + i],
+      plan.choice(item).effect,
+      setup.space,
+      item,
+      phase,
+    )
   }
 
   spots.nothing_is_used_twice(plan.spots, before, 0)
@@ -142,86 +153,95 @@ proof fn choice_is_there(item: Item, placed: Placement, space: Space, strip: Str
     and spot_of(placed, space, item).suits(strip.shapes[choice.shape])
 }
 
-spec fn Setup.plan_in(self, all: [Placement]) -> Plan {
-  require all.size == @job.installed.size + @items.size
+spec fn plan_in(job: Job, setup: Setup, all: [Placement]) -> Plan {
+  require all.size == job.installed.size + setup.items.size
 
   Plan {
-    choices: range_list(0, @items.size)
-      .map(i => choice_at(@items[i], @space.start_of(all[@job.installed.size + i]), @strip)),
-    spots: spots_in(all, @job, @space, @items).all,
+    choices: range_list(0, setup.items.size).map(
+      i => choice_at(
+        setup.items[i],
+        setup.space.start_of(all[job.installed.size + i]),
+        setup.strip(),
+      )
+    ),
+    spots: spots_in(all, job, setup.space, setup.items).all,
   }
 }
 
-proof fn Setup.layout_is_a_plan(self, all: [Placement]) {
-  require @is_ready(), is_layout(all, @job)
+proof fn layout_is_a_plan(job: Job, setup: Setup, all: [Placement]) {
+  require is_setup_for(setup, job), is_layout(all, job)
 
-  spec plan = @plan_in(all)
-  claim @is_built_by(all, plan) and plan.is_possible(@items, @start, @strip)
+  spec plan = plan_in(job, setup, all)
+  claim is_built_by(job, setup, all, plan)
+    and plan.is_possible(setup.items, setup.start, setup.strip())
 
-  layout_is_an_arrangement(all, @job, @space, @items, @strip.shapes)
-  prove every i, item in @items {
+  layout_is_an_arrangement(all, job, setup.space, setup.items, setup.shapes)
+  prove every i, item in setup.items {
     item.choices.has(plan.choice(item))
-      and has_effect(all[@job.installed.size + i], plan.choice(item).effect, @space)
-      and plan.suits(item, plan.spots, @strip)
+      and has_effect(all[job.installed.size + i], plan.choice(item).effect, setup.space)
+      and plan.suits(item, plan.spots, setup.strip())
   } by {
-    choice_is_there(item, all[@job.installed.size + i], @space, @strip)
+    choice_is_there(item, all[job.installed.size + i], setup.space, setup.strip())
   }
 
-  @has_room_for(all, plan, :a)
-  @has_room_for(all, plan, :b)
-  @has_room_for(all, plan, :c)
+  has_room_for(job, setup, all, plan, :a)
+  has_room_for(job, setup, all, plan, :b)
+  has_room_for(job, setup, all, plan, :c)
 }
 
-proof fn Setup.no_layout_is_below(self, gap: Int) {
-  require @is_ready()
+proof fn no_layout_is_below(job: Job, setup: Setup, gap: Int) {
+  require is_setup_for(setup, job)
   require every plan: Plan {
-    if plan.is_possible(@items, @start, @strip) { plan.gap(@items, 0, @start) >= gap }
+    if plan.is_possible(setup.items, setup.start, setup.strip()) {
+      plan.gap(setup.items, 0, setup.start) >= gap
+    }
   }
 
   claim every other: Allocation {
-    if is_valid(other, @job) { gap <= other.gap }
+    if is_valid(other, job) { gap <= other.gap }
   } by {
-    @layout_is_a_plan(other.placements)
-    @gaps_agree(other.placements, @plan_in(other.placements))
-    gap_is_its_layouts(other, @job)
+    layout_is_a_plan(job, setup, other.placements)
+    gaps_agree(job, setup, other.placements, plan_in(job, setup, other.placements))
+    gap_is_its_layouts(other, job)
   }
 }
 
-proof fn Setup.answer_is_built(self, answer: Answer, tops: [FreeSlot], built: Layout) {
+proof fn answer_is_built(job: Job, setup: Setup, answer: Answer, tops: [FreeSlot], built: Layout) {
   spec shape_indexes = answer.shape_indexes
 
-  require @is_ready(), answer.is_reached(@items, @start)
-  require is_layout(built.placements, @job),
-    are_at(built.placements, @job, tops),
+  require is_setup_for(setup, job), answer.is_reached(setup.items, setup.start)
+  require is_layout(built.placements, job),
+    are_at(built.placements, job, tops),
     tops.size == shape_indexes.size
-  require every i, top in tops { @space.is_top_for(top, shape_indexes[i], @strip.shapes) }
+  require every i, top in tops { setup.space.is_top_for(top, shape_indexes[i], setup.shapes) }
 
-  claim gap_of(@job.panel, built.placements) == answer.gap
+  claim gap_of(job.panel, built.placements) == answer.gap
 
   plan = Plan {
-    choices: @items.map(item => item.choice_in(shape_indexes) else choices.no_choice()),
+    choices: setup.items.map(item => item.choice_in(shape_indexes) else choices.no_choice()),
     spots: [],
   }
 
-  prove every item in @items { item.choice_in(shape_indexes) == plan.choice(item) }
+  prove every item in setup.items { item.choice_in(shape_indexes) == plan.choice(item) }
 
   // Each breaker was put where it has the effect that the search chose for it.
-  prove every i, item in @items {
-    has_effect(built.placements[@job.installed.size + i], plan.choice(item).effect, @space)
+  prove every i, item in setup.items {
+    has_effect(built.placements[job.installed.size + i], plan.choice(item).effect, setup.space)
   } by {
     top_has_its_effect(
       item,
       plan.choice(item),
-      built.placements[@job.installed.size + i],
+      built.placements[job.installed.size + i],
       tops[i],
-      @space,
-      @strip,
+      setup.space,
+      setup.strip(),
     )
   }
 
-  @gaps_agree(built.placements, plan)
+  gaps_agree(job, setup, built.placements, plan)
   prove every phase in 0..3 {
-    plan.final(@items, 0, @start, phase) == balance.load_after(shape_indexes, @items, @start, phase)
+    plan.final(setup.items, 0, setup.start, phase)
+      == balance.load_after(shape_indexes, setup.items, setup.start, phase)
   }
 }
 

@@ -12,6 +12,7 @@ import ./packing { MemoryLimit, Packer, Strip, are_shapes, can_pack }
 import ./panel { Phase, PhaseCount }
 import ./plans { Plan }
 import ./prices { PieceCounts, Prices, cost_of }
+import ./setup { Setup }
 import ./spots { Spot }
 import ./tally { Tally, gap_between }
 
@@ -50,9 +51,10 @@ type Search {
   items: List<Item>,  // In the order that they're decided.
   loose_from: Int,    // The depth from which only loose items are left.
   bound: Bound,
-  phases: List<Phase>,
+  phases: List<Phase>,   // One for each slot of the packer's strip.
+  makes_caps: Bool,      // They only help if some breaker is restricted.
   caps: List<Cap> = [],  // The latest that were made.
-  patience: Int?,        // It has none if no breaker is restricted, and then it makes no caps.
+  patience: Int,
   finished: Set<State>,  // Nothing that follows from these can beat the best answer.
   max_remembered: MemoryLimit,
   steps_used: Int = 0,
@@ -76,28 +78,20 @@ type Turn {
 // All that the rest of a search depends on.
 data State { depth: Int, loads: ByPhase, room: ByPhase, demand: List<Int> }
 
-// `phases` has the phase of each slot in the packer's strip. `max_steps` is for all the calls of
-// `beat` together.
-pub fn Balancer.new(
-  start: Tally,
-  items: [Item],
-  phases: [Phase],
-  max_steps: Int?,
-  tuning: Tuning = Tuning {},
-) -> Balancer {
-  proved require are_numbered(items) and start.is_start_for(items)
-  claim result.items == items and result.start == start and result.max_steps == max_steps
+// `max_steps` is for all the calls of `beat` together.
+pub fn Balancer.new(setup: Setup, max_steps: Int?, tuning: Tuning = Tuning {}) -> Balancer {
+  claim result.items == setup.items and result.start == setup.start
+  claim result.max_steps == max_steps
   claim every gap: Int {
     every strip: Strip { result.remembers_rightly(gap, strip) }
   }
 
   Balancer {
-    searches: orders.worth_trying(items)
-      .map(order => Search.new(start, items, phases, order, tuning)),
+    searches: orders.worth_trying(setup.items).map(order => Search.new(setup, order, tuning)),
     max_steps,
     first_turn_steps: tuning.first_turn_steps,
-    items: proof_only(items),
-    start: proof_only(start),
+    items: proof_only(setup.items),
+    start: proof_only(setup.start),
   }
 }
 
@@ -135,23 +129,18 @@ pub fn Balancer.beat(edit self, gap: Int, edit packer: Packer) -> Outcome {
   }
 }
 
-fn Search.new(
-  start: Tally,
-  items: [Item],
-  phases: [Phase],
-  order: Order,
-  tuning: Tuning,
-) -> Search {
-  proved require are_numbered(items) and start.is_start_for(items)
-  claim result.is_for(items, start) and result.finished.is_empty() and result.caps.is_empty()
+fn Search.new(setup: Setup, order: Order, tuning: Tuning) -> Search {
+  claim result.is_for(setup.items, setup.start)
+  claim result.finished.is_empty() and result.caps.is_empty()
 
-  sorted = order.sort(items)
+  sorted = order.sort(setup.items)
   Search {
-    start,
+    start: setup.start,
     loose_from: (sorted.find_last_where(item => not item.is_loose) else -1) + 1,
-    bound: Bound.new(start, sorted),
-    phases: copy phases,
-    patience: if items.any(item => item.is_restricted) { tuning.patience } else { none },
+    bound: Bound.new(setup.start, sorted),
+    phases: setup.space.phases(),
+    makes_caps: setup.is_restricted,
+    patience: tuning.patience,
     items: sorted,
     finished: Set(),
     max_remembered: tuning.max_remembered,
@@ -227,7 +216,7 @@ fn Search.decide(
       is_ruled_out(each, gap, @items, depth, tally, demand, strip)
     }
 
-    if @patience is some(patience) and steps_at_first - turn.budget.steps_left >= patience {
+    if @makes_caps and steps_at_first - turn.budget.steps_left >= @patience {
       @caps = @caps_at(depth, tally, turn.shape_indexes, packer)
     }
 

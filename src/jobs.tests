@@ -2,14 +2,11 @@
 import random
 import /panel_allocator { Job, max_total_load }
 import ./balance { Balancer }
-import ./choices { Item }
-import ./layout { Layout }
 import ./model
-import ./packing { Packer, Shape }
+import ./packing { Packer }
 import ./panel { Breaker, Load, Only, Panel, Phase, Placement, Position, Slot }
-import ./samples { at, multipole, panel_of, single, tandem, with_blocked }
-import ./space { Space }
-import ./tally { Tally }
+import ./samples { at, layout_of, multipole, panel_of, single, tandem, with_blocked }
+import ./setup { Setup }
 
 // The loads in one job: a multiple of `unit` from `low` to `high` units, or now and then
 // any load at all.
@@ -154,16 +151,7 @@ pub fn hard_to_pack() -> Job {
   Job { panel, new: tandems + two_poles + three_poles }
 }
 
-// Returns what `allocate` gives the search.
-pub fn prepare(job: Job) -> (Tally, List<Item>, List<Phase>, Packer) {
-  var installed = Layout.new(job.panel), shapes = List<Shape>()
-  for placed in job.installed { installed.place(placed) }
-  space = Space.new(installed)
-  items = choices.items_for(job.new, space, edit shapes)
-  is_restricted = items.any(item => item.is_restricted)
-  packer = Packer.new(space.slots.size, shapes, looks_for_crowding: is_restricted)
-  (Tally.new(installed, space), items, space.phases(), packer)
-}
+pub fn setup_for(job: Job) -> Setup { Setup.new(layout_of(job.panel, job.installed), job.new) }
 
 // Has the balancer beat its own answers for as long as it can, with no moves or swaps to help it.
 // Returns the last one's gap, and whether it showed that none is smaller.

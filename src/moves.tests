@@ -2,13 +2,7 @@ import random
 import /panel_allocator { Job, Only }
 import ./jobs
 import ./model
-import ./samples { at, multipole, panel_of, restricted, single }
-
-fn layout_of(panel: Panel, placements: [Placement]) -> Layout {
-  var layout = Layout.new(panel)
-  for placed in placements { layout.place(placed) }
-  layout
-}
+import ./samples { at, layout_of, multipole, panel_of, restricted, single }
 
 fn settled(panel: Panel, placements: [Placement], from: Int) -> List<Placement> {
   var layout = layout_of(panel, placements)

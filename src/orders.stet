@@ -4,7 +4,8 @@ import ./choices { Item }
 
 pub type Order = hardest_first | least_round_first | fewest_places_first
 
-// Breakers that are kept to a column or off a high leg have fewer different numbers of places.
+// Places vary widely if the restricted breakers have at least this many different numbers of them.
+// Breakers that each keep to their own top rows do. Those kept to a column or off a high leg don't.
 const varied_place_counts = 10
 
 // Each search slows the others, so going by places is only for jobs where those vary widely.

@@ -96,9 +96,10 @@ test "breakers that are kept to the top rows of a full panel take few steps" (se
   }
 
   rng.shuffle(edit new)
-  (_, items, _, new_packer) = jobs.prepare(Job { panel, new })
-  var packer = copy new_packer, steps = 0
-  counts = List.filled_by(packer.shapes.size, shape => items.count(item => item.shape == shape))
+  setup = jobs.setup_for(Job { panel, new })
+  var packer = setup.packer(), steps = 0
+  counts =
+    List.filled_by(packer.shapes.size, shape => setup.items.count(item => item.shape == shape))
   _ = packer.fits(counts, () => {
     steps += 1
     expect steps <= 50_000
@@ -106,17 +107,17 @@ test "breakers that are kept to the top rows of a full panel take few steps" (se
 }
 
 test "a long search doesn't keep adding to the packer's memory" {
-  (start, items, phases, roomy) = jobs.prepare(jobs.hard_to_pack())
-  var packer = Packer.new(roomy.slot_count, roomy.shapes, max_remembered: 2000)
-  (_, is_optimal) = jobs.search(Balancer.new(start, items, phases, 100_000), edit packer)
+  setup = jobs.setup_for(jobs.hard_to_pack())
+  var packer = Packer.new(setup.space.slots.size, setup.shapes, max_remembered: 2000)
+  (_, is_optimal) = jobs.search(Balancer.new(setup, 100_000), edit packer)
   expect not is_optimal
   expect packer.dead_ends.size <= 2000
 }
 
 test "each dead end that the packer finds costs one of the search's steps" {
-  (start, items, phases, new_packer) = jobs.prepare(jobs.hard_to_pack())
-  var packer = copy new_packer
-  _ = jobs.search(Balancer.new(start, items, phases, 20_000), edit packer)
+  setup = jobs.setup_for(jobs.hard_to_pack())
+  var packer = setup.packer()
+  _ = jobs.search(Balancer.new(setup, 20_000), edit packer)
   expect 0 < packer.dead_ends.size <= 20_000
 }
 

@@ -1,4 +1,5 @@
 // Short ways to write panels and breakers in tests.
+import ./layout { Layout }
 import ./panel { Breaker, Load, Only, Panel, Phase, PhaseCount, Placement, Position, Slot }
 
 // Builds a panel from a word for each column, such as "ABc ABc". Each letter is a slot's phase,
@@ -53,4 +54,10 @@ pub fn in_top(rows: Int, take breaker: Breaker) -> Breaker {
 
 pub fn at(column: Int, row: Int, take breaker: Breaker) -> Placement {
   Placement { breaker, column, row }
+}
+
+pub fn layout_of(panel: Panel, placements: [Placement]) -> Layout {
+  var layout = Layout.new(panel)
+  for placed in placements { layout.place(placed) }
+  layout
 }

@@ -12,11 +12,11 @@ test "loads are split at a clear jump, and not at a stray load" {
 
 test "phases that can each take one heavy single can't take four between them" {
   new = [1400, 1450, 1500, 1550, 100, 200].map(load => single(Load(load)))
-  (start, items, _, _) = jobs.prepare(Job { panel: regular_panel(3, 3), new })
-  split = Split.of(start, items) else panic("there's a clear jump")
+  setup = jobs.setup_for(Job { panel: regular_panel(3, 3), new })
+  split = Split.of(setup.start, setup.items) else panic("there's a clear jump")
 
   // The two lightest heavy ones come to 2,850.
   (most, is_allowed) = each((2849, false), (2850, true))
   taken = [Range { low: 2, high: 2 }; 3]
-  expect split.allows(0, start, taken, [Range { low: 0, high: most }; 3]) == is_allowed
+  expect split.allows(0, setup.start, taken, [Range { low: 0, high: most }; 3]) == is_allowed
 }

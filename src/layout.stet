@@ -27,7 +27,8 @@ pub fn Layout.place(edit self, take placement: Placement) fails Misfit {
 
   misfit = placement.breaker.misfit(@panel, placement.column, placement.row)
   if misfit is some(reason) { fail reason }
-  if @placements.any(other => overlap(placement, other)) { fail Misfit.slot_taken }
+  footprint = footprint_of(placement)
+  if @placements.any(other => footprint.overlaps(footprint_of(other))) { fail Misfit.slot_taken }
   @placements.push(placement)
 }
 
@@ -45,10 +46,23 @@ pub fn Layout.make_moves(edit self, one: Move, other: Move) {
   @placements[other.index].row = other.row
 }
 
-fn overlap(one: Placement, other: Placement) -> Bool {
-  one.column == other.column
-    and one.row < other.row + other.breaker.loads.span()
-    and other.row < one.row + one.breaker.loads.span()
+// The slots that a breaker covers: `span` of them, down one column from `row`.
+pub data Footprint { column: Int, row: Int, span: Int }
+
+pub fn footprint_of(placed: Placement) -> Footprint {
+  Footprint { column: placed.column, row: placed.row, span: placed.breaker.loads.span() }
+}
+
+pub fn Layout.footprint_after(self, move: Move) -> Footprint {
+  Footprint { ..footprint_of(@placements[move.index]), column: move.column, row: move.row }
+}
+
+pub fn Footprint.has(self, column: Int, row: Int) -> Bool {
+  column == @column and @row <= row < @row + @span
+}
+
+pub fn Footprint.overlaps(self, other: Footprint) -> Bool {
+  @column == other.column and @row < other.row + other.span and other.row < @row + @span
 }
 
 // Each breaker is somewhere that can hold it, and no slot holds two.

@@ -3,7 +3,9 @@
 part proofs/moves
 
 import ./choices { ByPhase }
-import ./layout { Layout, Move, after_moves, covers, keeps_rules, share_a_slot }
+import ./layout {
+  Footprint, Layout, Move, after_moves, covers, footprint_of, keeps_rules, share_a_slot,
+}
 import ./panel { Panel, Phase, Placement }
 import ./space { marks_all, marks_only, taken_slots }
 import ./tally { gap_among, gap_between }
@@ -66,7 +68,7 @@ fn make_and_follow_up(edit layout: Layout, from: Int, first: Change) {
   loop {
     invariant change.is_fit_to_make(layout, from) and is_no_worse(layout, old layout, from)
 
-    vacated = [layout.placements[change.one.index], layout.placements[change.other.index]]
+    vacated = [change.one, change.other].map(move => footprint_of(layout.placements[move.index]))
     layout.make_moves(change.one, change.other)
     survey = Survey.new(layout)
     for index in from..layout.placements.size {
@@ -80,9 +82,9 @@ fn make_and_follow_up(edit layout: Layout, from: Int, first: Change) {
 }
 
 // Says whether the slot above or below this breaker is free, and is one that `vacated` was in.
-fn Survey.has_freed_beside(self, placed: Placement, vacated: Placement) -> Bool {
+fn Survey.has_freed_beside(self, placed: Placement, vacated: Footprint) -> Bool {
   [placed.row - 1, placed.row + placed.breaker.loads.span()].any(
-    row => is_in(vacated, placed.column, row) and not @is_taken[placed.column - 1][row - 1]
+    row => vacated.has(placed.column, row) and not @is_taken[placed.column - 1][row - 1]
   )
 }
 
@@ -167,7 +169,7 @@ fn Survey.best_change(self, layout: Layout, index: Int) -> Change? {
       invariant no_move_beats(best.gap, layout, index, i + 1, j + 1)
 
       // In a nearly full panel, this is the quickest way to rule out most moves.
-      if @is_taken[i][j] and not is_in(placed, i + 1, j + 1) { continue }
+      if @is_taken[i][j] and not footprint_of(placed).has(i + 1, j + 1) { continue }
       move = Move { index, column: i + 1, row: j + 1 }
       best = @better_of(best, layout, move, move)
     }
@@ -234,7 +236,9 @@ fn Survey.allows(self, layout: Layout, one: Move, other: Move) -> Bool {
   claim result == keeps_rules(layout.panel, after_moves(layout.placements, one, other))
 
   @has_room(layout, one, other)
-    and (one == other or (@has_room(layout, other, one) and not collide(layout, one, other)))
+    and (one == other
+      or (@has_room(layout, other, one)
+        and not layout.footprint_after(one).overlaps(layout.footprint_after(other))))
 }
 
 // Says whether the panel can take `move`, once its breaker and that of `other` have been taken out.
@@ -245,21 +249,12 @@ fn Survey.has_room(self, layout: Layout, move: Move, other: Move) -> Bool {
   (own, others) = (layout.placements[move.index], layout.placements[other.index])
   if own.breaker.misfit(layout.panel, move.column, move.row) is not none { return false }
   for row in move.row..move.row + own.breaker.loads.span() {
-    is_vacated = is_in(own, move.column, row) or is_in(others, move.column, row)
+    is_vacated =
+      footprint_of(own).has(move.column, row) or footprint_of(others).has(move.column, row)
     if @is_taken[move.column - 1][row - 1] and not is_vacated { return false }
   }
 
   true
-}
-
-fn is_in(placed: Placement, column: Int, row: Int) -> Bool {
-  column == placed.column and placed.row <= row < placed.row + placed.breaker.loads.span()
-}
-
-fn collide(layout: Layout, one: Move, other: Move) -> Bool {
-  one.column == other.column
-    and one.row < other.row + layout.placements[other.index].breaker.loads.span()
-    and other.row < one.row + layout.placements[one.index].breaker.loads.span()
 }
 
 fn Survey.gap_after(self, layout: Layout, one: Move, other: Move) -> Int {

@@ -40,9 +40,8 @@ proof fn change_is_no_better(layout: Layout, job: Job, after: [Placement], i: In
     return
   }
 
-  one = Move { index: i, column: after[i].column, row: after[i].row }
-  other = Move { index: j, column: after[j].column, row: after[j].row }
-  prove after == after_moves(before, one, other)
+  move = Move { index: i, column: after[i].column, row: after[i].row }
+  prove after == if i == j { after_move(before, move) } else { after_swap(before, i, j) }
   unfold moves.is_best_placed(layout, i)
 }
 
@@ -93,6 +92,6 @@ proof fn move_is_no_higher(layout: Layout, job: Job, after: [Placement], i: Int)
   if i < job.installed.size { return }
 
   move = Move { index: i, column: after[i].column, row: after[i].row }
-  prove after == after_moves(before, move, move)
+  prove after == after_move(before, move)
   unfold moves.is_highest(layout, i)
 }

@@ -35,15 +35,29 @@ pub fn Layout.place(edit self, take placement: Placement) fails Misfit {
 // Takes the breaker at `index` to another place.
 pub data Move { index: Int, column: Int, row: Int }
 
-// Makes both moves at once, since the layout may break a rule between them.
-pub fn Layout.make_moves(edit self, one: Move, other: Move) {
-  proved require keeps_rules(@panel, after_moves(@placements, one, other))
-  claim @panel == old @panel and @placements == after_moves(old @placements, one, other)
+// Returns the move that takes the breaker at `index` to where `placed` has its top.
+pub fn move_to(index: Int, placed: Placement) -> Move {
+  Move { index, column: placed.column, row: placed.row }
+}
 
-  @placements[one.index].column = one.column
-  @placements[one.index].row = one.row
-  @placements[other.index].column = other.column
-  @placements[other.index].row = other.row
+pub fn Layout.make_move(edit self, move: Move) {
+  proved require keeps_rules(@panel, after_move(@placements, move))
+  claim @panel == old @panel and @placements == after_move(old @placements, move)
+
+  @placements[move.index].column = move.column
+  @placements[move.index].row = move.row
+}
+
+// Gives the breakers at these two indexes each other's column and row.
+pub fn Layout.make_swap(edit self, one: Int, other: Int) {
+  proved require keeps_rules(@panel, after_swap(@placements, one, other))
+  claim @panel == old @panel and @placements == after_swap(old @placements, one, other)
+
+  (column, row) = (@placements[one].column, @placements[one].row)
+  @placements[one].column = @placements[other].column
+  @placements[one].row = @placements[other].row
+  @placements[other].column = column
+  @placements[other].row = row
 }
 
 // The slots that a breaker covers: `span` of them, down one column from `row`.
@@ -73,8 +87,11 @@ pub spec fn keeps_rules(panel: Panel, all: [Placement]) -> Bool {
     }
 }
 
-pub spec fn after_moves(all: [Placement], one: Move, other: Move) -> [Placement] {
-  after_move(after_move(all, one), other)
+pub spec fn after_swap(all: [Placement], one: Int, other: Int) -> [Placement] {
+  if not (0 <= one < all.size and 0 <= other < all.size) { return all }
+  all
+    .with_item_at(one, Placement { ..all[other], breaker: all[one].breaker })
+    .with_item_at(other, Placement { ..all[one], breaker: all[other].breaker })
 }
 
 pub spec fn after_move(all: [Placement], move: Move) -> [Placement] {

@@ -4,15 +4,16 @@ part proofs/moves
 
 import ./choices { ByPhase }
 import ./layout {
-  Footprint, Layout, Move, after_moves, covers, footprint_of, keeps_rules, share_a_slot,
+  Footprint, Layout, Move, after_move, after_swap, covers, footprint_of, keeps_rules, move_to,
+  share_a_slot,
 }
 import ./panel { Panel, Phase, Placement }
 import ./space { marks_all, marks_only, taken_slots }
 import ./tally { gap_among, gap_between }
 import ./totals { load_on }
 
-// A swap is two moves that are made together, and a plain move is the same one twice.
-data Change { one: Move, other: Move, gap: Int }
+// A swap names its two breakers by their indexes. A lift is a kind of move.
+type Change = move(Move) | swap(Int, Int)
 
 // What's needed to judge a change to a layout without looking at the breakers that stay.
 data Survey { loads: ByPhase, is_taken: List<List<Bool>> }
@@ -68,11 +69,10 @@ fn make_and_follow_up(edit layout: Layout, from: Int, first: Change) {
   loop {
     invariant change.is_fit_to_make(layout, from) and is_no_worse(layout, old layout, from)
 
-    vacated = [change.one, change.other].map(move => footprint_of(layout.placements[move.index]))
-    layout.make_moves(change.one, change.other)
+    vacated = make(edit layout, change)
     survey = Survey.new(layout)
     for index in from..layout.placements.size {
-      if vacated.any(place => survey.has_freed_beside(layout.placements[index], place)) {
+      if survey.has_freed_beside(footprint_of(layout.placements[index]), vacated) {
         waiting.push_unique(index)
       }
     }
@@ -81,11 +81,32 @@ fn make_and_follow_up(edit layout: Layout, from: Int, first: Change) {
   }
 }
 
-// Says whether the slot above or below this breaker is free, and is one that `vacated` was in.
-fn Survey.has_freed_beside(self, placed: Placement, vacated: Footprint) -> Bool {
-  [placed.row - 1, placed.row + placed.breaker.loads.span()].any(
-    row => vacated.has(placed.column, row) and not @is_taken[placed.column - 1][row - 1]
-  )
+// Returns where the breakers that moved were before.
+fn make(edit layout: Layout, change: Change) -> List<Footprint> {
+  proved require keeps_rules(layout.panel, change.after(layout.placements))
+  claim layout.panel == (old layout).panel
+  claim layout.placements == change.after((old layout).placements)
+
+  match change {
+    :move(move) => {
+      vacated = footprint_of(layout.placements[move.index])
+      layout.make_move(move)
+      [vacated]
+    }
+    :swap(one, other) => {
+      vacated = [one, other].map(index => footprint_of(layout.placements[index]))
+      layout.make_swap(one, other)
+      vacated
+    }
+  }
+}
+
+// Says whether the slot above or below a breaker is free, and is one that was just vacated.
+fn Survey.has_freed_beside(self, breaker: Footprint, vacated: [Footprint]) -> Bool {
+  [breaker.row - 1, breaker.row + breaker.span].any(row => {
+    vacated.any(each => each.has(breaker.column, row))
+      and not @is_taken[breaker.column - 1][row - 1]
+  })
 }
 
 // Takes breakers off the list until one has a move, a swap or a lift, and returns that.
@@ -102,9 +123,7 @@ fn Survey.next_change(
 
   while waiting.pop() is some(index) {
     if @best_change(layout, index) is some(change) { return change }
-    if @highest_lift(layout, index) is some(lift) {
-      return Change { one: lift, other: lift, gap: gap_among(layout.panel.phase_count, @loads) }
-    }
+    if @highest_lift(layout, index) is some(lift) { return :move(lift) }
   }
 
   none
@@ -132,7 +151,7 @@ fn lift_all(edit layout: Layout, from: Int) -> Bool {
       invariant has_changed or every done in order[..at] { is_highest(layout, done) }
 
       lift = survey.highest_lift(layout, index) else continue
-      layout.make_moves(lift, lift)
+      layout.make_move(lift)
       survey = Survey.new(layout)
       has_changed = true
     }
@@ -157,49 +176,36 @@ fn Survey.best_change(self, layout: Layout, index: Int) -> Change? {
   claim if result is none { is_best_placed(layout, index) }
   claim if result is some(change) { change.betters(layout, index) }
 
-  placed = layout.placements[index]
-  stay = Move { index, column: placed.column, row: placed.row }
-  gap = gap_among(layout.panel.phase_count, @loads)
-  var best = Change { one: stay, other: stay, gap }
+  own = footprint_of(layout.placements[index])
+  var best: Change? = none, best_gap = gap_among(layout.panel.phase_count, @loads)
   for i, column in layout.panel.columns {
-    invariant no_move_beats(best.gap, layout, index, i + 1, 1)
+    invariant is_best_so_far(best, best_gap, layout, index)
+    invariant no_move_beats(best_gap, layout, index, i + 1, 1)
 
     for j in 0..column.size {
-      invariant best.gap == gap or best.betters(layout, index)
-      invariant no_move_beats(best.gap, layout, index, i + 1, j + 1)
+      invariant is_best_so_far(best, best_gap, layout, index)
+      invariant no_move_beats(best_gap, layout, index, i + 1, j + 1)
 
       // In a nearly full panel, this is the quickest way to rule out most moves.
-      if @is_taken[i][j] and not footprint_of(placed).has(i + 1, j + 1) { continue }
+      if @is_taken[i][j] and not own.has(i + 1, j + 1) { continue }
       move = Move { index, column: i + 1, row: j + 1 }
-      best = @better_of(best, layout, move, move)
+      if not @allows_move(layout, move) { continue }
+      gap = @gap_after_move(layout, move)
+      if gap < best_gap { (best, best_gap) = (:move(move), gap) }
     }
   }
 
   for later in index + 1..layout.placements.size {
-    invariant best.gap == gap or best.betters(layout, index)
-    invariant no_move_beats(best.gap, layout, index, layout.panel.columns.size + 1, 1)
-    invariant no_swap_beats(best.gap, layout, index, later)
+    invariant is_best_so_far(best, best_gap, layout, index)
+    invariant no_move_beats(best_gap, layout, index, layout.panel.columns.size + 1, 1)
+    invariant no_swap_beats(best_gap, layout, index, later)
 
-    other = layout.placements[later]
-    there = Move { index, column: other.column, row: other.row }
-    best = @better_of(best, layout, there, Move { ..stay, index: later })
+    if not @allows_swap(layout, index, later) { continue }
+    gap = @gap_after_swap(layout, index, later)
+    if gap < best_gap { (best, best_gap) = (:swap(index, later), gap) }
   }
 
-  if best.gap < gap { best } else { none }
-}
-
-fn Survey.better_of(self, best: Change, layout: Layout, one: Move, other: Move) -> Change {
-  proved require @describes(layout) and are_moves(one, other, layout.placements)
-  claim cannot_beat(result.gap, layout, one, other)
-  claim result == best
-    or (result.gap < best.gap
-      and result.one == one
-      and result.other == other
-      and result.is_right_for(layout))
-
-  if not @allows(layout, one, other) { return best }
-  gap = @gap_after(layout, one, other)
-  if gap < best.gap { Change { one, other, gap } } else { best }
+  best
 }
 
 // Returns the move that takes this breaker highest and leaves every phase's total as it is, or none
@@ -221,7 +227,7 @@ fn Survey.highest_lift(self, layout: Layout, index: Int) -> Move? {
       // Most higher slots are taken, and this is the quickest way to rule them out.
       if @is_taken[i][j] { continue }
       move = Move { index, column: i + 1, row: j + 1 }
-      if @allows(layout, move, move) and @keeps_totals(layout, move) {
+      if @allows_move(layout, move) and @keeps_totals(layout, move) {
         best = move
         break
       }
@@ -231,60 +237,65 @@ fn Survey.highest_lift(self, layout: Layout, index: Int) -> Move? {
   if best.row < placed.row { best } else { none }
 }
 
-fn Survey.allows(self, layout: Layout, one: Move, other: Move) -> Bool {
-  proved require @describes(layout) and are_moves(one, other, layout.placements)
-  claim result == keeps_rules(layout.panel, after_moves(layout.placements, one, other))
+fn Survey.allows_move(self, layout: Layout, move: Move) -> Bool {
+  proved require @describes(layout) and 0 <= move.index < layout.placements.size
+  claim result == keeps_rules(layout.panel, after_move(layout.placements, move))
 
-  @has_room(layout, one, other)
-    and (one == other
-      or (@has_room(layout, other, one)
-        and not layout.footprint_after(one).overlaps(layout.footprint_after(other))))
+  @has_room(layout, move, partner: none)
 }
 
-// Says whether the panel can take `move`, once its breaker and that of `other` have been taken out.
-fn Survey.has_room(self, layout: Layout, move: Move, other: Move) -> Bool {
-  proved require @describes(layout) and are_moves(move, other, layout.placements)
-  claim result == has_room(layout, move, other)
+fn Survey.allows_swap(self, layout: Layout, one: Int, other: Int) -> Bool {
+  proved require @describes(layout) and 0 <= one < other < layout.placements.size
+  claim result == keeps_rules(layout.panel, after_swap(layout.placements, one, other))
 
-  (own, others) = (layout.placements[move.index], layout.placements[other.index])
+  (there, back) = (move_to(one, layout.placements[other]), move_to(other, layout.placements[one]))
+  @has_room(layout, there, partner: other)
+    and @has_room(layout, back, partner: one)
+    and not layout.footprint_after(there).overlaps(layout.footprint_after(back))
+}
+
+// Says whether the panel can take `move`, once its breaker has been taken out. In a swap, so has
+// the one at the index `partner`.
+fn Survey.has_room(self, layout: Layout, move: Move, partner: Int?) -> Bool {
+  proved require @describes(layout) and 0 <= move.index < layout.placements.size
+  claim result == has_room(layout, move, partner)
+
+  own = layout.placements[move.index]
   if own.breaker.misfit(layout.panel, move.column, move.row) is not none { return false }
   for row in move.row..move.row + own.breaker.loads.span() {
-    is_vacated =
-      footprint_of(own).has(move.column, row) or footprint_of(others).has(move.column, row)
+    is_vacated = footprint_of(own).has(move.column, row)
+      or (partner is some(index) and footprint_of(layout.placements[index]).has(move.column, row))
     if @is_taken[move.column - 1][row - 1] and not is_vacated { return false }
   }
 
   true
 }
 
-fn Survey.gap_after(self, layout: Layout, one: Move, other: Move) -> Int {
-  proved require @describes(layout) and are_moves(one, other, layout.placements)
-  proved require keeps_rules(layout.panel, after_moves(layout.placements, one, other))
-  claim result == gap_of(layout.panel, after_moves(layout.placements, one, other))
+fn Survey.gap_after_move(self, layout: Layout, move: Move) -> Int {
+  proved require @describes(layout) and can_hold(layout, move)
+  claim result == gap_of(layout.panel, after_move(layout.placements, move))
 
-  prove every phase: Phase {
-    total_of(phase, layout.panel, after_moves(layout.placements, one, other))
-      == total_of(phase, layout.panel, layout.placements)
-        + gain(phase, layout, one)
-        + if one == other { 0 } else { gain(phase, layout, other) }
-  } by {
-    gains_add_up(phase, layout, one, other)
-  }
+  proof a_move_adds_its_gain(layout, move)
+  gap_among(layout.panel.phase_count, loads_after(@loads, layout, move))
+}
 
-  var loads = loads_after(@loads, layout, one)
-  if other != one { loads = loads_after(loads, layout, other) }
-  gap_among(layout.panel.phase_count, loads)
+fn Survey.gap_after_swap(self, layout: Layout, one: Int, other: Int) -> Int {
+  proved require @describes(layout) and 0 <= one < other < layout.placements.size
+  proved require keeps_rules(layout.panel, after_swap(layout.placements, one, other))
+  claim result == gap_of(layout.panel, after_swap(layout.placements, one, other))
+
+  (there, back) = (move_to(one, layout.placements[other]), move_to(other, layout.placements[one]))
+  proof a_swap_adds_both_gains(layout, one, other)
+  gap_among(layout.panel.phase_count, loads_after(loads_after(@loads, layout, there), layout, back))
 }
 
 fn Survey.keeps_totals(self, layout: Layout, move: Move) -> Bool {
   proved require can_hold(layout, move)
   claim result
-    == have_same_totals(layout.panel, after_moves(layout.placements, move, move), layout.placements)
+    == have_same_totals(layout.panel, after_move(layout.placements, move), layout.placements)
 
   // A phase's total stays just when the move puts no more and no less on it.
-  proof gains_add_up(:a, layout, move, move)
-  proof gains_add_up(:b, layout, move, move)
-  proof gains_add_up(:c, layout, move, move)
+  proof a_move_adds_its_gain(layout, move)
   loads_after(@loads, layout, move) == @loads
 }
 

@@ -39,16 +39,9 @@ spec fn are_loads(loads: ByPhase, panel: Panel, all: [Placement]) -> Bool {
   }
 }
 
-// If these moves lead to a valid layout, its gap is at least `gap`.
-spec fn cannot_beat(gap: Int, layout: Layout, one: Move, other: Move) -> Bool {
-  after = after_moves(layout.placements, one, other)
-  if keeps_rules(layout.panel, after) { gap_of(layout.panel, after) >= gap }
-}
-
-spec fn are_moves(one: Move, other: Move, all: [Placement]) -> Bool {
-  0 <= one.index < all.size
-    and 0 <= other.index < all.size
-    and (one == other or one.index != other.index)
+// If this layout is valid, its gap is at least `gap`.
+spec fn cannot_beat(gap: Int, panel: Panel, after: [Placement]) -> Bool {
+  if keeps_rules(panel, after) { gap_of(panel, after) >= gap }
 }
 
 spec fn moved(layout: Layout, move: Move) -> Placement {
@@ -63,9 +56,9 @@ spec fn can_hold(layout: Layout, move: Move) -> Bool {
 }
 
 // The panel can hold the breaker there, and it meets none of those that stay.
-spec fn has_room(layout: Layout, move: Move, other: Move) -> Bool {
+spec fn has_room(layout: Layout, move: Move, partner: Int?) -> Bool {
   can_hold(layout, move) and every k, placed in layout.placements {
-    k == move.index or k == other.index or not share_a_slot(moved(layout, move), placed)
+    k == move.index or k == partner or not share_a_slot(moved(layout, move), placed)
   }
 }
 
@@ -77,59 +70,76 @@ spec fn gain(phase: Phase, layout: Layout, move: Move) -> Int {
     - load_on(phase, layout.panel, layout.placements[move.index])
 }
 
-proof fn gains_add_up(phase: Phase, layout: Layout, one: Move, other: Move) {
-  require are_moves(one, other, layout.placements)
-  claim total_of(phase, layout.panel, after_moves(layout.placements, one, other))
-    == total_of(phase, layout.panel, layout.placements)
-      + gain(phase, layout, one)
-      + if one == other { 0 } else { gain(phase, layout, other) }
+proof fn a_move_adds_its_gain(layout: Layout, move: Move) {
+  require 0 <= move.index < layout.placements.size
+  claim every phase: Phase {
+    total_of(phase, layout.panel, after_move(layout.placements, move))
+      == total_of(phase, layout.panel, layout.placements) + gain(phase, layout, move)
+  }
 }
 
-// It leads to a valid layout, which has the gap that it says.
-spec fn Change.is_right_for(self, layout: Layout) -> Bool {
-  after = after_moves(layout.placements, @one, @other)
-  keeps_rules(layout.panel, after) and @gap == gap_of(layout.panel, after)
+proof fn a_swap_adds_both_gains(layout: Layout, one: Int, other: Int) {
+  require 0 <= one < other < layout.placements.size
+  claim every phase: Phase {
+    total_of(phase, layout.panel, after_swap(layout.placements, one, other))
+      == total_of(phase, layout.panel, layout.placements)
+        + gain(phase, layout, move_to(one, layout.placements[other]))
+        + gain(phase, layout, move_to(other, layout.placements[one]))
+  }
 }
 
-spec fn Change.betters(self, layout: Layout, index: Int) -> Bool {
-  index == @one.index <= @other.index
-    and @is_right_for(layout)
-    and @gap < gap_of(layout.panel, layout.placements)
+spec fn Change.after(self, all: [Placement]) -> [Placement] {
+  match self {
+    :move(move) => after_move(all, move)
+    :swap(one, other) => after_swap(all, one, other)
+  }
 }
 
 // It only moves breakers from the index `from` on, and leads to a valid layout that's no worse.
 spec fn Change.is_fit_to_make(self, layout: Layout, from: Int) -> Bool {
-  from <= @one.index <= @other.index
-    and @is_right_for(layout)
-    and @gap <= gap_of(layout.panel, layout.placements)
+  after = @after(layout.placements)
+  keeps_rules(layout.panel, after)
+    and gap_of(layout.panel, after) <= gap_of(layout.panel, layout.placements)
+    and match self {
+      :move(move) => from <= move.index
+      :swap(one, other) => from <= one < other
+    }
 }
 
-// That's so of each move of this breaker to a place before this column and row.
+// It moves the breaker at `index`, or swaps it with a later one, and that gives a smaller gap.
+spec fn Change.betters(self, layout: Layout, index: Int) -> Bool {
+  after = @after(layout.placements)
+  keeps_rules(layout.panel, after)
+    and gap_of(layout.panel, after) < gap_of(layout.panel, layout.placements)
+    and match self {
+      :move(move) => index == move.index
+      :swap(one, other) => index == one < other
+    }
+}
+
+// `gap` is the one that the change gives, or the layout's own if there's none yet.
+spec fn is_best_so_far(best: Change?, gap: Int, layout: Layout, index: Int) -> Bool {
+  change = best else return gap == gap_of(layout.panel, layout.placements)
+  change.betters(layout, index) and gap == gap_of(layout.panel, change.after(layout.placements))
+}
+
+// No move of this breaker to a place before this column and row gives less than `gap`.
 spec fn no_move_beats(gap: Int, layout: Layout, index: Int, column: Int, row: Int) -> Bool {
   every move: Move {
     if move.index == index
         and (move.column < column or (move.column == column and move.row < row)) {
-      cannot_beat(gap, layout, move, move)
+      cannot_beat(gap, layout.panel, after_move(layout.placements, move))
     }
   }
 }
 
-// And of each swap of it with a later breaker, before the one at `end`.
+// Nor does any swap of it with a later breaker, before the one at `end`.
 spec fn no_swap_beats(gap: Int, layout: Layout, index: Int, end: Int) -> Bool {
   require 0 <= index < layout.placements.size, end <= layout.placements.size
 
   every later in index + 1..end {
-    cannot_beat(
-      gap,
-      layout,
-      move_to(index, layout.placements[later]),
-      move_to(later, layout.placements[index]),
-    )
+    cannot_beat(gap, layout.panel, after_swap(layout.placements, index, later))
   }
-}
-
-spec fn move_to(index: Int, placed: Placement) -> Move {
-  Move { index, column: placed.column, row: placed.row }
 }
 
 // No move of this breaker gives a smaller gap, and nor does a swap with a later one.
@@ -158,7 +168,7 @@ spec fn is_as_loaded(layout: Layout, before: Layout, from: Int) -> Bool {
 // The move takes its breaker to a smaller row number, and leads to a valid layout with the same
 // totals.
 spec fn is_lift(layout: Layout, move: Move) -> Bool {
-  after = after_moves(layout.placements, move, move)
+  after = after_move(layout.placements, move)
   0 <= move.index < layout.placements.size
     and move.row < layout.placements[move.index].row
     and keeps_rules(layout.panel, after)

@@ -1,5 +1,6 @@
-// Betters a layout as an electrician would by hand: it moves one breaker, or swaps two, for as long
-// as that gives a smaller gap, and lifts breakers to close up the space above them.
+// Betters a layout as an electrician would by hand. It moves one breaker, or swaps two, for as long
+// as that gives a smaller gap. It also lifts breakers, to close up the space above them: at once if
+// a change has freed a slot beside them, and then throughout the panel.
 part proofs/moves
 
 import ./choices { ByPhase }
@@ -30,14 +31,14 @@ pub fn settle(edit layout: Layout, from: Int) {
   loop {
     invariant is_no_worse(layout, old layout, from)
 
-    even_out(edit layout, from)
+    even_out_and_lift_nearby(edit layout, from)
     if not lift_all(edit layout, from) { return }
   }
 }
 
-// Moves and swaps the breakers from the index `from` on, until that gives no smaller gap. It may
-// lift some on the way.
-fn even_out(edit layout: Layout, from: Int) {
+// Moves and swaps the breakers from the index `from` on, until that gives no smaller gap. Each
+// change is followed up at once, which may lift the breakers beside it.
+fn even_out_and_lift_nearby(edit layout: Layout, from: Int) {
   proved require 0 <= from <= layout.placements.size
   claim is_no_worse(layout, old layout, from)
   claim every index in from..layout.placements.size { is_best_placed(layout, index) }
@@ -49,7 +50,8 @@ fn even_out(edit layout: Layout, from: Int) {
       invariant has_changed or every done in from..index { is_best_placed(layout, done) }
 
       change = survey.best_change(layout, index) else continue
-      make_and_follow_up(edit layout, from, change)
+      vacated = make(edit layout, change)
+      move_or_lift_neighbors(edit layout, from, vacated)
       survey = Survey.new(layout)
       has_changed = true
     }
@@ -58,26 +60,25 @@ fn even_out(edit layout: Layout, from: Int) {
   }
 }
 
-// Makes a change, and then any move, swap or lift of a breaker that's beside a slot which it has
-// emptied, and so on. In a nearly full column, each breaker can only slide once its neighbor has.
-// Without this, a run of them could take a whole pass over the layout for each one.
-fn make_and_follow_up(edit layout: Layout, from: Int, first: Change) {
-  proved require 0 <= from and first.is_fit_to_make(layout, from)
+// Makes any move, swap or lift of a breaker that's beside a vacated slot, and then of those beside
+// the slots that it vacates. In a nearly full column, each breaker can only slide once its neighbor
+// has. Without this, a run of them could take a whole pass over the layout for each one.
+fn move_or_lift_neighbors(edit layout: Layout, from: Int, vacated: [Footprint]) {
+  proved require 0 <= from
   claim is_no_worse(layout, old layout, from)
 
-  var change = first, waiting = List<Int>()
-  loop {
-    invariant change.is_fit_to_make(layout, from) and is_no_worse(layout, old layout, from)
+  var survey = Survey.new(layout), waiting = List<Int>()
+  survey.add_neighbors(edit waiting, layout, from, vacated)
+  while waiting.pop() is some(index) {
+    invariant survey.describes(layout) and is_no_worse(layout, old layout, from)
+    invariant every each in waiting { from <= each < layout.placements.size }
 
-    vacated = make(edit layout, change)
+    change = survey.best_change(layout, index)
+      else survey.highest_lift(layout, index).map(lift => Change.move(lift))
+      else continue
+    next_vacated = make(edit layout, change)
     survey = Survey.new(layout)
-    for index in from..layout.placements.size {
-      if survey.has_freed_beside(footprint_of(layout.placements[index]), vacated) {
-        waiting.push_unique(index)
-      }
-    }
-
-    change = survey.next_change(layout, edit waiting, proof_only(from)) else return
+    survey.add_neighbors(edit waiting, layout, from, next_vacated)
   }
 }
 
@@ -101,32 +102,27 @@ fn make(edit layout: Layout, change: Change) -> List<Footprint> {
   }
 }
 
-// Says whether the slot above or below a breaker is free, and is one that was just vacated.
-fn Survey.has_freed_beside(self, breaker: Footprint, vacated: [Footprint]) -> Bool {
-  [breaker.row - 1, breaker.row + breaker.span].any(row => {
-    vacated.any(each => each.has(breaker.column, row))
-      and not @is_taken[breaker.column - 1][row - 1]
-  })
-}
-
-// Takes breakers off the list until one has a move, a swap or a lift, and returns that.
-fn Survey.next_change(
+// Adds each breaker from the index `from` on that's just above or below a slot which was vacated,
+// and is still free.
+fn Survey.add_neighbors(
   self,
-  layout: Layout,
   edit waiting: List<Int>,
-  from: ProofOnly<Int>,
-) -> Change? {
-  proved require @describes(layout) and 0 <= from
-  proved require every index in waiting { from <= index < layout.placements.size }
-  claim every index in waiting { from <= index < layout.placements.size }
-  claim if result is some(change) { change.is_fit_to_make(layout, from) }
-
-  while waiting.pop() is some(index) {
-    if @best_change(layout, index) is some(change) { return change }
-    if @highest_lift(layout, index) is some(lift) { return :move(lift) }
+  layout: Layout,
+  from: Int,
+  vacated: [Footprint],
+) {
+  claim every index in waiting {
+    (old waiting).has(index) or from <= index < layout.placements.size
   }
 
-  none
+  for index in from..layout.placements.size {
+    Footprint { column, row, span } = footprint_of(layout.placements[index])
+    is_neighbor = [row - 1, row + span].any(beside => {
+      vacated.any(each => each.has(column, beside)) and not @is_taken[column - 1][beside - 1]
+    })
+
+    if is_neighbor { waiting.push_unique(index) }
+  }
 }
 
 // Lifts the breakers from the index `from` on, until none can be lifted. Says whether any moved.

@@ -103,6 +103,7 @@ test "a run of multipoles slides down behind the last one, without another pass"
   run = [1, 3, 5].map(row => at(1, row, multipole([10, 11])))
   var layout = layout_of(panel, [at(2, 1, single(50))] + run)
   last = Survey.new(layout).best_change(layout, 3) else panic("the last one can slide")
-  make_and_follow_up(edit layout, 1, last)
+  vacated = make(edit layout, last)
+  move_or_lift_neighbors(edit layout, 1, vacated)
   expect layout.placements.map(placed => placed.row) == [1, 2, 4, 6]
 }

@@ -95,17 +95,6 @@ spec fn Change.after(self, all: [Placement]) -> [Placement] {
   }
 }
 
-// It only moves breakers from the index `from` on, and leads to a valid layout that's no worse.
-spec fn Change.is_fit_to_make(self, layout: Layout, from: Int) -> Bool {
-  after = @after(layout.placements)
-  keeps_rules(layout.panel, after)
-    and gap_of(layout.panel, after) <= gap_of(layout.panel, layout.placements)
-    and match self {
-      :move(move) => from <= move.index
-      :swap(one, other) => from <= one < other
-    }
-}
-
 // It moves the breaker at `index`, or swaps it with a later one, and that gives a smaller gap.
 spec fn Change.betters(self, layout: Layout, index: Int) -> Bool {
   after = @after(layout.placements)

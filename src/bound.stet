@@ -113,7 +113,7 @@ pub fn Bound.allows(self, depth: Int, tally: Tally, gap: Int, limits: [Limit]) -
 // It narrows each range by the others and by what the items can add, until one is empty or none
 // changes. The slots matter when loads are nearly equal: each phase may be able to reach the mean,
 // but only with more than its share of the breakers.
-fn Bound.forecast(self, depth: Int, tally: Tally, gap: Int, limits: [Limit]) -> Forecast? {
+inline fn Bound.forecast(self, depth: Int, tally: Tally, gap: Int, limits: [Limit]) -> Forecast? {
   claim every plan: Plan {
     if @wants_within(plan, depth, tally, gap, limits) {
       result is some(forecast) and forecast.has(plan, @items, depth, tally)
@@ -214,9 +214,11 @@ fn Bound.narrow(self, depth: Int, phase: Int, wanted: Addition, limits: [Limit])
     }
   }
 
+  if wanted.is_empty() { return wanted }
   reach = @reaches[phase]
   reached = Addition { ..wanted, slots: reach.narrow_slots(depth, wanted.slots, wanted.loads) }
   limited = within_limits(limits, phase, reached)
+  if limited.is_empty() { return limited }
   Addition { ..limited, loads: reach.narrow(depth, limited.slots, limited.loads) }
 }
 

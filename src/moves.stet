@@ -252,16 +252,18 @@ fn Survey.allows_swap(self, layout: Layout, one: Int, other: Int) -> Bool {
 
 // Says whether the panel can take `move`, once its breaker has been taken out. In a swap, so has
 // the one at the index `partner`.
-fn Survey.has_room(self, layout: Layout, move: Move, partner: Int?) -> Bool {
+inline fn Survey.has_room(self, layout: Layout, move: Move, partner: Int?) -> Bool {
   proved require @describes(layout) and 0 <= move.index < layout.placements.size
   claim result == has_room(layout, move, partner)
 
-  own = layout.placements[move.index]
-  if own.breaker.misfit(layout.panel, move.column, move.row) is not none { return false }
-  for row in move.row..move.row + own.breaker.loads.span() {
-    is_vacated = footprint_of(own).has(move.column, row)
-      or (partner is some(index) and footprint_of(layout.placements[index]).has(move.column, row))
-    if @is_taken[move.column - 1][row - 1] and not is_vacated { return false }
+  placed = layout.placements[move.index]
+  if placed.breaker.misfit(layout.panel, move.column, move.row) is not none { return false }
+
+  own = footprint_of(placed)
+  for row in move.row..move.row + own.span {
+    if not @is_taken[move.column - 1][row - 1] or own.has(move.column, row) { continue }
+    index = partner else return false
+    if not footprint_of(layout.placements[index]).has(move.column, row) { return false }
   }
 
   true

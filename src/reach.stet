@@ -229,16 +229,16 @@ fn meets(ranges: [Range], wanted: Range) -> Bool {
   first < ranges.size and ranges[first].low <= wanted.high
 }
 
-// Moves each end inward to a multiple of `unit`, unless that's 0.
+// Moves each end inward to a multiple of `unit`, unless that's 0. Dividing is slow, so it skips 1.
 inline fn rounded_in(range: Range, unit: Int) -> Range {
   claim every load in range.low..=range.high {
     if is_multiple(load, unit) { result.has(load) }
   }
 
-  step = max(unit, 1)
-  (fewest, most) = (range.low.ceil_div(step), range.high.floor_div(step))
+  if unit <= 1 { return range }
+  (fewest, most) = (range.low.ceil_div(unit), range.high.floor_div(unit))
   prove every load in range.low..=range.high {
-    if is_multiple(load, unit) { fewest * step <= load <= most * step }
+    if is_multiple(load, unit) { fewest * unit <= load <= most * unit }
   } by {
     // Rounding the low end up passes no multiple.
     multiples.rounding_passes_none(load, unit, range.low, fewest)
@@ -247,7 +247,7 @@ inline fn rounded_in(range: Range, unit: Int) -> Range {
     multiples.rounding_passes_none(load, unit, range.high, most)
   }
 
-  Range { low: fewest * step, high: most * step }
+  Range { low: fewest * unit, high: most * unit }
 }
 
 // The items from `depth` on may be able to add this load, in this many slots.

@@ -261,6 +261,12 @@ inline fn Survey.has_room(self, layout: Layout, move: Move, partner: Int?) -> Bo
 
   own = footprint_of(placed)
   for row in move.row..move.row + own.span {
+    invariant every k, other in layout.placements {
+      k == move.index
+        or k == partner
+        or every above in move.row..row { not covers(other, move.column, above) }
+    }
+
     if not @is_taken[move.column - 1][row - 1] or own.has(move.column, row) { continue }
     index = partner else return false
     if not footprint_of(layout.placements[index]).has(move.column, row) { return false }

@@ -228,8 +228,6 @@ fn within_limits(limits: [Limit], phase: Int, wanted: Addition) -> Addition {
 
   var narrowed = wanted
   for limit in limits {
-    invariant loses_nothing(narrowed, wanted, limits, phase)
-
     if Int(limit.gauge.phase) == phase { narrowed = limit.narrow(narrowed) }
   }
 

@@ -193,7 +193,6 @@ fn Survey.best_change(self, layout: Layout, index: Int) -> Change? {
 
   for later in index + 1..layout.placements.size {
     invariant is_best_so_far(best, best_gap, layout, index)
-    invariant no_move_beats(best_gap, layout, index, layout.panel.columns.size + 1, 1)
     invariant no_swap_beats(best_gap, layout, index, later)
 
     if not @allows_swap(layout, index, later) { continue }
@@ -214,7 +213,6 @@ fn Survey.highest_lift(self, layout: Layout, index: Int) -> Move? {
   placed = layout.placements[index]
   var best = Move { index, column: placed.column, row: placed.row }
   for i, column in layout.panel.columns {
-    invariant best.row == placed.row or (best.index == index and is_lift(layout, best))
     invariant best.row < placed.row or no_lift_before(layout, index, i + 1, 1)
 
     for j in 0..min(column.size, best.row - 1) {

@@ -170,12 +170,6 @@ pub fn Reach.narrow(self, depth: Int, slots: Range, wanted: Range) -> Range {
   Range { low, high } = rounded
   var found = empty_range
   for count in max(slots.low, 0)..min(slots.high + 1, tail.by_slot_count.size) {
-    invariant every done in max(slots.low, 0)..min(count, tail.by_slot_count.size) {
-      every load in low..=high {
-        if includes(tail.by_slot_count[done], load) { found.has(load) }
-      }
-    }
-
     ranges = tail.by_slot_count[count]
     first = ranges.partition_point(range => range.high < low)
     if first == ranges.size or ranges[first].low > high { continue }

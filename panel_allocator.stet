@@ -9,7 +9,7 @@ import ./src/balance { Answer, Balancer }
 import ./src/choices { Choice, Effect, Item, are_items_for }
 import ./src/layout { Layout, Move, after_move, after_swap, is_true_of, keeps_rules, share_a_slot }
 import ./src/moves { gap_of }
-import ./src/packing { Packer, Strip, Shape, are_shapes }
+import ./src/packing { Shape, Strip }
 import ./src/panel
 import ./src/plans { Plan }
 import ./src/setup { Setup }

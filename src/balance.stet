@@ -11,7 +11,7 @@ import ./orders { Order }
 import ./packing { MemoryLimit, Packer, Strip, are_shapes, can_pack }
 import ./panel { Phase, PhaseCount }
 import ./plans { Plan }
-import ./prices { PieceCounts, Prices, cost_of }
+import ./prices { PieceCounts }
 import ./setup { Setup }
 import ./spots { Spot }
 import ./tally { Tally, gap_between }

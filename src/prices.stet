@@ -2,7 +2,7 @@
 // cost more than all the slots do together. So code that isn't proved may choose them.
 part proofs/prices
 
-import ./packing { Strip, Shape, are_shapes, can_pack, less_one }
+import ./packing { Shape, are_shapes, can_pack, less_one }
 
 pub type Price = Int where 0 <= it
 

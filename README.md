@@ -1,53 +1,104 @@
 # Panel slot allocator
 
-A Stet library, with a small command, that places new circuit breakers in an electrical panel. It
-leaves installed breakers where they are, and finds the layout with the smallest gap between the
-heaviest and lightest phases. It fills the panel from the top. It doesn't check electrical codes.
+This program tells an electrician's design software where to put new circuit breakers in a panel.
+It's a Stet library, with a small command that runs it on a file.
 
-## The command
+A panel has columns of slots, and each slot is fed by one of two or three supply lines, which are
+called phases. The program leaves the installed breakers where they are. It places the new ones so
+that the **gap**, which is the heaviest phase's load less the lightest's, is as small as it can be,
+and it fills the panel from the top. It doesn't check electrical codes.
 
-    stet build
-    tmp/main examples/workshop.json
+## Running a job
 
-It reads a job from a JSON file, or from standard input if the file is `-`:
+The command reads a job from a JSON file, or from standard input if the file is `-`. This one adds a
+dryer to a panel that has its lights on phase A:
 
-```json
+```sh
+stet build
+tmp/main - <<'JOB'
 {
   "panel": {
-    "phase_count": 3,
-    "columns": [
-      [{"phase": "A"}, {"phase": "B"}, {"phase": "C"}, {"phase": "A", "accepts_tandem": true}],
-      [{"phase": "A"}, {"phase": "B"}, {"phase": "C"}, {"phase": "A", "accepts_tandem": true}]
-    ]
+    "phase_count": 2,
+    "columns": [[{"phase": "A"}, {"phase": "B"}, {"phase": "A"}, {"phase": "B"}]]
   },
   "installed": [
     {"breaker": {"name": "Lights", "loads": {"single": 900}}, "column": 1, "row": 1}
   ],
-  "new": [
-    {"name": "Welder", "loads": {"multipole": [2400, 2400]}},
-    {"name": "Outlets", "loads": {"tandem": [720, 540]}},
-    {"name": "Heater", "loads": {"single": 1500}},
-    {"name": "Fan", "loads": {"single": 400}}
-  ]
+  "new": [{"name": "Dryer", "loads": {"multipole": [2600, 2400]}}]
+}
+JOB
+```
+
+The dryer goes in rows 2 and 3, which puts its heavier pole on phase B. The command prints:
+
+```json
+{
+  "placements": [
+    {
+      "breaker": {
+        "name": "Lights",
+        "loads": {
+          "single": 900
+        }
+      },
+      "column": 1,
+      "row": 1
+    },
+    {
+      "breaker": {
+        "name": "Dryer",
+        "loads": {
+          "multipole": [
+            2600,
+            2400
+          ]
+        }
+      },
+      "column": 1,
+      "row": 2
+    }
+  ],
+  "totals": [
+    {
+      "phase": "A",
+      "load": 3300
+    },
+    {
+      "phase": "B",
+      "load": 2600
+    }
+  ],
+  "gap": 700,
+  "is_optimal": true
 }
 ```
 
-- `phase_count` is 2 (A and B) or 3. Each column lists its slots from the top, in any phase pattern.
-- Columns and rows count from 1, and a multipole breaker's row is that of its top pole.
-- A load is a whole number in any one unit, such as volt-amperes. A tandem has one for each circuit.
-  A multipole breaker has one for each pole, from the top, so the welder draws 4,800 in all.
+For a larger job, run `tmp/main examples/workshop.json`. It gets totals of 3,660, 2,800 and 2,400,
+and a gap of 1,260.
 
-It prints JSON with these fields:
+### The job
+
+- `phase_count` is 2 (A and B) or 3. Each column lists its slots from the top, in any phase pattern.
+- A single breaker takes one slot, and its loads are written `{"single": 900}`.
+- A tandem has two circuits in one slot, as in `{"tandem": [720, 540]}`. It only goes in a slot that
+  has `"accepts_tandem": true`.
+- A multipole breaker has linked poles, in adjacent slots of one column and each on a different
+  phase. It has a load for each pole, from the top, so the dryer draws 5,000 in all.
+- A load is a whole number in any one unit, such as volt-amperes. A job is refused if its loads add
+  up to more than 10^18.
+- Columns and rows count from 1, and a multipole breaker's row is that of its top pole.
+
+### The answer
 
 | Field | What it holds |
 |-|-|
 | `placements` | Every breaker, installed and then new, in the same form as `installed` |
-| `totals` | Each phase's load: here 3,660 on A, 2,800 on B and 2,400 on C |
-| `gap` | The heaviest total less the lightest: here 1,260 |
+| `totals` | Each phase's load |
+| `gap` | The heaviest total less the lightest |
 | `is_optimal` | True if no valid layout has a smaller gap. False if `--max-steps` ran out before that was settled |
 
-It exits with 1 if the breakers won't fit, 2 if the job can't be read or is wrong, and 3 if the
-output can't be written, as on a full disk or a closed pipe.
+The command exits with 1 if the breakers won't fit, 2 if the job can't be read or is wrong, and 3 if
+the output can't be written, as on a full disk or a closed pipe.
 
 ## Filling from the top
 
@@ -122,87 +173,76 @@ fn main() {
 }
 ```
 
-`allocate` fails with a `Problem` that says why. [panel_allocator.stet](panel_allocator.stet) has the
-whole interface, [src/balance.stet](src/balance.stet) has the search, and
-[src/moves.stet](src/moves.stet) has the moves, swaps and lifts.
+That prints:
+
+```text
+Dryer: column 2, row 1
+Bedrooms: column 1, row 2
+gap: 300
+```
+
+If a job is refused, `allocate` fails with a `Problem` that says why.
+[panel_allocator.stet](panel_allocator.stet) has the whole interface, and [AGENTS.md](AGENTS.md) has
+a map of the code.
 
 ## Speed
 
-Finding the smallest gap is NP-hard, so a rare job takes very long. Of 3,600 generated jobs on
-ordinary panels of 42 and 84 slots, most of them with nearly equal loads, the slowest took a quarter
-of a second. These kinds are quick too, on panels of up to 84 slots:
-- Whole amps at one voltage, or counts of one fixture, with up to six other loads. Of 4,200, the
-  slowest took 0.12 s.
-- A full or nearly full panel of light and heavy singles. Of 4,800, the slowest took 0.31 s.
+**Ordinary jobs are quick.** Of 3,600 generated jobs on panels of 42 and 84 slots, the slowest took a
+quarter of a second. Whole amps at one voltage, counts of one fixture, and full panels of light and
+heavy singles are about as quick. Most jobs with restrictions take under a tenth of a second, though
+25 of 9,600 took over three seconds.
 
-But these kinds of job can still run for minutes or more, and the first can be slow even on an
-ordinary 42-slot panel:
-- Many loads in very fine units, so that each has six or more digits that matter. Round them.
-- A large, irregular panel that's nearly filled with tandems and multipoles.
-- Multiples of two different figures in one job, such as amps at both 120 and 277 volts, or fixtures
-  of both 47 and 59 watts. On 84 slots, 16 of 200 took over 10 s. Of 1,000 on 30 to 84 slots that
-  mixed two or three usual kinds of load, 20 took over a second.
-- Amps at one voltage with a dozen or so other loads. Of 200 with 7 to 14 others, 2 took 4 to 9 s.
-- A full or nearly full panel of light, middling and heavy singles, in three narrow groups. On 42
-  and 60 slots, 6 of 200 took over 10 s.
-- Light and heavy singles with one to three loads that are in neither group. 2 of 200 took over 10 s.
+**Pass a limit if someone is waiting.** Finding the smallest gap is NP-hard, so a rare job takes
+minutes or more, and there's no limit unless you give one. Pass `--max-steps 1000000` to the command,
+or `max_steps` to `allocate`, and you get the best layout found by then. A higher limit never gives a
+larger gap. On up to 84 slots, a million steps take one to five seconds, or up to 13 with
+restrictions.
 
-A search never stops by itself. If someone is waiting for the answer, pass `--max-steps 1000000`, or
-`max_steps` to `allocate`. On up to 84 slots, a million steps take one to five seconds without
-restrictions, and you get the best layout found by then. A higher limit never gives a larger gap.
-Whatever the limit, even 0:
-- You can't get a smaller gap by moving one new breaker to any other place, or by giving two new
-  breakers each other's column and row. The limit doesn't count that work, which took at most 0.02 s
-  on 84 slots. For 2,000 breakers, the whole job usually takes 1 to 3 s, and none of 600 that were
-  nearly all two-pole breakers took longer. But **2,000 three-pole breakers with unequal poles** in a
-  nearly full panel can: 3 of 100 took over 10 s, and the most seen was 27 s.
-- No new breaker can be lifted. The limit doesn't count lifting either. It typically added about
-  a millisecond on 84 slots, and from 0.2 to 2 s for 2,000 breakers.
-- Breakers that fit are always placed. The limit doesn't count fitting them in either. Without
-  restrictions, that has only been slow on panels with thousands of slots.
+**A limit only covers the search for a smaller gap.** Whatever it is, even 0, the program still:
+- places the breakers if they fit
+- moves one new breaker, or swaps two, for as long as that gives a smaller gap
+- lifts every new breaker that can be lifted
 
-A long search forgets some of what it has learned, to save memory. The most seen on 84 slots, in
-runs of up to five minutes, was 730 MB. No job is refused for its size, but memory grows with the
-square of the number of new breakers, whatever the limit on steps: 600 to 900 MB for 2,000, and 2.3
-to 3.6 GB for 4,000.
+That work takes a fraction of a second on an ordinary panel, and usually one to three seconds for
+2,000 breakers.
 
-### With restrictions
+A limit doesn't cover memory either, and no job is refused for its number of slots or breakers. Long
+searches on 84 slots have used up to 730 MB, or 1.3 GB with restrictions. Memory also grows with the
+square of the number of new breakers, to as much as 900 MB for 2,000 and 3.6 GB for 4,000.
 
-A blocked slot costs no more than an installed breaker does. Most restricted jobs on ordinary panels
-of 42 and 84 slots take under a tenth of a second. Of 9,600 generated ones, with breakers kept off a
-high leg, in one column or in its top rows, 25 took over three seconds. These kinds can be slow:
-- **Without a limit:** a panel that's nine tenths full or more, where many breakers have different
-  lists of `rows`, above all if some are multipoles. That can run for minutes or more. Where they
-  were a few rows anywhere in the panel, and many breakers were multipoles, 35 of 60 generated jobs
-  took over three seconds.
-- **Without a limit:** that includes a full or nearly full 84-slot panel of two-pole breakers that are
-  each kept to their own number of top rows. On two phases, with equal poles and up to six singles,
-  none of 2,000 took over 0.2 s. But these took over 10 s:
-  - 8 of 60 on three phases, or 2 of 200 if the two-pole breakers were all alike
-  - 4 of 60 on two phases with unequal poles
-  - 3 of 200 on two phases with 7 to 30 singles
-- **With any limit, even 0:** rarely, such a panel with more in it. With just two-pole breakers, up to
-  six singles and up to three blocked slots, each of 6,000 jobs was fitted or refused within 0.2 s.
-  But of 2,000 jobs each, these took over 10 s:
-  - 1 with 7 to 30 singles
-  - 3 with three-pole breakers too
-  - 5 where some breakers were also kept to a column
-- **Without a limit:** now and then, nearly equal singles that almost fill a panel and are each kept to
-  a column. Those were 5 of the 25.
-- **With any limit, even 0:** a nearly full panel where multipoles and other breakers have their own
-  scattered `rows`, since the limit doesn't count finding out whether they fit. Singles and tandems
-  by themselves don't have this trouble.
-- **With any limit, even 0:** hundreds of breakers whose restrictions all differ. Fitting 2,000 took
-  13 to 17 s, and with 500, a step took a millisecond. 2,000 that shared one or two restrictions
-  were done in about a second.
+### Jobs that stay slow
 
-Restrictions also make steps dearer. On 84 slots, a million took up to 13 s and 1.3 GB.
+These can be slow without a limit. The counts are of generated jobs on up to 84 slots.
 
-## What's checked
+| Kind of job | How often it was slow |
+|-|-|
+| Many loads with six or more digits that matter, even on 42 slots. Round them | 46 of 60 took over 10 s |
+| A large, irregular panel that's nearly filled with tandems and multipoles | 17 of 60 took over 10 s |
+| Multiples of two figures, such as amps at both 120 and 277 volts | 16 of 200 took over 10 s |
+| Amps at one voltage, with 7 to 14 other loads | 2 of 200 took 4 to 9 s |
+| A nearly full panel of singles in three narrow groups of loads | 6 of 200 took over 10 s |
+| Light and heavy singles, with a few loads in neither group | 2 of 200 took over 10 s |
+| A nearly full panel of nearly equal singles, each kept to a column | 5 of 9,600 restricted jobs of all kinds took over 3 s for this reason |
+| A nearly full panel with many multipoles, where breakers have their own scattered `rows` | 35 of 60 took over 3 s |
+| A nearly full panel of two-pole breakers, each kept to its own number of top rows | On three phases, 8 of 60 took over 10 s. On two, so did 4 of 60 with unequal poles, and 3 of 200 with many singles |
 
-**Proved,** for any job, by the claims on `allocate` in [panel_allocator.stet](panel_allocator.stet).
-A layout is valid if it leaves the installed breakers where they are, places every new one, and keeps
-the three rules under "Checked on every call".
+These can be slow at any limit, because the time goes into fitting the breakers or moving them.
+
+| Kind of job | How often it was slow |
+|-|-|
+| Two-pole breakers kept to the top rows, mixed with many singles, three-pole breakers or breakers kept to a column | 9 of 6,000 took over 10 s |
+| A nearly full panel where multipoles and other breakers have their own scattered `rows` | 2 of 60 took over 10 s |
+| Hundreds of breakers whose restrictions all differ | 2,000 of them took 13 to 17 s |
+| 2,000 three-pole breakers with unequal poles, in a nearly full panel | 3 of 100 took over 10 s, and the slowest took 27 s |
+| Fitting breakers into a panel with thousands of slots | Not counted |
+
+## What's proved, and what's only tested
+
+The compiler proves some of the rules for every job, and the others are only tested. Here, a layout
+is valid if it leaves the installed breakers where they are, places every new one, and keeps the
+three rules under "Checked on every call".
+
+**Proved.** The claims on `allocate`, in [panel_allocator.stet](panel_allocator.stet), show that:
 - The installed breakers are unchanged, and each new breaker is placed once.
 - Each phase's total is the sum of the loads on it, and the gap is the largest difference between
   two totals.
@@ -231,24 +271,24 @@ panics.
   That isn't a limit on a call's memory, which is only measured, and grows with the job.
 - The methods of a panel and of a breaker's loads never panic ([src/panel.stet](src/panel.stet)).
 
-**Checked on every call,** by a check that's proved to match the rules, so a bug in the search would
+**Checked on every call.** The check is proved to match these rules, so a bug in the search would
 cause a panic and never a bad layout:
 - No slot holds two breakers, and a tandem is in a slot that accepts one.
 - Linked poles are in adjacent slots of one column, each on a different phase.
 - No breaker has a pole in a blocked slot, or outside the places that it's restricted to.
 
 **Only tested:**
-- That a job gets an answer, with no panic. Answers are compared with exhaustive models on small
-  jobs, with full panels of up to 84 slots that have a known layout, and with long searches whose
-  smallest gap is known.
-- That `max_steps` ends a search, with the best layout found so far, that a higher limit never gives
-  a larger gap, and that a search which finishes within it says that it's optimal.
-- That these are quick: nearly equal singles, multiples of one figure with a few other loads, light
-  and heavy singles, fitting two-pole breakers that are kept to the top rows, some other restricted
-  jobs on 42 and 84 slots, and settling 1,000 to 2,000 multipoles.
-- That a restriction which allows every slot changes nothing.
-- That names never affect where a breaker goes.
-- The command: its JSON, messages and exit codes.
+- A job gets an answer, with no panic. Answers are compared with exhaustive models on small jobs,
+  with full panels of up to 84 slots that have a known layout, and with long searches whose smallest
+  gap is known.
+- `max_steps` ends a search, with the best layout found so far. A higher limit never gives a larger
+  gap, and a search that finishes within its limit says that it's optimal.
+- These are quick: nearly equal singles, multiples of one figure with a few other loads, light and
+  heavy singles, fitting two-pole breakers that are kept to the top rows, some other restricted jobs
+  on 42 and 84 slots, and moving and lifting 1,000 to 2,000 multipoles.
+- A restriction that allows every slot changes nothing.
+- Names never affect where a breaker goes.
+- The command reads and writes its JSON rightly, and gives the right messages and exit codes.
 
 To check it all, run `stet prove --thorough` and `stet test --thorough --scripts`. One more search,
 [slow/longer_search.py](slow/longer_search.py), takes about half a minute and is run by hand.
